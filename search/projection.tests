@@ -1,0 +1,19 @@
+fn projection_of(windows: [(Size, Size, Size)]) -> Projection {
+  var projection = Projection.new()
+  for (sequence, start, end) in windows { projection.add(Window { sequence, start, end }) }
+  projection
+}
+
+test "windows that overlap or touch are merged" {
+  expect projection_of([(0, 1, 3), (0, 2, 4), (0, 4, 6)]) == projection_of([(0, 1, 6)])
+  expect projection_of([(0, 1, 6), (0, 2, 4)]) == projection_of([(0, 1, 6)])
+}
+
+test "a sequence counts once, however many windows it has" {
+  projection = projection_of([(0, 1, 2), (0, 3, 4), (2, 1, 2)])
+  expect projection.windows.size == 3 and projection.count == 2
+}
+
+test "a match at the end of a sequence counts, though nothing can follow it" {
+  expect projection_of([(0, 3, 3)]).count == 1
+}
