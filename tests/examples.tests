@@ -1,0 +1,50 @@
+// Cases that were worked out by hand. Each letter of a word is an event.
+import seqminer { Miner, Pattern, mine }
+
+fn letters(words: [Str]) -> List<List<Char>> { words.map(word => word.char_list()) }
+
+fn spelled(pattern: Pattern<Char>) -> Text { pattern.events.map(event => "{event}").join("") }
+
+fn listed(take miner: Miner<Char>) -> Text {
+  (take miner).map(pattern => "{spelled(pattern)}:{pattern.count}").join(" ")
+}
+
+test "patterns may skip events, and keep their order" {
+  expect listed(mine(letters(["abc", "acb", "ab"]), 2)) == "a:3 ab:3 ac:2 b:3 c:2"
+}
+
+test "a sequence counts once, however often it has the pattern" {
+  expect listed(mine(letters(["aaa", "a"]), 1)) == "a:2 aa:1 aaa:1"
+}
+
+test "events rank by their first appearance" {
+  expect listed(mine(letters(["za", "az"]), 1)) == "z:2 za:1 a:2 az:1"
+}
+
+test "there may be nothing to find" {
+  expect listed(mine(letters([]), 1)) == ""
+  expect listed(mine(letters(["", ""]), 1)) == ""
+  expect listed(mine(letters(["a", "a"]), each(3, Int.max_value()))) == ""
+}
+
+test "a miner that has finished stays finished" {
+  var miner = mine(letters(["a"]), 1)
+  expect miner.next() == Pattern { events: ['a'], count: 1 }
+  expect miner.next() is none and miner.next() is none
+}
+
+test "the first of 2^200 patterns come at once" {
+  events = List.filled_by(200, i => i)
+  expect mine([events, events], 2).get(2) == Pattern { events: [0, 1, 2], count: 2 }
+}
+
+type Alarm = overheated(Text) | stalled
+
+test "events can be of the caller's own type" {
+  logs: List<List<Alarm>> = [
+    [:overheated("pump"), :overheated("fan"), :stalled],
+    [:overheated("pump"), :stalled],
+  ]
+
+  expect mine(logs, 2).has(Pattern { events: [:overheated("pump"), :stalled], count: 2 })
+}
