@@ -6,9 +6,11 @@
 pub module
 
 import ./search/database { Database, Event }
+import ./search/options as search_options
 import ./search/walk { Walk }
 
-pub type Positive = Int where it >= 1
+pub type Options = search_options.Options
+pub type Positive = search_options.Positive
 
 // `count` is the number of sequences that contain the events.
 pub data Pattern<T: Owned> { events: List<T>, count: Size }
@@ -16,16 +18,13 @@ pub data Pattern<T: Owned> { events: List<T>, count: Size }
 // An iterator over patterns, which searches only as far as the one that it's asked for.
 pub type Miner<T: Owned> { alphabet: List<T>, walk: Walk }
 
-// Returns the patterns that at least `min_support` of the sequences contain, each once. They come
-// in dictionary order, where events rank by their first appearance in the sequences.
-pub fn mine<T: Owned + Copy + Key>(sequences: [List<T>], min_support: Positive) -> Miner<T> {
+// Returns the patterns that meet the options, each once. They come in dictionary order, where
+// events rank by their first appearance in the sequences.
+pub fn mine<T: Owned + Copy + Key>(sequences: [List<T>], options: Options) -> Miner<T> {
   var numbers = Map<T, Event>()
   numbered =
     sequences.map(events => events.map(event => numbers.get_or_insert(event, numbers.size)))
-  Miner {
-    alphabet: numbers.keys(),
-    walk: Walk.new(Database.new(numbered, numbers.size), min_support),
-  }
+  Miner { alphabet: numbers.keys(), walk: Walk.new(Database.new(numbered, numbers.size), options) }
 }
 
 pub Miner<T: Owned + Copy> is Iterator {

@@ -1,5 +1,5 @@
 // Cases that were worked out by hand. Each letter of a word is an event.
-import seqminer { Miner, Pattern, mine }
+import seqminer { Miner, Options, Pattern, mine }
 
 fn letters(words: [Str]) -> List<List<Char>> { words.map(word => word.char_list()) }
 
@@ -10,32 +10,34 @@ fn listed(take miner: Miner<Char>) -> Text {
 }
 
 test "patterns may skip events, and keep their order" {
-  expect listed(mine(letters(["abc", "acb", "ab"]), 2)) == "a:3 ab:3 ac:2 b:3 c:2"
+  expect listed(mine(letters(["abc", "acb", "ab"]), Options { min_support: 2 }))
+    == "a:3 ab:3 ac:2 b:3 c:2"
 }
 
 test "a sequence counts once, however often it has the pattern" {
-  expect listed(mine(letters(["aaa", "a"]), 1)) == "a:2 aa:1 aaa:1"
+  expect listed(mine(letters(["aaa", "a"]), Options { min_support: 1 })) == "a:2 aa:1 aaa:1"
 }
 
 test "events rank by their first appearance" {
-  expect listed(mine(letters(["za", "az"]), 1)) == "z:2 za:1 a:2 az:1"
+  expect listed(mine(letters(["za", "az"]), Options { min_support: 1 })) == "z:2 za:1 a:2 az:1"
 }
 
 test "there may be nothing to find" {
-  expect listed(mine(letters([]), 1)) == ""
-  expect listed(mine(letters(["", ""]), 1)) == ""
-  expect listed(mine(letters(["a", "a"]), each(3, Int.max_value()))) == ""
+  expect listed(mine(letters([]), Options { min_support: 1 })) == ""
+  expect listed(mine(letters(["", ""]), Options { min_support: 1 })) == ""
+  expect listed(mine(letters(["a", "a"]), Options { min_support: each(3, Int.max_value()) })) == ""
 }
 
 test "a miner that has finished stays finished" {
-  var miner = mine(letters(["a"]), 1)
+  var miner = mine(letters(["a"]), Options { min_support: 1 })
   expect miner.next() == Pattern { events: ['a'], count: 1 }
   expect miner.next() is none and miner.next() is none
 }
 
 test "the first of 2^200 patterns come at once" {
   events = List.filled_by(200, i => i)
-  expect mine([events, events], 2).get(2) == Pattern { events: [0, 1, 2], count: 2 }
+  expect mine([events, events], Options { min_support: 2 }).get(2)
+    == Pattern { events: [0, 1, 2], count: 2 }
 }
 
 type Alarm = overheated(Text) | stalled
@@ -46,5 +48,19 @@ test "events can be of the caller's own type" {
     [:overheated("pump"), :stalled],
   ]
 
-  expect mine(logs, 2).has(Pattern { events: [:overheated("pump"), :stalled], count: 2 })
+  expect mine(logs, Options { min_support: 2 })
+    .has(Pattern { events: [:overheated("pump"), :stalled], count: 2 })
+}
+
+test "patterns stay within the length limits" {
+  words = letters(["abc"])
+  expect listed(mine(words, Options { min_support: 1, max_length: 1 })) == "a:1 b:1 c:1"
+  expect listed(mine(words, Options { min_support: 1, min_length: 3 })) == "abc:1"
+  expect listed(mine(words, Options { min_support: 1, min_length: 2, max_length: 2 }))
+    == "ab:1 ac:1 bc:1"
+}
+
+test "no pattern fits between length limits that cross" {
+  expect listed(mine(letters(["abc"]), Options { min_support: 1, min_length: 3, max_length: 2 }))
+    == ""
 }

@@ -1,0 +1,17 @@
+// What the caller asks for.
+
+pub type Positive = Int where it >= 1
+
+pub data Options {
+  // The fewest sequences that must contain a pattern.
+  min_support: Positive,
+  // The fewest and the most events in a pattern.
+  min_length: Positive = 1,
+  max_length: Positive? = none,
+}
+
+// Whether a pattern of this length is within `max_length`.
+pub fn Options.has_room_for(self, length: Int) -> Bool {
+  limit = @max_length else return true
+  length <= limit
+}
