@@ -1,0 +1,103 @@
+// A model that's written from SPEC.md and shares no code with the miner. It tries every way to
+// choose positions in every sequence.
+import random
+import seqminer { Options, Pattern, mine }
+
+// Returns every nonempty choice of positions below `size`, each in rising order.
+fn choices(size: Int) -> List<List<Int>> {
+  var all = List<List<Int>>()
+  for position in 0..size {
+    longer = all.map(choice => choice + [position])
+    all.push([position])
+    all.extend(longer)
+  }
+
+  all
+}
+
+fn is_within_limits(choice: [Int], options: Options) -> Bool {
+  if options.max_length is some(limit) and choice.size > limit { return false }
+  choice.size >= options.min_length
+}
+
+fn brute_force(sequences: [List<Int>], options: Options) -> List<Pattern<Int>> {
+  var counts = Map<List<Int>, Int>()
+  for sequence in sequences {
+    matches = choices(sequence.size).filter(choice => is_within_limits(choice, options))
+    for events in Set.of(matches.map(choice => choice.map(position => sequence[position]))) {
+      counts.increment(events)
+    }
+  }
+
+  counts
+    .map((events, count) => Pattern { events, count })
+    .filter(pattern => pattern.count >= options.min_support)
+}
+
+// This compares lists, so it also catches a pattern that's repeated or out of order.
+fn expect_agreement(sequences: [List<Int>], options: Options) {
+  all_events = sequences.flat_map(events => events)
+  expected = brute_force(sequences, options).sorted_by(
+    pattern => pattern.events.map(event => all_events.find(event) else panic("unknown event"))
+  )
+
+  expect mine(sequences, options).list() == expected
+}
+
+// Returns every sequence of 0s and 1s that has at most `max_size` events.
+fn binary_sequences(max_size: Int) -> List<List<Int>> {
+  var all = List<List<Int>>()
+  for size in 0..=max_size {
+    for bits in 0..(1 << size) { all.push(List.filled_by(size, i => (bits >> i) & 1)) }
+  }
+
+  all
+}
+
+test "every pair of short sequences agrees with brute force" {
+  options = Options { min_support: each(1, 2), max_length: each(none, some(2), some(3)) }
+  sequences = binary_sequences(4)
+  for first in sequences {
+    for second in sequences { expect_agreement([first, second], options) }
+  }
+}
+
+// Some of the sequences are near copies of others, so that long patterns recur and counts tie.
+fn random_sequences(edit rng: random.Rng) -> List<List<Int>> {
+  event_count = 1 + rng.below(5)
+  var sequences = List<List<Int>>()
+  for _ in 0..rng.below(8) {
+    var events = List.filled_by(rng.below(8), _ => rng.below(event_count))
+    if rng.below(2) == 0 and rng.choice(sequences) is some(original) {
+      events = original.filter(_ => rng.below(8) > 0).first_items(7)
+      if rng.below(2) == 0 {
+        events.insert(rng.below(events.size + 1), rng.below(event_count))
+      }
+    }
+
+    sequences.push(events)
+  }
+
+  sequences
+}
+
+fn random_options(edit rng: random.Rng) -> Options {
+  Options {
+    min_support: 1 + rng.below(3),
+    min_length: if rng.below(2) == 0 { 1 } else { 1 + rng.below(4) },
+    max_length: if rng.below(2) == 0 { none } else { 1 + rng.below(8) },
+  }
+}
+
+test "random sequences agree with brute force" (seed: u64) {
+  var rng = random.new(seed)
+  for _ in 0..10 {
+    expect_agreement(random_sequences(edit rng), random_options(edit rng))
+  }
+}
+
+// Generated options also reach the ends of their ranges.
+test "any options agree with brute force" (seed: u64, options: Options) {
+  var rng = random.new(seed)
+  expect_agreement(random_sequences(edit rng), options)
+}
