@@ -11,6 +11,7 @@ import ./search/walk { Walk }
 
 pub type Options = search_options.Options
 pub type Positive = search_options.Positive
+pub type Gap = search_options.Gap
 
 // `count` is the number of sequences that contain the events.
 pub data Pattern<T: Owned> { events: List<T>, count: Size }
@@ -24,7 +25,10 @@ pub fn mine<T: Owned + Copy + Key>(sequences: [List<T>], options: Options) -> Mi
   var numbers = Map<T, Event>()
   numbered =
     sequences.map(events => events.map(event => numbers.get_or_insert(event, numbers.size)))
-  Miner { alphabet: numbers.keys(), walk: Walk.new(Database.new(numbered, numbers.size), options) }
+  Miner {
+    alphabet: numbers.keys(),
+    walk: Walk.new(Database.new(numbered, numbers.size, options.max_gap), options),
+  }
 }
 
 pub Miner<T: Owned + Copy> is Iterator {

@@ -1,13 +1,22 @@
 // The sequences that are mined, and the step that grows a pattern by one event.
+import ./options { Gap }
 import ./projection { Projection, Window }
 
 // Events are numbered from 0, so that the search needn't hash or compare the caller's own.
 pub type Event = Size
 
-pub type Database { pub readonly sequences: List<List<Event>>, pub readonly event_count: Size }
+pub type Database {
+  pub readonly sequences: List<List<Event>>,
+  pub readonly event_count: Size,
+  max_gap: Gap?,
+}
 
-pub fn Database.new(take sequences: List<List<Event>>, event_count: Size) -> Database {
-  Database { sequences, event_count }
+pub fn Database.new(
+  take sequences: List<List<Event>>,
+  event_count: Size,
+  max_gap: Gap? = none,
+) -> Database {
+  Database { sequences, event_count, max_gap }
 }
 
 // Returns the projection of the empty pattern, whose next event can be anywhere.
@@ -19,7 +28,12 @@ pub fn Database.whole(self) -> Projection {
 
 // Returns the positions where a pattern can go on after it has matched the event at `position`.
 fn Database.window_after(self, sequence: Size, position: Size) -> Window {
-  Window { sequence, start: position + 1, end: @sequences[sequence].size }
+  size = @sequences[sequence].size
+  start = position + 1
+
+  // The limit can be any Int, so it's compared with what's left before it's added to anything.
+  end = if @max_gap is some(gap) and gap < size - start { start + gap + 1 } else { size }
+  Window { sequence, start, end }
 }
 
 // An event that can follow a pattern, and the projection of the pattern with that event added.
@@ -70,7 +84,8 @@ fn Database.count_events(self, windows: [Window], edit tallies: Tallies) -> List
   seen
 }
 
-// Adds each match inside the windows to its event's branch, if the event has one.
+// Adds each match inside the windows to its event's branch, if the event has one. Under a gap
+// limit the earliest match isn't enough, since a later one reaches positions that it doesn't.
 fn Database.project(self, windows: [Window], tallies: Tallies, edit branches: [Branch]) {
   for window in windows {
     events = @sequences[window.sequence]

@@ -1,6 +1,7 @@
 // What the caller asks for.
 
 pub type Positive = Int where it >= 1
+pub type Gap = Int where it >= 0
 
 pub data Options {
   // The fewest sequences that must contain a pattern.
@@ -8,6 +9,8 @@ pub data Options {
   // The fewest and the most events in a pattern.
   min_length: Positive = 1,
   max_length: Positive? = none,
+  // The most events that a match may skip between two of the pattern's. With 0 they're adjacent.
+  max_gap: Gap? = none,
 }
 
 // Whether a pattern of this length is within `max_length`.

@@ -17,6 +17,13 @@ fn choices(size: Int) -> List<List<Int>> {
 
 fn is_within_limits(choice: [Int], options: Options) -> Bool {
   if options.max_length is some(limit) and choice.size > limit { return false }
+  if options.max_gap is some(limit) {
+    for i in 1..choice.size {
+      skipped = choice[i] - choice[i - 1] - 1
+      if skipped > limit { return false }
+    }
+  }
+
   choice.size >= options.min_length
 }
 
@@ -55,7 +62,12 @@ fn binary_sequences(max_size: Int) -> List<List<Int>> {
 }
 
 test "every pair of short sequences agrees with brute force" {
-  options = Options { min_support: each(1, 2), max_length: each(none, some(2), some(3)) }
+  options = Options {
+    min_support: each(1, 2),
+    max_length: each(none, some(2), some(3)),
+    max_gap: each(none, some(0), some(1)),
+  }
+
   sequences = binary_sequences(4)
   for first in sequences {
     for second in sequences { expect_agreement([first, second], options) }
@@ -86,6 +98,7 @@ fn random_options(edit rng: random.Rng) -> Options {
     min_support: 1 + rng.below(3),
     min_length: if rng.below(2) == 0 { 1 } else { 1 + rng.below(4) },
     max_length: if rng.below(2) == 0 { none } else { 1 + rng.below(8) },
+    max_gap: if rng.below(3) == 0 { none } else { rng.below(4) },
   }
 }
 

@@ -64,3 +64,23 @@ test "no pattern fits between length limits that cross" {
   expect listed(mine(letters(["abc"]), Options { min_support: 1, min_length: 3, max_length: 2 }))
     == ""
 }
+
+test "the gap is the number of events that are skipped" {
+  words = letters(["ab", "axb", "ayzb"])
+  for (max_gap, count) in [(0, 1), (1, 2), (2, 3), (Int.max_value(), 3)] {
+    expect mine(words, Options { min_support: 1, max_gap })
+      .has(Pattern { events: ['a', 'b'], count })
+  }
+}
+
+test "a later match counts when the earliest one leads nowhere" {
+  options = Options { min_support: 2, min_length: 3, max_gap: 1 }
+
+  // The first a is too far from any b. Then the first b is close to the a, but too far from the c.
+  expect listed(mine(letters(["abc", each("axxabc", "abbxc")]), options)) == "abc:2"
+}
+
+test "a pattern can qualify under a gap limit though part of it doesn't" {
+  expect listed(mine(letters(["abc"]), Options { min_support: 1, min_length: 2, max_gap: 0 }))
+    == "ab:1 abc:1 bc:1"
+}
