@@ -11,6 +11,9 @@ pub data Options {
   max_length: Positive? = none,
   // The most events that a match may skip between two of the pattern's. With 0 they're adjacent.
   max_gap: Gap? = none,
+  // Drops each pattern for which a longer one, within the same limits, contains it and has the same
+  // count.
+  closed_only: Bool = false,
 }
 
 // Whether a pattern of this length is within `max_length`.

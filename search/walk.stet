@@ -1,5 +1,6 @@
 // The depth-first walk over the frequent patterns. It keeps its own stack, so it can pause after
 // any pattern, and a long pattern can't overflow the call stack.
+import ./closure { ClosureCheck }
 import ./database { Branch, Database, Event, Tallies }
 import ./options { Options }
 import ./projection { Projection }
@@ -12,13 +13,16 @@ pub type Walk {
   database: Database,
   options: Options,
   tallies: Tallies,
+  // This is none unless only closed patterns are wanted.
+  closure: ClosureCheck?,
   pending: List<Pending> = [],
   pub readonly pattern: List<Event> = [],
 }
 
 pub fn Walk.new(take database: Database, options: Options) -> Walk {
   whole = database.whole()
-  var walk = Walk { tallies: Tallies.new(database), database, options }
+  closure = if options.closed_only { some(ClosureCheck.new(database, options)) } else { none }
+  var walk = Walk { tallies: Tallies.new(database), closure, database, options }
   walk.schedule(walk.extensions(whole))
   walk
 }
@@ -28,11 +32,23 @@ pub fn Walk.advance(edit self) -> Size? {
   while @pending.pop() is some(Pending { prefix_length, branch }) {
     @pattern.truncate(prefix_length)
     @pattern.push(branch.event)
-    @schedule(@extensions(branch.projection))
-    if @pattern.size >= @options.min_length { return branch.projection.count }
+    extensions = @extensions(branch.projection)
+    is_wanted = @qualifies(branch.projection, extensions)
+    @schedule(extensions)
+    if is_wanted { return branch.projection.count }
   }
 
   none
+}
+
+// Whether the current pattern, which is frequent and short enough, meets the other options too.
+fn Walk.qualifies(edit self, projection: Projection, extensions: [Branch]) -> Bool {
+  if @pattern.size < @options.min_length { return false }
+  edit closure = @closure else return true
+
+  // The extensions are at hand, and often save the search.
+  if extensions.any(branch => branch.projection.count == projection.count) { return false }
+  closure.is_closed(@database, @pattern, projection)
 }
 
 // Returns the ways to add an event to the current pattern that leave it frequent and short enough.

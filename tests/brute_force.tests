@@ -36,9 +36,27 @@ fn brute_force(sequences: [List<Int>], options: Options) -> List<Pattern<Int>> {
     }
   }
 
-  counts
+  frequent = counts
     .map((events, count) => Pattern { events, count })
     .filter(pattern => pattern.count >= options.min_support)
+
+  if not options.closed_only { return frequent }
+  frequent.filter(pattern => not frequent.any(other => absorbs(other, pattern)))
+}
+
+fn absorbs(longer: Pattern<Int>, shorter: Pattern<Int>) -> Bool {
+  longer.count == shorter.count
+    and longer.events.size > shorter.events.size
+    and contains(longer.events, shorter.events)
+}
+
+fn contains(whole: [Int], part: [Int]) -> Bool {
+  var found = 0
+  for event in whole {
+    if found < part.size and part[found] == event { found += 1 }
+  }
+
+  found == part.size
 }
 
 // This compares lists, so it also catches a pattern that's repeated or out of order.
@@ -66,6 +84,7 @@ test "every pair of short sequences agrees with brute force" {
     min_support: each(1, 2),
     max_length: each(none, some(2), some(3)),
     max_gap: each(none, some(0), some(1)),
+    closed_only: each(false, true),
   }
 
   sequences = binary_sequences(4)
@@ -99,6 +118,7 @@ fn random_options(edit rng: random.Rng) -> Options {
     min_length: if rng.below(2) == 0 { 1 } else { 1 + rng.below(4) },
     max_length: if rng.below(2) == 0 { none } else { 1 + rng.below(8) },
     max_gap: if rng.below(3) == 0 { none } else { rng.below(4) },
+    closed_only: rng.below(3) > 0,
   }
 }
 

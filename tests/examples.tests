@@ -84,3 +84,41 @@ test "a pattern can qualify under a gap limit though part of it doesn't" {
   expect listed(mine(letters(["abc"]), Options { min_support: 1, min_length: 2, max_gap: 0 }))
     == "ab:1 abc:1 bc:1"
 }
+
+const closed = Options { min_support: 1, closed_only: true }
+
+test "a pattern is dropped for a longer one with its count, wherever the extra event is" {
+  longer = each("xab", "axb", "abx")
+  expect listed(mine(letters([longer, longer]), closed)) == "{longer}:2"
+}
+
+test "a pattern is kept if the longer one is rarer" {
+  expect listed(mine(letters(["abc", "ab", "b"]), closed)) == "ab:2 abc:1 b:3"
+}
+
+test "a pattern is kept if the longer one is over the length limit" {
+  expect listed(mine(letters(["abc"]), Options { ..closed, max_length: 2 })) == "ab:1 ac:1 bc:1"
+}
+
+test "a pattern is kept if the longer one breaks the gap limit" {
+  words = letters(["axb", "ayb"])
+  expect listed(mine(words, Options { ..closed, min_support: 2 })) == "ab:2"
+  expect listed(mine(words, Options { ..closed, min_support: 2, max_gap: 0 })) == "a:2 b:2"
+}
+
+test "under a gap limit the longer pattern may need several more events, and be elsewhere" {
+  words = letters(["ab", "axyb"])
+  expect listed(mine(words, Options { ..closed, max_gap: 0 })) == "a:2 axyb:1 b:2"
+  expect mine(words, Options { ..closed, max_gap: 0, max_length: 3 })
+    .has(Pattern { events: ['a', 'b'], count: 1 })
+}
+
+test "under a gap limit a longer pattern with a higher count drops nothing" {
+  words = letters(["ab", "axb", "axb"])
+  expect listed(mine(words, Options { ..closed, max_gap: 0 })) == "a:3 ab:1 axb:2 b:3"
+}
+
+test "a longer pattern with a higher count may grow, at either end, to have the same count" {
+  words = letters(["ab", "axb", each("zaxb", "axbz")])
+  expect not mine(words, Options { ..closed, max_gap: 0 }).any(pattern => spelled(pattern) == "ab")
+}

@@ -1,0 +1,135 @@
+// Decides whether a pattern is closed: that no longer one within the limits contains it and has the
+// same count.
+//
+// Under a gap limit it isn't enough to try inserting one event. With no gaps allowed, `a b` and
+// `a x y b` can have equal counts while `a x b` is nowhere. Nor need the two be in the same
+// sequences. So this runs a PrefixSpan of its own, over just the patterns that could still grow to
+// contain the given one, with its count as the threshold.
+//
+// Without a gap limit, any step off the pattern's own path leads to an answer, so the search is
+// short. With one, it can be as long as mining those sequences.
+import ./database { Database, Event, Tallies }
+import ./options { Options }
+import ./projection { Projection, Window }
+
+pub type ClosureCheck {
+  options: Options,
+  tallies: Tallies,
+  // For each event, the sequences that have it, in order.
+  sequences_with: List<List<Size>>,
+  // `deadlines[sequence][i]` is the last position where the pattern's event i can be matched so
+  // that the rest still follow, whatever the gaps. Each check rewrites the rows that it reads.
+  deadlines: List<List<Size>>,
+}
+
+// The start of a longer pattern. It has `length` events, which contain the given pattern's first
+// `matched` events and no more.
+type Attempt { length: Size, matched: Size, projection: Projection }
+
+pub fn ClosureCheck.new(database: Database, options: Options) -> ClosureCheck {
+  var sequences_with = List.filled(database.event_count, List<Size>())
+  for sequence, events in database.sequences {
+    for event in events {
+      if sequences_with[event].last() != sequence { sequences_with[event].push(sequence) }
+    }
+  }
+
+  deadlines = List.filled(database.sequences.size, List<Size>())
+  ClosureCheck { options, tallies: Tallies.new(database), sequences_with, deadlines }
+}
+
+// `projection` is the pattern's own.
+pub fn ClosureCheck.is_closed(
+  edit self,
+  database: Database,
+  pattern: [Event],
+  projection: Projection,
+) -> Bool {
+  if not @options.has_room_for(pattern.size + 1) { return true }
+
+  var attempts: List<Attempt> = [@first_attempt(database, pattern, projection)]
+  while attempts.pop() is some(attempt) {
+    is_longer = attempt.matched == pattern.size and attempt.length > pattern.size
+    if is_longer and attempt.projection.count == projection.count { return false }
+    attempts.append(@next_attempts(database, pattern, attempt, projection.count))
+  }
+
+  true
+}
+
+// Returns the empty pattern, in the sequences where a longer one could be, and sets their
+// deadlines.
+fn ClosureCheck.first_attempt(
+  edit self,
+  database: Database,
+  pattern: [Event],
+  projection: Projection,
+) -> Attempt {
+  var anywhere = Projection.new()
+  for sequence in @candidates(pattern, projection) {
+    events = database.sequences[sequence]
+    if find_deadlines(events, pattern, edit @deadlines[sequence]) {
+      anywhere.add(Window { sequence, start: 0, end: events.size })
+    }
+  }
+
+  Attempt { length: 0, matched: 0, projection: anywhere }
+}
+
+// Returns some sequences, in order, among which are all that contain any longer pattern.
+fn ClosureCheck.candidates(self, pattern: [Event], projection: Projection) -> List<Size> {
+  // Without a gap limit they contain this pattern too, and each has one window.
+  if @options.max_gap is none { return projection.windows.map(window => window.sequence) }
+
+  rarest = pattern.min_by(event => @sequences_with[event].size) else panic("no pattern is empty")
+  @sequences_with[rarest]
+}
+
+// Matches the pattern as late as possible, with no gap limit. Returns false if it doesn't match.
+fn find_deadlines(events: [Event], pattern: [Event], edit deadlines: List<Size>) -> Bool {
+  deadlines.clear()
+  var end = events.size
+  for wanted in reverse pattern {
+    end = events[..end].find_last_where(event => event == wanted) else return false
+    deadlines.push(end)
+  }
+
+  deadlines.reverse()
+  true
+}
+
+// Returns the ways to add an event to an attempt that leave room for the rest of the pattern, in at
+// least `count` sequences.
+fn ClosureCheck.next_attempts(
+  edit self,
+  database: Database,
+  pattern: [Event],
+  attempt: Attempt,
+  count: Size,
+) -> List<Attempt> {
+  length = attempt.length + 1
+  var next = List<Attempt>()
+  if not @options.has_room_for(length) { return next }
+
+  windows = @windows_in_time(attempt, pattern)
+  for branch in take database.branches(windows, count, edit @tallies) {
+    matched = attempt.matched + Int(pattern.get(attempt.matched) == branch.event)
+    if @options.has_room_for(length + pattern.size - matched) {
+      next.push(Attempt { length, matched, projection: branch.projection })
+    }
+  }
+
+  next
+}
+
+// Returns an attempt's windows, without the positions that are too late for the rest of the
+// pattern. No match of a longer pattern goes through one of those, so leaving them out changes no
+// count.
+fn ClosureCheck.windows_in_time(self, attempt: Attempt, pattern: [Event]) -> List<Window> {
+  if attempt.matched == pattern.size { return attempt.projection.windows }
+
+  attempt.projection.windows.filter_map(window => {
+    end = min(window.end, @deadlines[window.sequence][attempt.matched] + 1)
+    if window.start < end { Window { ..window, end } } else { none }
+  })
+}
