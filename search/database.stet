@@ -95,3 +95,27 @@ fn Database.project(self, windows: [Window], tallies: Tallies, edit branches: [B
     }
   }
 }
+
+// Whether going on from a projection with the branch's event gives exactly the branch's windows.
+pub fn Database.leads_to(self, from: Projection, branch: Branch) -> Bool {
+  if from.count < branch.projection.count { return false }
+
+  wanted = branch.projection.windows
+  var reached = Projection.new()
+  for window in from.windows {
+    // The answer is usually no, and the first few sequences usually show it.
+    if wanted.get(reached.windows.size) is some(next) and next.sequence < window.sequence {
+      return false
+    }
+
+    events = @sequences[window.sequence]
+    for position in window.start..window.end {
+      if events[position] != branch.event { continue }
+      after = @window_after(window.sequence, position)
+      reached.add(after)
+      if after.end == events.size { break }  // A later match would add nothing.
+    }
+  }
+
+  reached.windows == wanted
+}

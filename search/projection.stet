@@ -23,3 +23,10 @@ pub fn Projection.add(edit self, window: Window) {
 
   @windows.push(window)
 }
+
+// Returns the window that holds a position. There has to be one.
+pub fn Projection.window_around(self, sequence: Size, position: Int) -> Window {
+  @windows[
+    @windows.partition_point(window => (window.sequence, window.end) <= (sequence, position))
+  ]
+}

@@ -17,3 +17,10 @@ test "a sequence counts once, however many windows it has" {
 test "a match at the end of a sequence counts, though nothing can follow it" {
   expect projection_of([(0, 3, 3)]).count == 1
 }
+
+test "each position is found in its own window" {
+  projection = projection_of([(0, 1, 3), (0, 4, 6), (2, 0, 5)])
+  expect projection.window_around(0, each(1, 2)) == projection.windows[0]
+  expect projection.window_around(0, each(4, 5)) == projection.windows[1]
+  expect projection.window_around(2, 0) == projection.windows[2]
+}

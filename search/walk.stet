@@ -2,6 +2,7 @@
 // any pattern, and a long pattern can't overflow the call stack.
 import ./closure { ClosureCheck }
 import ./database { Branch, Database, Event, Tallies }
+import ./detour { without_detours }
 import ./options { Options }
 import ./projection { Projection }
 
@@ -15,6 +16,7 @@ pub type Walk {
   tallies: Tallies,
   // This is none unless only closed patterns are wanted.
   closure: ClosureCheck?,
+  prunes_detours: Bool,
   pending: List<Pending> = [],
   pub readonly pattern: List<Event> = [],
 }
@@ -22,8 +24,12 @@ pub type Walk {
 pub fn Walk.new(take database: Database, options: Options) -> Walk {
   whole = database.whole()
   closure = if options.closed_only { some(ClosureCheck.new(database, options)) } else { none }
-  var walk = Walk { tallies: Tallies.new(database), closure, database, options }
-  walk.schedule(walk.extensions(whole))
+
+  // A pattern that's as long as the limit allows is closed, even if it has a detour.
+  prunes_detours =
+    options.closed_only and database.sequences.all(events => options.has_room_for(events.size))
+  var walk = Walk { tallies: Tallies.new(database), closure, prunes_detours, database, options }
+  walk.schedule(whole, walk.extensions(whole))
   walk
 }
 
@@ -34,7 +40,7 @@ pub fn Walk.advance(edit self) -> Size? {
     @pattern.push(branch.event)
     extensions = @extensions(branch.projection)
     is_wanted = @qualifies(branch.projection, extensions)
-    @schedule(extensions)
+    @schedule(branch.projection, extensions)
     if is_wanted { return branch.projection.count }
   }
 
@@ -58,7 +64,11 @@ fn Walk.extensions(edit self, projection: Projection) -> List<Branch> {
 }
 
 // Puts the current pattern's extensions on the stack, with the first one on top.
-fn Walk.schedule(edit self, take extensions: List<Branch>) {
+fn Walk.schedule(edit self, projection: Projection, take extensions: List<Branch>) {
+  if @prunes_detours {
+    extensions = without_detours(@database, projection, extensions)
+  }
+
   while extensions.pop() is some(branch) {
     @pending.push(Pending { prefix_length: @pattern.size, branch })
   }

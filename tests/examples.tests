@@ -122,3 +122,21 @@ test "a longer pattern with a higher count may grow, at either end, to have the 
   words = letters(["ab", "axb", each("zaxb", "axbz")])
   expect not mine(words, Options { ..closed, max_gap: 0 }).any(pattern => spelled(pattern) == "ab")
 }
+
+test "copies of a long sequence give one closed pattern, without a visit to each of its parts" {
+  events = List.filled_by(100, i => i)
+  options = Options {
+    ..closed,
+    max_gap: each(none, some(0), some(3)),
+    max_length: each(none, some(100)),
+  }
+
+  expect mine([events, events], options).list() == [Pattern { events, count: 2 }]
+}
+
+test "so does a long run that's mixed with rare events" {
+  events = List.filled_by(100, i => i)
+  noisy = [1000, 2000].map(noise => events.flat_map(event => [event, noise + event]))
+  options = Options { ..closed, min_support: 2, max_gap: each(none, some(3)) }
+  expect mine(noisy, options).list() == [Pattern { events, count: 2 }]
+}
