@@ -47,26 +47,52 @@ pub fn ClosureCheck.is_closed(
 ) -> Bool {
   if not @options.has_room_for(pattern.size + 1) { return true }
 
-  var attempts: List<Attempt> = [@first_attempt(database, pattern, projection)]
-  while attempts.pop() is some(attempt) {
-    is_longer = attempt.matched == pattern.size and attempt.length > pattern.size
-    if is_longer and attempt.projection.count == projection.count { return false }
-    attempts.append(@next_attempts(database, pattern, attempt, projection.count))
+  if @options.max_gap is not none {
+    // A longer pattern can be in sequences that this one isn't in, though they have its events.
+    rarest = pattern.min_by(event => @sequences_with[event].size) else panic("no pattern is empty")
+    return not @has_longer(database, pattern, @sequences_with[rarest], projection.count)
   }
 
-  true
+  // Without a gap limit, a longer pattern with the same count is in every one of this pattern's
+  // sequences, which have one window each. A few of them are usually enough to rule that out.
+  var sample_size = 2
+  loop {
+    sample = projection.windows.first_items(sample_size).map(window => window.sequence)
+    if not @has_longer(database, pattern, sample, sample.size) { return true }
+    if sample.size == projection.windows.size { return false }
+    sample_size *= 4
+  }
 }
 
-// Returns the empty pattern, in the sequences where a longer one could be, and sets their
+// Whether a longer pattern, within the limits, contains this one and is in exactly `count` of the
+// given sequences, which are in order.
+fn ClosureCheck.has_longer(
+  edit self,
+  database: Database,
+  pattern: [Event],
+  sequences: [Size],
+  count: Size,
+) -> Bool {
+  var attempts: List<Attempt> = [@first_attempt(database, pattern, sequences)]
+  while attempts.pop() is some(attempt) {
+    is_longer = attempt.matched == pattern.size and attempt.length > pattern.size
+    if is_longer and attempt.projection.count == count { return true }
+    attempts.append(@next_attempts(database, pattern, attempt, count))
+  }
+
+  false
+}
+
+// Returns the empty pattern, in the sequences that could hold a longer one, and sets their
 // deadlines.
 fn ClosureCheck.first_attempt(
   edit self,
   database: Database,
   pattern: [Event],
-  projection: Projection,
+  sequences: [Size],
 ) -> Attempt {
   var anywhere = Projection.new()
-  for sequence in @candidates(pattern, projection) {
+  for sequence in sequences {
     events = database.sequences[sequence]
     if find_deadlines(events, pattern, edit @deadlines[sequence]) {
       anywhere.add(Window { sequence, start: 0, end: events.size })
@@ -74,15 +100,6 @@ fn ClosureCheck.first_attempt(
   }
 
   Attempt { length: 0, matched: 0, projection: anywhere }
-}
-
-// Returns some sequences, in order, among which are all that contain any longer pattern.
-fn ClosureCheck.candidates(self, pattern: [Event], projection: Projection) -> List<Size> {
-  // Without a gap limit they contain this pattern too, and each has one window.
-  if @options.max_gap is none { return projection.windows.map(window => window.sequence) }
-
-  rarest = pattern.min_by(event => @sequences_with[event].size) else panic("no pattern is empty")
-  @sequences_with[rarest]
 }
 
 // Matches the pattern as late as possible, with no gap limit. Returns false if it doesn't match.

@@ -140,3 +140,10 @@ test "so does a long run that's mixed with rare events" {
   options = Options { ..closed, min_support: 2, max_gap: each(none, some(3)) }
   expect mine(noisy, options).list() == [Pattern { events, count: 2 }]
 }
+
+test "one sequence among many, wherever it is, keeps a pattern closed" {
+  var words = letters(List.filled(40, "axb"))
+  words[each(0..40)] = ['a', 'b']
+  expect listed(mine(words, closed))
+    == if words[0].size == 2 { "ab:40 axb:39" } else { "axb:39 ab:40" }
+}
