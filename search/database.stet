@@ -119,3 +119,15 @@ pub fn Database.leads_to(self, from: Projection, branch: Branch) -> Bool {
 
   reached.windows == wanted
 }
+
+// Counts the sequences that have at least `needed` events left after a pattern's earliest match.
+pub fn Database.count_with_room(self, projection: Projection, needed: Int) -> Int {
+  var count = 0, previous: Size? = none
+  for window in projection.windows {
+    is_earliest = previous != window.sequence
+    if is_earliest and @sequences[window.sequence].size - window.start >= needed { count += 1 }
+    previous = window.sequence
+  }
+
+  count
+}

@@ -58,8 +58,15 @@ fn Walk.qualifies(edit self, projection: Projection, extensions: [Branch]) -> Bo
 }
 
 // Returns the ways to add an event to the current pattern that leave it frequent and short enough.
+// It returns none of them if the pattern can never grow long enough.
 fn Walk.extensions(edit self, projection: Projection) -> List<Branch> {
-  if not @options.has_room_for(@pattern.size + 1) { return [] }
+  if not @options.has_room_for(max(@pattern.size + 1, @options.min_length)) { return [] }
+
+  missing = @options.min_length - @pattern.size
+  if missing > 1 and @database.count_with_room(projection, missing) < @options.min_support {
+    return []
+  }
+
   @database.branches(projection.windows, @options.min_support, edit @tallies)
 }
 

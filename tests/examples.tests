@@ -147,3 +147,10 @@ test "one sequence among many, wherever it is, keeps a pattern closed" {
   expect listed(mine(words, closed))
     == if words[0].size == 2 { "ab:40 axb:39" } else { "axb:39 ab:40" }
 }
+
+test "a high minimum length doesn't cost a visit to every shorter pattern" {
+  events = List.filled_by(60, i => i)
+  expect mine([events], Options { min_support: 1, min_length: 59 }).count() == 61
+  expect mine([events], Options { min_support: 1, min_length: 61 }).count() == 0
+  expect mine([events], Options { min_support: 1, min_length: 31, max_length: 30 }).count() == 0
+}
