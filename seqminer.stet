@@ -25,10 +25,41 @@ pub fn mine<T: Owned + Copy + Key>(sequences: [List<T>], options: Options) -> Mi
   var numbers = Map<T, Event>()
   numbered =
     sequences.map(events => events.map(event => numbers.get_or_insert(event, numbers.size)))
-  Miner {
-    alphabet: numbers.keys(),
-    walk: Walk.new(Database.new(numbered, numbers.size, options.max_gap), options),
-  }
+  Miner.new(numbers.keys(), numbered, options)
+}
+
+// Works as `mine` does, for events that can't be keys, such as floats, or that have a sameness of
+// their own. `is_same` must be reflexive, symmetric and transitive. Patterns show the first of the
+// events that are the same. Each event is compared with the different ones before it, so `mine` is
+// faster to start when there are many.
+pub fn mine_with<T: Owned + Copy>(
+  sequences: [List<T>],
+  options: Options,
+  is_same: fn(T, T) -> Bool,
+) -> Miner<T> {
+  var alphabet = List<T>()
+  numbered = sequences.map(events => events.map(event => number_of(event, edit alphabet, is_same)))
+  Miner.new(alphabet, numbered, options)
+}
+
+// Returns an event's place in the alphabet, and adds it if it's new.
+fn number_of<T: Owned + Copy>(
+  event: T,
+  edit alphabet: List<T>,
+  is_same: fn(T, T) -> Bool,
+) -> Event {
+  if alphabet.find_where(known => is_same(known, event)) is some(number) { return number }
+  alphabet.push(event)
+  alphabet.size - 1
+}
+
+fn Miner.new(
+  take alphabet: List<T>,
+  take numbered: List<List<Event>>,
+  options: Options,
+) -> Miner<T> {
+  database = Database.new(numbered, alphabet.size, options.max_gap)
+  Miner { alphabet, walk: Walk.new(database, options) }
 }
 
 pub Miner<T: Owned + Copy> is Iterator {

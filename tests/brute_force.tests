@@ -1,7 +1,7 @@
 // A model that's written from SPEC.md and shares no code with the miner. It tries every way to
 // choose positions in every sequence.
 import random
-import seqminer { Options, Pattern, mine }
+import seqminer { Options, Pattern, mine, mine_with }
 
 // Returns every nonempty choice of positions below `size`, each in rising order.
 fn choices(size: Int) -> List<List<Int>> {
@@ -67,6 +67,7 @@ fn expect_agreement(sequences: [List<Int>], options: Options) {
   )
 
   expect mine(sequences, options).list() == expected
+  expect mine_with(sequences, options, (a, b) => a == b).list() == expected
 }
 
 // Returns every sequence of 0s and 1s that has at most `max_size` events.

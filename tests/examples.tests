@@ -1,5 +1,5 @@
 // Cases that were worked out by hand. Each letter of a word is an event.
-import seqminer { Miner, Options, Pattern, mine }
+import seqminer { Miner, Options, Pattern, mine, mine_with }
 
 fn letters(words: [Str]) -> List<List<Char>> { words.map(word => word.char_list()) }
 
@@ -153,4 +153,15 @@ test "a high minimum length doesn't cost a visit to every shorter pattern" {
   expect mine([events], Options { min_support: 1, min_length: 59 }).count() == 61
   expect mine([events], Options { min_support: 1, min_length: 61 }).count() == 0
   expect mine([events], Options { min_support: 1, min_length: 31, max_length: 30 }).count() == 0
+}
+
+test "events that can't be keys can be compared by a function" {
+  readings: List<List<F64>> = [[0.5, 2.0, 1.5], [0.5, 1.5]]
+  found = mine_with(readings, Options { ..closed, min_support: 2 }, (a, b) => a == b).list()
+  expect found == [Pattern { events: [0.5, 1.5], count: 2 }]
+}
+
+test "the first of the events that are the same stands for them all" {
+  miner = mine_with(letters(["Ab", "aB"]), closed, (a, b) => a.lower_ascii() == b.lower_ascii())
+  expect listed(miner) == "Ab:2"
 }
