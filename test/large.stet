@@ -3,6 +3,7 @@ import random
 import seqminer { Options, Pattern, mine }
 
 // Whether the pattern matches with its first event somewhere in start..end.
+// allow(deep-input): it goes one level deeper for each event of a pattern, and these have at most 39.
 fn matches(events: [Int], pattern: [Int], start: Int, end: Int, max_gap: Int) -> Bool {
   decreases pattern.size
 
