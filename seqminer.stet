@@ -6,6 +6,7 @@
 pub module
 
 import ./search/database { Database, Event }
+import ./search/meaning { support }
 import ./search/options as search_options
 import ./search/walk { Walk }
 
@@ -18,10 +19,13 @@ pub data Pattern<T: Owned> { events: List<T>, count: Size }
 
 // An iterator over patterns, which searches only as far as the one that it's asked for.
 pub type Miner<T: Owned> { alphabet: List<T>, walk: Walk }
+  claim @walk.is_valid()
 
 // Returns the patterns that meet the options, each once. They come in dictionary order, where
 // events rank by their first appearance in the sequences.
 pub fn mine<T: Owned + Copy + Key>(sequences: [List<T>], options: Options) -> Miner<T> {
+  claim result.walk.options == options and result.walk.database.max_gap == options.max_gap
+
   var numbers = Map<T, Event>()
   numbered =
     sequences.map(events => events.map(event => numbers.get_or_insert(event, numbers.size)))
@@ -37,6 +41,8 @@ pub fn mine_with<T: Owned + Copy>(
   options: Options,
   is_same: fn(T, T) -> Bool,
 ) -> Miner<T> {
+  claim result.walk.options == options and result.walk.database.max_gap == options.max_gap
+
   var alphabet = List<T>()
   numbered = sequences.map(events => events.map(event => number_of(event, edit alphabet, is_same)))
   Miner.new(alphabet, numbered, options)
@@ -65,6 +71,21 @@ fn Miner.new(
 pub Miner<T: Owned + Copy> is Iterator {
   // Returns the next pattern, or none when there are no more.
   fn next(edit self) -> Pattern<T>? {
+    claim identical(@alphabet, old @alphabet)
+      and @walk.database == old @walk.database
+      and @walk.options == old @walk.options
+
+    // The pattern is the walk's, in the caller's events, and its count is exact.
+    claim if result is some(found) {
+      identical(found.events, @walk.pattern.map(event => @alphabet[event]))
+        and found.count == support(@walk.database, @walk.pattern)
+    }
+
+    claim if result is some(found) {
+      found.events.size >= @walk.options.min_length
+        and if @walk.options.max_length is some(limit) { found.events.size <= limit } else { true }
+    }
+
     count = try @walk.advance()
     Pattern { events: @walk.pattern.map(event => @alphabet[event]), count }
   }

@@ -1,4 +1,8 @@
 // The sequences that are mined, and the step that grows a pattern by one event.
+import ./lemmas
+import ./meaning {
+  Place, are_valid, can_follow, continues, continues_until, is_match, is_projection_of,
+}
 import ./options { Gap }
 import ./projection { Projection, Window }
 
@@ -8,7 +12,7 @@ pub type Event = Size
 pub type Database {
   pub readonly sequences: List<List<Event>>,
   pub readonly event_count: Size,
-  max_gap: Gap?,
+  pub readonly max_gap: Gap?,
 }
 
 pub fn Database.new(
@@ -21,13 +25,30 @@ pub fn Database.new(
 
 // Returns the projection of the empty pattern, whose next event can be anywhere.
 pub fn Database.whole(self) -> Projection {
+  claim is_projection_of(self, [], result)
+
   var whole = Projection.new()
-  for sequence, events in @sequences { whole.add(Window { sequence, start: 0, end: events.size }) }
+  for sequence, events in @sequences {
+    invariant whole.is_valid() and are_valid(self, whole.windows)
+    invariant every earlier: Size { whole.has_sequence(earlier) == (earlier < sequence) }
+    invariant every earlier: Size, position: Size {
+      whole.covers(earlier, position)
+        == (earlier < sequence and position < @sequences[earlier].size)
+    }
+
+    whole.add(Window { sequence, start: 0, end: events.size })
+  }
+
   whole
 }
 
 // Returns the positions where a pattern can go on after it has matched the event at `position`.
 fn Database.window_after(self, sequence: Size, position: Size) -> Window {
+  claim result.sequence == sequence and result.start == position + 1
+  claim every next: Size {
+    result.covers(sequence, next) == can_follow(self, sequence, position, next)
+  }
+
   size = @sequences[sequence].size
   start = position + 1
 
@@ -47,6 +68,8 @@ type Tally { count: Size = 0, last_sequence: Size? = none, branch: Size? = none 
 pub type Tallies { by_event: List<Tally> }
 
 pub fn Tallies.new(database: Database) -> Tallies {
+  claim result.is_blank()
+
   Tallies { by_event: List.filled(database.event_count, Tally {}) }
 }
 
@@ -58,22 +81,70 @@ pub fn Database.branches(
   min_count: Int,
   edit tallies: Tallies,
 ) -> List<Branch> {
+  claim if (old tallies).is_blank() { tallies.is_blank() }
+  claim if (old tallies).is_blank() and are_valid(self, windows) {
+    every branch in result { continues(self, windows, branch) }
+  }
+
   seen = @count_events(windows, edit tallies)
   var frequent = seen.filter(event => tallies.by_event[event].count >= min_count)
   frequent.sort()
-  for branch, event in frequent { tallies.by_event[event].branch = branch }
+  tallies.assign_branches(frequent)
 
   var branches = frequent.map(event => Branch { event, projection: Projection.new() })
+  prove if (old tallies).is_blank() { tallies.points_to(branches) }
   if not branches.is_empty() { @project(windows, tallies, edit branches) }
-  for event in seen { tallies.by_event[event] = Tally {} }
+  tallies.erase(seen)
   branches
+}
+
+// Gives each of the events its place in that list as its branch.
+fn Tallies.assign_branches(edit self, events: [Event]) {
+  spec is_ready = (every tally in old @by_event { tally.branch is none })
+    and every event in events { events.count_of(event) == 1 }
+  claim @by_event.size == old @by_event.size
+  claim every event, tally in @by_event { events.has(event) or tally == (old @by_event)[event] }
+  claim if is_ready {
+    every i, event in events {
+      event < @by_event.size and @by_event[event].branch is some(b) and b == i
+    }
+  }
+
+  for branch, event in events {
+    invariant every other, tally in @by_event {
+      events[..branch].has(other) or tally == (old @by_event)[other]
+    }
+
+    invariant if is_ready {
+      every i in 0..branch {
+        events[i] < @by_event.size and @by_event[events[i]].branch is some(b) and b == i
+      }
+    }
+
+    @by_event[event].branch = branch
+  }
+}
+
+fn Tallies.erase(edit self, events: [Event]) {
+  claim @by_event.size == old @by_event.size
+  claim every event, tally in @by_event {
+    tally == if events.has(event) { Tally {} } else { (old @by_event)[event] }
+  }
+
+  for event in events { @by_event[event] = Tally {} }
 }
 
 // Counts the sequences in whose windows each event is, and returns the events that it saw.
 fn Database.count_events(self, windows: [Window], edit tallies: Tallies) -> List<Event> {
+  claim if (old tallies).is_blank() { tallies.has_counted(result) }
+
   var seen = List<Event>()
   for window in windows {
+    invariant if (old tallies).is_blank() { tallies.has_counted(seen) }
+
     for event in @sequences[window.sequence][window.start..window.end] {
+      invariant if (old tallies).is_blank() { tallies.has_counted(seen) }
+
       edit tally = tallies.by_event[event]
       if tally.count == 0 { seen.push(event) }
       tally.count += Int(tally.last_sequence != window.sequence)
@@ -87,13 +158,76 @@ fn Database.count_events(self, windows: [Window], edit tallies: Tallies) -> List
 // Adds each match inside the windows to its event's branch, if the event has one. Under a gap
 // limit the earliest match isn't enough, since a later one reaches positions that it doesn't.
 fn Database.project(self, windows: [Window], tallies: Tallies, edit branches: [Branch]) {
-  for window in windows {
-    events = @sequences[window.sequence]
-    for position in window.start..window.end {
-      branch = tallies.by_event[events[position]].branch else continue
-      branches[branch].projection.add(@window_after(window.sequence, position))
+  spec is_ready = are_valid(self, windows)
+    and tallies.points_to(old branches)
+    and every branch in old branches { branch.projection.is_empty() }
+
+  claim if is_ready {
+    every branch in branches { continues(self, windows, branch) }
+  }
+
+  prove if is_ready {
+    every branch in branches {
+      continues_until(self, windows, branch, lemmas.start_of(self, windows, 0))
     }
   }
+
+  for at, window in windows {
+    invariant if is_ready { tallies.points_to(branches) }
+    invariant if is_ready {
+      every branch in branches {
+        continues_until(self, windows, branch, lemmas.start_of(self, windows, at))
+      }
+    }
+
+    events = @sequences[window.sequence]
+    for position in window.start..window.end {
+      invariant if is_ready { tallies.points_to(branches) }
+      invariant if is_ready {
+        every branch in branches {
+          continues_until(self, windows, branch, Place { sequence: window.sequence, position })
+        }
+      }
+
+      spec here = Place { sequence: window.sequence, position }
+      spec next = Place { sequence: window.sequence, position: position + 1 }
+      prove every branch in branches {
+        if is_ready and branch.event != events[position] {
+          continues_until(self, windows, branch, next)
+        }
+      } by {
+        lemmas.scan_skips(self, windows, branch, here, next)
+      }
+
+      branch = tallies.by_event[events[position]].branch else continue
+      @add_match(proof_only(windows), window.sequence, position, edit branches[branch])
+    }
+
+    prove every branch in branches {
+      if is_ready {
+        continues_until(self, windows, branch, lemmas.start_of(self, windows, at + 1))
+      }
+    } by {
+      lemmas.scan_leaves_window(self, windows, branch, at)
+    }
+  }
+}
+
+// Adds one match to its branch. `windows` are those that are being scanned.
+fn Database.add_match(
+  self,
+  windows: ProofOnly<[Window]>,
+  sequence: Size,
+  position: Size,
+  edit branch: Branch,
+) {
+  claim branch.event == old branch.event
+  claim if continues_until(self, windows, old branch, Place { sequence, position })
+      and is_match(self, windows, branch.event, sequence, position) {
+    continues_until(self, windows, branch, Place { sequence, position: position + 1 })
+  }
+
+  branch.projection.add(@window_after(sequence, position))
 }
 
 // Whether going on from a projection with the branch's event gives exactly the branch's windows.
@@ -130,4 +264,30 @@ pub fn Database.count_with_room(self, projection: Projection, needed: Int) -> In
   }
 
   count
+}
+
+// Whether the tallies give each branch's place for its event, and no place for any other.
+spec fn Tallies.points_to(self, branches: [Branch]) -> Bool {
+  (every i, branch in branches {
+    branch.event < @by_event.size and @by_event[branch.event].branch is some(b) and b == i
+  })
+    and every event, tally in @by_event {
+      if tally.branch is some(i) { i < branches.size and branches[i].event == event }
+    }
+}
+
+pub spec fn Tallies.is_blank(self) -> Bool {
+  every tally in @by_event {
+    tally.count == 0 and tally.last_sequence is none and tally.branch is none
+  }
+}
+
+// Whether `seen` lists each event that has a count, once, and no event has a branch yet.
+spec fn Tallies.has_counted(self, seen: [Event]) -> Bool {
+  (every event in seen { event < @by_event.size and seen.count_of(event) == 1 })
+    and every event, tally in @by_event {
+      tally.branch is none
+        and (tally.count > 0) == seen.has(event)
+        and (tally.count > 0) == (tally.last_sequence is not none)
+    }
 }

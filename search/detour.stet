@@ -17,6 +17,8 @@ pub fn without_detours(
   projection: Projection,
   take branches: List<Branch>,
 ) -> List<Branch> {
+  claim every branch in result { (old branches).has(branch) }
+
   is_kept = branches.map(branch => not has_detour(database, projection, branches, branch))
   var kept = List<Branch>()
   for i, branch in take branches {

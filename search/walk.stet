@@ -3,6 +3,8 @@
 import ./closure { ClosureCheck }
 import ./database { Branch, Database, Event, Tallies }
 import ./detour { without_detours }
+import ./lemmas
+import ./meaning { is_projection_of, support }
 import ./options { Options }
 import ./projection { Projection }
 
@@ -11,8 +13,8 @@ import ./projection { Projection }
 type Pending { prefix_length: Size, branch: Branch }
 
 pub type Walk {
-  database: Database,
-  options: Options,
+  pub readonly database: Database,
+  pub readonly options: Options,
   tallies: Tallies,
   // This is none unless only closed patterns are wanted.
   closure: ClosureCheck?,
@@ -22,6 +24,8 @@ pub type Walk {
 }
 
 pub fn Walk.new(take database: Database, options: Options) -> Walk {
+  claim result.is_valid() and result.database == old database and result.options == options
+
   whole = database.whole()
   closure = if options.closed_only { some(ClosureCheck.new(database, options)) } else { none }
 
@@ -35,9 +39,29 @@ pub fn Walk.new(take database: Database, options: Options) -> Walk {
 
 // Moves `pattern` on to the next one that qualifies, and returns its count.
 pub fn Walk.advance(edit self) -> Size? {
+  claim @database == old @database and @options == old @options
+  claim if (old self).is_valid() { @is_valid() }
+  claim if (old self).is_valid() and result is some(count) {
+    count == support(@database, @pattern)
+      and @options.min_length <= @pattern.size
+      and if @options.max_length is some(limit) { @pattern.size <= limit } else { true }
+  }
+
   while @pending.pop() is some(Pending { prefix_length, branch }) {
+    invariant if (old self).is_valid() { @is_valid() }
+
+    spec before = @pattern
     @pattern.truncate(prefix_length)
     @pattern.push(branch.event)
+    prove if (old self).is_valid() { is_projection_of(@database, @pattern, branch.projection) }
+    prove every waiting in @pending {
+      if (old self).is_valid() {
+        waiting.prefix_length <= prefix_length
+          and @pattern[..waiting.prefix_length] == before[..waiting.prefix_length]
+      }
+    }
+
+    prove if (old self).is_valid() { @is_valid() }
     extensions = @extensions(branch.projection)
     is_wanted = @qualifies(branch.projection, extensions)
     @schedule(branch.projection, extensions)
@@ -60,6 +84,12 @@ fn Walk.qualifies(edit self, projection: Projection, extensions: [Branch]) -> Bo
 // Returns the ways to add an event to the current pattern that leave it frequent and short enough.
 // It returns none of them if the pattern can never grow long enough.
 fn Walk.extensions(edit self, projection: Projection) -> List<Branch> {
+  claim identical(self, Walk { ..old self, tallies: @tallies })
+  claim if (old @tallies).is_blank() { @tallies.is_blank() }
+  claim if (old @tallies).is_blank() and is_projection_of(@database, @pattern, projection) {
+    every branch in result { @is_extension(@pattern.size, branch) }
+  }
+
   if not @options.has_room_for(max(@pattern.size + 1, @options.min_length)) { return [] }
 
   missing = @options.min_length - @pattern.size
@@ -67,16 +97,51 @@ fn Walk.extensions(edit self, projection: Projection) -> List<Branch> {
     return []
   }
 
-  @database.branches(projection.windows, @options.min_support, edit @tallies)
+  branches = @database.branches(projection.windows, @options.min_support, edit @tallies)
+  prove every branch in branches {
+    if (old @tallies).is_blank() and is_projection_of(@database, @pattern, projection) {
+      is_projection_of(@database, @pattern + [branch.event], branch.projection)
+    }
+  } by {
+    lemmas.branch_is_projection(@database, @pattern, projection, branch)
+  }
+
+  branches
 }
 
 // Puts the current pattern's extensions on the stack, with the first one on top.
 fn Walk.schedule(edit self, projection: Projection, take extensions: List<Branch>) {
+  spec is_ready = (old self).is_valid()
+    and every branch in old extensions { (old self).is_extension(old @pattern.size, branch) }
+  claim identical(self, Walk { ..old self, pending: @pending })
+  claim if is_ready { @is_valid() }
+
   if @prunes_detours {
     extensions = without_detours(@database, projection, extensions)
   }
 
   while extensions.pop() is some(branch) {
+    invariant if is_ready {
+      @is_valid() and every left in extensions { @is_extension(@pattern.size, left) }
+    }
+
     @pending.push(Pending { prefix_length: @pattern.size, branch })
   }
+}
+
+// Each pending branch is right for the pattern that it will make. The longer prefixes are on top,
+// so visiting one never changes the prefix of another.
+pub spec fn Walk.is_valid(self) -> Bool {
+  @tallies.is_blank()
+    and (every waiting in @pending { @is_extension(waiting.prefix_length, waiting.branch) })
+    and every j in 0..@pending.size {
+      every i in 0..j { @pending[i].prefix_length <= @pending[j].prefix_length }
+    }
+}
+
+// Whether a branch is right for a prefix of the current pattern, and within the length limit.
+spec fn Walk.is_extension(self, prefix_length: Int, branch: Branch) -> Bool {
+  if @options.max_length is some(limit) and prefix_length >= limit { return false }
+  0 <= prefix_length <= @pattern.size
+    and is_projection_of(@database, @pattern[..prefix_length] + [branch.event], branch.projection)
 }

@@ -1,0 +1,95 @@
+// The steps of the proof that every count is exact.
+import ./database { Branch, Database, Event }
+import ./meaning {
+  Place, are_valid, can_follow, contains, continues, continues_until, ends_at, is_match,
+  is_projection_of, support,
+}
+import ./projection { Projection, Window, sequence_count }
+
+// The place where a scan begins a window, or where it ends if there are no more.
+pub spec fn start_of(database: Database, windows: [Window], at: Int) -> Place {
+  window = windows.get(at) else return Place { sequence: database.sequences.size, position: 0 }
+  Place { sequence: window.sequence, position: window.start }
+}
+
+pub proof fn scan_begins(database: Database, windows: [Window], branch: Branch) {
+  claim if are_valid(database, windows) and branch.projection.is_empty() {
+    continues_until(database, windows, branch, start_of(database, windows, 0))
+  }
+}
+
+// A scan can pass over any stretch that has no match.
+pub proof fn scan_skips(
+  database: Database,
+  windows: [Window],
+  branch: Branch,
+  from: Place,
+  to: Place,
+) {
+  require continues_until(database, windows, branch, from),
+    not from.is_after(to.sequence, to.position)
+  require every sequence: Size, position: Size {
+    if is_match(database, windows, branch.event, sequence, position)
+        and to.is_after(sequence, position) {
+      from.is_after(sequence, position)
+    }
+  }
+
+  claim continues_until(database, windows, branch, to)
+}
+
+pub proof fn scan_leaves_window(database: Database, windows: [Window], branch: Branch, at: Int) {
+  require are_valid(database, windows), 0 <= at < windows.size
+
+  spec end = Place { sequence: windows[at].sequence, position: windows[at].end }
+
+  require continues_until(database, windows, branch, end)
+
+  claim continues_until(database, windows, branch, start_of(database, windows, at + 1))
+
+  scan_skips(database, windows, branch, end, start_of(database, windows, at + 1))
+}
+
+pub proof fn counts_its_sequences(windows: [Window], limit: Int) {
+  require limit >= 0, every window in windows { window.sequence < limit }
+  claim sequence_count(windows)
+    == range_list(0, limit).count(sequence => any window in windows { window.sequence == sequence })
+
+  if windows.last() is some(last) {
+    earlier = windows[..windows.size - 1]
+    counts_its_sequences(earlier, limit)
+    count_differs_at(
+      range_list(0, limit),
+      last.sequence,
+      sequence => any window in windows { window.sequence == sequence },
+      sequence => any window in earlier { window.sequence == sequence },
+    )
+  }
+}
+
+// This is why PrefixSpan works: going on from a pattern's projection gives the longer pattern's.
+pub proof fn branch_is_projection(
+  database: Database,
+  pattern: [Event],
+  projection: Projection,
+  branch: Branch,
+) {
+  require is_projection_of(database, pattern, projection),
+    continues(database, projection.windows, branch)
+
+  spec longer = pattern + [branch.event]
+  claim is_projection_of(database, longer, branch.projection)
+
+  prove longer[..longer.size - 1] == pattern
+  prove every sequence: Size, position: Size {
+    is_match(database, projection.windows, branch.event, sequence, position)
+      == ends_at(database, longer, sequence, position)
+  }
+
+  prove every sequence: Size {
+    branch.projection.has_sequence(sequence) == contains(database, sequence, longer)
+  }
+
+  counts_its_sequences(branch.projection.windows, database.sequences.size)
+  prove branch.projection.count == support(database, longer)
+}

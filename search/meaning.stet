@@ -1,0 +1,122 @@
+// What it means for a sequence to contain a pattern, and for a projection to be right. The search's
+// claims are written in these terms. None of this is compiled.
+import ./database { Branch, Database, Event }
+import ./projection { Projection, Window, are_in_order }
+
+// The number of sequences that contain a pattern.
+pub spec fn support(database: Database, pattern: [Event]) -> Int {
+  range_list(0, database.sequences.size).count(sequence => contains(database, sequence, pattern))
+}
+
+pub spec fn contains(database: Database, sequence: Int, pattern: [Event]) -> Bool {
+  any position: Size { ends_at(database, pattern, sequence, position) }
+}
+
+// Whether any valid match of the pattern has its last event at this position.
+pub spec fn ends_at(database: Database, pattern: [Event], sequence: Int, position: Int) -> Bool {
+  decreases pattern.size
+
+  last = pattern.last() else return false
+  if not has_event(database, sequence, position, last) { return false }
+  pattern.size == 1 or any earlier: Size {
+    can_follow(database, sequence, earlier, position)
+      and ends_at(database, pattern[..pattern.size - 1], sequence, earlier)
+  }
+}
+
+// Whether a match may go from one position of a sequence to the next.
+pub spec fn can_follow(database: Database, sequence: Int, position: Int, next: Int) -> Bool {
+  skipped = next - position - 1
+  if database.max_gap is some(gap) and skipped > gap { return false }
+  skipped >= 0 and has_position(database, sequence, next)
+}
+
+pub spec fn has_position(database: Database, sequence: Int, position: Int) -> Bool {
+  0 <= sequence < database.sequences.size and 0 <= position < database.sequences[sequence].size
+}
+
+pub spec fn has_event(database: Database, sequence: Int, position: Int, event: Int) -> Bool {
+  has_position(database, sequence, position) and database.sequences[sequence][position] == event
+}
+
+// Whether a projection has the pattern's count, and just the positions where the pattern can go on.
+pub spec fn is_projection_of(database: Database, pattern: [Event], projection: Projection) -> Bool {
+  opaque
+  are_valid(database, projection.windows)
+    and (pattern.size == 0 or projection.count == support(database, pattern))
+    and every sequence: Size, next: Size {
+      projection.covers(sequence, next) == can_go_on_at(database, pattern, sequence, next)
+    }
+}
+
+pub spec fn can_go_on_at(database: Database, pattern: [Event], sequence: Int, next: Int) -> Bool {
+  if pattern.size == 0 { return has_position(database, sequence, next) }
+  any position: Size {
+    ends_at(database, pattern, sequence, position)
+      and can_follow(database, sequence, position, next)
+  }
+}
+
+// Whether windows are in order, and inside the database's sequences.
+pub spec fn are_valid(database: Database, windows: [Window]) -> Bool {
+  are_in_order(windows) and every window in windows {
+    window.sequence < database.sequences.size
+      and window.end <= database.sequences[window.sequence].size
+  }
+}
+
+// Whether a branch is made of every match of its event inside the windows, and nothing else.
+pub spec fn continues(database: Database, windows: [Window], branch: Branch) -> Bool {
+  continues_until(database, windows, branch, Place {
+    sequence: database.sequences.size,
+    position: 0,
+  })
+}
+
+pub spec data Place { sequence: Int, position: Int }
+
+pub spec fn Place.is_after(self, sequence: Int, position: Int) -> Bool {
+  sequence < @sequence or (sequence == @sequence and position < @position)
+}
+
+// The same as `continues`, for a scan that has only got as far as `stop`.
+pub spec fn continues_until(
+  database: Database,
+  windows: [Window],
+  branch: Branch,
+  stop: Place,
+) -> Bool {
+  opaque
+  projection = branch.projection
+  has_right_sequences = every sequence: Size {
+    projection.has_sequence(sequence) == any position: Size {
+      is_match(database, windows, branch.event, sequence, position)
+        and stop.is_after(sequence, position)
+    }
+  }
+
+  has_right_positions = every sequence: Size, next: Size {
+    projection.covers(sequence, next) == any position: Size {
+      is_match(database, windows, branch.event, sequence, position)
+        and stop.is_after(sequence, position)
+        and can_follow(database, sequence, position, next)
+    }
+  }
+
+  projection.is_valid()
+    and are_valid(database, projection.windows)
+    and has_right_sequences
+    and has_right_positions
+    and every window in projection.windows { stop.is_after(window.sequence, window.start - 1) }
+}
+
+pub spec fn is_match(
+  database: Database,
+  windows: [Window],
+  event: Int,
+  sequence: Int,
+  position: Int,
+) -> Bool {
+  has_event(database, sequence, position, event)
+    and any window in windows { window.covers(sequence, position) }
+}
