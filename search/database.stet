@@ -28,16 +28,7 @@ pub fn Database.whole(self) -> Projection {
   claim is_projection_of(self, [], result)
 
   var whole = Projection.new()
-  for sequence, events in @sequences {
-    invariant whole.is_valid() and are_valid(self, whole.windows)
-    invariant every earlier: Size { whole.has_sequence(earlier) == (earlier < sequence) }
-    invariant every earlier: Size, position: Size {
-      whole.covers(earlier, position)
-        == (earlier < sequence and position < @sequences[earlier].size)
-    }
-
-    whole.add(Window { sequence, start: 0, end: events.size })
-  }
+  for sequence, events in @sequences { whole.add(Window { sequence, start: 0, end: events.size }) }
 
   whole
 }
@@ -92,7 +83,6 @@ pub fn Database.branches(
   tallies.assign_branches(frequent)
 
   var branches = frequent.map(event => Branch { event, projection: Projection.new() })
-  prove if (old tallies).is_blank() { tallies.points_to(branches) }
   if not branches.is_empty() { @project(windows, tallies, edit branches) }
   tallies.erase(seen)
   branches
@@ -110,19 +100,7 @@ fn Tallies.assign_branches(edit self, events: [Event]) {
     }
   }
 
-  for branch, event in events {
-    invariant every other, tally in @by_event {
-      events[..branch].has(other) or tally == (old @by_event)[other]
-    }
-
-    invariant if is_ready {
-      every i in 0..branch {
-        events[i] < @by_event.size and @by_event[events[i]].branch is some(b) and b == i
-      }
-    }
-
-    @by_event[event].branch = branch
-  }
+  for branch, event in events { @by_event[event].branch = branch }
 }
 
 fn Tallies.erase(edit self, events: [Event]) {
@@ -143,8 +121,6 @@ fn Database.count_events(self, windows: [Window], edit tallies: Tallies) -> List
     invariant if (old tallies).is_blank() { tallies.has_counted(seen) }
 
     for event in @sequences[window.sequence][window.start..window.end] {
-      invariant if (old tallies).is_blank() { tallies.has_counted(seen) }
-
       edit tally = tallies.by_event[event]
       if tally.count == 0 { seen.push(event) }
       tally.count += Int(tally.last_sequence != window.sequence)
@@ -166,14 +142,7 @@ fn Database.project(self, windows: [Window], tallies: Tallies, edit branches: [B
     every branch in branches { continues(self, windows, branch) }
   }
 
-  prove if is_ready {
-    every branch in branches {
-      continues_until(self, windows, branch, lemmas.start_of(self, windows, 0))
-    }
-  }
-
   for at, window in windows {
-    invariant if is_ready { tallies.points_to(branches) }
     invariant if is_ready {
       every branch in branches {
         continues_until(self, windows, branch, lemmas.start_of(self, windows, at))
@@ -182,7 +151,6 @@ fn Database.project(self, windows: [Window], tallies: Tallies, edit branches: [B
 
     events = @sequences[window.sequence]
     for position in window.start..window.end {
-      invariant if is_ready { tallies.points_to(branches) }
       invariant if is_ready {
         every branch in branches {
           continues_until(self, windows, branch, Place { sequence: window.sequence, position })
@@ -201,14 +169,6 @@ fn Database.project(self, windows: [Window], tallies: Tallies, edit branches: [B
 
       branch = tallies.by_event[events[position]].branch else continue
       @add_match(proof_only(windows), window.sequence, position, edit branches[branch])
-    }
-
-    prove every branch in branches {
-      if is_ready {
-        continues_until(self, windows, branch, lemmas.start_of(self, windows, at + 1))
-      }
-    } by {
-      lemmas.scan_leaves_window(self, windows, branch, at)
     }
   }
 }

@@ -1,8 +1,7 @@
 // The steps of the proof that every count is exact.
 import ./database { Branch, Database, Event }
 import ./meaning {
-  Place, are_valid, can_follow, contains, continues, continues_until, ends_at, is_match,
-  is_projection_of, support,
+  Place, contains, continues, continues_until, ends_at, is_match, is_projection_of, support,
 }
 import ./projection { Projection, Window, sequence_count }
 
@@ -10,12 +9,6 @@ import ./projection { Projection, Window, sequence_count }
 pub spec fn start_of(database: Database, windows: [Window], at: Int) -> Place {
   window = windows.get(at) else return Place { sequence: database.sequences.size, position: 0 }
   Place { sequence: window.sequence, position: window.start }
-}
-
-pub proof fn scan_begins(database: Database, windows: [Window], branch: Branch) {
-  claim if are_valid(database, windows) and branch.projection.is_empty() {
-    continues_until(database, windows, branch, start_of(database, windows, 0))
-  }
 }
 
 // A scan can pass over any stretch that has no match.
@@ -38,19 +31,8 @@ pub proof fn scan_skips(
   claim continues_until(database, windows, branch, to)
 }
 
-pub proof fn scan_leaves_window(database: Database, windows: [Window], branch: Branch, at: Int) {
-  require are_valid(database, windows), 0 <= at < windows.size
-
-  spec end = Place { sequence: windows[at].sequence, position: windows[at].end }
-
-  require continues_until(database, windows, branch, end)
-
-  claim continues_until(database, windows, branch, start_of(database, windows, at + 1))
-
-  scan_skips(database, windows, branch, end, start_of(database, windows, at + 1))
-}
-
-pub proof fn counts_its_sequences(windows: [Window], limit: Int) {
+// Counting along the windows gives the same answer as asking about each sequence in turn.
+proof fn counts_its_sequences(windows: [Window], limit: Int) {
   require limit >= 0, every window in windows { window.sequence < limit }
   claim sequence_count(windows)
     == range_list(0, limit).count(sequence => any window in windows { window.sequence == sequence })

@@ -50,18 +50,8 @@ pub fn Walk.advance(edit self) -> Size? {
   while @pending.pop() is some(Pending { prefix_length, branch }) {
     invariant if (old self).is_valid() { @is_valid() }
 
-    spec before = @pattern
     @pattern.truncate(prefix_length)
     @pattern.push(branch.event)
-    prove if (old self).is_valid() { is_projection_of(@database, @pattern, branch.projection) }
-    prove every waiting in @pending {
-      if (old self).is_valid() {
-        waiting.prefix_length <= prefix_length
-          and @pattern[..waiting.prefix_length] == before[..waiting.prefix_length]
-      }
-    }
-
-    prove if (old self).is_valid() { @is_valid() }
     extensions = @extensions(branch.projection)
     is_wanted = @qualifies(branch.projection, extensions)
     @schedule(branch.projection, extensions)
@@ -121,10 +111,6 @@ fn Walk.schedule(edit self, projection: Projection, take extensions: List<Branch
   }
 
   while extensions.pop() is some(branch) {
-    invariant if is_ready {
-      @is_valid() and every left in extensions { @is_extension(@pattern.size, left) }
-    }
-
     @pending.push(Pending { prefix_length: @pattern.size, branch })
   }
 }
