@@ -17,3 +17,9 @@
 5. The closed filter drops a pattern exactly when a longer one within the same limits contains it
    and has the same count.
 6. If I stop early, I don't pay for the patterns that I didn't ask for.
+
+## Other rules
+- The empty pattern is never returned.
+- Empty sequences are accepted, and contain no pattern.
+- A `min_length` above `max_length` isn't an error, and gives no patterns.
+- A gap limit doesn't apply before a pattern's first event or after its last.
