@@ -2,6 +2,7 @@
 // choose positions in every sequence.
 import random
 import seqminer { Options, Pattern, mine, mine_with }
+import ./plain_miner { mine_plainly }
 
 // Returns every nonempty choice of positions below `size`, each in rising order.
 fn choices(size: Int) -> List<List<Int>> {
@@ -68,6 +69,9 @@ fn expect_agreement(sequences: [List<Int>], options: Options) {
 
   expect mine(sequences, options).list() == expected
   expect mine_with(sequences, options, (a, b) => a == b).list() == expected
+
+  // The model that judges the larger inputs is itself judged here.
+  expect mine_plainly(sequences, options) == expected
 }
 
 // Returns every sequence of 0s and 1s that has at most `max_size` events.

@@ -1,0 +1,39 @@
+// Inputs between brute force's and test/large.stet's, with enough sequences to need each of the
+// closure check's samples, and patterns long enough to have several detours.
+import random
+import seqminer { mine, mine_with }
+
+// Most sequences hold one of a few routes, some with a step missing, among other events. So counts
+// often tie, or miss a tie by one sequence.
+fn noisy_routes(edit rng: random.Rng, count: Int) -> List<List<Int>> {
+  event_count = 8 + rng.below(40)
+  routes = List.filled_by(
+    1 + rng.below(3),
+    _ => List.filled_by(2 + rng.below(6), _ => rng.below(event_count)),
+  )
+  noise = 1 + rng.below(4)
+  List.filled_by(count, _ => {
+    var events = routes[rng.below(routes.size)].filter(_ => rng.below(2 * count) > 0)
+    for _ in 0..rng.below(3 * noise) {
+      events.insert(rng.below(events.size + 1), rng.below(event_count))
+    }
+
+    events
+  })
+}
+
+test "up to 150 noisy routes agree with the plain miner" (seed: u64) {
+  var rng = random.new(seed)
+  sequences = noisy_routes(edit rng, 8 + rng.below(143))
+  options = Options {
+    min_support: 2 + sequences.size / (3 + rng.below(8)),
+    min_length: if rng.below(2) == 0 { 1 } else { 1 + rng.below(5) },
+    max_length: if rng.below(2) == 0 { none } else { 1 + rng.below(18) },
+    max_gap: if rng.below(2) == 0 { none } else { rng.below(6) },
+    closed_only: rng.below(4) > 0,
+  }
+
+  expected = mine_plainly(sequences, options)
+  expect mine(sequences, options).list() == expected
+  expect mine_with(sequences, options, (a, b) => a == b).list() == expected
+}
