@@ -1,6 +1,8 @@
-// Runs the miner at sizes that brute force can't reach, and recounts a sample of what it finds.
+// Runs the miner at sizes that brute force can't reach. It compares all that it finds with the
+// plain miner's answer, and recounts a sample.
 import random
 import seqminer { Options, Pattern, mine }
+import /tests/plain_miner { mine_plainly }
 
 // Whether the pattern matches with its first event somewhere in start..end.
 // allow(deep-input): it goes one level deeper for each event of a pattern, and these have at most 39.
@@ -24,8 +26,9 @@ fn expect_true(holds: Bool, what: Str) {
   if not holds { fail Wrong { what } }
 }
 
-fn mine_and_recount(sequences: [List<Int>], options: Options) {
+fn mine_and_recount(sequences: [List<Int>], options: Options) -> List<Pattern<Int>> {
   found = mine(sequences, options).list()
+  expect_true(found == mine_plainly(sequences, options), "the patterns for {options}")
   expect_true(found.size >= 100, "too few patterns for {options}")
   expect_true(
     Set.of(found.map(pattern => pattern.events)).size == found.size,
@@ -38,17 +41,45 @@ fn mine_and_recount(sequences: [List<Int>], options: Options) {
     )
     expect_true(count == pattern.count, "the count of {pattern.events} for {options}")
   }
+
+  found
 }
 
-fn many_sequences() {
+fn random_sequences() -> List<List<Int>> {
   var rng = random.new(1)
-  sequences = List.filled_by(
+  List.filled_by(
     100_000,
     _ => List.filled_by(1 + rng.below(39), _ => rng.below(1 + rng.below(200))),
   )
+}
+
+fn many_sequences() {
+  sequences = random_sequences()
   for closed_only in [false, true] {
-    mine_and_recount(sequences, Options { min_support: 3000, closed_only })
-    mine_and_recount(sequences, Options { min_support: 1500, max_gap: 2, closed_only })
+    _ = mine_and_recount(sequences, Options { min_support: 3000, closed_only })
+    _ = mine_and_recount(sequences, Options { min_support: 1500, max_gap: 2, closed_only })
+  }
+}
+
+// In random sequences every frequent pattern is closed. So this puts a route in one sequence of
+// every ten, and leaves a step out of just the last of those.
+fn many_sequences_with_a_route() {
+  var sequences = random_sequences()
+  for i in 0..sequences.size by 10 {
+    route: List<Int> = if i < 99_990 { [-1, -2, -3, -4] } else { [-1, -3, -4] }
+    middle = sequences[i].size / 2
+    sequences[i] = sequences[i][..middle] + route + sequences[i][middle..]
+  }
+
+  for max_gap in [none, some(1)] {
+    found = mine_and_recount(sequences, Options { min_support: 4000, max_gap, closed_only: true })
+    expect_true(
+      found.filter(pattern => pattern.events.all(event => event < 0)) == [
+        Pattern { events: [-1, -2, -3, -4], count: 9999 },
+        Pattern { events: [-1, -3, -4], count: 10_000 },
+      ],
+      "the closed parts of the route",
+    )
   }
 }
 
@@ -60,5 +91,6 @@ fn one_long_pattern() {
 
 fn main() {
   many_sequences()
+  many_sequences_with_a_route()
   one_long_pattern()
 }
