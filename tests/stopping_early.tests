@@ -1,0 +1,75 @@
+// Each input has far too many patterns to list, so a miner that searched ahead would run into the
+// test's limit on steps.
+import seqminer { Miner, Options, Pattern, mine, mine_with }
+
+fn first_patterns(take miner: Miner<Int>, count: Size) -> List<Pattern<Int>> {
+  List.filled_by(count, _ => miner.next() else panic("the miner ran out of patterns"))
+}
+
+fn numbers_below(limit: Size) -> List<Int> { List.filled_by(limit, i => i) }
+
+test "the first patterns come at once under any limits, even if only closed ones are wanted" {
+  options = Options {
+    min_support: each(1, 10),
+    min_length: each(1, 30),
+    max_length: each(none, some(40)),
+    max_gap: each(none, some(1), some(5)),
+    closed_only: each(false, true),
+  }
+
+  // One sequence has all of 80 events, and each of the others lacks a different one. So each event
+  // that's added to a pattern lowers its count, and every pattern is closed.
+  all = numbers_below(80)
+  sequences = [all] + all.map(missing => all.filter(event => event != missing))
+  expected = List.filled_by(3, i => {
+    events = numbers_below(options.min_length + i)
+    Pattern { events, count: sequences.size - events.size }
+  })
+
+  expect first_patterns(mine(sequences, options), 3) == expected
+  expect first_patterns(mine_with(sequences, options, (a, b) => a == b), 3) == expected
+}
+
+test "the first of a billion runs of adjacent events come at once" {
+  events = numbers_below(50_000)
+  options = Options {
+    min_support: 2,
+    min_length: each(1, 30),
+    max_length: each(none, some(25_000)),
+    max_gap: 0,
+  }
+
+  expect first_patterns(mine([events, events], options), 2)
+    == [0, 1].map(i => Pattern { events: numbers_below(options.min_length + i), count: 2 })
+}
+
+test "the first closed pattern comes at once when the length limit is what closes it" {
+  events = numbers_below(200)
+  options = Options {
+    min_support: 2,
+    max_length: 30,
+    max_gap: each(none, some(0), some(3)),
+    closed_only: true,
+  }
+
+  expect first_patterns(mine([events, events], options), 1)
+    == [Pattern { events: numbers_below(30), count: 2 }]
+}
+
+test "a miner goes on from where it stopped, and a copy of it does so separately" {
+  sequences: List<List<Int>> = [[0, 1, 2, 0, 3], [1, 0, 2, 3], [0, 2, 1, 3, 3]]
+  options = Options {
+    min_support: each(1, 2),
+    max_gap: each(none, some(1)),
+    closed_only: each(false, true),
+  }
+
+  all = mine(sequences, options).list()
+  var miner = mine(sequences, options)
+  for i, pattern in all {
+    expect (copy miner).list() == all[i..]
+    expect miner.next() == pattern
+  }
+
+  expect all.size > 3 and miner.next() is none
+}
