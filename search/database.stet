@@ -194,14 +194,13 @@ fn Database.add_match(
 pub fn Database.leads_to(self, from: Projection, branch: Branch) -> Bool {
   if from.count < branch.projection.count { return false }
 
+  // Each wanted window starts just after a match, which `from` has to reach. The answer is usually
+  // no, and this shows it without reading any events.
   wanted = branch.projection.windows
+  if not wanted.all(window => from.reaches(window.sequence, window.start - 1)) { return false }
+
   var reached = Projection.new()
   for window in from.windows {
-    // The answer is usually no, and the first few sequences usually show it.
-    if wanted.get(reached.windows.size) is some(next) and next.sequence < window.sequence {
-      return false
-    }
-
     events = @sequences[window.sequence]
     for position in window.start..window.end {
       if events[position] != branch.event { continue }

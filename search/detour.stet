@@ -38,7 +38,8 @@ fn has_detour(
   first = branch.projection.windows[0]
   position = first.start - 1
   around = projection.window_around(first.sequence, position)
-  for event in reverse database.sequences[first.sequence][around.start..position] {
+  start = max(around.start, position - 1 - (database.max_gap else position))
+  for event in reverse database.sequences[first.sequence][start..position] {
     detour = branch_for(branches, event) else continue
     if database.leads_to(detour.projection, branch) { return true }
   }

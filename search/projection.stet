@@ -42,9 +42,18 @@ pub fn Projection.add(edit self, window: Window) {
 
 // Returns the window that holds a position. There has to be one.
 pub fn Projection.window_around(self, sequence: Size, position: Int) -> Window {
-  @windows[
-    @windows.partition_point(window => (window.sequence, window.end) <= (sequence, position))
-  ]
+  @windows[@windows_before(sequence, position)]
+}
+
+// Whether any window holds a position.
+pub fn Projection.reaches(self, sequence: Size, position: Int) -> Bool {
+  window = @windows.get(@windows_before(sequence, position)) else return false
+  window.sequence == sequence and window.start <= position
+}
+
+// Counts the windows that end before a position.
+fn Projection.windows_before(self, sequence: Size, position: Int) -> Size {
+  @windows.partition_point(window => (window.sequence, window.end) <= (sequence, position))
 }
 
 // The terms that claims use for windows and projections.

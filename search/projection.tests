@@ -24,3 +24,10 @@ test "each position is found in its own window" {
   expect projection.window_around(0, each(4, 5)) == projection.windows[1]
   expect projection.window_around(2, 0) == projection.windows[2]
 }
+
+test "a projection reaches just the positions inside its windows" {
+  projection = projection_of([(0, 1, 3), (0, 4, 6), (1, 2, 2), (3, 0, 2)])
+  (sequence, position) = (each(0..5), each(0..7))
+  expect projection.reaches(sequence, position)
+    == [(0, 1), (0, 2), (0, 4), (0, 5), (3, 0), (3, 1)].has((sequence, position))
+}

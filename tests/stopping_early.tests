@@ -73,3 +73,12 @@ test "a miner goes on from where it stopped, and a copy of it does so separately
 
   expect all.size > 3 and miner.next() is none
 }
+
+// No event has a detour here, and `mine` once took time in the cube of the size to find that out.
+test "the first closed pattern doesn't wait long for other events' detours" {
+  (max_gap, size) = each((none, 3000), (some(1), 100_000))
+  events = numbers_below(size)
+  options = Options { min_support: 2, max_gap, closed_only: true }
+  expect first_patterns(mine([events, events.reversed()], options), 1)
+    == [Pattern { events: [0], count: 2 }]
+}
