@@ -81,6 +81,7 @@ pub Miner<T: Owned + Copy> is Iterator {
         and found.count == support(@walk.database, @walk.pattern)
     }
 
+    claim if result is some(found) { found.count >= @walk.options.min_support }
     claim if result is some(found) {
       found.events.size >= @walk.options.min_length
         and if @walk.options.max_length is some(limit) { found.events.size <= limit } else { true }

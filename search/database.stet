@@ -1,7 +1,8 @@
 // The sequences that are mined, and the step that grows a pattern by one event.
 import ./lemmas
 import ./meaning {
-  Place, are_valid, can_follow, continues, continues_until, is_match, is_projection_of,
+  Place, are_valid, can_follow, continues, continues_until, event_support, is_counted_until,
+  is_match, is_projection_of,
 }
 import ./options { Gap }
 import ./projection { Projection, Window }
@@ -74,17 +75,32 @@ pub fn Database.branches(
 ) -> List<Branch> {
   claim if (old tallies).is_blank() { tallies.is_blank() }
   claim if (old tallies).is_blank() and are_valid(self, windows) {
-    every branch in result { continues(self, windows, branch) }
+    every branch in result {
+      continues(self, windows, branch) and branch.projection.count >= min_count
+    }
   }
 
   seen = @count_events(windows, edit tallies)
   var frequent = seen.filter(event => tallies.by_event[event].count >= min_count)
   frequent.sort()
+  spec is_ready = (old tallies).is_blank() and are_valid(self, windows)
+  prove if is_ready {
+    every event in frequent { event_support(self, windows, event) >= min_count }
+  }
+
   tallies.assign_branches(frequent)
 
   var branches = frequent.map(event => Branch { event, projection: Projection.new() })
   if not branches.is_empty() { @project(windows, tallies, edit branches) }
   tallies.erase(seen)
+  prove every branch in branches {
+    if is_ready {
+      branch.projection.count == event_support(self, windows, branch.event)
+    }
+  } by {
+    lemmas.branch_has_event_support(self, windows, branch)
+  }
+
   branches
 }
 
@@ -114,18 +130,69 @@ fn Tallies.erase(edit self, events: [Event]) {
 
 // Counts the sequences in whose windows each event is, and returns the events that it saw.
 fn Database.count_events(self, windows: [Window], edit tallies: Tallies) -> List<Event> {
+  spec is_ready = (old tallies).is_blank() and are_valid(self, windows)
   claim if (old tallies).is_blank() { tallies.has_counted(result) }
+  claim if is_ready {
+    every event, tally in tallies.by_event { tally.count == event_support(self, windows, event) }
+  }
+
+  prove every event, tally in tallies.by_event {
+    if is_ready {
+      tally.is_right(self, windows, event, lemmas.start_of(self, windows, 0))
+    }
+  } by {
+    lemmas.count_starts(self, windows, event)
+  }
 
   var seen = List<Event>()
-  for window in windows {
+  for at, window in windows {
     invariant if (old tallies).is_blank() { tallies.has_counted(seen) }
+    invariant if is_ready {
+      tallies.are_right(self, windows, lemmas.start_of(self, windows, at))
+    }
 
-    for event in @sequences[window.sequence][window.start..window.end] {
+    for offset, event in @sequences[window.sequence][window.start..window.end] {
+      invariant if is_ready {
+        tallies.are_right(self, windows, Place {
+          sequence: window.sequence,
+          position: window.start + offset,
+        })
+      }
+
+      spec position = window.start + offset
+      spec here = Place { sequence: window.sequence, position }
+      spec next = Place { sequence: window.sequence, position: position + 1 }
+      prove every other, tally in tallies.by_event {
+        if is_ready and other != event { tally.is_right(self, windows, other, next) }
+      } by {
+        lemmas.count_skips(self, windows, other, tally.count, tally.last_sequence, here, next)
+      }
+
       edit tally = tallies.by_event[event]
+      proof if is_ready {
+        lemmas.count_takes_match(
+          self, windows, event, tally.count, tally.last_sequence, window.sequence, position,
+        )
+      }
+
       if tally.count == 0 { seen.push(event) }
       tally.count += Int(tally.last_sequence != window.sequence)
       tally.last_sequence = window.sequence
     }
+
+    spec end = Place { sequence: window.sequence, position: window.end }
+    spec next = lemmas.start_of(self, windows, at + 1)
+    prove every event, tally in tallies.by_event {
+      if is_ready { tally.is_right(self, windows, event, next) }
+    } by {
+      lemmas.count_skips(self, windows, event, tally.count, tally.last_sequence, end, next)
+    }
+  }
+
+  prove every event, tally in tallies.by_event {
+    if is_ready { tally.count == event_support(self, windows, event) }
+  } by {
+    lemmas.count_ends(self, windows, event, tally.count, tally.last_sequence)
   }
 
   seen
@@ -138,6 +205,7 @@ fn Database.project(self, windows: [Window], tallies: Tallies, edit branches: [B
     and tallies.points_to(old branches)
     and every branch in old branches { branch.projection.is_empty() }
 
+  claim every i, branch in branches { branch.event == (old branches)[i].event }
   claim if is_ready {
     every branch in branches { continues(self, windows, branch) }
   }
@@ -249,4 +317,19 @@ spec fn Tallies.has_counted(self, seen: [Event]) -> Bool {
         and (tally.count > 0) == seen.has(event)
         and (tally.count > 0) == (tally.last_sequence is not none)
     }
+}
+
+// Whether each tally is right for a scan that has got as far as `stop`.
+spec fn Tallies.are_right(self, database: Database, windows: [Window], stop: Place) -> Bool {
+  every event, tally in @by_event { tally.is_right(database, windows, event, stop) }
+}
+
+spec fn Tally.is_right(
+  self,
+  database: Database,
+  windows: [Window],
+  event: Int,
+  stop: Place,
+) -> Bool {
+  is_counted_until(database, windows, event, @count, @last_sequence, stop)
 }

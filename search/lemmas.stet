@@ -1,7 +1,8 @@
 // The steps of the proof that every count is exact.
 import ./database { Branch, Database, Event }
 import ./meaning {
-  Place, contains, continues, continues_until, ends_at, is_match, is_projection_of, support,
+  Place, are_valid, event_support, is_counted_until, is_found_before, contains, continues,
+  continues_until, ends_at, is_match, is_projection_of, support,
 }
 import ./projection { Projection, Window, sequence_count }
 
@@ -29,6 +30,117 @@ pub proof fn scan_skips(
   }
 
   claim continues_until(database, windows, branch, to)
+}
+
+pub proof fn count_starts(database: Database, windows: [Window], event: Int) {
+  require are_valid(database, windows)
+  claim is_counted_until(database, windows, event, 0, none, start_of(database, windows, 0))
+
+  spec start = start_of(database, windows, 0)
+  prove every sequence: Size {
+    not is_found_before(database, windows, event, sequence, start)
+  }
+}
+
+// So can a count.
+pub proof fn count_skips(
+  database: Database,
+  windows: [Window],
+  event: Int,
+  count: Int,
+  last: Size?,
+  from: Place,
+  to: Place,
+) {
+  require is_counted_until(database, windows, event, count, last, from),
+    not from.is_after(to.sequence, to.position)
+  require every sequence: Size, position: Size {
+    if is_match(database, windows, event, sequence, position) and to.is_after(sequence, position) {
+      from.is_after(sequence, position)
+    }
+  }
+
+  claim is_counted_until(database, windows, event, count, last, to)
+
+  prove every sequence: Size {
+    is_found_before(database, windows, event, sequence, from)
+      == is_found_before(database, windows, event, sequence, to)
+  }
+
+  count_same(
+    range_list(0, database.sequences.size),
+    sequence => is_found_before(database, windows, event, sequence, from),
+    sequence => is_found_before(database, windows, event, sequence, to),
+  )
+}
+
+// A match adds to the count only if it's the first in its sequence.
+pub proof fn count_takes_match(
+  database: Database,
+  windows: [Window],
+  event: Int,
+  count: Int,
+  last: Size?,
+  sequence: Size,
+  position: Size,
+) {
+  spec here = Place { sequence, position }
+  spec next = Place { sequence, position: position + 1 }
+
+  require is_counted_until(database, windows, event, count, last, here),
+    is_match(database, windows, event, sequence, position)
+
+  claim is_counted_until(database, windows, event, count + Int(last != sequence), sequence, next)
+
+  prove is_found_before(database, windows, event, sequence, next)
+  prove is_found_before(database, windows, event, sequence, here) == (last == sequence)
+  prove every other: Size {
+    other == sequence
+      or is_found_before(database, windows, event, other, here)
+        == is_found_before(database, windows, event, other, next)
+  }
+
+  count_differs_at(
+    range_list(0, database.sequences.size),
+    sequence,
+    other => is_found_before(database, windows, event, other, here),
+    other => is_found_before(database, windows, event, other, next),
+  )
+}
+
+pub proof fn count_ends(
+  database: Database,
+  windows: [Window],
+  event: Int,
+  count: Int,
+  last: Size?,
+) {
+  spec end = start_of(database, windows, windows.size)
+
+  require is_counted_until(database, windows, event, count, last, end)
+
+  claim count == event_support(database, windows, event)
+
+  count_same(
+    range_list(0, database.sequences.size),
+    sequence => is_found_before(database, windows, event, sequence, end),
+    sequence => any position: Size { is_match(database, windows, event, sequence, position) },
+  )
+}
+
+// The count that decides whether to build a branch is the count that the branch ends up with.
+pub proof fn branch_has_event_support(database: Database, windows: [Window], branch: Branch) {
+  require continues(database, windows, branch)
+  claim branch.projection.count == event_support(database, windows, branch.event)
+
+  counts_its_sequences(branch.projection.windows, database.sequences.size)
+  count_same(
+    range_list(0, database.sequences.size),
+    sequence => any window in branch.projection.windows { window.sequence == sequence },
+    sequence => any position: Size {
+      is_match(database, windows, branch.event, sequence, position)
+    },
+  )
 }
 
 // Counting along the windows gives the same answer as asking about each sequence in turn.

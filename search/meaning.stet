@@ -120,3 +120,47 @@ pub spec fn is_match(
   has_event(database, sequence, position, event)
     and any window in windows { window.covers(sequence, position) }
 }
+
+// The number of sequences that have an event inside the windows.
+pub spec fn event_support(database: Database, windows: [Window], event: Int) -> Int {
+  range_list(0, database.sequences.size).count(sequence => any position: Size {
+    is_match(database, windows, event, sequence, position)
+  })
+}
+
+// Whether a scan that has got as far as `stop` has found an event in `count` sequences, the last of
+// which is `last`.
+pub spec fn is_counted_until(
+  database: Database,
+  windows: [Window],
+  event: Int,
+  count: Int,
+  last: Size?,
+  stop: Place,
+) -> Bool {
+  opaque
+  count == range_list(0, database.sequences.size)
+      .count(sequence => is_found_before(database, windows, event, sequence, stop))
+    and (if last is some(sequence) {
+      is_found_before(database, windows, event, sequence, stop)
+    } else {
+      true
+    })
+    and every sequence: Size {
+      if is_found_before(database, windows, event, sequence, stop) {
+        last is some(l) and sequence <= l
+      }
+    }
+}
+
+pub spec fn is_found_before(
+  database: Database,
+  windows: [Window],
+  event: Int,
+  sequence: Int,
+  stop: Place,
+) -> Bool {
+  any position: Size {
+    is_match(database, windows, event, sequence, position) and stop.is_after(sequence, position)
+  }
+}

@@ -43,6 +43,7 @@ pub fn Walk.advance(edit self) -> Size? {
   claim if (old self).is_valid() { @is_valid() }
   claim if (old self).is_valid() and result is some(count) {
     count == support(@database, @pattern)
+      and count >= @options.min_support
       and @options.min_length <= @pattern.size
       and if @options.max_length is some(limit) { @pattern.size <= limit } else { true }
   }
@@ -125,9 +126,10 @@ pub spec fn Walk.is_valid(self) -> Bool {
     }
 }
 
-// Whether a branch is right for a prefix of the current pattern, and within the length limit.
+// Whether a branch is right for a prefix of the current pattern, frequent and short enough.
 spec fn Walk.is_extension(self, prefix_length: Int, branch: Branch) -> Bool {
   if @options.max_length is some(limit) and prefix_length >= limit { return false }
   0 <= prefix_length <= @pattern.size
+    and branch.projection.count >= @options.min_support
     and is_projection_of(@database, @pattern[..prefix_length] + [branch.event], branch.projection)
 }
