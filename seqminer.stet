@@ -6,7 +6,7 @@
 pub module
 
 import ./search/database { Database, Event }
-import ./search/meaning { support }
+import ./search/meaning { comes_before, support }
 import ./search/options as search_options
 import ./search/walk { Walk }
 
@@ -86,6 +86,9 @@ pub Miner<T: Owned + Copy> is Iterator {
       found.events.size >= @walk.options.min_length
         and if @walk.options.max_length is some(limit) { found.events.size <= limit } else { true }
     }
+
+    // It comes after the last one, so none comes twice.
+    claim if result is not none { comes_before(old @walk.pattern, @walk.pattern) }
 
     count = try @walk.advance()
     Pattern { events: @walk.pattern.map(event => @alphabet[event]), count }

@@ -1,8 +1,8 @@
 // The sequences that are mined, and the step that grows a pattern by one event.
 import ./lemmas
 import ./meaning {
-  Place, are_valid, can_follow, continues, continues_until, event_support, is_counted_until,
-  is_match, is_projection_of,
+  Place, are_ascending, are_valid, can_follow, continues, continues_until, event_support,
+  is_counted_until, is_match, is_projection_of,
 }
 import ./options { Gap }
 import ./projection { Projection, Window }
@@ -73,7 +73,7 @@ pub fn Database.branches(
   min_count: Int,
   edit tallies: Tallies,
 ) -> List<Branch> {
-  claim if (old tallies).is_blank() { tallies.is_blank() }
+  claim if (old tallies).is_blank() { tallies.is_blank() and are_ascending(result) }
   claim if (old tallies).is_blank() and are_valid(self, windows) {
     every branch in result {
       continues(self, windows, branch) and branch.projection.count >= min_count

@@ -8,6 +8,7 @@
 //
 // Missing a detour only costs time, since the closure check has the last word on what's left.
 import ./database { Branch, Database, Event }
+import ./meaning { are_ascending }
 import ./projection { Projection }
 
 // Returns the branches that have no detour. `branches` are a pattern's, in order of their events,
@@ -18,10 +19,14 @@ pub fn without_detours(
   take branches: List<Branch>,
 ) -> List<Branch> {
   claim every branch in result { (old branches).has(branch) }
+  claim if are_ascending(old branches) { are_ascending(result) }
 
   is_kept = branches.map(branch => not has_detour(database, projection, branches, branch))
   var kept = List<Branch>()
   for i, branch in take branches {
+    invariant every earlier in kept { (old branches)[..i].has(earlier) }
+    invariant if are_ascending(old branches) { are_ascending(kept) }
+
     if is_kept[i] { kept.push(branch) }
   }
 

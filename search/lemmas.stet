@@ -1,8 +1,8 @@
 // The steps of the proof that every count is exact.
 import ./database { Branch, Database, Event }
 import ./meaning {
-  Place, are_valid, event_support, is_counted_until, is_found_before, contains, continues,
-  continues_until, ends_at, is_match, is_projection_of, support,
+  Place, are_valid, comes_before, parts_at, event_support, is_counted_until, is_found_before,
+  contains, continues, continues_until, ends_at, is_match, is_projection_of, support,
 }
 import ./projection { Projection, Window, sequence_count }
 
@@ -186,4 +186,17 @@ pub proof fn branch_is_projection(
 
   counts_its_sequences(branch.projection.windows, database.sequences.size)
   prove branch.projection.count == support(database, longer)
+}
+
+pub proof fn order_is_transitive(first: [Event], second: [Event], third: [Event]) {
+  require first == second or comes_before(first, second), comes_before(second, third)
+  claim comes_before(first, third)
+
+  prove every i in 0..second.size {
+    every j in 0..third.size {
+      if parts_at(first, second, i) and parts_at(second, third, j) {
+        parts_at(first, third, min(i, j))
+      }
+    }
+  }
 }

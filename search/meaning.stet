@@ -39,6 +39,19 @@ pub spec fn has_event(database: Database, sequence: Int, position: Int, event: I
   has_position(database, sequence, position) and database.sequences[sequence][position] == event
 }
 
+// Dictionary order. The two are the same up to some place, where the first ends or has the lower
+// event.
+pub spec fn comes_before(first: [Event], second: [Event]) -> Bool {
+  any at in 0..second.size { parts_at(first, second, at) }
+}
+
+pub spec fn parts_at(first: [Event], second: [Event], at: Int) -> Bool {
+  0 <= at <= first.size
+    and at < second.size
+    and (every i in 0..at { first[i] == second[i] })
+    and (at == first.size or first[at] < second[at])
+}
+
 // Whether a projection has the pattern's count, and just the positions where the pattern can go on.
 pub spec fn is_projection_of(database: Database, pattern: [Event], projection: Projection) -> Bool {
   opaque
@@ -162,5 +175,11 @@ pub spec fn is_found_before(
 ) -> Bool {
   any position: Size {
     is_match(database, windows, event, sequence, position) and stop.is_after(sequence, position)
+  }
+}
+
+pub spec fn are_ascending(branches: [Branch]) -> Bool {
+  every j in 0..branches.size {
+    every i in 0..j { branches[i].event < branches[j].event }
   }
 }

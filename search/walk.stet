@@ -4,7 +4,7 @@ import ./closure { ClosureCheck }
 import ./database { Branch, Database, Event, Tallies }
 import ./detour { without_detours }
 import ./lemmas
-import ./meaning { is_projection_of, support }
+import ./meaning { are_ascending, comes_before, is_projection_of, parts_at, support }
 import ./options { Options }
 import ./projection { Projection }
 
@@ -48,11 +48,22 @@ pub fn Walk.advance(edit self) -> Size? {
       and if @options.max_length is some(limit) { @pattern.size <= limit } else { true }
   }
 
-  while @pending.pop() is some(Pending { prefix_length, branch }) {
-    invariant if (old self).is_valid() { @is_valid() }
+  // The walk only goes forward, so no pattern comes twice.
+  claim if (old self).is_valid() and result is not none { comes_before(old @pattern, @pattern) }
 
+  while @pending.pop() is some(Pending { prefix_length, branch }) {
+    invariant if (old self).is_valid() {
+      @is_valid() and (@pattern == old @pattern or comes_before(old @pattern, @pattern))
+    }
+
+    spec previous = @pattern
     @pattern.truncate(prefix_length)
     @pattern.push(branch.event)
+    prove if (old self).is_valid() { comes_before(old @pattern, @pattern) } by {
+      prove parts_at(previous, @pattern, prefix_length)
+      lemmas.order_is_transitive(old @pattern, previous, @pattern)
+    }
+
     extensions = @extensions(branch.projection)
     is_wanted = @qualifies(branch.projection, extensions)
     @schedule(branch.projection, extensions)
@@ -76,7 +87,7 @@ fn Walk.qualifies(edit self, projection: Projection, extensions: [Branch]) -> Bo
 // It returns none of them if the pattern can never grow long enough.
 fn Walk.extensions(edit self, projection: Projection) -> List<Branch> {
   claim identical(self, Walk { ..old self, tallies: @tallies })
-  claim if (old @tallies).is_blank() { @tallies.is_blank() }
+  claim if (old @tallies).is_blank() { @tallies.is_blank() and are_ascending(result) }
   claim if (old @tallies).is_blank() and is_projection_of(@database, @pattern, projection) {
     every branch in result { @is_extension(@pattern.size, branch) }
   }
@@ -103,6 +114,8 @@ fn Walk.extensions(edit self, projection: Projection) -> List<Branch> {
 // Puts the current pattern's extensions on the stack, with the first one on top.
 fn Walk.schedule(edit self, projection: Projection, take extensions: List<Branch>) {
   spec is_ready = (old self).is_valid()
+    and (every waiting in old @pending { waiting.prefix_length < old @pattern.size })
+    and are_ascending(old extensions)
     and every branch in old extensions { (old self).is_extension(old @pattern.size, branch) }
   claim identical(self, Walk { ..old self, pending: @pending })
   claim if is_ready { @is_valid() }
@@ -112,18 +125,35 @@ fn Walk.schedule(edit self, projection: Projection, take extensions: List<Branch
   }
 
   while extensions.pop() is some(branch) {
+    invariant if is_ready {
+      @is_valid() and are_ascending(extensions) and every next in extensions {
+        @is_extension(@pattern.size, next) and every waiting in @pending {
+          waiting.prefix_length < @pattern.size or next.event < waiting.branch.event
+        }
+      }
+    }
+
     @pending.push(Pending { prefix_length: @pattern.size, branch })
   }
 }
 
-// Each pending branch is right for the pattern that it will make. The longer prefixes are on top,
-// so visiting one never changes the prefix of another.
+// Each pending branch is right for the pattern that it will make, which comes after the current one
+// and after those above it on the stack. So visiting one never changes the prefix of another.
 pub spec fn Walk.is_valid(self) -> Bool {
   @tallies.is_blank()
     and (every waiting in @pending { @is_extension(waiting.prefix_length, waiting.branch) })
+    and (every waiting in @pending {
+      waiting.prefix_length >= @pattern.size
+        or @pattern[waiting.prefix_length] < waiting.branch.event
+    })
     and every j in 0..@pending.size {
-      every i in 0..j { @pending[i].prefix_length <= @pending[j].prefix_length }
+      every i in 0..j { @pending[j].goes_before(@pending[i]) }
     }
+}
+
+spec fn Pending.goes_before(self, other: Pending) -> Bool {
+  @prefix_length > other.prefix_length
+    or (@prefix_length == other.prefix_length and @branch.event < other.branch.event)
 }
 
 // Whether a branch is right for a prefix of the current pattern, frequent and short enough.
