@@ -6,9 +6,9 @@
 pub module
 
 import ./search/database { Database, Event }
-import ./search/meaning { comes_before, support }
+import ./search/meaning { AnyPattern, comes_before, support }
 import ./search/options as search_options
-import ./search/walk { Walk }
+import ./search/walk { Walk, is_wanted }
 
 pub type Options = search_options.Options
 pub type Positive = search_options.Positive
@@ -19,7 +19,7 @@ pub data Pattern<T: Owned> { events: List<T>, count: Size }
 
 // An iterator over patterns, which searches only as far as the one that it's asked for.
 pub type Miner<T: Owned> { alphabet: List<T>, walk: Walk }
-  claim @walk.is_valid()
+  claim @walk.is_valid() and @walk.misses_nothing()
 
 // Returns the patterns that meet the options, each once. They come in dictionary order, where
 // events rank by their first appearance in the sequences.
@@ -89,6 +89,15 @@ pub Miner<T: Owned + Copy> is Iterator {
 
     // It comes after the last one, so none comes twice.
     claim if result is not none { comes_before(old @walk.pattern, @walk.pattern) }
+
+    // Nothing that's wanted lies between the two, or is left at the end.
+    claim every other: AnyPattern {
+      if is_wanted(@walk.database, @walk.options, other.events)
+          and comes_before(old @walk.pattern, other.events) {
+        result is not none
+          and (@walk.pattern == other.events or comes_before(@walk.pattern, other.events))
+      }
+    }
 
     count = try @walk.advance()
     Pattern { events: @walk.pattern.map(event => @alphabet[event]), count }

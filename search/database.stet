@@ -6,6 +6,7 @@ import ./meaning {
 }
 import ./options { Gap }
 import ./projection { Projection, Window }
+import ./suffixes { support_with_room }
 
 // Events are numbered from 0, so that the search needn't hash or compare the caller's own.
 pub type Event = Size
@@ -80,12 +81,26 @@ pub fn Database.branches(
     }
   }
 
+  claim if (old tallies).is_blank() and are_valid(self, windows) {
+    every event: Event {
+      if event_support(self, windows, event) >= max(min_count, 1) {
+        any branch in result { branch.event == event }
+      }
+    }
+  }
+
   seen = @count_events(windows, edit tallies)
   var frequent = seen.filter(event => tallies.by_event[event].count >= min_count)
   frequent.sort()
   spec is_ready = (old tallies).is_blank() and are_valid(self, windows)
   prove if is_ready {
     every event in frequent { event_support(self, windows, event) >= min_count }
+  }
+
+  prove if is_ready {
+    every event: Event {
+      if event_support(self, windows, event) >= max(min_count, 1) { frequent.has(event) }
+    }
   }
 
   tallies.assign_branches(frequent)
@@ -134,6 +149,12 @@ fn Database.count_events(self, windows: [Window], edit tallies: Tallies) -> List
   claim if (old tallies).is_blank() { tallies.has_counted(result) }
   claim if is_ready {
     every event, tally in tallies.by_event { tally.count == event_support(self, windows, event) }
+  }
+
+  claim if is_ready {
+    every event: Event {
+      event < tallies.by_event.size or event_support(self, windows, event) == 0
+    }
   }
 
   prove every event, tally in tallies.by_event {
@@ -283,8 +304,24 @@ pub fn Database.leads_to(self, from: Projection, branch: Branch) -> Bool {
 
 // Counts the sequences that have at least `needed` events left after a pattern's earliest match.
 pub fn Database.count_with_room(self, projection: Projection, needed: Int) -> Int {
+  spec is_ready = are_valid(self, projection.windows)
+  claim if is_ready {
+    result == support_with_room(self, projection.windows, needed)
+  }
+
   var count = 0, previous: Size? = none
-  for window in projection.windows {
+  for at, window in projection.windows {
+    invariant if at == 0 {
+      previous is none
+    } else {
+      previous == projection.windows[at - 1].sequence
+    }
+
+    invariant if is_ready {
+      count == support_with_room(self, projection.windows[..at], needed)
+    }
+
+    proof if is_ready { suffixes.room_adds_up(self, projection.windows, at, needed) }
     is_earliest = previous != window.sequence
     if is_earliest and @sequences[window.sequence].size - window.start >= needed { count += 1 }
     previous = window.sequence
@@ -319,9 +356,15 @@ spec fn Tallies.has_counted(self, seen: [Event]) -> Bool {
     }
 }
 
-// Whether each tally is right for a scan that has got as far as `stop`.
+// Whether each event that a scan has met before `stop` has a tally, and each tally is right.
 spec fn Tallies.are_right(self, database: Database, windows: [Window], stop: Place) -> Bool {
-  every event, tally in @by_event { tally.is_right(database, windows, event, stop) }
+  (every event, tally in @by_event { tally.is_right(database, windows, event, stop) })
+    and every event: Event, sequence: Size, position: Size {
+      if is_match(database, windows, event, sequence, position)
+          and stop.is_after(sequence, position) {
+        event < @by_event.size
+      }
+    }
 }
 
 spec fn Tally.is_right(

@@ -1,7 +1,17 @@
 // What it means for a sequence to contain a pattern, and for a projection to be right. The search's
 // claims are written in these terms. None of this is compiled.
 import ./database { Branch, Database, Event }
+import ./options { Options }
 import ./projection { Projection, Window, are_in_order }
+
+// Stands for any pattern in an `every` or an `any`. Unlike a List, it has no limit on its size.
+pub spec data AnyPattern { events: List<Event> }
+
+// Whether a pattern is frequent, and within the length limits.
+pub spec fn meets_limits(database: Database, options: Options, pattern: [Event]) -> Bool {
+  if options.max_length is some(limit) and pattern.size > limit { return false }
+  pattern.size >= options.min_length and support(database, pattern) >= options.min_support
+}
 
 // The number of sequences that contain a pattern.
 pub spec fn support(database: Database, pattern: [Event]) -> Int {

@@ -4,9 +4,13 @@ import ./closure { ClosureCheck }
 import ./database { Branch, Database, Event, Tallies }
 import ./detour { without_detours }
 import ./lemmas
-import ./meaning { are_ascending, comes_before, is_projection_of, parts_at, support }
+import ./meaning {
+  AnyPattern, event_support, meets_limits, are_ascending, comes_before, is_projection_of, parts_at,
+  support,
+}
 import ./options { Options }
 import ./projection { Projection }
+import ./suffixes
 
 // A frequent pattern that the walk has still to visit. It's the first `prefix_length` events of the
 // walk's current pattern, and then the branch's event.
@@ -25,6 +29,7 @@ pub type Walk {
 
 pub fn Walk.new(take database: Database, options: Options) -> Walk {
   claim result.is_valid() and result.database == old database and result.options == options
+  claim result.pattern.size == 0 and result.misses_nothing()
 
   whole = database.whole()
   closure = if options.closed_only { some(ClosureCheck.new(database, options)) } else { none }
@@ -51,7 +56,19 @@ pub fn Walk.advance(edit self) -> Size? {
   // The walk only goes forward, so no pattern comes twice.
   claim if (old self).is_valid() and result is not none { comes_before(old @pattern, @pattern) }
 
+  // It passes over nothing that's wanted, and doesn't end until there's nothing left.
+  spec is_ready = (old self).is_valid() and (old self).misses_nothing()
+  claim if is_ready { @misses_nothing() }
+  claim if is_ready {
+    every other: AnyPattern {
+      if is_wanted(@database, @options, other.events) and comes_before(old @pattern, other.events) {
+        result is not none and (@pattern == other.events or comes_before(@pattern, other.events))
+      }
+    }
+  }
+
   while @pending.pop() is some(Pending { prefix_length, branch }) {
+    invariant if is_ready { @has_all_after(old @pattern) }
     invariant if (old self).is_valid() {
       @is_valid() and (@pattern == old @pattern or comes_before(old @pattern, @pattern))
     }
@@ -65,16 +82,35 @@ pub fn Walk.advance(edit self) -> Size? {
     }
 
     extensions = @extensions(branch.projection)
-    is_wanted = @qualifies(branch.projection, extensions)
+    qualifies = @qualifies(branch.projection, extensions)
+    spec visited = self
     @schedule(branch.projection, extensions)
-    if is_wanted { return branch.projection.count }
+    prove every other: AnyPattern {
+      if is_ready
+          and is_wanted(@database, @options, other.events)
+          and comes_before(old @pattern, other.events) {
+        @pattern == other.events or @is_ahead(other.events)
+      }
+    } by {
+      prove visited.is_ahead(other.events) or @pattern.is_prefix_of(other.events)
+    }
+
+    proof if is_ready { stays_complete(self, old @pattern) }
+    if qualifies { return branch.projection.count }
   }
+
+  proof if is_ready { stays_complete(self, old @pattern) }
 
   none
 }
 
 // Whether the current pattern, which is frequent and short enough, meets the other options too.
 fn Walk.qualifies(edit self, projection: Projection, extensions: [Branch]) -> Bool {
+  claim identical(self, Walk { ..old self, closure: @closure })
+  claim (@closure is none) == (old @closure is none)
+  claim if result { @pattern.size >= @options.min_length }
+  claim if @closure is none { result == (@pattern.size >= @options.min_length) }
+
   if @pattern.size < @options.min_length { return false }
   edit closure = @closure else return true
 
@@ -89,7 +125,31 @@ fn Walk.extensions(edit self, projection: Projection) -> List<Branch> {
   claim identical(self, Walk { ..old self, tallies: @tallies })
   claim if (old @tallies).is_blank() { @tallies.is_blank() and are_ascending(result) }
   claim if (old @tallies).is_blank() and is_projection_of(@database, @pattern, projection) {
-    every branch in result { @is_extension(@pattern.size, branch) }
+    (every branch in result { @is_extension(@pattern.size, branch) })
+      and leaves_nothing_out(@database, @options, @pattern, result)
+  }
+
+  prove every other: AnyPattern {
+    if is_projection_of(@database, @pattern, projection)
+        and meets_limits(@database, @options, other.events)
+        and @pattern.is_prefix_of(other.events)
+        and @pattern.size < other.events.size {
+      event_support(@database, projection.windows, other.events[@pattern.size])
+          >= @options.min_support
+        and suffixes.support_with_room(
+          @database,
+          projection.windows,
+          @options.min_length - @pattern.size,
+        ) >= @options.min_support
+    }
+  } by {
+    suffixes.longer_is_rarer(
+      @database,
+      @pattern,
+      projection,
+      other.events,
+      @options.min_length - @pattern.size,
+    )
   }
 
   if not @options.has_room_for(max(@pattern.size + 1, @options.min_length)) { return [] }
@@ -119,12 +179,30 @@ fn Walk.schedule(edit self, projection: Projection, take extensions: List<Branch
     and every branch in old extensions { (old self).is_extension(old @pattern.size, branch) }
   claim identical(self, Walk { ..old self, pending: @pending })
   claim if is_ready { @is_valid() }
+  claim (old @pending).is_prefix_of(@pending)
+  claim if is_ready and leaves_nothing_out(@database, @options, @pattern, old extensions) {
+    every other: AnyPattern {
+      if is_wanted(@database, @options, other.events)
+          and @pattern.is_prefix_of(other.events)
+          and @pattern.size < other.events.size {
+        @is_ahead(other.events)
+      }
+    }
+  }
 
   if @prunes_detours {
     extensions = without_detours(@database, projection, extensions)
   }
 
+  spec kept = extensions
   while extensions.pop() is some(branch) {
+    invariant (old @pending).is_prefix_of(@pending)
+    invariant every next in kept {
+      extensions.has(next) or any waiting in @pending {
+        waiting.prefix_length == @pattern.size and waiting.branch.event == next.event
+      }
+    }
+
     invariant if is_ready {
       @is_valid() and are_ascending(extensions) and every next in extensions {
         @is_extension(@pattern.size, next) and every waiting in @pending {
@@ -141,6 +219,8 @@ fn Walk.schedule(edit self, projection: Projection, take extensions: List<Branch
 // and after those above it on the stack. So visiting one never changes the prefix of another.
 pub spec fn Walk.is_valid(self) -> Bool {
   @tallies.is_blank()
+    and (@closure is not none) == @options.closed_only
+    and (@options.closed_only or not @prunes_detours)
     and (every waiting in @pending { @is_extension(waiting.prefix_length, waiting.branch) })
     and (every waiting in @pending {
       waiting.prefix_length >= @pattern.size
@@ -162,4 +242,77 @@ spec fn Walk.is_extension(self, prefix_length: Int, branch: Branch) -> Bool {
   0 <= prefix_length <= @pattern.size
     and branch.projection.count >= @options.min_support
     and is_projection_of(@database, @pattern[..prefix_length] + [branch.event], branch.projection)
+}
+
+// The patterns that the walk is proved not to miss.
+pub spec fn is_wanted(database: Database, options: Options, pattern: [Event]) -> Bool {
+  meets_limits(database, options, pattern) and not options.closed_only
+}
+
+// Whether the walk has still to reach each wanted pattern that comes after the current one.
+pub spec fn Walk.misses_nothing(self) -> Bool { @has_all_after(@pattern) }
+
+spec fn Walk.has_all_after(self, start: [Event]) -> Bool {
+  every other: AnyPattern {
+    if is_wanted(@database, @options, other.events) and comes_before(start, other.events) {
+      @is_ahead(other.events)
+    }
+  }
+}
+
+// Whether a pattern starts with one that's pending.
+spec fn Walk.is_ahead(self, other: [Event]) -> Bool {
+  any waiting in @pending {
+    waiting.prefix_length < other.size
+      and waiting.prefix_length <= @pattern.size
+      and other[waiting.prefix_length] == waiting.branch.event
+      and every i in 0..waiting.prefix_length { @pattern[i] == other[i] }
+  }
+}
+
+// Whether each pattern that grows from this one, and meets the limits, goes by one of the branches.
+spec fn leaves_nothing_out(
+  database: Database,
+  options: Options,
+  pattern: [Event],
+  branches: [Branch],
+) -> Bool {
+  every other: AnyPattern {
+    if meets_limits(database, options, other.events)
+        and pattern.is_prefix_of(other.events)
+        and pattern.size < other.events.size {
+      any branch in branches { branch.event == other.events[pattern.size] }
+    }
+  }
+}
+
+// What's ahead of a walk is just what comes after its pattern.
+proof fn stays_complete(walk: Walk, start: [Event]) {
+  require walk.is_valid(), start == walk.pattern or comes_before(start, walk.pattern)
+  require every other: AnyPattern {
+    if is_wanted(walk.database, walk.options, other.events) and comes_before(start, other.events) {
+      walk.pattern == other.events or walk.is_ahead(other.events)
+    }
+  }
+
+  claim walk.misses_nothing()
+  claim every other: AnyPattern {
+    if walk.is_ahead(other.events) { comes_before(walk.pattern, other.events) }
+  } by {
+    prove every waiting in walk.pending {
+      if waiting.prefix_length < other.events.size
+          and other.events[waiting.prefix_length] == waiting.branch.event
+          and (every i in 0..waiting.prefix_length { walk.pattern[i] == other.events[i] }) {
+        parts_at(walk.pattern, other.events, waiting.prefix_length)
+      }
+    }
+  }
+
+  prove every other: AnyPattern {
+    if comes_before(walk.pattern, other.events) {
+      comes_before(start, other.events) and walk.pattern != other.events
+    }
+  } by {
+    lemmas.order_is_transitive(start, walk.pattern, other.events)
+  }
 }

@@ -1,0 +1,127 @@
+// The steps of the proofs about the patterns that a projection's own can grow into.
+import ./database { Database, Event }
+import ./meaning {
+  can_follow, can_go_on_at, contains, ends_at, event_support, has_event, is_match, is_projection_of,
+  support,
+}
+import ./projection { Projection, Window }
+
+// Whether any valid match of the pattern has its first event at this position.
+pub spec fn starts_at(database: Database, pattern: [Event], sequence: Int, position: Int) -> Bool {
+  decreases pattern.size
+  claim if result {
+    has_event(database, sequence, position, pattern[0])
+      and position + pattern.size <= database.sequences[sequence].size
+  }
+
+  if pattern.size == 0 or not has_event(database, sequence, position, pattern[0]) { return false }
+  pattern.size == 1 or any next: Size {
+    can_follow(database, sequence, position, next)
+      and starts_at(database, pattern[1..], sequence, next)
+  }
+}
+
+// Whether a match of `rest` starts inside the windows.
+pub spec fn goes_on(database: Database, windows: [Window], sequence: Int, rest: [Event]) -> Bool {
+  any position: Size {
+    starts_at(database, rest, sequence, position)
+      and any window in windows { window.covers(sequence, position) }
+  }
+}
+
+// A match can be split anywhere.
+pub proof fn match_splits(database: Database, pattern: [Event], rest: [Event], sequence: Int) {
+  decreases rest.size
+  require rest.size > 0
+  claim contains(database, sequence, pattern + rest) == any position: Size {
+    can_go_on_at(database, pattern, sequence, position)
+      and starts_at(database, rest, sequence, position)
+  }
+
+  spec longer = pattern + [rest[0]]
+  prove longer[..longer.size - 1] == pattern
+  prove every position: Size {
+    ends_at(database, longer, sequence, position)
+      == (can_go_on_at(database, pattern, sequence, position)
+        and has_event(database, sequence, position, rest[0]))
+  }
+
+  if rest.size > 1 {
+    prove pattern + rest == longer + rest[1..]
+    match_splits(database, longer, rest[1..], sequence)
+  } else {
+    prove pattern + rest == longer
+  }
+}
+
+// A projection is all that's needed to tell which sequences contain a longer pattern.
+pub proof fn projection_decides(
+  database: Database,
+  pattern: [Event],
+  projection: Projection,
+  rest: [Event],
+) {
+  require is_projection_of(database, pattern, projection), rest.size > 0
+  claim every sequence: Size {
+    contains(database, sequence, pattern + rest)
+      == goes_on(database, projection.windows, sequence, rest)
+  } by {
+    match_splits(database, pattern, rest, sequence)
+  }
+}
+
+// Whether a sequence has at least `needed` events from the start of one of the windows.
+pub spec fn has_room(database: Database, windows: [Window], sequence: Int, needed: Int) -> Bool {
+  0 <= sequence < database.sequences.size and any window in windows {
+    window.sequence == sequence and database.sequences[sequence].size - window.start >= needed
+  }
+}
+
+pub spec fn support_with_room(database: Database, windows: [Window], needed: Int) -> Int {
+  range_list(0, database.sequences.size)
+    .count(sequence => has_room(database, windows, sequence, needed))
+}
+
+pub proof fn room_adds_up(database: Database, windows: [Window], at: Int, needed: Int) {
+  require 0 <= at < windows.size, windows[at].sequence < database.sequences.size
+
+  spec sequence = windows[at].sequence
+  claim support_with_room(database, windows[..at + 1], needed)
+    == support_with_room(database, windows[..at], needed) + Int(
+      has_room(database, windows[..at + 1], sequence, needed)
+        and not has_room(database, windows[..at], sequence, needed)
+    )
+
+  count_differs_at(
+    range_list(0, database.sequences.size),
+    sequence,
+    other => has_room(database, windows[..at + 1], other, needed),
+    other => has_room(database, windows[..at], other, needed),
+  )
+}
+
+// This is why a branch can be left out if its event is rare, or if too few sequences have room.
+pub proof fn longer_is_rarer(
+  database: Database,
+  pattern: [Event],
+  projection: Projection,
+  longer: [Event],
+  needed: Int,
+) {
+  require is_projection_of(database, pattern, projection), pattern.is_prefix_of(longer)
+  require pattern.size < longer.size, pattern.size + needed <= longer.size
+  claim support(database, longer)
+    <= event_support(database, projection.windows, longer[pattern.size])
+  claim support(database, longer) <= support_with_room(database, projection.windows, needed)
+
+  spec rest = longer[pattern.size..]
+  prove longer == pattern + rest
+  projection_decides(database, pattern, projection, rest)
+  prove every sequence: Size {
+    if contains(database, sequence, longer) {
+      has_room(database, projection.windows, sequence, needed) and any position: Size {
+        is_match(database, projection.windows, rest[0], sequence, position)
+      }
+    }
+  }
+}
