@@ -8,9 +8,17 @@
 //
 // Without a gap limit, any step off the pattern's own path leads to an answer, so the search is
 // short. With one, it can be as long as mining those sequences.
-import ./database { Database, Event, Tallies }
+part closure_proofs
+
+import ./database { Branch, Database, Event, Tallies }
+import ./meaning {
+  AnyPattern, are_valid, contains, continues, event_support, has_position, is_longer_form,
+  is_part_of, is_short_enough,
+}
 import ./options { Options }
 import ./projection { Projection, Window }
+import ./subsequences
+import ./suffixes { goes_on, starts_at, support_after }
 
 pub type ClosureCheck {
   options: Options,
@@ -73,8 +81,32 @@ fn ClosureCheck.has_longer(
   sequences: [Size],
   count: Size,
 ) -> Bool {
+  spec is_ready = (old @tallies).is_blank() and are_sequences(database, sequences) and count >= 1
+  claim @options == old @options and @sequences_with == old @sequences_with
+  claim if is_ready { @tallies.is_blank() }
+  claim if is_ready {
+    result == has_longer_among(database, @options, pattern, sequences, count)
+  }
+
   var attempts: List<Attempt> = [@first_attempt(database, pattern, sequences)]
+  proof if is_ready {
+    first_attempt_is_general(database, @options, pattern, sequences, count, attempts[0])
+  }
+
   while attempts.pop() is some(attempt) {
+    invariant if is_ready {
+      @tallies.is_blank()
+        and (every waiting in attempts {
+          waiting.is_valid(database, @options, pattern, @deadlines)
+        })
+        and has_longer_among(database, @options, pattern, sequences, count)
+          == any waiting in attempts { waiting.can_finish(database, @options, pattern, count) }
+    }
+
+    proof if is_ready {
+      answer_is_finished(database, @options, pattern, count, attempt)
+    }
+
     is_longer = attempt.matched == pattern.size and attempt.length > pattern.size
     if is_longer and attempt.projection.count == count { return true }
     attempts.append(@next_attempts(database, pattern, attempt, count))
@@ -91,8 +123,29 @@ fn ClosureCheck.first_attempt(
   pattern: [Event],
   sequences: [Size],
 ) -> Attempt {
+  claim identical(self, ClosureCheck { ..old self, deadlines: @deadlines })
+  claim result.length == 0 and result.matched == 0
+  claim if are_sequences(database, sequences) {
+    result.is_valid(database, @options, pattern, @deadlines)
+      and covers_candidates(database, pattern, sequences, result.projection)
+  }
+
   var anywhere = Projection.new()
-  for sequence in sequences {
+  for at, sequence in sequences {
+    invariant if are_sequences(database, sequences) {
+      anywhere.is_valid()
+        and are_valid(database, anywhere.windows)
+        and covers_candidates(database, pattern, sequences[..at], anywhere)
+        and every window in anywhere.windows {
+          window.sequence < @deadlines.size
+            and are_deadlines(
+              database.sequences[window.sequence],
+              pattern,
+              @deadlines[window.sequence],
+            )
+        }
+    }
+
     events = database.sequences[sequence]
     if find_deadlines(events, pattern, edit @deadlines[sequence]) {
       anywhere.add(Window { sequence, start: 0, end: events.size })
@@ -104,9 +157,29 @@ fn ClosureCheck.first_attempt(
 
 // Matches the pattern as late as possible, with no gap limit. Returns false if it doesn't match.
 fn find_deadlines(events: [Event], pattern: [Event], edit deadlines: List<Size>) -> Bool {
+  claim if result {
+    are_deadlines(events, pattern, deadlines)
+  } else {
+    not is_part_of(pattern, events)
+  }
+
   deadlines.clear()
   var end = events.size
-  for wanted in reverse pattern {
+  for at, wanted in reverse pattern {
+    invariant end <= events.size and is_deadline(events, pattern[at..], end)
+    invariant deadlines.size == pattern.size - at and every i in at..pattern.size {
+      is_deadline(events, pattern[i..], deadlines[pattern.size - 1 - i])
+    }
+
+    prove pattern[at..][1..] == pattern[at + 1..]
+    proof deadline_moves_back(
+      events,
+      pattern[at..],
+      end,
+      events[..end].find_last_where(event => event == wanted) else -1,
+    )
+    proof if is_part_of(pattern, events) { subsequences.tail_is_part(pattern, events, at) }
+    prove events[0..] == events
     end = events[..end].find_last_where(event => event == wanted) else return false
     deadlines.push(end)
   }
@@ -124,16 +197,38 @@ fn ClosureCheck.next_attempts(
   attempt: Attempt,
   count: Size,
 ) -> List<Attempt> {
+  spec is_ready = (old @tallies).is_blank()
+    and count >= 1
+    and attempt.is_valid(database, old @options, pattern, old @deadlines)
+  claim identical(self, ClosureCheck { ..old self, tallies: @tallies })
+  claim if is_ready {
+    @tallies.is_blank()
+      and every later in result { later.is_valid(database, @options, pattern, @deadlines) }
+  }
+
+  claim if is_ready and not attempt.is_answer(pattern, count) {
+    attempt.can_finish(database, @options, pattern, count)
+      == any later in result { later.can_finish(database, @options, pattern, count) }
+  }
+
   length = attempt.length + 1
   var next = List<Attempt>()
   if not @options.has_room_for(length) { return next }
 
-  windows = @windows_in_time(attempt, pattern)
-  for branch in take database.branches(windows, count, edit @tallies) {
+  windows = @windows_in_time(proof_only(database), attempt, pattern)
+  branches = database.branches(windows, count, edit @tallies)
+  spec all = branches
+  for at, branch in take branches {
+    invariant attempt.fans_out_to(@options, pattern, all[..at], next)
+
     matched = attempt.matched + Int(pattern.get(attempt.matched) == branch.event)
     if @options.has_room_for(length + pattern.size - matched) {
       next.push(Attempt { length, matched, projection: branch.projection })
     }
+  }
+
+  proof if is_ready {
+    next_attempts_keep_the_goal(database, @options, pattern, count, attempt, windows, all, next)
   }
 
   next
@@ -142,7 +237,16 @@ fn ClosureCheck.next_attempts(
 // Returns an attempt's windows, without the positions that are too late for the rest of the
 // pattern. No match of a longer pattern goes through one of those, so leaving them out changes no
 // count.
-fn ClosureCheck.windows_in_time(self, attempt: Attempt, pattern: [Event]) -> List<Window> {
+fn ClosureCheck.windows_in_time(
+  self,
+  database: ProofOnly<Database>,
+  attempt: Attempt,
+  pattern: [Event],
+) -> List<Window> {
+  claim if attempt.is_valid(database, @options, pattern, @deadlines) {
+    attempt.is_trimmed_to(database, pattern, result)
+  }
+
   if attempt.matched == pattern.size { return attempt.projection.windows }
 
   attempt.projection.windows.filter_map(window => {

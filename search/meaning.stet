@@ -9,8 +9,29 @@ pub spec data AnyPattern { events: List<Event> }
 
 // Whether a pattern is frequent, and within the length limits.
 pub spec fn meets_limits(database: Database, options: Options, pattern: [Event]) -> Bool {
-  if options.max_length is some(limit) and pattern.size > limit { return false }
-  pattern.size >= options.min_length and support(database, pattern) >= options.min_support
+  pattern.size >= options.min_length
+    and is_short_enough(options, pattern.size)
+    and support(database, pattern) >= options.min_support
+}
+
+pub spec fn is_short_enough(options: Options, length: Int) -> Bool {
+  if options.max_length is some(limit) { length <= limit } else { true }
+}
+
+// Whether one pattern is longer than another and contains it, within the length limit.
+pub spec fn is_longer_form(options: Options, longer: [Event], pattern: [Event]) -> Bool {
+  longer.size > pattern.size
+    and is_short_enough(options, longer.size)
+    and is_part_of(pattern, longer)
+}
+
+// Whether `whole` has the events of `part` in order, however far apart.
+pub spec fn is_part_of(part: [Event], whole: [Event]) -> Bool {
+  decreases whole.size
+  claim if result { part.size <= whole.size }
+
+  if part.size == 0 { return true }
+  whole.size > 0 and is_part_of(if part[0] == whole[0] { part[1..] } else { part }, whole[1..])
 }
 
 // The number of sequences that contain a pattern.

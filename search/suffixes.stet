@@ -1,8 +1,9 @@
 // The steps of the proofs about the patterns that a projection's own can grow into.
-import ./database { Database, Event }
+import ./database { Branch, Database, Event }
+import ./lemmas
 import ./meaning {
-  can_follow, can_go_on_at, contains, ends_at, event_support, has_event, is_match, is_projection_of,
-  support,
+  can_follow, can_go_on_at, contains, continues, ends_at, event_support, has_event, is_match,
+  is_projection_of, support,
 }
 import ./projection { Projection, Window }
 
@@ -122,6 +123,61 @@ pub proof fn longer_is_rarer(
       has_room(database, projection.windows, sequence, needed) and any position: Size {
         is_match(database, projection.windows, rest[0], sequence, position)
       }
+    }
+  }
+}
+
+pub proof fn match_starts(database: Database, pattern: [Event], sequence: Int) {
+  claim contains(database, sequence, pattern)
+    == any position: Size { starts_at(database, pattern, sequence, position) }
+
+  prove [] + pattern == pattern
+
+  if pattern.size > 0 { match_splits(database, [], pattern, sequence) }
+}
+
+// The number of sequences in which a match of `rest` starts inside the windows.
+pub spec fn support_after(database: Database, windows: [Window], rest: [Event]) -> Int {
+  range_list(0, database.sequences.size)
+    .count(sequence => goes_on(database, windows, sequence, rest))
+}
+
+pub proof fn first_event_is_commoner(database: Database, windows: [Window], rest: [Event]) {
+  require rest.size > 0
+  claim support_after(database, windows, rest) <= event_support(database, windows, rest[0])
+
+  prove every sequence: Size {
+    if goes_on(database, windows, sequence, rest) {
+      any position: Size { is_match(database, windows, rest[0], sequence, position) }
+    }
+  }
+}
+
+// A branch's projection is what's left of the windows once its event has been matched.
+pub proof fn branch_takes_first(
+  database: Database,
+  windows: [Window],
+  branch: Branch,
+  rest: [Event],
+) {
+  require continues(database, windows, branch), rest.size > 0, rest[0] == branch.event
+  claim support_after(database, windows, rest)
+    == if rest.size == 1 {
+      Int(branch.projection.count)
+    } else {
+      support_after(database, branch.projection.windows, rest[1..])
+    }
+
+  if rest.size == 1 {
+    lemmas.branch_has_event_support(database, windows, branch)
+    prove every sequence: Size {
+      goes_on(database, windows, sequence, rest)
+        == any position: Size { is_match(database, windows, rest[0], sequence, position) }
+    }
+  } else {
+    prove every sequence: Size {
+      goes_on(database, windows, sequence, rest)
+        == goes_on(database, branch.projection.windows, sequence, rest[1..])
     }
   }
 }

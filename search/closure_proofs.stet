@@ -1,0 +1,357 @@
+// The steps of the proof that the closure check's search gives the right answer.
+part of closure
+
+// Whether a longer pattern, within the length limit, contains this one and is in exactly `count` of
+// the given sequences.
+spec fn has_longer_among(
+  database: Database,
+  options: Options,
+  pattern: [Event],
+  sequences: [Size],
+  count: Int,
+) -> Bool {
+  any longer: AnyPattern {
+    is_longer_form(options, longer.events, pattern)
+      and support_among(database, sequences, longer.events) == count
+  }
+}
+
+spec fn support_among(database: Database, sequences: [Size], pattern: [Event]) -> Int {
+  range_list(0, database.sequences.size)
+    .count(sequence => sequences.has(sequence) and contains(database, sequence, pattern))
+}
+
+spec fn are_sequences(database: Database, sequences: [Size]) -> Bool {
+  every j in 0..sequences.size {
+    sequences[j] < database.sequences.size and every i in 0..j { sequences[i] < sequences[j] }
+  }
+}
+
+// Whether the pattern's event i is never needed later than `deadlines[i]`.
+spec fn are_deadlines(events: [Event], pattern: [Event], deadlines: [Size]) -> Bool {
+  deadlines.size == pattern.size
+    and every i in 0..pattern.size { is_deadline(events, pattern[i..], deadlines[i]) }
+}
+
+spec fn is_deadline(events: [Event], rest: [Event], deadline: Int) -> Bool {
+  every position in 0..=events.size {
+    if is_part_of(rest, events[position..]) { position <= deadline }
+  }
+}
+
+// Matching each event as late as possible, from the last to the first, gives the deadlines.
+proof fn deadline_moves_back(events: [Event], rest: [Event], end: Int, deadline: Int) {
+  require rest.size > 0, is_deadline(events, rest[1..], end), -1 <= deadline, end <= events.size
+  require every at in deadline + 1..end { events[at] != rest[0] }
+  claim is_deadline(events, rest, deadline)
+
+  prove every position in 0..=events.size {
+    if is_part_of(rest, events[position..]) { position <= deadline }
+  } by {
+    subsequences.part_starts(rest, events, position)
+  }
+}
+
+// Whether an attempt is within the limit, and its sequences have their deadlines.
+spec fn Attempt.is_valid(
+  self,
+  database: Database,
+  options: Options,
+  pattern: [Event],
+  deadlines: [List<Size>],
+) -> Bool {
+  @matched <= pattern.size
+    and is_short_enough(options, @length)
+    and are_valid(database, @projection.windows)
+    and every window in @projection.windows {
+      window.sequence < deadlines.size
+        and are_deadlines(database.sequences[window.sequence], pattern, deadlines[window.sequence])
+    }
+}
+
+// Whether the attempt and then `rest` make a longer pattern of the kind that's being looked for.
+spec fn Attempt.is_finished_by(
+  self,
+  database: Database,
+  options: Options,
+  pattern: [Event],
+  count: Int,
+  rest: [Event],
+) -> Bool {
+  @matched <= pattern.size
+    and is_part_of(pattern[@matched..], rest)
+    and @length + rest.size > pattern.size
+    and is_short_enough(options, @length + rest.size)
+    and count
+      == if rest.size == 0 {
+        Int(@projection.count)
+      } else {
+        support_after(database, @projection.windows, rest)
+      }
+}
+
+spec fn Attempt.can_finish(
+  self,
+  database: Database,
+  options: Options,
+  pattern: [Event],
+  count: Int,
+) -> Bool {
+  opaque
+  any rest: AnyPattern {
+    @is_finished_by(database, options, pattern, count, rest.events)
+  }
+}
+
+spec fn Attempt.is_answer(self, pattern: [Event], count: Int) -> Bool {
+  @matched == pattern.size and @length > pattern.size and @projection.count == count
+}
+
+proof fn answer_is_finished(
+  database: Database,
+  options: Options,
+  pattern: [Event],
+  count: Int,
+  attempt: Attempt,
+) {
+  require is_short_enough(options, attempt.length)
+  claim if attempt.is_answer(pattern, count) {
+    attempt.can_finish(database, options, pattern, count)
+  }
+
+  spec nothing = AnyPattern { events: [] }
+  prove attempt.is_answer(pattern, count)
+    == attempt.is_finished_by(database, options, pattern, count, nothing.events)
+}
+
+// The first attempt stands for every longer pattern.
+proof fn first_attempt_is_general(
+  database: Database,
+  options: Options,
+  pattern: [Event],
+  sequences: [Size],
+  count: Int,
+  attempt: Attempt,
+) {
+  require attempt.length == 0,
+    attempt.matched == 0,
+    covers_candidates(database, pattern, sequences, attempt.projection)
+  claim attempt.can_finish(database, options, pattern, count)
+    == has_longer_among(database, options, pattern, sequences, count)
+
+  prove pattern[0..] == pattern
+  prove every longer: AnyPattern {
+    if is_longer_form(options, longer.events, pattern) {
+      support_among(database, sequences, longer.events)
+        == support_after(database, attempt.projection.windows, longer.events)
+    }
+  } by {
+    prove every sequence in 0..database.sequences.size {
+      (sequences.has(sequence) and contains(database, sequence, longer.events))
+        == goes_on(database, attempt.projection.windows, sequence, longer.events)
+    } by {
+      suffixes.match_starts(database, longer.events, sequence)
+      if contains(database, sequence, longer.events) {
+        subsequences.sequence_has_part(database, longer.events, sequence, pattern)
+      }
+    }
+  }
+}
+
+// Whether a projection covers the whole of each given sequence that has the pattern's events in
+// order, and no sequence that wasn't given.
+spec fn covers_candidates(
+  database: Database,
+  pattern: [Event],
+  sequences: [Size],
+  projection: Projection,
+) -> Bool {
+  (every window in projection.windows { sequences.has(window.sequence) })
+    and every sequence in sequences {
+      if sequence < database.sequences.size and is_part_of(pattern, database.sequences[sequence]) {
+        every position in 0..database.sequences[sequence].size {
+          projection.covers(sequence, position)
+        }
+      }
+    }
+}
+
+// Whether `windows` are an attempt's, less some positions where the rest of the pattern can't
+// start.
+spec fn Attempt.is_trimmed_to(
+  self,
+  database: Database,
+  pattern: [Event],
+  windows: [Window],
+) -> Bool {
+  are_valid(database, windows)
+    and @matched <= pattern.size
+    and every sequence: Size, position: Size {
+      is_kept = any window in windows { window.covers(sequence, position) }
+      if is_kept {
+        @projection.covers(sequence, position)
+      } else {
+        not (@projection.covers(sequence, position)
+          and has_position(database, sequence, position)
+          and is_part_of(pattern[@matched..], database.sequences[sequence][position..]))
+      }
+    }
+}
+
+// No match that could finish an attempt starts at a position that was trimmed.
+proof fn trimming_changes_no_count(
+  database: Database,
+  pattern: [Event],
+  attempt: Attempt,
+  windows: [Window],
+  rest: [Event],
+) {
+  require attempt.is_trimmed_to(database, pattern, windows),
+    is_part_of(pattern[attempt.matched..], rest)
+  claim support_after(database, windows, rest)
+    == support_after(database, attempt.projection.windows, rest)
+
+  prove every sequence: Size, position: Size {
+    if starts_at(database, rest, sequence, position) {
+      is_part_of(pattern[attempt.matched..], database.sequences[sequence][position..])
+    }
+  } by {
+    subsequences.match_has_part(database, rest, sequence, position, pattern[attempt.matched..])
+  }
+
+  prove every sequence: Size {
+    goes_on(database, windows, sequence, rest)
+      == goes_on(database, attempt.projection.windows, sequence, rest)
+  }
+}
+
+// Whether `next` is the attempt that a branch makes from this one.
+spec fn Attempt.steps_to(self, pattern: [Event], branch: Branch, next: Attempt) -> Bool {
+  next.length == @length + 1
+    and next.projection == branch.projection
+    and next.matched
+      == @matched + Int(@matched < pattern.size and pattern[@matched] == branch.event)
+}
+
+// To finish an attempt with an event and then some more is to finish the next attempt with those.
+proof fn step_keeps_the_goal(
+  database: Database,
+  options: Options,
+  pattern: [Event],
+  count: Int,
+  attempt: Attempt,
+  windows: [Window],
+  branch: Branch,
+  next: Attempt,
+  rest: [Event],
+) {
+  require attempt.is_trimmed_to(database, pattern, windows), continues(database, windows, branch)
+  require attempt.steps_to(pattern, branch, next), rest.size > 0, rest[0] == branch.event
+  claim attempt.is_finished_by(database, options, pattern, count, rest)
+    == next.is_finished_by(database, options, pattern, count, rest[1..])
+
+  prove if attempt.matched < pattern.size {
+    pattern[attempt.matched..][1..] == pattern[attempt.matched + 1..]
+  }
+
+  prove is_part_of(pattern[attempt.matched..], rest)
+    == is_part_of(pattern[next.matched..], rest[1..])
+
+  if is_part_of(pattern[attempt.matched..], rest) {
+    trimming_changes_no_count(database, pattern, attempt, windows, rest)
+    suffixes.branch_takes_first(database, windows, branch, rest)
+  }
+}
+
+// Whether `next` has an attempt for each branch that leaves room for the pattern, and no others.
+spec fn Attempt.fans_out_to(
+  self,
+  options: Options,
+  pattern: [Event],
+  branches: [Branch],
+  next: [Attempt],
+) -> Bool {
+  (every later in next {
+    any branch in branches { @steps_to(pattern, branch, later) }
+  })
+    and every branch in branches {
+      matched = @matched + Int(@matched < pattern.size and pattern[@matched] == branch.event)
+      if is_short_enough(options, @length + 1 + pattern.size - matched) {
+        any later in next { @steps_to(pattern, branch, later) }
+      }
+    }
+}
+
+// An attempt can be finished just if it's an answer already, or one of the next attempts can be.
+proof fn next_attempts_keep_the_goal(
+  database: Database,
+  options: Options,
+  pattern: [Event],
+  count: Int,
+  attempt: Attempt,
+  windows: [Window],
+  branches: [Branch],
+  next: [Attempt],
+) {
+  require attempt.is_trimmed_to(database, pattern, windows),
+    attempt.fans_out_to(options, pattern, branches, next)
+  require is_short_enough(options, attempt.length),
+    every branch in branches { continues(database, windows, branch) }
+  require every event: Event {
+    if event_support(database, windows, event) >= count {
+      any branch in branches { branch.event == event }
+    }
+  }
+
+  claim attempt.can_finish(database, options, pattern, count)
+    == (attempt.is_answer(pattern, count)
+      or any later in next { later.can_finish(database, options, pattern, count) })
+
+  answer_is_finished(database, options, pattern, count, attempt)
+  prove every later in next {
+    every branch in branches {
+      every rest: AnyPattern {
+        if attempt.steps_to(pattern, branch, later)
+            and later.is_finished_by(database, options, pattern, count, rest.events) {
+          attempt.can_finish(database, options, pattern, count)
+        }
+      }
+    }
+  } by {
+    spec whole = AnyPattern { events: [branch.event] + rest.events }
+    prove whole.events[1..] == rest.events
+    step_keeps_the_goal(
+      database, options, pattern, count, attempt, windows, branch, later, whole.events,
+    )
+    prove attempt.is_finished_by(database, options, pattern, count, whole.events)
+  }
+
+  prove every rest: AnyPattern {
+    if rest.events.size > 0
+        and attempt.is_finished_by(database, options, pattern, count, rest.events) {
+      any later in next { later.can_finish(database, options, pattern, count) }
+    }
+  } by {
+    spec tail = AnyPattern { events: rest.events[1..] }
+    trimming_changes_no_count(database, pattern, attempt, windows, rest.events)
+    suffixes.first_event_is_commoner(database, windows, rest.events)
+    prove any branch in branches { branch.event == rest.events[0] }
+    prove any branch in branches {
+      branch.event == rest.events[0]
+        and any later in next { attempt.steps_to(pattern, branch, later) }
+    }
+
+    prove every branch in branches {
+      every later in next {
+        if branch.event == rest.events[0] and attempt.steps_to(pattern, branch, later) {
+          later.can_finish(database, options, pattern, count)
+        }
+      }
+    } by {
+      step_keeps_the_goal(
+        database, options, pattern, count, attempt, windows, branch, later, rest.events,
+      )
+      prove later.is_finished_by(database, options, pattern, count, tail.events)
+    }
+  }
+}
