@@ -6,7 +6,7 @@
 pub module
 
 import ./search/database { Database, Event }
-import ./search/meaning { AnyPattern, comes_before, support }
+import ./search/meaning { AnyPattern, comes_before, is_closed, support }
 import ./search/options as search_options
 import ./search/walk { Walk, is_wanted }
 
@@ -85,6 +85,10 @@ pub Miner<T: Owned + Copy> is Iterator {
     claim if result is some(found) {
       found.events.size >= @walk.options.min_length
         and if @walk.options.max_length is some(limit) { found.events.size <= limit } else { true }
+    }
+
+    claim if result is not none and @walk.options.closed_only {
+      is_closed(@walk.database, @walk.options, @walk.pattern)
     }
 
     // It comes after the last one, so none comes twice.

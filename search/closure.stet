@@ -12,8 +12,8 @@ part closure_proofs
 
 import ./database { Branch, Database, Event, Tallies }
 import ./meaning {
-  AnyPattern, are_valid, contains, continues, event_support, has_position, is_longer_form,
-  is_part_of, is_short_enough,
+  AnyPattern, has_event, is_closed, is_projection_of, support, are_valid, contains, continues,
+  event_support, has_position, is_longer_form, is_part_of, is_short_enough,
 }
 import ./options { Options }
 import ./projection { Projection, Window }
@@ -35,9 +35,15 @@ pub type ClosureCheck {
 type Attempt { length: Size, matched: Size, projection: Projection }
 
 pub fn ClosureCheck.new(database: Database, options: Options) -> ClosureCheck {
+  claim result.is_valid(database, options)
+
   var sequences_with = List.filled(database.event_count, List<Size>())
   for sequence, events in database.sequences {
-    for event in events {
+    invariant is_index_until(database, sequences_with, sequence, 0)
+
+    for position, event in events {
+      invariant is_index_until(database, sequences_with, sequence, position)
+
       if sequences_with[event].last() != sequence { sequences_with[event].push(sequence) }
     }
   }
@@ -53,11 +59,24 @@ pub fn ClosureCheck.is_closed(
   pattern: [Event],
   projection: Projection,
 ) -> Bool {
+  spec is_ready = (old self).is_valid(database, old @options)
+    and is_projection_of(database, pattern, projection)
+    and pattern.size > 0
+    and projection.count > 0
+  claim @options == old @options
+  claim if is_ready {
+    @is_valid(database, @options) and result == is_closed(database, @options, pattern)
+  }
+
   if not @options.has_room_for(pattern.size + 1) { return true }
 
-  if @options.max_gap is not none {
+  if database.max_gap is not none {
     // A longer pattern can be in sequences that this one isn't in, though they have its events.
     rarest = pattern.min_by(event => @sequences_with[event].size) else panic("no pattern is empty")
+    proof if is_ready {
+      one_event_decides(database, @options, pattern, rarest, @sequences_with[rarest])
+    }
+
     return not @has_longer(database, pattern, @sequences_with[rarest], projection.count)
   }
 
@@ -65,7 +84,13 @@ pub fn ClosureCheck.is_closed(
   // sequences, which have one window each. A few of them are usually enough to rule that out.
   var sample_size = 2
   loop {
+    invariant sample_size > 0 and if is_ready { @is_valid(database, @options) }
+
     sample = projection.windows.first_items(sample_size).map(window => window.sequence)
+    proof if is_ready {
+      sample_decides(database, @options, pattern, projection, sample)
+    }
+
     if not @has_longer(database, pattern, sample, sample.size) { return true }
     if sample.size == projection.windows.size { return false }
     sample_size *= 4
@@ -253,4 +278,10 @@ fn ClosureCheck.windows_in_time(
     end = min(window.end, @deadlines[window.sequence][attempt.matched] + 1)
     if window.start < end { Window { ..window, end } } else { none }
   })
+}
+
+pub spec fn ClosureCheck.is_valid(self, database: Database, options: Options) -> Bool {
+  @options == options
+    and @tallies.is_blank()
+    and is_index_until(database, @sequences_with, database.sequences.size, 0)
 }

@@ -1,4 +1,4 @@
-// The steps of the proof that the closure check's search gives the right answer.
+// The steps of the proof that the closure check gives the right answer.
 part of closure
 
 // Whether a longer pattern, within the length limit, contains this one and is in exactly `count` of
@@ -25,6 +25,146 @@ spec fn are_sequences(database: Database, sequences: [Size]) -> Bool {
   every j in 0..sequences.size {
     sequences[j] < database.sequences.size and every i in 0..j { sequences[i] < sequences[j] }
   }
+}
+
+// Whether each event's list is in order, and has each sequence with that event before this place.
+spec fn is_index_until(
+  database: Database,
+  sequences_with: [List<Size>],
+  sequence: Int,
+  position: Int,
+) -> Bool {
+  every event, listed in sequences_with {
+    are_sequences(database, listed)
+      and (every earlier in listed { earlier <= sequence })
+      and every earlier: Size, at: Size {
+        if has_event(database, earlier, at, event)
+            and (earlier < sequence or (earlier == sequence and at < position)) {
+          listed.has(earlier)
+        }
+      }
+  }
+}
+
+// A longer pattern can only be in sequences that have all of this one's events.
+proof fn one_event_decides(
+  database: Database,
+  options: Options,
+  pattern: [Event],
+  event: Event,
+  sequences: [Size],
+) {
+  require pattern.has(event),
+    every sequence: Size, at: Size {
+      if has_event(database, sequence, at, event) { sequences.has(sequence) }
+    }
+
+  claim is_closed(database, options, pattern)
+    == not has_longer_among(database, options, pattern, sequences, support(database, pattern))
+
+  prove every longer: AnyPattern {
+    if is_longer_form(options, longer.events, pattern) {
+      support_among(database, sequences, longer.events) == support(database, longer.events)
+    }
+  } by {
+    prove every sequence in 0..database.sequences.size {
+      if contains(database, sequence, longer.events) { sequences.has(sequence) }
+    } by {
+      subsequences.sequence_has_part(database, longer.events, sequence, pattern)
+      subsequences.whole_has_events(pattern, database.sequences[sequence])
+    }
+  }
+}
+
+// Without a gap limit, a longer pattern has the same count just if it's in all of this one's
+// sequences. So any sample of those can show that there's none, and all of them can show that there
+// is.
+proof fn sample_decides(
+  database: Database,
+  options: Options,
+  pattern: [Event],
+  projection: Projection,
+  sample: [Size],
+) {
+  require database.max_gap is none,
+    is_projection_of(database, pattern, projection),
+    pattern.size > 0
+  require sample.size <= projection.windows.size,
+    every i, sequence in sample { sequence == projection.windows[i].sequence }
+
+  spec has_longer = has_longer_among(database, options, pattern, sample, sample.size)
+  claim are_sequences(database, sample) and (projection.count == 0 or projection.windows.size > 0)
+  claim has_longer or is_closed(database, options, pattern)
+  claim if has_longer and sample.size == projection.windows.size {
+    not is_closed(database, options, pattern)
+  }
+
+  spec all = range_list(0, database.sequences.size)
+  prove are_sequences(database, sample)
+  counts_a_sample(database, sample)
+  prove every sequence in sample { contains(database, sequence, pattern) }
+  prove if sample.size == projection.windows.size {
+    every sequence in all {
+      sample.has(sequence) == contains(database, sequence, pattern)
+    }
+  }
+
+  prove every longer: AnyPattern {
+    if is_longer_form(options, longer.events, pattern) {
+      (support(database, longer.events) != support(database, pattern)
+          or support_among(database, sample, longer.events) == sample.size)
+        and (sample.size != projection.windows.size
+          or (support_among(database, sample, longer.events) == support(database, longer.events)
+            and sample.size == support(database, pattern)))
+    }
+  } by {
+    prove every sequence in all {
+      if contains(database, sequence, longer.events) { contains(database, sequence, pattern) }
+    } by {
+      subsequences.part_is_contained(database, longer.events, sequence, pattern)
+    }
+
+    equal_counts_agree(
+      database.sequences.size,
+      sequence => contains(database, sequence, longer.events),
+      sequence => contains(database, sequence, pattern),
+    )
+    prove if support(database, longer.events) == support(database, pattern) {
+      every sequence in all {
+        (sample.has(sequence) and contains(database, sequence, longer.events))
+          == sample.has(sequence)
+      }
+    }
+  }
+}
+
+proof fn counts_a_sample(database: Database, sample: [Size]) {
+  decreases sample.size
+  require are_sequences(database, sample)
+
+  spec all = range_list(0, database.sequences.size)
+  claim all.count(sequence => sample.has(sequence)) == sample.size
+
+  if sample.last() is some(last) {
+    earlier = sample[..sample.size - 1]
+    counts_a_sample(database, earlier)
+    count_differs_at(all, last, sequence => sample.has(sequence), sequence => earlier.has(sequence))
+  }
+}
+
+proof fn equal_counts_agree(limit: Int, fewer: fn(Int) -> Bool, more: fn(Int) -> Bool) {
+  decreases limit
+  require limit >= 0,
+    every i in 0..limit {
+      if fewer(i) { more(i) }
+    }
+
+  claim range_list(0, limit).count(fewer) <= range_list(0, limit).count(more)
+  claim if range_list(0, limit).count(fewer) == range_list(0, limit).count(more) {
+    every i in 0..limit { fewer(i) == more(i) }
+  }
+
+  if limit > 0 { equal_counts_agree(limit - 1, fewer, more) }
 }
 
 // Whether the pattern's event i is never needed later than `deadlines[i]`.

@@ -18,6 +18,14 @@ pub spec fn is_short_enough(options: Options, length: Int) -> Bool {
   if options.max_length is some(limit) { length <= limit } else { true }
 }
 
+// Whether no longer pattern within the limits contains this one and has the same count.
+pub spec fn is_closed(database: Database, options: Options, pattern: [Event]) -> Bool {
+  not any longer: AnyPattern {
+    is_longer_form(options, longer.events, pattern)
+      and support(database, longer.events) == support(database, pattern)
+  }
+}
+
 // Whether one pattern is longer than another and contains it, within the length limit.
 pub spec fn is_longer_form(options: Options, longer: [Event], pattern: [Event]) -> Bool {
   longer.size > pattern.size
@@ -83,11 +91,16 @@ pub spec fn parts_at(first: [Event], second: [Event], at: Int) -> Bool {
     and (at == first.size or first[at] < second[at])
 }
 
-// Whether a projection has the pattern's count, and just the positions where the pattern can go on.
+// Whether a projection has the pattern's count and sequences, and just the positions where the
+// pattern can go on.
 pub spec fn is_projection_of(database: Database, pattern: [Event], projection: Projection) -> Bool {
   opaque
   are_valid(database, projection.windows)
+    and reach_the_ends(database, projection.windows)
     and (pattern.size == 0 or projection.count == support(database, pattern))
+    and (pattern.size == 0 or every sequence: Size {
+      projection.has_sequence(sequence) == contains(database, sequence, pattern)
+    })
     and every sequence: Size, next: Size {
       projection.covers(sequence, next) == can_go_on_at(database, pattern, sequence, next)
     }
@@ -106,6 +119,14 @@ pub spec fn are_valid(database: Database, windows: [Window]) -> Bool {
   are_in_order(windows) and every window in windows {
     window.sequence < database.sequences.size
       and window.end <= database.sequences[window.sequence].size
+  }
+}
+
+// Without a gap limit, each window goes on to the end of its sequence.
+pub spec fn reach_the_ends(database: Database, windows: [Window]) -> Bool {
+  database.max_gap is not none or every window in windows {
+    window.sequence < database.sequences.size
+      and window.end == database.sequences[window.sequence].size
   }
 }
 
@@ -149,6 +170,7 @@ pub spec fn continues_until(
 
   projection.is_valid()
     and are_valid(database, projection.windows)
+    and reach_the_ends(database, projection.windows)
     and has_right_sequences
     and has_right_positions
     and every window in projection.windows { stop.is_after(window.sequence, window.start - 1) }

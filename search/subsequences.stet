@@ -1,6 +1,9 @@
 // The steps of the proofs about one pattern that contains another.
 import ./database { Database, Event }
-import ./meaning { contains, is_part_of }
+import ./meaning {
+  AnyPattern, contains, is_closed, is_longer_form, is_part_of, is_short_enough, support,
+}
+import ./options { Options }
 import ./suffixes { starts_at }
 
 // Events before the place where a part is found make no difference.
@@ -98,3 +101,82 @@ pub proof fn tail_is_part(part: [Event], whole: [Event], from: Int) {
     prove part[0..] == part
   }
 }
+
+pub proof fn whole_has_events(part: [Event], whole: [Event]) {
+  decreases whole.size
+  require is_part_of(part, whole)
+  claim every event in part { whole.has(event) }
+
+  if part.size > 0 {
+    whole_has_events(if part[0] == whole[0] { part[1..] } else { part }, whole[1..])
+  }
+}
+
+// Without a gap limit, a sequence that contains a pattern contains each of the pattern's parts.
+pub proof fn part_is_contained(database: Database, pattern: [Event], sequence: Int, part: [Event]) {
+  require database.max_gap is none,
+    contains(database, sequence, pattern),
+    is_part_of(part, pattern),
+    part.size > 0
+  claim contains(database, sequence, part)
+
+  sequence_has_part(database, pattern, sequence, part)
+  prove database.sequences[sequence][0..] == database.sequences[sequence]
+  part_has_match(database, part, sequence, 0)
+  suffixes.match_starts(database, part, sequence)
+}
+
+proof fn part_has_match(database: Database, part: [Event], sequence: Int, from: Int) {
+  decreases database.sequences[sequence].size - from
+  require database.max_gap is none, 0 <= sequence < database.sequences.size, part.size > 0
+
+  spec events = database.sequences[sequence]
+
+  require 0 <= from <= events.size, is_part_of(part, events[from..])
+
+  claim any position: Size {
+    position >= from and starts_at(database, part, sequence, position)
+  }
+
+  prove events[from..][1..] == events[from + 1..]
+  if events[from] != part[0] {
+    part_has_match(database, part, sequence, from + 1)
+  } else {
+    if part.size > 1 { part_has_match(database, part[1..], sequence, from + 1) }
+    prove starts_at(database, part, sequence, from)
+  }
+}
+
+// A pattern isn't closed if it can take one more event and keep its count.
+pub proof fn extension_absorbs(
+  database: Database,
+  options: Options,
+  pattern: [Event],
+  event: Event,
+) {
+  require is_short_enough(options, pattern.size + 1),
+    support(database, pattern + [event]) == support(database, pattern)
+  claim not is_closed(database, options, pattern)
+
+  spec longer = AnyPattern { events: pattern + [event] }
+  insertion_keeps_part(pattern, event, [])
+  prove pattern + [] == pattern and pattern + [event] + [] == longer.events
+  prove is_longer_form(options, longer.events, pattern)
+}
+
+pub proof fn insertion_keeps_part(before: [Event], event: Event, after: [Event]) {
+  decreases before.size
+  claim is_part_of(before + after, before + [event] + after)
+
+  if before.size > 0 {
+    insertion_keeps_part(before[1..], event, after)
+    prove (before + after)[1..] == before[1..] + after
+    prove (before + [event] + after)[1..] == before[1..] + [event] + after
+  } else {
+    part_of_itself(after)
+    prove before + after == after and (before + [event] + after)[1..] == after
+    part_gives_way(after, before + [event] + after)
+  }
+}
+
+proof fn part_of_itself(events: [Event]) { claim is_part_of(events, events) }

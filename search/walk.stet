@@ -5,11 +5,12 @@ import ./database { Branch, Database, Event, Tallies }
 import ./detour { without_detours }
 import ./lemmas
 import ./meaning {
-  AnyPattern, event_support, meets_limits, are_ascending, comes_before, is_projection_of, parts_at,
-  support,
+  AnyPattern, is_closed, event_support, meets_limits, are_ascending, comes_before, is_projection_of,
+  parts_at, support,
 }
 import ./options { Options }
 import ./projection { Projection }
+import ./subsequences
 import ./suffixes
 
 // A frequent pattern that the walk has still to visit. It's the first `prefix_length` events of the
@@ -49,6 +50,7 @@ pub fn Walk.advance(edit self) -> Size? {
   claim if (old self).is_valid() and result is some(count) {
     count == support(@database, @pattern)
       and count >= @options.min_support
+      and (not @options.closed_only or is_closed(@database, @options, @pattern))
       and @options.min_length <= @pattern.size
       and if @options.max_length is some(limit) { @pattern.size <= limit } else { true }
   }
@@ -106,12 +108,29 @@ pub fn Walk.advance(edit self) -> Size? {
 
 // Whether the current pattern, which is frequent and short enough, meets the other options too.
 fn Walk.qualifies(edit self, projection: Projection, extensions: [Branch]) -> Bool {
+  spec is_ready = (old self).has_its_check()
+    and is_projection_of(old @database, old @pattern, projection)
+    and old @pattern.size > 0
+    and projection.count > 0
+    and every branch in extensions { (old self).is_extension(old @pattern.size, branch) }
   claim identical(self, Walk { ..old self, closure: @closure })
-  claim (@closure is none) == (old @closure is none)
-  claim if result { @pattern.size >= @options.min_length }
-  claim if @closure is none { result == (@pattern.size >= @options.min_length) }
+  claim if is_ready {
+    @has_its_check()
+      and result
+        == (@pattern.size >= @options.min_length
+          and (not @options.closed_only or is_closed(@database, @options, @pattern)))
+  }
 
   if @pattern.size < @options.min_length { return false }
+  prove every branch in extensions {
+    if is_ready and branch.projection.count == projection.count {
+      not is_closed(@database, @options, @pattern)
+    }
+  } by {
+    prove @pattern[..@pattern.size] == @pattern
+    subsequences.extension_absorbs(@database, @options, @pattern, branch.event)
+  }
+
   edit closure = @closure else return true
 
   // The extensions are at hand, and often save the search.
@@ -219,7 +238,7 @@ fn Walk.schedule(edit self, projection: Projection, take extensions: List<Branch
 // and after those above it on the stack. So visiting one never changes the prefix of another.
 pub spec fn Walk.is_valid(self) -> Bool {
   @tallies.is_blank()
-    and (@closure is not none) == @options.closed_only
+    and @has_its_check()
     and (@options.closed_only or not @prunes_detours)
     and (every waiting in @pending { @is_extension(waiting.prefix_length, waiting.branch) })
     and (every waiting in @pending {
@@ -229,6 +248,14 @@ pub spec fn Walk.is_valid(self) -> Bool {
     and every j in 0..@pending.size {
       every i in 0..j { @pending[j].goes_before(@pending[i]) }
     }
+}
+
+spec fn Walk.has_its_check(self) -> Bool {
+  if @closure is some(check) {
+    @options.closed_only and check.is_valid(@database, @options)
+  } else {
+    not @options.closed_only
+  }
 }
 
 spec fn Pending.goes_before(self, other: Pending) -> Bool {
