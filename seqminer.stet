@@ -6,9 +6,9 @@
 pub module
 
 import ./search/database { Database, Event }
-import ./search/meaning { AnyPattern, comes_before, is_closed, support }
+import ./search/meaning { AnyPattern, comes_before, is_closed, is_wanted, support }
 import ./search/options as search_options
-import ./search/walk { Walk, is_wanted }
+import ./search/walk { Walk }
 
 pub type Options = search_options.Options
 pub type Positive = search_options.Positive

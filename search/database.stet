@@ -281,6 +281,9 @@ fn Database.add_match(
 
 // Whether going on from a projection with the branch's event gives exactly the branch's windows.
 pub fn Database.leads_to(self, from: Projection, branch: Branch) -> Bool {
+  spec is_ready = are_valid(self, from.windows) and branch.projection.is_valid()
+  claim if is_ready and result { continues(self, from.windows, branch) }
+
   if from.count < branch.projection.count { return false }
 
   // Each wanted window starts just after a match, which `from` has to reach. The answer is usually
@@ -288,18 +291,57 @@ pub fn Database.leads_to(self, from: Projection, branch: Branch) -> Bool {
   wanted = branch.projection.windows
   if not wanted.all(window => from.reaches(window.sequence, window.start - 1)) { return false }
 
-  var reached = Projection.new()
-  for window in from.windows {
+  var reached = Branch { event: branch.event, projection: Projection.new() }
+  for at, window in from.windows {
+    invariant reached.event == branch.event
+    invariant if is_ready {
+      continues_until(self, from.windows, reached, lemmas.start_of(self, from.windows, at))
+    }
+
+    spec sequence = window.sequence
     events = @sequences[window.sequence]
     for position in window.start..window.end {
-      if events[position] != branch.event { continue }
-      after = @window_after(window.sequence, position)
-      reached.add(after)
-      if after.end == events.size { break }  // A later match would add nothing.
+      invariant reached.event == branch.event
+      invariant if is_ready {
+        continues_until(self, from.windows, reached, Place { sequence, position })
+      }
+
+      if events[position] != branch.event {
+        proof if is_ready {
+          lemmas.scan_skips(
+            self,
+            from.windows,
+            reached,
+            Place { sequence, position },
+            Place { sequence, position: position + 1 },
+          )
+        }
+
+        continue
+      }
+
+      @add_match(proof_only(from.windows), window.sequence, position, edit reached)
+      if @window_after(window.sequence, position).end == events.size {
+        proof if is_ready {
+          lemmas.scan_stops_early(self, from.windows, reached, sequence, position, window.end)
+        }
+
+        break  // A later match would add nothing.
+      }
+    }
+
+    proof if is_ready {
+      lemmas.scan_skips(
+        self,
+        from.windows,
+        reached,
+        Place { sequence, position: window.end },
+        lemmas.start_of(self, from.windows, at + 1),
+      )
     }
   }
 
-  reached.windows == wanted
+  reached.projection.windows == wanted
 }
 
 // Counts the sequences that have at least `needed` events left after a pattern's earliest match.

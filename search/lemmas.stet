@@ -1,8 +1,9 @@
 // The steps of the proof that every count is exact.
 import ./database { Branch, Database, Event }
 import ./meaning {
-  Place, are_valid, comes_before, parts_at, event_support, is_counted_until, is_found_before,
-  contains, continues, continues_until, ends_at, is_match, is_projection_of, support,
+  Place, can_follow, has_position, are_valid, comes_before, parts_at, event_support,
+  is_counted_until, is_found_before, contains, continues, continues_until, ends_at, is_match,
+  is_projection_of, support,
 }
 import ./projection { Projection, Window, sequence_count }
 
@@ -32,6 +33,26 @@ pub proof fn scan_skips(
   claim continues_until(database, windows, branch, to)
 }
 
+// Once a match reaches the end of its sequence, a scan can pass over the later ones there.
+pub proof fn scan_stops_early(
+  database: Database,
+  windows: [Window],
+  branch: Branch,
+  sequence: Size,
+  position: Size,
+  end: Int,
+) {
+  require continues_until(database, windows, branch, Place { sequence, position: position + 1 })
+  require is_match(database, windows, branch.event, sequence, position), position < end
+  require every next: Size {
+    if next > position and has_position(database, sequence, next) {
+      can_follow(database, sequence, position, next)
+    }
+  }
+
+  claim continues_until(database, windows, branch, Place { sequence, position: end })
+}
+
 pub proof fn count_starts(database: Database, windows: [Window], event: Int) {
   require are_valid(database, windows)
   claim is_counted_until(database, windows, event, 0, none, start_of(database, windows, 0))
@@ -42,7 +63,7 @@ pub proof fn count_starts(database: Database, windows: [Window], event: Int) {
   }
 }
 
-// So can a count.
+// A count can pass over any stretch that has no match.
 pub proof fn count_skips(
   database: Database,
   windows: [Window],

@@ -7,6 +7,12 @@ import ./projection { Projection, Window, are_in_order }
 // Stands for any pattern in an `every` or an `any`. Unlike a List, it has no limit on its size.
 pub spec data AnyPattern { events: List<Event> }
 
+// Whether the miner should return a pattern.
+pub spec fn is_wanted(database: Database, options: Options, pattern: [Event]) -> Bool {
+  meets_limits(database, options, pattern)
+    and (not options.closed_only or is_closed(database, options, pattern))
+}
+
 // Whether a pattern is frequent, and within the length limits.
 pub spec fn meets_limits(database: Database, options: Options, pattern: [Event]) -> Bool {
   pattern.size >= options.min_length
@@ -95,7 +101,8 @@ pub spec fn parts_at(first: [Event], second: [Event], at: Int) -> Bool {
 // pattern can go on.
 pub spec fn is_projection_of(database: Database, pattern: [Event], projection: Projection) -> Bool {
   opaque
-  are_valid(database, projection.windows)
+  projection.is_valid()
+    and are_valid(database, projection.windows)
     and reach_the_ends(database, projection.windows)
     and (pattern.size == 0 or projection.count == support(database, pattern))
     and (pattern.size == 0 or every sequence: Size {

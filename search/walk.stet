@@ -2,11 +2,11 @@
 // any pattern, and a long pattern can't overflow the call stack.
 import ./closure { ClosureCheck }
 import ./database { Branch, Database, Event, Tallies }
-import ./detour { without_detours }
+import ./detour { detour_absorbs, has_room_for_all, without_detours }
 import ./lemmas
 import ./meaning {
-  AnyPattern, is_closed, event_support, meets_limits, are_ascending, comes_before, is_projection_of,
-  parts_at, support,
+  AnyPattern, continues, is_wanted, is_closed, event_support, meets_limits, are_ascending,
+  comes_before, is_projection_of, parts_at, support,
 }
 import ./options { Options }
 import ./projection { Projection }
@@ -214,6 +214,27 @@ fn Walk.schedule(edit self, projection: Projection, take extensions: List<Branch
   }
 
   spec kept = extensions
+  prove every other: AnyPattern {
+    every branch in old extensions {
+      if is_ready
+          and is_wanted(@database, @options, other.events)
+          and @pattern.is_prefix_of(other.events)
+          and @pattern.size < other.events.size
+          and other.events[@pattern.size] == branch.event {
+        kept.has(branch)
+      }
+    }
+  } by {
+    prove @pattern[..@pattern.size] == @pattern
+    prove every by_way in old extensions {
+      if @prunes_detours and continues(@database, by_way.projection.windows, branch) {
+        not is_closed(@database, @options, other.events)
+      }
+    } by {
+      detour_absorbs(@database, @options, @pattern, by_way, branch, other.events)
+    }
+  }
+
   while extensions.pop() is some(branch) {
     invariant (old @pending).is_prefix_of(@pending)
     invariant every next in kept {
@@ -239,7 +260,7 @@ fn Walk.schedule(edit self, projection: Projection, take extensions: List<Branch
 pub spec fn Walk.is_valid(self) -> Bool {
   @tallies.is_blank()
     and @has_its_check()
-    and (@options.closed_only or not @prunes_detours)
+    and (not @prunes_detours or (@options.closed_only and has_room_for_all(@database, @options)))
     and (every waiting in @pending { @is_extension(waiting.prefix_length, waiting.branch) })
     and (every waiting in @pending {
       waiting.prefix_length >= @pattern.size
@@ -269,11 +290,6 @@ spec fn Walk.is_extension(self, prefix_length: Int, branch: Branch) -> Bool {
   0 <= prefix_length <= @pattern.size
     and branch.projection.count >= @options.min_support
     and is_projection_of(@database, @pattern[..prefix_length] + [branch.event], branch.projection)
-}
-
-// The patterns that the walk is proved not to miss.
-pub spec fn is_wanted(database: Database, options: Options, pattern: [Event]) -> Bool {
-  meets_limits(database, options, pattern) and not options.closed_only
 }
 
 // Whether the walk has still to reach each wanted pattern that comes after the current one.
