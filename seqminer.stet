@@ -5,8 +5,9 @@
 
 pub module
 
-import ./search/database { Database, Event }
+import ./search/database { Database }
 import ./search/meaning { AnyPattern, comes_before, is_closed, is_wanted, support }
+import ./search/numbering { Numbering, is_equivalence, is_numbering, number_by_key, number_with }
 import ./search/options as search_options
 import ./search/walk { Walk }
 
@@ -25,11 +26,9 @@ pub type Miner<T: Owned> { alphabet: List<T>, walk: Walk }
 // events rank by their first appearance in the sequences.
 pub fn mine<T: Owned + Copy + Key>(sequences: [List<T>], options: Options) -> Miner<T> {
   claim result.walk.options == options and result.walk.database.max_gap == options.max_gap
+  claim result.is_at_start_of(sequences, (a, b) => a == b)
 
-  var numbers = Map<T, Event>()
-  numbered =
-    sequences.map(events => events.map(event => numbers.get_or_insert(event, numbers.size)))
-  Miner.new(numbers.keys(), numbered, options)
+  Miner.new(number_by_key(sequences), options)
 }
 
 // Works as `mine` does, for events that can't be keys, such as floats, or that have a sameness of
@@ -42,30 +41,24 @@ pub fn mine_with<T: Owned + Copy>(
   is_same: fn(T, T) -> Bool,
 ) -> Miner<T> {
   claim result.walk.options == options and result.walk.database.max_gap == options.max_gap
+  claim if is_equivalence(is_same) { result.is_at_start_of(sequences, is_same) }
 
-  var alphabet = List<T>()
-  numbered = sequences.map(events => events.map(event => number_of(event, edit alphabet, is_same)))
-  Miner.new(alphabet, numbered, options)
+  Miner.new(number_with(sequences, is_same), options)
 }
 
-// Returns an event's place in the alphabet, and adds it if it's new.
-fn number_of<T: Owned + Copy>(
-  event: T,
-  edit alphabet: List<T>,
-  is_same: fn(T, T) -> Bool,
-) -> Event {
-  if alphabet.find_where(known => is_same(known, event)) is some(number) { return number }
-  alphabet.push(event)
-  alphabet.size - 1
-}
-
-fn Miner.new(
-  take alphabet: List<T>,
-  take numbered: List<List<Event>>,
-  options: Options,
-) -> Miner<T> {
+fn Miner.new(take numbering: Numbering<T>, options: Options) -> Miner<T> {
+  Numbering { alphabet, numbered } = take numbering
   database = Database.new(numbered, alphabet.size, options.max_gap)
   Miner { alphabet, walk: Walk.new(database, options) }
+}
+
+// Whether a miner holds these sequences, as numbers, and has returned nothing yet.
+spec fn Miner.is_at_start_of<T: Owned + Copy>(
+  self,
+  sequences: [List<T>],
+  is_same: fn(T, T) -> Bool,
+) -> Bool {
+  @walk.pattern.size == 0 and is_numbering(@alphabet, @walk.database.sequences, sequences, is_same)
 }
 
 pub Miner<T: Owned + Copy> is Iterator {
