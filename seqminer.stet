@@ -7,7 +7,9 @@ pub module
 
 import ./search/database { Database }
 import ./search/meaning { AnyPattern, comes_before, is_closed, is_wanted, support }
-import ./search/numbering { Numbering, is_equivalence, is_numbering, number_by_key, number_with }
+import ./search/numbering {
+  Numbering, are_equal, is_equivalence, is_numbering, number_by_key, number_with,
+}
 import ./search/options as search_options
 import ./search/walk { Walk }
 
@@ -19,14 +21,14 @@ pub type Gap = search_options.Gap
 pub data Pattern<T: Owned> { events: List<T>, count: Size }
 
 // An iterator over patterns, which searches only as far as the one that it's asked for.
-pub type Miner<T: Owned> { alphabet: List<T>, walk: Walk }
+pub type Miner<T: Owned> { internal readonly alphabet: List<T>, internal readonly walk: Walk }
   claim @walk.is_valid() and @walk.misses_nothing()
 
 // Returns the patterns that meet the options, each once. They come in dictionary order, where
 // events rank by their first appearance in the sequences.
 pub fn mine<T: Owned + Copy + Key>(sequences: [List<T>], options: Options) -> Miner<T> {
   claim result.walk.options == options and result.walk.database.max_gap == options.max_gap
-  claim result.is_at_start_of(sequences, (a, b) => a == b)
+  claim result.is_at_start_of(sequences, are_equal)
 
   Miner.new(number_by_key(sequences), options)
 }

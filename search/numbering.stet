@@ -5,19 +5,19 @@ import ./database { Event }
 pub data Numbering<T: Owned> { alphabet: List<T>, numbered: List<List<Event>> }
 
 pub fn number_by_key<T: Owned + Copy + Key>(sequences: [List<T>]) -> Numbering<T> {
-  claim is_numbering(result.alphabet, result.numbered, sequences, (a, b) => a == b)
+  claim is_numbering(result.alphabet, result.numbered, sequences, are_equal)
 
   var numbers = Map<T, Event>(), numbered = List<List<Event>>()
   for i, events in sequences {
     invariant every place, entry in numbers.entry_list() { entry.value == place }
-    invariant is_numbering(numbers.keys(), numbered, sequences[..i], (a, b) => a == b)
+    invariant is_numbering(numbers.keys(), numbered, sequences[..i], are_equal)
 
     spec known = numbers.keys()
     var row = List<Event>()
     row.reserve(events.size)
     for at, event in events {
       invariant every place, entry in numbers.entry_list() { entry.value == place }
-      invariant numbers_a_row(known, numbers.keys(), row, events[..at], (a, b) => a == b)
+      invariant numbers_a_row(known, numbers.keys(), row, events[..at], are_equal)
 
       row.push(numbers.get_or_insert(event, numbers.size))
     }
@@ -68,6 +68,9 @@ fn number_of<T: Owned + Copy>(
 }
 
 // The terms that claims use for a numbering.
+
+// This has a name because a proof treats two closures as different functions.
+pub fn are_equal<T: Equal>(a: T, b: T) -> Bool { a == b }
 
 pub spec fn is_numbering<T: Owned + Copy>(
   alphabet: [T],

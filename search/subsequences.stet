@@ -179,4 +179,4 @@ pub proof fn insertion_keeps_part(before: [Event], event: Event, after: [Event])
   }
 }
 
-proof fn part_of_itself(events: [Event]) { claim is_part_of(events, events) }
+pub proof fn part_of_itself(events: [Event]) { claim is_part_of(events, events) }
