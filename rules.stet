@@ -1,5 +1,38 @@
 // SPEC.md's rules, about the caller's own sequences and events. proved.stet claims them of all that
 // a miner returns. They use none of the miner's code, and none of this is compiled.
+import ./search/options { Options }
+
+// Stands for any list of events in an `every` or an `any`, with no limit on its size.
+pub spec data AnyEvents<T: Owned + Copy> { events: List<T> }
+
+// Whether the options ask for a pattern.
+pub spec fn qualifies<T: Owned + Copy>(
+  sequences: [List<T>],
+  options: Options,
+  pattern: [T],
+  is_same: fn(T, T) -> Bool,
+) -> Bool {
+  pattern.size >= options.min_length
+    and is_at_most(pattern.size, options.max_length)
+    and count_in(sequences, pattern, options.max_gap, is_same) >= options.min_support
+    and not (options.closed_only
+      and any longer: AnyEvents<T> { absorbs(sequences, options, longer.events, pattern, is_same) })
+}
+
+// Whether a longer pattern within the same limits contains this one, and has the same count.
+pub spec fn absorbs<T: Owned + Copy>(
+  sequences: [List<T>],
+  options: Options,
+  longer: [T],
+  pattern: [T],
+  is_same: fn(T, T) -> Bool,
+) -> Bool {
+  longer.size > pattern.size
+    and is_at_most(longer.size, options.max_length)
+    and is_in(longer, pattern, none, is_same)
+    and count_in(sequences, longer, options.max_gap, is_same)
+      == count_in(sequences, pattern, options.max_gap, is_same)
+}
 
 // The number of sequences that contain a pattern.
 pub spec fn count_in<T: Owned + Copy>(

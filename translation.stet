@@ -1,19 +1,25 @@
 // The steps from what's proved of the numbered sequences to the rules about the caller's.
-import ./rules { count_in, is_in, matches_at }
+import ./rules { AnyEvents, absorbs, qualifies, count_in, is_in, matches_at }
 import ./search/database { Database, Event }
-import ./search/meaning { contains, support }
+import ./search/meaning {
+  AnyPattern, contains, is_closed, is_longer_form, is_part_of, is_wanted, support,
+}
+import ./search/options { Options }
 import ./search/numbering { has_no_repeats, is_equivalence, is_numbering, spells }
 import ./search/subsequences
 import ./search/suffixes { starts_at }
 
-// Whether a database and an alphabet stand for the caller's sequences.
+// Whether a database and an alphabet stand for the caller's sequences. No real List has more than
+// 2^48 items, but a proof's can.
 pub spec fn stands_for<T: Owned + Copy>(
   database: Database,
   alphabet: [T],
   sequences: [List<T>],
   is_same: fn(T, T) -> Bool,
 ) -> Bool {
-  is_equivalence(is_same) and is_numbering(alphabet, database.sequences, sequences, is_same)
+  is_equivalence(is_same)
+    and alphabet.size <= 1 << 48
+    and is_numbering(alphabet, database.sequences, sequences, is_same)
 }
 
 // Two events are the same just if their numbers are.
@@ -123,5 +129,165 @@ pub proof fn numbers_are_known<T: Owned + Copy>(
     subsequences.sequence_has_part(database, numbers, sequence, numbers)
     subsequences.whole_has_events(numbers, database.sequences[sequence])
     prove spells(alphabet, database.sequences[sequence], sequences[sequence], is_same)
+  }
+}
+
+// Each event's place in the alphabet.
+pub spec fn numbers_of<T: Owned + Copy>(
+  alphabet: [T],
+  events: [T],
+  is_same: fn(T, T) -> Bool,
+) -> [Event] {
+  events.map(event => number_in(alphabet, event, is_same))
+}
+
+spec fn number_in<T: Owned + Copy>(alphabet: [T], event: T, is_same: fn(T, T) -> Bool) -> Event {
+  claim if alphabet.size <= 1 << 48 and any known in alphabet { is_same(known, event) } {
+    result < alphabet.size and is_same(alphabet[result], event)
+  }
+
+  min(alphabet.find_where(known => is_same(known, event)) else 0, 1 << 48)
+}
+
+// Each event of a pattern that's in some sequence has a number.
+pub proof fn events_are_known<T: Owned + Copy>(
+  database: Database,
+  alphabet: [T],
+  sequences: [List<T>],
+  pattern: [T],
+  is_same: fn(T, T) -> Bool,
+) {
+  require stands_for(database, alphabet, sequences, is_same),
+    count_in(sequences, pattern, database.max_gap, is_same) > 0
+  claim spells(alphabet, numbers_of(alphabet, pattern, is_same), pattern, is_same)
+
+  prove every sequence, events in sequences {
+    every at in 0..events.size {
+      if matches_at(events, pattern, at, database.max_gap, is_same) {
+        every event in pattern {
+          any known in alphabet { is_same(known, event) }
+        }
+      }
+    }
+  } by {
+    match_has_known_events(
+      alphabet,
+      database.sequences[sequence],
+      events,
+      pattern,
+      at,
+      database.max_gap,
+      is_same,
+    )
+  }
+}
+
+proof fn match_has_known_events<T: Owned + Copy>(
+  alphabet: [T],
+  numbers: [Event],
+  events: [T],
+  pattern: [T],
+  at: Int,
+  max_gap: Int?,
+  is_same: fn(T, T) -> Bool,
+) {
+  decreases pattern.size
+  require is_equivalence(is_same),
+    spells(alphabet, numbers, events, is_same),
+    matches_at(events, pattern, at, max_gap, is_same)
+  claim every event in pattern {
+    any known in alphabet { is_same(known, event) }
+  }
+
+  prove is_same(alphabet[numbers[at]], pattern[0])
+  prove every next in at + 1..events.size {
+    if matches_at(events, pattern[1..], next, max_gap, is_same) {
+      every event in pattern[1..] {
+        any known in alphabet { is_same(known, event) }
+      }
+    }
+  } by {
+    match_has_known_events(alphabet, numbers, events, pattern[1..], next, max_gap, is_same)
+  }
+}
+
+// One pattern contains another just if the same is true of their numbers.
+proof fn parts_agree<T: Owned + Copy>(
+  alphabet: [T],
+  whole_numbers: [Event],
+  whole: [T],
+  part_numbers: [Event],
+  part: [T],
+  from: Int,
+  is_same: fn(T, T) -> Bool,
+) {
+  decreases whole.size - from
+  require is_equivalence(is_same),
+    has_no_repeats(alphabet, is_same),
+    part.size > 0,
+    0 <= from <= whole.size
+  require spells(alphabet, whole_numbers, whole, is_same),
+    spells(alphabet, part_numbers, part, is_same)
+  claim is_part_of(part_numbers, whole_numbers[from..])
+    == any at in from..whole.size { matches_at(whole, part, at, none, is_same) }
+
+  if from < whole.size {
+    numbers_decide(alphabet, whole[from], whole_numbers[from], part[0], part_numbers[0], is_same)
+    prove whole_numbers[from..][1..] == whole_numbers[from + 1..]
+    subsequences.part_gives_way(part_numbers, whole_numbers[from..])
+    parts_agree(alphabet, whole_numbers, whole, part_numbers, part, from + 1, is_same)
+    if part.size > 1 {
+      parts_agree(alphabet, whole_numbers, whole, part_numbers[1..], part[1..], from + 1, is_same)
+    }
+
+    prove matches_at(whole, part, from, none, is_same)
+      == (whole_numbers[from] == part_numbers[0]
+        and is_part_of(part_numbers[1..], whole_numbers[from + 1..]))
+  }
+}
+
+// A pattern qualifies just if the search wants its numbers.
+pub proof fn wishes_agree<T: Owned + Copy>(
+  database: Database,
+  alphabet: [T],
+  sequences: [List<T>],
+  options: Options,
+  numbers: [Event],
+  pattern: [T],
+  is_same: fn(T, T) -> Bool,
+) {
+  require stands_for(database, alphabet, sequences, is_same),
+    database.max_gap == options.max_gap,
+    spells(alphabet, numbers, pattern, is_same)
+  claim qualifies(sequences, options, pattern, is_same) == is_wanted(database, options, numbers)
+
+  counts_agree(database, alphabet, sequences, numbers, pattern, is_same)
+  if pattern.size == 0 or support(database, numbers) <= 0 { return }
+
+  prove every longer: AnyEvents<T> {
+    if absorbs(sequences, options, longer.events, pattern, is_same) {
+      not is_closed(database, options, numbers)
+    }
+  } by {
+    spec numbered = AnyPattern { events: numbers_of(alphabet, longer.events, is_same) }
+    events_are_known(database, alphabet, sequences, longer.events, is_same)
+    counts_agree(database, alphabet, sequences, numbered.events, longer.events, is_same)
+    parts_agree(alphabet, numbered.events, longer.events, numbers, pattern, 0, is_same)
+    prove numbered.events[0..] == numbered.events
+    prove is_longer_form(options, numbered.events, numbers)
+  }
+
+  prove every longer: AnyPattern {
+    if is_longer_form(options, longer.events, numbers)
+        and support(database, longer.events) == support(database, numbers) {
+      any other: AnyEvents<T> { absorbs(sequences, options, other.events, pattern, is_same) }
+    }
+  } by {
+    numbers_are_known(database, alphabet, sequences, longer.events, is_same)
+    spec spelled = AnyEvents { events: longer.events.map(number => alphabet[number]) }
+    counts_agree(database, alphabet, sequences, longer.events, spelled.events, is_same)
+    parts_agree(alphabet, longer.events, spelled.events, numbers, pattern, 0, is_same)
+    prove longer.events[0..] == longer.events
+    prove absorbs(sequences, options, spelled.events, pattern, is_same)
   }
 }

@@ -20,7 +20,7 @@ pub proof fn part_of_tail(part: [Event], whole: [Event], from: Int, to: Int) {
 }
 
 // Taking the first event that fits is never a mistake.
-proof fn part_gives_way(part: [Event], whole: [Event]) {
+pub proof fn part_gives_way(part: [Event], whole: [Event]) {
   decreases whole.size
   claim if part.size > 0 and is_part_of(part, whole) { is_part_of(part[1..], whole) }
   claim if whole.size > 0 and is_part_of(part, whole[1..]) { is_part_of(part, whole) }
