@@ -1,12 +1,14 @@
 // Claims about a whole run, from the caller's sequences to the last pattern. This file is only here
 // for its proofs, and the package's users can't import it.
-import ./rules { count_in, qualifies }
+import ./rules { are_right, is_the_answer }
+import ./search/lemmas
+import ./search/meaning { AnyPattern, comes_before, parts_at }
 import ./search/numbering { are_equal, is_equivalence }
 import ./seqminer { Miner, Options, Pattern, mine, mine_with }
-import ./translation { stands_for }
+import ./translation { Numbered, nothing_is_missing, order_carries_over, stands_for }
 
 pub fn mine_all(sequences: [List<Text>], options: Options) -> List<Pattern<Text>> {
-  claim are_right(result, sequences, options, are_equal)
+  claim is_the_answer(result, sequences, options, are_equal)
 
   drain(mine(sequences, options), sequences, are_equal)
 }
@@ -16,22 +18,9 @@ pub fn mine_all_with(
   options: Options,
   is_same: fn(Int, Int) -> Bool,
 ) -> List<Pattern<Int>> {
-  claim if is_equivalence(is_same) { are_right(result, sequences, options, is_same) }
+  claim if is_equivalence(is_same) { is_the_answer(result, sequences, options, is_same) }
 
   drain(mine_with(sequences, options, is_same), sequences, is_same)
-}
-
-// Each pattern qualifies, and has its exact count.
-pub spec fn are_right<T: Owned + Copy>(
-  all: [Pattern<T>],
-  sequences: [List<T>],
-  options: Options,
-  is_same: fn(T, T) -> Bool,
-) -> Bool {
-  every found in all {
-    qualifies(sequences, options, found.events, is_same)
-      and found.count == count_in(sequences, found.events, options.max_gap, is_same)
-  }
 }
 
 // Calls `next` until it returns none. The last two arguments are only for the claim.
@@ -43,16 +32,29 @@ fn drain<T: Owned + Copy>(
   spec database = old miner.walk.database
   spec options = old miner.walk.options
   spec alphabet = old miner.alphabet
-  spec is_ready =
-    stands_for(database, alphabet, _sequences, _is_same) and database.max_gap == options.max_gap
-  claim if is_ready { are_right(result, _sequences, options, _is_same) }
+  spec is_ready = stands_for(database, alphabet, _sequences, _is_same)
+    and database.max_gap == options.max_gap
+    and old miner.walk.pattern.size == 0
+  claim if is_ready { is_the_answer(result, _sequences, options, _is_same) }
 
   var all = List<Pattern<T>>()
+  spec var numbered = Numbered { patterns: [] }
+  spec var previous = miner.walk.pattern
+  prove every other: AnyPattern {
+    if is_ready and other.events.size > 0 { comes_before(previous, other.events) }
+  } by {
+    prove parts_at(previous, other.events, 0)
+  }
+
   while miner.next() is some(found) {
     invariant miner.walk.database == database
       and miner.walk.options == options
       and identical(miner.alphabet, alphabet)
+    invariant previous == miner.walk.pattern
     invariant if is_ready { are_right(all, _sequences, options, _is_same) }
+    invariant if is_ready { numbered.stand_for(all, alphabet, _is_same) }
+    invariant if is_ready { numbered.are_ascending_to(previous) }
+    invariant if is_ready { numbered.have_all_up_to(previous, database, options) }
 
     spec numbers = miner.walk.pattern
     proof if is_ready {
@@ -63,7 +65,20 @@ fn drain<T: Owned + Copy>(
       )
     }
 
+    prove every earlier in numbered.patterns {
+      if is_ready { comes_before(earlier, numbers) }
+    } by {
+      lemmas.order_is_transitive(earlier, previous, numbers)
+    }
+
     all.push(found)
+    spec numbered = Numbered { patterns: numbered.patterns + [numbers] }
+    spec previous = numbers
+  }
+
+  proof if is_ready {
+    nothing_is_missing(database, alphabet, _sequences, options, numbered, all, _is_same)
+    order_carries_over(alphabet, numbered, all, _is_same)
   }
 
   all

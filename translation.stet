@@ -1,10 +1,13 @@
 // The steps from what's proved of the numbered sequences to the rules about the caller's.
-import ./rules { AnyEvents, absorbs, qualifies, count_in, is_in, matches_at }
+import ./rules {
+  AnyEvents, absorbs, are_complete, are_distinct, are_in_order, are_same, qualifies, count_in,
+  is_in, matches_at,
+}
 import ./search/database { Database, Event }
 import ./search/meaning {
-  AnyPattern, contains, is_closed, is_longer_form, is_part_of, is_wanted, support,
+  AnyPattern, comes_before, contains, is_closed, is_longer_form, is_part_of, is_wanted, support,
 }
-import ./search/options { Options }
+import ./seqminer { Options, Pattern }
 import ./search/numbering { has_no_repeats, is_equivalence, is_numbering, spells }
 import ./search/subsequences
 import ./search/suffixes { starts_at }
@@ -150,7 +153,7 @@ spec fn number_in<T: Owned + Copy>(alphabet: [T], event: T, is_same: fn(T, T) ->
 }
 
 // Each event of a pattern that's in some sequence has a number.
-pub proof fn events_are_known<T: Owned + Copy>(
+proof fn events_are_known<T: Owned + Copy>(
   database: Database,
   alphabet: [T],
   sequences: [List<T>],
@@ -289,5 +292,144 @@ pub proof fn wishes_agree<T: Owned + Copy>(
     parts_agree(alphabet, longer.events, spelled.events, numbers, pattern, 0, is_same)
     prove longer.events[0..] == longer.events
     prove absorbs(sequences, options, spelled.events, pattern, is_same)
+  }
+}
+
+// Two patterns are the same just if their numbers are.
+proof fn sameness_agrees<T: Owned + Copy>(
+  alphabet: [T],
+  a_numbers: [Event],
+  a: [T],
+  b_numbers: [Event],
+  b: [T],
+  is_same: fn(T, T) -> Bool,
+) {
+  require is_equivalence(is_same), has_no_repeats(alphabet, is_same)
+  require spells(alphabet, a_numbers, a, is_same), spells(alphabet, b_numbers, b, is_same)
+  claim are_same(a, b, is_same) == (a_numbers == b_numbers)
+
+  prove every i in 0..min(a.size, b.size) {
+    is_same(a[i], b[i]) == (a_numbers[i] == b_numbers[i])
+  } by {
+    numbers_decide(alphabet, a[i], a_numbers[i], b[i], b_numbers[i], is_same)
+  }
+}
+
+proof fn numbers_are_unique<T: Owned + Copy>(
+  alphabet: [T],
+  numbers: [Event],
+  events: [T],
+  is_same: fn(T, T) -> Bool,
+) {
+  require is_equivalence(is_same), has_no_repeats(alphabet, is_same), alphabet.size <= 1 << 48
+  require spells(alphabet, numbers, events, is_same)
+  claim numbers_of(alphabet, events, is_same) == numbers
+
+  prove every i, event in events { number_in(alphabet, event, is_same) == numbers[i] } by {
+    numbers_decide(alphabet, event, numbers[i], event, number_in(alphabet, event, is_same), is_same)
+  }
+}
+
+// The patterns that a miner has returned, as numbers.
+pub spec data Numbered { patterns: List<List<Event>> }
+
+pub spec fn Numbered.stand_for<T: Owned + Copy>(
+  self,
+  all: [Pattern<T>],
+  alphabet: [T],
+  is_same: fn(T, T) -> Bool,
+) -> Bool {
+  @patterns.size == all.size and every i, numbers in @patterns {
+    spells(alphabet, numbers, all[i].events, is_same)
+      and every at, number in numbers { identical(alphabet[number], all[i].events[at]) }
+  }
+}
+
+spec fn Numbered.are_ascending(self) -> Bool {
+  every j in 0..@patterns.size {
+    every i in 0..j { comes_before(@patterns[i], @patterns[j]) }
+  }
+}
+
+pub spec fn Numbered.are_ascending_to(self, last: [Event]) -> Bool {
+  @are_ascending() and every numbers in @patterns { numbers == last or comes_before(numbers, last) }
+}
+
+pub spec fn Numbered.have_all_up_to(
+  self,
+  last: [Event],
+  database: Database,
+  options: Options,
+) -> Bool {
+  every other: AnyPattern {
+    if is_wanted(database, options, other.events) and not comes_before(last, other.events) {
+      any numbers in @patterns { numbers == other.events }
+    }
+  }
+}
+
+pub proof fn nothing_is_missing<T: Owned + Copy>(
+  database: Database,
+  alphabet: [T],
+  sequences: [List<T>],
+  options: Options,
+  numbered: Numbered,
+  all: [Pattern<T>],
+  is_same: fn(T, T) -> Bool,
+) {
+  require stands_for(database, alphabet, sequences, is_same),
+    database.max_gap == options.max_gap,
+    numbered.stand_for(all, alphabet, is_same)
+  require every other: AnyPattern {
+    if is_wanted(database, options, other.events) {
+      any numbers in numbered.patterns { numbers == other.events }
+    }
+  }
+
+  claim are_complete(all, sequences, options, is_same)
+
+  prove every pattern: AnyEvents<T> {
+    if qualifies(sequences, options, pattern.events, is_same) {
+      any found in all { are_same(found.events, pattern.events, is_same) }
+    }
+  } by {
+    spec wanted = AnyPattern { events: numbers_of(alphabet, pattern.events, is_same) }
+    events_are_known(database, alphabet, sequences, pattern.events, is_same)
+    wishes_agree(database, alphabet, sequences, options, wanted.events, pattern.events, is_same)
+    prove every i, numbers in numbered.patterns {
+      if numbers == wanted.events { are_same(all[i].events, pattern.events, is_same) }
+    } by {
+      sameness_agrees(alphabet, numbers, all[i].events, wanted.events, pattern.events, is_same)
+    }
+  }
+}
+
+pub proof fn order_carries_over<T: Owned + Copy>(
+  alphabet: [T],
+  numbered: Numbered,
+  all: [Pattern<T>],
+  is_same: fn(T, T) -> Bool,
+) {
+  require is_equivalence(is_same), has_no_repeats(alphabet, is_same), alphabet.size <= 1 << 48
+  require numbered.stand_for(all, alphabet, is_same), numbered.are_ascending()
+  claim are_distinct(all, is_same) and are_in_order(all, alphabet, is_same)
+
+  prove every i, numbers in numbered.patterns {
+    numbers_of(alphabet, all[i].events, is_same) == numbers
+  } by {
+    numbers_are_unique(alphabet, numbers, all[i].events, is_same)
+  }
+
+  prove every j in 0..all.size {
+    every i in 0..j { not are_same(all[i].events, all[j].events, is_same) }
+  } by {
+    sameness_agrees(
+      alphabet,
+      numbered.patterns[i],
+      all[i].events,
+      numbered.patterns[j],
+      all[j].events,
+      is_same,
+    )
   }
 }
