@@ -2,7 +2,7 @@
 // for its proofs, and the package's users can't import it.
 import ./rules { are_right, is_the_answer }
 import ./search/lemmas
-import ./search/meaning { AnyPattern, comes_before, parts_at }
+import ./search/meaning { comes_before }
 import ./search/numbering { are_equal, is_equivalence }
 import ./seqminer { Miner, Options, Pattern, mine, mine_with }
 import ./translation { Numbered, nothing_is_missing, order_carries_over, stands_for }
@@ -40,25 +40,20 @@ fn drain<T: Owned + Copy>(
   var all = List<Pattern<T>>()
   spec var numbered = Numbered { patterns: [] }
   spec var previous = miner.walk.pattern
-  prove every other: AnyPattern {
-    if is_ready and other.events.size > 0 { comes_before(previous, other.events) }
-  } by {
-    prove parts_at(previous, other.events, 0)
-  }
 
   while miner.next() is some(found) {
-    invariant miner.walk.database == database
-      and miner.walk.options == options
-      and identical(miner.alphabet, alphabet)
     invariant previous == miner.walk.pattern
     invariant if is_ready { are_right(all, _sequences, options, _is_same) }
-    invariant if is_ready { numbered.stand_for(all, alphabet, _is_same) }
-    invariant if is_ready { numbered.are_ascending_to(previous) }
+
+    // What has been returned is just what's wanted, up to the walk's pattern, and in order.
+    invariant if is_ready {
+      numbered.stand_for(all, alphabet, _is_same) and numbered.are_ascending_to(previous)
+    }
+
     invariant if is_ready { numbered.have_all_up_to(previous, database, options) }
 
     spec numbers = miner.walk.pattern
     proof if is_ready {
-      translation.numbers_are_known(database, alphabet, _sequences, numbers, _is_same)
       translation.counts_agree(database, alphabet, _sequences, numbers, found.events, _is_same)
       translation.wishes_agree(
         database, alphabet, _sequences, options, numbers, found.events, _is_same,

@@ -1,16 +1,16 @@
 // The steps from what's proved of the numbered sequences to the rules about the caller's.
 import ./rules {
-  AnyEvents, absorbs, are_complete, are_distinct, are_in_order, are_same, qualifies, count_in,
-  is_in, matches_at,
+  AnyEvents, absorbs, are_complete, are_distinct, are_in_order, are_same, count_in, is_in,
+  matches_at, qualifies,
 }
 import ./search/database { Database, Event }
 import ./search/meaning {
   AnyPattern, comes_before, contains, is_closed, is_longer_form, is_part_of, is_wanted, support,
 }
-import ./seqminer { Options, Pattern }
 import ./search/numbering { has_no_repeats, is_equivalence, is_numbering, spells }
 import ./search/subsequences
 import ./search/suffixes { starts_at }
+import ./seqminer { Options, Pattern }
 
 // Whether a database and an alphabet stand for the caller's sequences. No real List has more than
 // 2^48 items, but a proof's can.
@@ -59,16 +59,7 @@ proof fn matches_agree<T: Owned + Copy>(
   claim matches_at(events, pattern, at, database.max_gap, is_same)
     == starts_at(database, numbers, sequence, at)
 
-  prove spells(alphabet, database.sequences[sequence], events, is_same)
   if pattern.size > 0 and 0 <= at < events.size {
-    numbers_decide(
-      alphabet,
-      events[at],
-      database.sequences[sequence][at],
-      pattern[0],
-      numbers[0],
-      is_same,
-    )
     prove every next in at + 1..events.size {
       matches_at(events, pattern[1..], next, database.max_gap, is_same)
         == starts_at(database, numbers[1..], sequence, next)
@@ -131,7 +122,6 @@ pub proof fn numbers_are_known<T: Owned + Copy>(
     subsequences.part_of_itself(numbers)
     subsequences.sequence_has_part(database, numbers, sequence, numbers)
     subsequences.whole_has_events(numbers, database.sequences[sequence])
-    prove spells(alphabet, database.sequences[sequence], sequences[sequence], is_same)
   }
 }
 
@@ -202,7 +192,6 @@ proof fn match_has_known_events<T: Owned + Copy>(
     any known in alphabet { is_same(known, event) }
   }
 
-  prove is_same(alphabet[numbers[at]], pattern[0])
   prove every next in at + 1..events.size {
     if matches_at(events, pattern[1..], next, max_gap, is_same) {
       every event in pattern[1..] {
@@ -236,16 +225,11 @@ proof fn parts_agree<T: Owned + Copy>(
 
   if from < whole.size {
     numbers_decide(alphabet, whole[from], whole_numbers[from], part[0], part_numbers[0], is_same)
-    prove whole_numbers[from..][1..] == whole_numbers[from + 1..]
     subsequences.part_gives_way(part_numbers, whole_numbers[from..])
     parts_agree(alphabet, whole_numbers, whole, part_numbers, part, from + 1, is_same)
     if part.size > 1 {
       parts_agree(alphabet, whole_numbers, whole, part_numbers[1..], part[1..], from + 1, is_same)
     }
-
-    prove matches_at(whole, part, from, none, is_same)
-      == (whole_numbers[from] == part_numbers[0]
-        and is_part_of(part_numbers[1..], whole_numbers[from + 1..]))
   }
 }
 
@@ -274,10 +258,7 @@ pub proof fn wishes_agree<T: Owned + Copy>(
   } by {
     spec numbered = AnyPattern { events: numbers_of(alphabet, longer.events, is_same) }
     events_are_known(database, alphabet, sequences, longer.events, is_same)
-    counts_agree(database, alphabet, sequences, numbered.events, longer.events, is_same)
     parts_agree(alphabet, numbered.events, longer.events, numbers, pattern, 0, is_same)
-    prove numbered.events[0..] == numbered.events
-    prove is_longer_form(options, numbered.events, numbers)
   }
 
   prove every longer: AnyPattern {
@@ -288,45 +269,7 @@ pub proof fn wishes_agree<T: Owned + Copy>(
   } by {
     numbers_are_known(database, alphabet, sequences, longer.events, is_same)
     spec spelled = AnyEvents { events: longer.events.map(number => alphabet[number]) }
-    counts_agree(database, alphabet, sequences, longer.events, spelled.events, is_same)
     parts_agree(alphabet, longer.events, spelled.events, numbers, pattern, 0, is_same)
-    prove longer.events[0..] == longer.events
-    prove absorbs(sequences, options, spelled.events, pattern, is_same)
-  }
-}
-
-// Two patterns are the same just if their numbers are.
-proof fn sameness_agrees<T: Owned + Copy>(
-  alphabet: [T],
-  a_numbers: [Event],
-  a: [T],
-  b_numbers: [Event],
-  b: [T],
-  is_same: fn(T, T) -> Bool,
-) {
-  require is_equivalence(is_same), has_no_repeats(alphabet, is_same)
-  require spells(alphabet, a_numbers, a, is_same), spells(alphabet, b_numbers, b, is_same)
-  claim are_same(a, b, is_same) == (a_numbers == b_numbers)
-
-  prove every i in 0..min(a.size, b.size) {
-    is_same(a[i], b[i]) == (a_numbers[i] == b_numbers[i])
-  } by {
-    numbers_decide(alphabet, a[i], a_numbers[i], b[i], b_numbers[i], is_same)
-  }
-}
-
-proof fn numbers_are_unique<T: Owned + Copy>(
-  alphabet: [T],
-  numbers: [Event],
-  events: [T],
-  is_same: fn(T, T) -> Bool,
-) {
-  require is_equivalence(is_same), has_no_repeats(alphabet, is_same), alphabet.size <= 1 << 48
-  require spells(alphabet, numbers, events, is_same)
-  claim numbers_of(alphabet, events, is_same) == numbers
-
-  prove every i, event in events { number_in(alphabet, event, is_same) == numbers[i] } by {
-    numbers_decide(alphabet, event, numbers[i], event, number_in(alphabet, event, is_same), is_same)
   }
 }
 
@@ -398,8 +341,6 @@ pub proof fn nothing_is_missing<T: Owned + Copy>(
     wishes_agree(database, alphabet, sequences, options, wanted.events, pattern.events, is_same)
     prove every i, numbers in numbered.patterns {
       if numbers == wanted.events { are_same(all[i].events, pattern.events, is_same) }
-    } by {
-      sameness_agrees(alphabet, numbers, all[i].events, wanted.events, pattern.events, is_same)
     }
   }
 }
@@ -416,20 +357,5 @@ pub proof fn order_carries_over<T: Owned + Copy>(
 
   prove every i, numbers in numbered.patterns {
     numbers_of(alphabet, all[i].events, is_same) == numbers
-  } by {
-    numbers_are_unique(alphabet, numbers, all[i].events, is_same)
-  }
-
-  prove every j in 0..all.size {
-    every i in 0..j { not are_same(all[i].events, all[j].events, is_same) }
-  } by {
-    sameness_agrees(
-      alphabet,
-      numbered.patterns[i],
-      all[i].events,
-      numbered.patterns[j],
-      all[j].events,
-      is_same,
-    )
   }
 }

@@ -12,8 +12,8 @@ part closure_proofs
 
 import ./database { Branch, Database, Event, Tallies }
 import ./meaning {
-  AnyPattern, has_event, is_closed, is_projection_of, support, are_valid, contains, continues,
-  event_support, has_position, is_longer_form, is_part_of, is_short_enough,
+  AnyPattern, are_valid, contains, continues, event_support, has_event, has_position, is_closed,
+  is_longer_form, is_part_of, is_projection_of, is_short_enough, support,
 }
 import ./options { Options }
 import ./projection { Projection, Window }
@@ -39,8 +39,6 @@ pub fn ClosureCheck.new(database: Database, options: Options) -> ClosureCheck {
 
   var sequences_with = List.filled(database.event_count, List<Size>())
   for sequence, events in database.sequences {
-    invariant is_index_until(database, sequences_with, sequence, 0)
-
     for position, event in events {
       invariant is_index_until(database, sequences_with, sequence, position)
 
@@ -156,21 +154,7 @@ fn ClosureCheck.first_attempt(
   }
 
   var anywhere = Projection.new()
-  for at, sequence in sequences {
-    invariant if are_sequences(database, sequences) {
-      anywhere.is_valid()
-        and are_valid(database, anywhere.windows)
-        and covers_candidates(database, pattern, sequences[..at], anywhere)
-        and every window in anywhere.windows {
-          window.sequence < @deadlines.size
-            and are_deadlines(
-              database.sequences[window.sequence],
-              pattern,
-              @deadlines[window.sequence],
-            )
-        }
-    }
-
+  for sequence in sequences {
     events = database.sequences[sequence]
     if find_deadlines(events, pattern, edit @deadlines[sequence]) {
       anywhere.add(Window { sequence, start: 0, end: events.size })
@@ -191,12 +175,12 @@ fn find_deadlines(events: [Event], pattern: [Event], edit deadlines: List<Size>)
   deadlines.clear()
   var end = events.size
   for at, wanted in reverse pattern {
+    // `end` is the deadline of the events that are done, whose own are listed from last to first.
     invariant end <= events.size and is_deadline(events, pattern[at..], end)
     invariant deadlines.size == pattern.size - at and every i in at..pattern.size {
       is_deadline(events, pattern[i..], deadlines[pattern.size - 1 - i])
     }
 
-    prove pattern[at..][1..] == pattern[at + 1..]
     proof deadline_moves_back(
       events,
       pattern[at..],
@@ -204,7 +188,6 @@ fn find_deadlines(events: [Event], pattern: [Event], edit deadlines: List<Size>)
       events[..end].find_last_where(event => event == wanted) else -1,
     )
     proof if is_part_of(pattern, events) { subsequences.tail_is_part(pattern, events, at) }
-    prove events[0..] == events
     end = events[..end].find_last_where(event => event == wanted) else return false
     deadlines.push(end)
   }
@@ -243,9 +226,7 @@ fn ClosureCheck.next_attempts(
   windows = @windows_in_time(proof_only(database), attempt, pattern)
   branches = database.branches(windows, count, edit @tallies)
   spec all = branches
-  for at, branch in take branches {
-    invariant attempt.fans_out_to(@options, pattern, all[..at], next)
-
+  for branch in take branches {
     matched = attempt.matched + Int(pattern.get(attempt.matched) == branch.event)
     if @options.has_room_for(length + pattern.size - matched) {
       next.push(Attempt { length, matched, projection: branch.projection })

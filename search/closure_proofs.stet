@@ -100,9 +100,7 @@ proof fn sample_decides(
   }
 
   spec all = range_list(0, database.sequences.size)
-  prove are_sequences(database, sample)
   counts_a_sample(database, sample)
-  prove every sequence in sample { contains(database, sequence, pattern) }
   prove if sample.size == projection.windows.size {
     every sequence in all {
       sample.has(sequence) == contains(database, sequence, pattern)
@@ -124,11 +122,6 @@ proof fn sample_decides(
       subsequences.part_is_contained(database, longer.events, sequence, pattern)
     }
 
-    equal_counts_agree(
-      database.sequences.size,
-      sequence => contains(database, sequence, longer.events),
-      sequence => contains(database, sequence, pattern),
-    )
     prove if support(database, longer.events) == support(database, pattern) {
       every sequence in all {
         (sample.has(sequence) and contains(database, sequence, longer.events))
@@ -152,21 +145,6 @@ proof fn counts_a_sample(database: Database, sample: [Size]) {
   }
 }
 
-proof fn equal_counts_agree(limit: Int, fewer: fn(Int) -> Bool, more: fn(Int) -> Bool) {
-  decreases limit
-  require limit >= 0,
-    every i in 0..limit {
-      if fewer(i) { more(i) }
-    }
-
-  claim range_list(0, limit).count(fewer) <= range_list(0, limit).count(more)
-  claim if range_list(0, limit).count(fewer) == range_list(0, limit).count(more) {
-    every i in 0..limit { fewer(i) == more(i) }
-  }
-
-  if limit > 0 { equal_counts_agree(limit - 1, fewer, more) }
-}
-
 // Whether the pattern's event i is never needed later than `deadlines[i]`.
 spec fn are_deadlines(events: [Event], pattern: [Event], deadlines: [Size]) -> Bool {
   deadlines.size == pattern.size
@@ -184,12 +162,6 @@ proof fn deadline_moves_back(events: [Event], rest: [Event], end: Int, deadline:
   require rest.size > 0, is_deadline(events, rest[1..], end), -1 <= deadline, end <= events.size
   require every at in deadline + 1..end { events[at] != rest[0] }
   claim is_deadline(events, rest, deadline)
-
-  prove every position in 0..=events.size {
-    if is_part_of(rest, events[position..]) { position <= deadline }
-  } by {
-    subsequences.part_starts(rest, events, position)
-  }
 }
 
 // Whether an attempt is within the limit, and its sequences have their deadlines.
@@ -279,7 +251,6 @@ proof fn first_attempt_is_general(
   claim attempt.can_finish(database, options, pattern, count)
     == has_longer_among(database, options, pattern, sequences, count)
 
-  prove pattern[0..] == pattern
   prove every longer: AnyPattern {
     if is_longer_form(options, longer.events, pattern) {
       support_among(database, sequences, longer.events)
@@ -390,13 +361,6 @@ proof fn step_keeps_the_goal(
   claim attempt.is_finished_by(database, options, pattern, count, rest)
     == next.is_finished_by(database, options, pattern, count, rest[1..])
 
-  prove if attempt.matched < pattern.size {
-    pattern[attempt.matched..][1..] == pattern[attempt.matched + 1..]
-  }
-
-  prove is_part_of(pattern[attempt.matched..], rest)
-    == is_part_of(pattern[next.matched..], rest[1..])
-
   if is_part_of(pattern[attempt.matched..], rest) {
     trimming_changes_no_count(database, pattern, attempt, windows, rest)
     suffixes.branch_takes_first(database, windows, branch, rest)
@@ -459,11 +423,9 @@ proof fn next_attempts_keep_the_goal(
     }
   } by {
     spec whole = AnyPattern { events: [branch.event] + rest.events }
-    prove whole.events[1..] == rest.events
     step_keeps_the_goal(
       database, options, pattern, count, attempt, windows, branch, later, whole.events,
     )
-    prove attempt.is_finished_by(database, options, pattern, count, whole.events)
   }
 
   prove every rest: AnyPattern {
@@ -472,14 +434,8 @@ proof fn next_attempts_keep_the_goal(
       any later in next { later.can_finish(database, options, pattern, count) }
     }
   } by {
-    spec tail = AnyPattern { events: rest.events[1..] }
     trimming_changes_no_count(database, pattern, attempt, windows, rest.events)
     suffixes.first_event_is_commoner(database, windows, rest.events)
-    prove any branch in branches { branch.event == rest.events[0] }
-    prove any branch in branches {
-      branch.event == rest.events[0]
-        and any later in next { attempt.steps_to(pattern, branch, later) }
-    }
 
     prove every branch in branches {
       every later in next {
@@ -491,7 +447,6 @@ proof fn next_attempts_keep_the_goal(
       step_keeps_the_goal(
         database, options, pattern, count, attempt, windows, branch, later, rest.events,
       )
-      prove later.is_finished_by(database, options, pattern, count, tail.events)
     }
   }
 }

@@ -93,9 +93,6 @@ pub fn Database.branches(
   var frequent = seen.filter(event => tallies.by_event[event].count >= min_count)
   frequent.sort()
   spec is_ready = (old tallies).is_blank() and are_valid(self, windows)
-  prove if is_ready {
-    every event in frequent { event_support(self, windows, event) >= min_count }
-  }
 
   prove if is_ready {
     every event: Event {
@@ -157,17 +154,8 @@ fn Database.count_events(self, windows: [Window], edit tallies: Tallies) -> List
     }
   }
 
-  prove every event, tally in tallies.by_event {
-    if is_ready {
-      tally.is_right(self, windows, event, lemmas.start_of(self, windows, 0))
-    }
-  } by {
-    lemmas.count_starts(self, windows, event)
-  }
-
   var seen = List<Event>()
   for at, window in windows {
-    invariant if (old tallies).is_blank() { tallies.has_counted(seen) }
     invariant if is_ready {
       tallies.are_right(self, windows, lemmas.start_of(self, windows, at))
     }
@@ -293,7 +281,6 @@ pub fn Database.leads_to(self, from: Projection, branch: Branch) -> Bool {
 
   var reached = Branch { event: branch.event, projection: Projection.new() }
   for at, window in from.windows {
-    invariant reached.event == branch.event
     invariant if is_ready {
       continues_until(self, from.windows, reached, lemmas.start_of(self, from.windows, at))
     }
@@ -301,24 +288,11 @@ pub fn Database.leads_to(self, from: Projection, branch: Branch) -> Bool {
     spec sequence = window.sequence
     events = @sequences[window.sequence]
     for position in window.start..window.end {
-      invariant reached.event == branch.event
       invariant if is_ready {
         continues_until(self, from.windows, reached, Place { sequence, position })
       }
 
-      if events[position] != branch.event {
-        proof if is_ready {
-          lemmas.scan_skips(
-            self,
-            from.windows,
-            reached,
-            Place { sequence, position },
-            Place { sequence, position: position + 1 },
-          )
-        }
-
-        continue
-      }
+      if events[position] != branch.event { continue }
 
       @add_match(proof_only(from.windows), window.sequence, position, edit reached)
       if @window_after(window.sequence, position).end == events.size {

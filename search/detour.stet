@@ -8,11 +8,11 @@
 //
 // Missing a detour only costs time, since the closure check has the last word on what's left.
 import ./database { Branch, Database, Event }
+import ./lemmas
 import ./meaning {
   AnyPattern, are_ascending, are_valid, contains, continues, is_closed, is_longer_form,
   is_projection_of, is_short_enough, support,
 }
-import ./lemmas
 import ./options { Options }
 import ./projection { Projection }
 import ./subsequences
@@ -36,10 +36,6 @@ pub fn without_detours(
   is_kept = branches.map(branch => not has_detour(database, projection, branches, branch))
   var kept = List<Branch>()
   for i, branch in take branches {
-    invariant every earlier in kept { (old branches)[..i].has(earlier) }
-    invariant if are_ascending(old branches) { are_ascending(kept) }
-    invariant every j in 0..i { not is_kept[j] or kept.has((old branches)[j]) }
-
     if is_kept[i] { kept.push(branch) }
   }
 

@@ -1,9 +1,8 @@
 // The steps of the proof that every count is exact.
 import ./database { Branch, Database, Event }
 import ./meaning {
-  Place, can_follow, has_position, are_valid, comes_before, parts_at, event_support,
-  is_counted_until, is_found_before, contains, continues, continues_until, ends_at, is_match,
-  is_projection_of, support,
+  Place, can_follow, comes_before, contains, continues, continues_until, ends_at, event_support,
+  has_position, is_counted_until, is_found_before, is_match, is_projection_of, support,
 }
 import ./projection { Projection, Window, sequence_count }
 
@@ -53,16 +52,6 @@ pub proof fn scan_stops_early(
   claim continues_until(database, windows, branch, Place { sequence, position: end })
 }
 
-pub proof fn count_starts(database: Database, windows: [Window], event: Int) {
-  require are_valid(database, windows)
-  claim is_counted_until(database, windows, event, 0, none, start_of(database, windows, 0))
-
-  spec start = start_of(database, windows, 0)
-  prove every sequence: Size {
-    not is_found_before(database, windows, event, sequence, start)
-  }
-}
-
 // A count can pass over any stretch that has no match.
 pub proof fn count_skips(
   database: Database,
@@ -82,17 +71,6 @@ pub proof fn count_skips(
   }
 
   claim is_counted_until(database, windows, event, count, last, to)
-
-  prove every sequence: Size {
-    is_found_before(database, windows, event, sequence, from)
-      == is_found_before(database, windows, event, sequence, to)
-  }
-
-  count_same(
-    range_list(0, database.sequences.size),
-    sequence => is_found_before(database, windows, event, sequence, from),
-    sequence => is_found_before(database, windows, event, sequence, to),
-  )
 }
 
 // A match adds to the count only if it's the first in its sequence.
@@ -112,14 +90,6 @@ pub proof fn count_takes_match(
     is_match(database, windows, event, sequence, position)
 
   claim is_counted_until(database, windows, event, count + Int(last != sequence), sequence, next)
-
-  prove is_found_before(database, windows, event, sequence, next)
-  prove is_found_before(database, windows, event, sequence, here) == (last == sequence)
-  prove every other: Size {
-    other == sequence
-      or is_found_before(database, windows, event, other, here)
-        == is_found_before(database, windows, event, other, next)
-  }
 
   count_differs_at(
     range_list(0, database.sequences.size),
@@ -141,12 +111,6 @@ pub proof fn count_ends(
   require is_counted_until(database, windows, event, count, last, end)
 
   claim count == event_support(database, windows, event)
-
-  count_same(
-    range_list(0, database.sequences.size),
-    sequence => is_found_before(database, windows, event, sequence, end),
-    sequence => any position: Size { is_match(database, windows, event, sequence, position) },
-  )
 }
 
 // The count that decides whether to build a branch is the count that the branch ends up with.
@@ -212,12 +176,4 @@ pub proof fn branch_is_projection(
 pub proof fn order_is_transitive(first: [Event], second: [Event], third: [Event]) {
   require first == second or comes_before(first, second), comes_before(second, third)
   claim comes_before(first, third)
-
-  prove every i in 0..second.size {
-    every j in 0..third.size {
-      if parts_at(first, second, i) and parts_at(second, third, j) {
-        parts_at(first, third, min(i, j))
-      }
-    }
-  }
 }

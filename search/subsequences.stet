@@ -1,8 +1,6 @@
 // The steps of the proofs about one pattern that contains another.
 import ./database { Database, Event }
-import ./meaning {
-  AnyPattern, contains, is_closed, is_longer_form, is_part_of, is_short_enough, support,
-}
+import ./meaning { contains, is_closed, is_part_of, is_short_enough, support }
 import ./options { Options }
 import ./suffixes { starts_at }
 
@@ -14,7 +12,6 @@ pub proof fn part_of_tail(part: [Event], whole: [Event], from: Int, to: Int) {
 
   if from < to {
     part_of_tail(part, whole, from + 1, to)
-    prove whole[from..][1..] == whole[from + 1..]
     part_gives_way(part, whole[from..])
   }
 }
@@ -29,19 +26,6 @@ pub proof fn part_gives_way(part: [Event], whole: [Event]) {
     part_gives_way(part, whole[1..])
     if part.size > 0 { part_gives_way(part[1..], whole[1..]) }
   }
-}
-
-// A part's first event is somewhere, and its others are after that.
-pub proof fn part_starts(part: [Event], whole: [Event], from: Int) {
-  decreases whole.size - from
-  require part.size > 0, 0 <= from <= whole.size, is_part_of(part, whole[from..])
-  claim any at in from..whole.size {
-    whole[at] == part[0] and is_part_of(part[1..], whole[at + 1..])
-  }
-
-  prove whole[from..][1..] == whole[from + 1..]
-
-  if whole[from] != part[0] { part_starts(part, whole, from + 1) }
 }
 
 // A sequence that has a match of a pattern has each of the pattern's parts.
@@ -60,7 +44,6 @@ pub proof fn match_has_part(
 
   if part.size > 0 {
     spec rest = if part[0] == pattern[0] { part[1..] } else { part }
-    prove events[position..][1..] == events[position + 1..]
     prove every next: Size {
       if next > position and starts_at(database, pattern[1..], sequence, next) {
         is_part_of(rest, events[position + 1..])
@@ -79,7 +62,6 @@ pub proof fn sequence_has_part(database: Database, pattern: [Event], sequence: I
   claim is_part_of(part, events)
 
   suffixes.match_starts(database, pattern, sequence)
-  prove events[0..] == events
   prove every position: Size {
     if starts_at(database, pattern, sequence, position) { is_part_of(part, events) }
   } by {
@@ -95,10 +77,7 @@ pub proof fn tail_is_part(part: [Event], whole: [Event], from: Int) {
 
   if from > 0 {
     tail_is_part(part, whole, from - 1)
-    prove part[from - 1..][1..] == part[from..]
     part_gives_way(part[from - 1..], whole)
-  } else {
-    prove part[0..] == part
   }
 }
 
@@ -121,7 +100,6 @@ pub proof fn part_is_contained(database: Database, pattern: [Event], sequence: I
   claim contains(database, sequence, part)
 
   sequence_has_part(database, pattern, sequence, part)
-  prove database.sequences[sequence][0..] == database.sequences[sequence]
   part_has_match(database, part, sequence, 0)
   suffixes.match_starts(database, part, sequence)
 }
@@ -138,12 +116,10 @@ proof fn part_has_match(database: Database, part: [Event], sequence: Int, from: 
     position >= from and starts_at(database, part, sequence, position)
   }
 
-  prove events[from..][1..] == events[from + 1..]
   if events[from] != part[0] {
     part_has_match(database, part, sequence, from + 1)
   } else {
     if part.size > 1 { part_has_match(database, part[1..], sequence, from + 1) }
-    prove starts_at(database, part, sequence, from)
   }
 }
 
@@ -158,10 +134,7 @@ pub proof fn extension_absorbs(
     support(database, pattern + [event]) == support(database, pattern)
   claim not is_closed(database, options, pattern)
 
-  spec longer = AnyPattern { events: pattern + [event] }
   insertion_keeps_part(pattern, event, [])
-  prove pattern + [] == pattern and pattern + [event] + [] == longer.events
-  prove is_longer_form(options, longer.events, pattern)
 }
 
 pub proof fn insertion_keeps_part(before: [Event], event: Event, after: [Event]) {
@@ -170,12 +143,8 @@ pub proof fn insertion_keeps_part(before: [Event], event: Event, after: [Event])
 
   if before.size > 0 {
     insertion_keeps_part(before[1..], event, after)
-    prove (before + after)[1..] == before[1..] + after
-    prove (before + [event] + after)[1..] == before[1..] + [event] + after
   } else {
     part_of_itself(after)
-    prove before + after == after and (before + [event] + after)[1..] == after
-    part_gives_way(after, before + [event] + after)
   }
 }
 

@@ -2,7 +2,7 @@
 import ./database { Branch, Database, Event }
 import ./lemmas
 import ./meaning {
-  can_follow, can_go_on_at, contains, continues, ends_at, event_support, has_event, is_match,
+  can_follow, can_go_on_at, contains, continues, event_support, has_event, is_match,
   is_projection_of, support,
 }
 import ./projection { Projection, Window }
@@ -40,19 +40,8 @@ pub proof fn match_splits(database: Database, pattern: [Event], rest: [Event], s
   }
 
   spec longer = pattern + [rest[0]]
-  prove longer[..longer.size - 1] == pattern
-  prove every position: Size {
-    ends_at(database, longer, sequence, position)
-      == (can_go_on_at(database, pattern, sequence, position)
-        and has_event(database, sequence, position, rest[0]))
-  }
 
-  if rest.size > 1 {
-    prove pattern + rest == longer + rest[1..]
-    match_splits(database, longer, rest[1..], sequence)
-  } else {
-    prove pattern + rest == longer
-  }
+  if rest.size > 1 { match_splits(database, longer, rest[1..], sequence) }
 }
 
 // A projection is all that's needed to tell which sequences contain a longer pattern.
@@ -130,8 +119,6 @@ pub proof fn longer_is_rarer(
 pub proof fn match_starts(database: Database, pattern: [Event], sequence: Int) {
   claim contains(database, sequence, pattern)
     == any position: Size { starts_at(database, pattern, sequence, position) }
-
-  prove [] + pattern == pattern
 
   if pattern.size > 0 { match_splits(database, [], pattern, sequence) }
 }

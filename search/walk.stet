@@ -5,8 +5,8 @@ import ./database { Branch, Database, Event, Tallies }
 import ./detour { detour_absorbs, has_room_for_all, without_detours }
 import ./lemmas
 import ./meaning {
-  AnyPattern, continues, is_wanted, is_closed, event_support, meets_limits, are_ascending,
-  comes_before, is_projection_of, parts_at, support,
+  AnyPattern, are_ascending, comes_before, continues, event_support, is_closed, is_projection_of,
+  is_wanted, meets_limits, parts_at, support,
 }
 import ./options { Options }
 import ./projection { Projection }
@@ -97,11 +97,8 @@ pub fn Walk.advance(edit self) -> Size? {
       prove visited.is_ahead(other.events) or @pattern.is_prefix_of(other.events)
     }
 
-    proof if is_ready { stays_complete(self, old @pattern) }
     if qualifies { return branch.projection.count }
   }
-
-  proof if is_ready { stays_complete(self, old @pattern) }
 
   none
 }
@@ -127,7 +124,6 @@ fn Walk.qualifies(edit self, projection: Projection, extensions: [Branch]) -> Bo
       not is_closed(@database, @options, @pattern)
     }
   } by {
-    prove @pattern[..@pattern.size] == @pattern
     subsequences.extension_absorbs(@database, @options, @pattern, branch.event)
   }
 
@@ -225,18 +221,16 @@ fn Walk.schedule(edit self, projection: Projection, take extensions: List<Branch
       }
     }
   } by {
-    prove @pattern[..@pattern.size] == @pattern
-    prove every by_way in old extensions {
-      if @prunes_detours and continues(@database, by_way.projection.windows, branch) {
+    prove every sibling in old extensions {
+      if @prunes_detours and continues(@database, sibling.projection.windows, branch) {
         not is_closed(@database, @options, other.events)
       }
     } by {
-      detour_absorbs(@database, @options, @pattern, by_way, branch, other.events)
+      detour_absorbs(@database, @options, @pattern, sibling, branch, other.events)
     }
   }
 
   while extensions.pop() is some(branch) {
-    invariant (old @pending).is_prefix_of(@pending)
     invariant every next in kept {
       extensions.has(next) or any waiting in @pending {
         waiting.prefix_length == @pattern.size and waiting.branch.event == next.event
@@ -326,36 +320,5 @@ spec fn leaves_nothing_out(
         and pattern.size < other.events.size {
       any branch in branches { branch.event == other.events[pattern.size] }
     }
-  }
-}
-
-// What's ahead of a walk is just what comes after its pattern.
-proof fn stays_complete(walk: Walk, start: [Event]) {
-  require walk.is_valid(), start == walk.pattern or comes_before(start, walk.pattern)
-  require every other: AnyPattern {
-    if is_wanted(walk.database, walk.options, other.events) and comes_before(start, other.events) {
-      walk.pattern == other.events or walk.is_ahead(other.events)
-    }
-  }
-
-  claim walk.misses_nothing()
-  claim every other: AnyPattern {
-    if walk.is_ahead(other.events) { comes_before(walk.pattern, other.events) }
-  } by {
-    prove every waiting in walk.pending {
-      if waiting.prefix_length < other.events.size
-          and other.events[waiting.prefix_length] == waiting.branch.event
-          and (every i in 0..waiting.prefix_length { walk.pattern[i] == other.events[i] }) {
-        parts_at(walk.pattern, other.events, waiting.prefix_length)
-      }
-    }
-  }
-
-  prove every other: AnyPattern {
-    if comes_before(walk.pattern, other.events) {
-      comes_before(start, other.events) and walk.pattern != other.events
-    }
-  } by {
-    lemmas.order_is_transitive(start, walk.pattern, other.events)
   }
 }
