@@ -1,5 +1,5 @@
 // Cases that were worked out by hand. Each letter of a word is an event.
-import seqminer { Miner, Options, Pattern, mine, mine_with }
+import seqminer { Gap, Miner, Options, Pattern, Positive, mine, mine_with }
 
 fn letters(words: [Str]) -> List<List<Char>> { words.map(word => word.char_list()) }
 
@@ -26,6 +26,11 @@ test "there may be nothing to find" {
   expect listed(mine(letters([]), Options { min_support: 1 })) == ""
   expect listed(mine(letters(["", ""]), Options { min_support: 1 })) == ""
   expect listed(mine(letters(["a", "a"]), Options { min_support: each(3, Int.max_value()) })) == ""
+}
+
+test "a number that's out of an option's range is refused" {
+  expect Positive.of(each(0, -1)) is none and Positive.of(1) == 1
+  expect Gap.of(-1) is none and Gap.of(0) == 0
 }
 
 test "a miner that has finished stays finished" {
