@@ -57,6 +57,11 @@ the different ones before it, so it's slower to start if there are thousands. Th
 the patterns that it has returned. It keeps the matches of the branches that are waiting beside the
 current pattern, so its memory grows with that pattern's length.
 
+If you stop early, the miner hasn't searched the branches that are waiting. But it has counted the
+first event of each, and with `closed_only` it has compared those with each other, to skip branches
+that can't be closed. That can take time in the square of the number of different frequent events,
+even before the first pattern: 0.07 s for a sequence of 2,000 and its reverse.
+
 The number of patterns can be exponential, so begin with a high `min_support` or a `max_length`.
 `closed_only` needs extra searching, and one call of `next` can take a long time, most of all with a
 gap limit. Then even two copies of a repetitive sequence of 60 events can take over a minute,
@@ -70,14 +75,31 @@ For 100,000 random sequences of 20 events on average, drawn unevenly from 200 ki
 | `min_support: 200, max_gap: 2` | 13,910 | 0.7 s | 45 s |
 
 ## What's proved
-The miner first gives each different event a number. For the numbered sequences, it's proved that:
-- Each pattern's count is exactly the number of sequences that contain it. Under a gap limit, that
-  takes in every valid match. search/meaning.stet has the definitions.
-- Each pattern is within the length limits.
+If you call `mine` or `mine_with`, and then `next` until it returns none, it's proved for any
+sequences and options that:
+- You get every pattern that qualifies, once, and no other. A pattern qualifies if it reaches
+  `min_support` and is within the length limits. With `closed_only`, there must also be no longer one
+  within the same limits that contains it and has the same count.
+- Each count is exactly the number of your sequences that contain the pattern. Under a gap limit,
+  that takes in every valid match.
+- The patterns come in dictionary order, and show the first of the events that are the same.
 
-The search is the same for every event type, and the generic calls around it are proved for Int. The
-proofs are about the patterns that are returned. The rest is only tested: the numbering, that every
-qualifying pattern appears once and in order, that none is below `min_support`, and the closed
-filter. The tests compare the whole output with brute force, for every pair of short sequences of
-two kinds of event and for random inputs and options. Stopping early is tested on an input with
-2^200 patterns. Indexes and sums that aren't proved safe are checked at run time.
+rules.stet says this in terms of your own sequences, and proved.stet claims it of a whole run.
+
+The proofs stop here:
+- A whole run is proved for `mine` on Text, and for `mine_with` on Int with any `is_same` that's
+  reflexive, symmetric and transitive. Other event types use the same code, and a few are tested.
+  They say nothing of an `is_same` that breaks those rules, and nothing checks that yours keeps them.
+- They cover the calls that return. It isn't proved that a call ends, or that it never panics.
+  Indexes and sums that aren't proved safe are checked at run time, as are the options' ranges.
+- They say nothing about time or memory.
+
+## What's only tested
+- **Stopping early is cheap.** The first patterns have to come at once from inputs that have far too
+  many to list, with and without gap limits, length limits and the closed filter.
+- **Hopeless branches are skipped,** under a high `min_length` or the closed filter. It's proved that
+  skipping loses no pattern, but not that it happens.
+- **Runs end without a panic.** The tests compare the whole output with brute force, for every pair
+  of short sequences of two kinds of event and for random inputs and options. They compare it with a
+  plain miner for up to 150 random sequences, and test/large.stet does so for 100,000. It also mines
+  a pattern of 200,000 events.

@@ -13,6 +13,8 @@ pub fn mine_all(sequences: [List<Text>], options: Options) -> List<Pattern<Text>
   drain(mine(sequences, options), sequences, are_equal)
 }
 
+// This is proved for any `is_same` only while nothing here calls it. Given a call, the prover
+// covers just the function that's passed.
 pub fn mine_all_with(
   sequences: [List<Int>],
   options: Options,
