@@ -1,5 +1,5 @@
 // Each input has few patterns for its size, so a miner whose work grew much faster than its input
-// would run into the test's time limit.
+// would run into the test's limit on steps.
 import seqminer { Options, Pattern, mine }
 
 const closed = Options { min_support: 2, closed_only: true }
@@ -10,4 +10,16 @@ test "a page that every visit starts at isn't read again for each product" {
   found = mine(visits, closed).list()
   expect found[0] == Pattern { events: [home], count: 200_000 }
   expect found[1..] == List.filled_by(100_000, i => Pattern { events: [home, i], count: 2 })
+}
+
+test "rare events cost little, wherever they stand among common ones" {
+  (before, after) = each((1, 0), (2, 1), (0, 2))
+  max_gap = each(none, some(0), some(2))
+  common = List.filled_by(before + after, i => -1 - i)
+  routes = List.filled_by(60_000, rare => common[..before] + [rare] + common[before..])
+  found = mine(routes + routes, Options { ..closed, max_gap }).list()
+
+  // A pattern is either in every sequence, or has a rare event and is closed only as a whole route.
+  expect found.filter(pattern => pattern.count < 2 * routes.size)
+    == routes.map(events => Pattern { events, count: 2 })
 }
