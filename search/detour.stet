@@ -18,6 +18,11 @@ import ./projection { Projection }
 import ./subsequences
 import ./suffixes
 
+// Checking a detour reads all of its matches. If it's in more than this many times as many
+// sequences as the branch, that costs more than visiting the branch. The detours that this misses
+// can't pile up, since each divides the pattern's count by this much.
+const max_count_ratio = 64
+
 // Returns the branches that have no detour. `branches` are a pattern's, in order of their events,
 // and `projection` is that pattern's.
 pub fn without_detours(
@@ -59,10 +64,15 @@ fn has_detour(
   start = max(around.start, position - 1 - (database.max_gap else position))
   for event in reverse database.sequences[first.sequence][start..position] {
     detour = branch_for(branches, event) else continue
-    if database.leads_to(detour.projection, branch) { return true }
+    if is_cheap_detour(database, detour, branch) { return true }
   }
 
   false
+}
+
+fn is_cheap_detour(database: Database, detour: Branch, branch: Branch) -> Bool {
+  detour.projection.count <= max_count_ratio * branch.projection.count
+    and database.leads_to(detour.projection, branch)
 }
 
 fn branch_for(branches: [Branch], event: Event) -> read Branch? {

@@ -23,3 +23,10 @@ test "rare events cost little, wherever they stand among common ones" {
   expect found.filter(pattern => pattern.count < 2 * routes.size)
     == routes.map(events => Pattern { events, count: 2 })
 }
+
+test "a rare route is still taken whole when a common event comes before each of its steps" {
+  route = List.filled_by(100, step => if step % 2 == 0 { -1 } else { step })
+  sequences: List<List<Int>> = [route, route] + List.filled(1000, [-1])
+  expect mine(sequences, Options { ..closed, max_gap: each(none, some(0), some(1)) }).list()
+    == [Pattern { events: [-1], count: 1002 }, Pattern { events: route, count: 2 }]
+}
