@@ -30,3 +30,12 @@ test "a rare route is still taken whole when a common event comes before each of
   expect mine(sequences, Options { ..closed, max_gap: each(none, some(0), some(1)) }).list()
     == [Pattern { events: [-1], count: 1002 }, Pattern { events: route, count: 2 }]
 }
+
+test "an alarm that repeats in the first log isn't tried as a detour each time" {
+  logs: List<List<Int>> = [List.filled(60_000, 0) + [1]] + List.filled(60_000, [0, 1]) + [[1, 0]]
+  expect mine(logs, closed).list() == [
+    Pattern { events: [0], count: 60_002 },
+    Pattern { events: [0, 1], count: 60_001 },
+    Pattern { events: [1], count: 60_002 },
+  ]
+}
