@@ -39,3 +39,18 @@ test "an alarm that repeats in the first log isn't tried as a detour each time" 
     Pattern { events: [1], count: 60_002 },
   ]
 }
+
+test "a long stretch of one sequence isn't searched again for each event after it" {
+  filler = each(-1, -2)
+  max_gap = each(none, some(Int.max_value()))
+  (kinds, copies) = each((2, 50_000), (1000, 1))
+  events = List.filled_by(kinds, i => i)
+
+  // The filler -1 is frequent, and -2 is rare. The last sequence spoils every detour.
+  sequences = [List.filled(1_000_000, filler) + events]
+    + List.filled(copies, [-1] + events)
+    + [events.reversed() + [-1]]
+  options = Options { ..closed, min_support: copies + 2, max_gap }
+  first = if filler == -1 { -1 } else { 0 }
+  expect mine(sequences, options).get(0) == Pattern { events: [first], count: copies + 2 }
+}
