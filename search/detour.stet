@@ -62,12 +62,14 @@ fn has_detour(
   position = first.start - 1
   around = projection.window_around(first.sequence, position)
   start = max(around.start, position - 1 - (database.max_gap else position))
-  for event in reverse database.sequences[first.sequence][start..position] {
+  before = database.sequences[first.sequence][start..position]
+  for event in reverse before.last_items(branches.size) {
     detour = branch_for(branches, event) else continue
     if is_cheap_detour(database, detour, branch) { return true }
   }
 
-  false
+  // Any more of those events could be repeats or rare, so it's quicker to try each branch once.
+  before.size > branches.size and branches.any(detour => is_cheap_detour(database, detour, branch))
 }
 
 fn is_cheap_detour(database: Database, detour: Branch, branch: Branch) -> Bool {
