@@ -54,3 +54,9 @@ test "a long stretch of one sequence isn't searched again for each event after i
   first = if filler == -1 { -1 } else { 0 }
   expect mine(sequences, options).get(0) == Pattern { events: [first], count: copies + 2 }
 }
+
+test "one sequence that's longer than max_length doesn't slow down the others" {
+  route = List.filled_by(60, i => i)
+  expect mine([route, route, List.filled(101, -1)], Options { ..closed, max_length: 100 }).list()
+    == [Pattern { events: route, count: 2 }]
+}
