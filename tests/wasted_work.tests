@@ -1,5 +1,6 @@
 // Each input has few patterns for its size, so a miner whose work grew much faster than its input
 // would run into the test's limit on steps.
+import random
 import seqminer { Options, Pattern, mine }
 
 const closed = Options { min_support: 2, closed_only: true }
@@ -59,4 +60,40 @@ test "one sequence that's longer than max_length doesn't slow down the others" {
   route = List.filled_by(60, i => i)
   expect mine([route, route, List.filled(101, -1)], Options { ..closed, max_length: 100 }).list()
     == [Pattern { events: route, count: 2 }]
+}
+
+// Returns sequences that share a route, and have up to two events of their own after each step.
+// Some of those are frequent too, since they're also alone in a sequence.
+fn noisy_copies(edit rng: random.Rng, route: [Int]) -> List<List<Int>> {
+  var copies = List<List<Int>>(), others = List<List<Int>>(), noise = -1
+  for _ in 0..2 + rng.below(3) {
+    var events = List<Int>()
+    for step in route {
+      events.push(step)
+      for _ in 0..rng.below(3) {
+        events.push(noise)
+        if rng.below(4) == 0 { others.push([noise]) }
+        noise -= 1
+      }
+    }
+
+    copies.push(events)
+  }
+
+  copies + others
+}
+
+test "a max_length that no frequent pattern exceeds costs little, and changes nothing" (seed: u64) {
+  var rng = random.new(seed)
+  route = List.filled_by(45 + rng.below(10), i => i)
+  var sequences = noisy_copies(edit rng, route)
+
+  // This ranks each step before its detours.
+  if rng.below(2) == 0 { sequences.insert(0, route.reversed()) }
+
+  unlimited = Options { ..closed, max_gap: if rng.below(2) == 0 { none } else { 2 + rng.below(9) } }
+  limited = Options { ..unlimited, max_length: route.size + rng.below(3) * rng.below(20) }
+  found = mine(sequences, limited).list()
+  expect found.any(pattern => pattern.events == route)
+  expect found == mine(sequences, unlimited).list()
 }
