@@ -3,48 +3,57 @@
 //
 // Say that a pattern can go on with `y`, or by the detour `x y`, and both leave the same windows.
 // Then whatever follows has the same count either way, and the way with the detour is longer and
-// contains the other. So no pattern that goes straight on with `y` is closed, unless the length
-// limit rules out its detour.
+// contains the other. So no pattern that goes straight on with `y` is closed, unless it's exactly
+// as long as the length limit, which then rules out its detour.
 //
 // Missing a detour only costs time, since the closure check has the last word on what's left.
 import ./database { Branch, Database, Event }
 import ./lemmas
 import ./meaning {
-  AnyPattern, are_ascending, are_valid, contains, continues, is_closed, is_longer_form,
-  is_projection_of, is_short_enough, support,
+  AnyPattern, are_valid, continues, is_closed, is_longer_form, is_projection_of, is_short_enough,
+  is_wanted, support,
 }
 import ./options { Options }
-import ./projection { Projection }
+import ./projection { Projection, Window }
 import ./subsequences
-import ./suffixes
+import ./suffixes { support_after, total_size }
 
 // Checking a detour reads all of its matches. If it's in more than this many times as many
 // sequences as the branch, that costs more than visiting the branch. The detours that this misses
 // can't pile up, since each divides the pattern's count by this much.
 const max_count_ratio = 64
 
-// Returns the branches that have no detour. `branches` are a pattern's, in order of their events,
-// and `projection` is that pattern's.
-pub fn without_detours(
+// For each branch, returns how many events have to be able to follow its own for it to be worth
+// taking, or none if it's never worth it. `branches` are a pattern's, in order of their events, and
+// `projection` is that pattern's. The length limit lets `room` events follow a branch's own.
+pub fn detour_needs(
   database: Database,
   projection: Projection,
-  take branches: List<Branch>,
-) -> List<Branch> {
-  claim every branch in result { (old branches).has(branch) }
-  claim if are_ascending(old branches) { are_ascending(result) }
-  claim if are_sound(database, old branches) {
-    every branch in old branches {
-      result.has(branch) or is_bypassed(database, old branches, branch)
-    }
+  branches: [Branch],
+  room: Int?,
+  min_count: Int,
+) -> List<Int?> {
+  claim result.size == branches.size
+  claim if are_sound(database, branches) { are_fair(database, branches, result, room, min_count) }
+
+  branches.map(branch => detour_need(database, projection, branches, branch, room, min_count))
+}
+
+fn detour_need(
+  database: Database,
+  projection: Projection,
+  branches: [Branch],
+  branch: Branch,
+  room: Int?,
+  min_count: Int,
+) -> Int? {
+  claim if are_sound(database, branches) and branches.has(branch) {
+    is_fair(database, branches, branch, result, room, min_count)
   }
 
-  is_kept = branches.map(branch => not has_detour(database, projection, branches, branch))
-  var kept = List<Branch>()
-  for i, branch in take branches {
-    if is_kept[i] { kept.push(branch) }
-  }
-
-  kept
+  if room == 0 or not has_detour(database, projection, branches, branch) { return 0 }
+  needed = try room
+  if database.count_with_room(branch.projection, needed) >= min_count { needed } else { none }
 }
 
 fn has_detour(
@@ -82,7 +91,7 @@ fn branch_for(branches: [Branch], event: Event) -> read Branch? {
   if branch.event == event { branch } else { none }
 }
 
-spec fn are_sound(database: Database, branches: [Branch]) -> Bool {
+pub spec fn are_sound(database: Database, branches: [Branch]) -> Bool {
   every branch in branches {
     branch.projection.is_valid() and are_valid(database, branch.projection.windows)
   }
@@ -93,9 +102,39 @@ pub spec fn is_bypassed(database: Database, branches: [Branch], branch: Branch) 
   any detour in branches { continues(database, detour.projection.windows, branch) }
 }
 
-// Whether the length limit allows any pattern that's in a sequence.
-pub spec fn has_room_for_all(database: Database, options: Options) -> Bool {
-  every events in database.sequences { is_short_enough(options, events.size) }
+pub spec fn are_fair(
+  database: Database,
+  branches: [Branch],
+  needs: [Int?],
+  room: Int?,
+  min_count: Int,
+) -> Bool {
+  needs.size == branches.size and every i, branch in branches {
+    is_fair(database, branches, branch, needs[i], room, min_count)
+  }
+}
+
+// Whether a need only rules out what has a detour within the length limit, or is too rare.
+pub spec fn is_fair(
+  database: Database,
+  branches: [Branch],
+  branch: Branch,
+  need: Int?,
+  room: Int?,
+  min_count: Int,
+) -> Bool {
+  if need is some(needed) {
+    needed == 0
+      or (is_bypassed(database, branches, branch) and room is some(most) and needed == most)
+  } else {
+    is_bypassed(database, branches, branch)
+      and if room is some(most) {
+        most != 0
+          and suffixes.support_with_room(database, branch.projection.windows, most) < min_count
+      } else {
+        true
+      }
+  }
 }
 
 // This is the argument at the top of the file. `grown` starts with the pattern and the branch's
@@ -113,7 +152,7 @@ pub proof fn detour_absorbs(
   require is_projection_of(database, pattern + [detour.event], detour.projection),
     is_projection_of(database, straight, branch.projection)
   require continues(database, detour.projection.windows, branch),
-    has_room_for_all(database, options)
+    is_short_enough(options, grown.size + 1)
   require pattern.is_prefix_of(grown),
     pattern.size < grown.size,
     grown[pattern.size] == branch.event,
@@ -134,14 +173,129 @@ pub proof fn detour_absorbs(
   }
 
   prove support(database, longer.events) == support(database, grown)
-  prove every sequence in 0..database.sequences.size {
-    if contains(database, sequence, longer.events) { is_short_enough(options, longer.events.size) }
-  } by {
-    suffixes.match_starts(database, longer.events, sequence)
-  }
-
   subsequences.insertion_keeps_part(pattern, detour.event, grown[pattern.size..])
   prove grown == pattern + grown[pattern.size..]
     and longer.events == pattern + [detour.event] + grown[pattern.size..]
   prove is_longer_form(options, longer.events, grown)
+}
+
+// A wanted pattern has as many events after a branch's as that branch needs.
+pub proof fn wanted_meets_need(
+  database: Database,
+  options: Options,
+  pattern: [Event],
+  branches: [Branch],
+  branch: Branch,
+  need: Int?,
+  room: Int?,
+  wanted: [Event],
+) {
+  spec straight = pattern + [branch.event]
+
+  require options.closed_only, is_wanted(database, options, wanted)
+  require pattern.is_prefix_of(wanted),
+    pattern.size < wanted.size,
+    wanted[pattern.size] == branch.event
+  require branches.has(branch),
+    every sibling in branches {
+      is_projection_of(database, pattern + [sibling.event], sibling.projection)
+    }
+
+  require is_room_after(options, straight.size, room),
+    is_fair(database, branches, branch, need, room, options.min_support)
+
+  claim need is some(needed) and pattern.size + needed < wanted.size
+
+  prove every sibling in branches {
+    if continues(database, sibling.projection.windows, branch) {
+      not is_short_enough(options, wanted.size + 1)
+    }
+  } by {
+    if is_short_enough(options, wanted.size + 1) {
+      detour_absorbs(database, options, pattern, sibling, branch, wanted)
+    }
+  }
+
+  prove straight.is_prefix_of(wanted)
+  if straight.size < wanted.size {
+    suffixes.longer_is_rarer(
+      database,
+      straight,
+      branch.projection,
+      wanted,
+      wanted.size - straight.size,
+    )
+  }
+}
+
+pub spec fn is_room_after(options: Options, length: Int, room: Int?) -> Bool {
+  if options.max_length is some(limit) {
+    room is some(most) and most == limit - length
+  } else {
+    room is none
+  }
+}
+
+// If a frequent way to go on starts with a branch that needs more than it has, then detours lead
+// from it to one that doesn't. That one is still within the length limit, and has the same count.
+pub proof fn detours_end_somewhere(
+  database: Database,
+  windows: [Window],
+  branches: [Branch],
+  needs: [Int?],
+  room: Int?,
+  min_count: Int,
+  rest: [Event],
+) {
+  decreases total_size(database) - rest.size
+  require min_count >= 1, are_fair(database, branches, needs, room, min_count)
+  require every branch in branches { continues(database, windows, branch) }
+  require any branch in branches { rest.size > 0 and branch.event == rest[0] }
+  require fits(rest.size - 1, room), support_after(database, windows, rest) >= min_count
+
+  claim any longer: AnyPattern {
+    ends_with(longer.events, rest)
+      and fits(longer.events.size - 1, room)
+      and support_after(database, windows, longer.events) == support_after(database, windows, rest)
+      and meets_a_need(branches, needs, longer.events)
+  }
+
+  spec same = AnyPattern { events: rest }
+  if meets_a_need(branches, needs, same.events) { return }
+
+  spec i = branches.find_where(branch => branch.event == rest[0]) else 0
+  spec branch = branches[i]
+  suffixes.branch_takes_first(database, windows, branch, rest)
+  if rest.size > 1 {
+    suffixes.room_is_commoner(database, branch.projection.windows, rest[1..], rest.size - 1)
+  }
+
+  prove is_bypassed(database, branches, branch) and fits(rest.size, room)
+
+  spec j =
+    branches.find_where(other => continues(database, other.projection.windows, branch)) else 0
+  spec around = [branches[j].event] + rest
+  prove around[1..] == rest
+  suffixes.branch_takes_first(database, windows, branches[j], around)
+  suffixes.branch_takes_first(database, branches[j].projection.windows, branch, rest)
+  suffixes.match_is_short(database, windows, around)
+  detours_end_somewhere(database, windows, branches, needs, room, min_count, around)
+}
+
+// Whether a way to go on starts with one of the branches, and is as long as that one needs.
+pub spec fn meets_a_need(branches: [Branch], needs: [Int?], rest: [Event]) -> Bool {
+  rest.size > 0 and any i in 0..branches.size {
+    branches[i].event == rest[0]
+      and i < needs.size
+      and needs[i] is some(needed)
+      and needed < rest.size
+  }
+}
+
+pub spec fn ends_with(whole: [Event], end: [Event]) -> Bool {
+  end.size <= whole.size and whole[whole.size - end.size..] == end
+}
+
+pub spec fn fits(length: Int, room: Int?) -> Bool {
+  if room is some(most) { length <= most } else { true }
 }

@@ -21,3 +21,6 @@ pub fn Options.has_room_for(self, length: Int) -> Bool {
   limit = @max_length else return true
   length <= limit
 }
+
+// The most events that `max_length` allows after a pattern of this length, or none if it isn't set.
+pub fn Options.room_after(self, length: Size) -> Int? { (try @max_length) - length }

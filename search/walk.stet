@@ -2,7 +2,8 @@
 // any pattern, and a long pattern can't overflow the call stack.
 import ./closure { ClosureCheck }
 import ./database { Branch, Database, Event, Tallies }
-import ./detour { detour_absorbs, has_room_for_all, without_detours }
+import ./detour { detour_needs }
+import ./growth { can_grow }
 import ./lemmas
 import ./meaning {
   AnyPattern, are_ascending, comes_before, continues, event_support, is_closed, is_projection_of,
@@ -14,8 +15,9 @@ import ./subsequences
 import ./suffixes
 
 // A frequent pattern that the walk has still to visit. It's the first `prefix_length` events of the
-// walk's current pattern, and then the branch's event.
-type Pending { prefix_length: Size, branch: Branch }
+// walk's current pattern, and then the branch's event. It's only worth a visit if it can grow by
+// `needed` more.
+type Pending { prefix_length: Size, branch: Branch, needed: Int }
 
 pub type Walk {
   pub readonly database: Database,
@@ -23,7 +25,6 @@ pub type Walk {
   tallies: Tallies,
   // This is none unless only closed patterns are wanted.
   closure: ClosureCheck?,
-  prunes_detours: Bool,
   pending: List<Pending> = [],
   pub readonly pattern: List<Event> = [],
 }
@@ -34,11 +35,7 @@ pub fn Walk.new(take database: Database, options: Options) -> Walk {
 
   whole = database.whole()
   closure = if options.closed_only { some(ClosureCheck.new(database, options)) } else { none }
-
-  // A pattern that's as long as the limit allows is closed, even if it has a detour.
-  prunes_detours =
-    options.closed_only and database.sequences.all(events => options.has_room_for(events.size))
-  var walk = Walk { tallies: Tallies.new(database), closure, prunes_detours, database, options }
+  var walk = Walk { tallies: Tallies.new(database), closure, database, options }
   walk.schedule(whole, walk.extensions(whole))
   walk
 }
@@ -69,10 +66,31 @@ pub fn Walk.advance(edit self) -> Size? {
     }
   }
 
-  while @pending.pop() is some(Pending { prefix_length, branch }) {
+  while @pending.pop() is some(Pending { prefix_length, branch, needed }) {
     invariant if is_ready { @has_all_after(old @pattern) }
     invariant if (old self).is_valid() {
       @is_valid() and (@pattern == old @pattern or comes_before(old @pattern, @pattern))
+    }
+
+    if not can_grow(@database, branch.projection, needed, @options.min_support, edit @tallies) {
+      prove every other: AnyPattern {
+        if is_ready
+            and is_wanted(@database, @options, other.events)
+            and comes_before(old @pattern, other.events) {
+          @is_ahead(other.events)
+        }
+      } by {
+        growth.growth_is_a_pattern(
+          @database,
+          @pattern[..prefix_length] + [branch.event],
+          branch.projection,
+          other.events,
+          needed,
+          @options.min_support,
+        )
+      }
+
+      continue
     }
 
     spec previous = @pattern
@@ -205,35 +223,47 @@ fn Walk.schedule(edit self, projection: Projection, take extensions: List<Branch
     }
   }
 
-  if @prunes_detours {
-    extensions = without_detours(@database, projection, extensions)
+  room = @options.room_after(@pattern.size + 1)
+  needs = if @options.closed_only {
+    detour_needs(@database, projection, extensions, room, @options.min_support)
+  } else {
+    List.filled(extensions.size, some(0))
   }
 
-  spec kept = extensions
+  spec all = extensions
   prove every other: AnyPattern {
-    every branch in old extensions {
+    every i, branch in all {
       if is_ready
           and is_wanted(@database, @options, other.events)
           and @pattern.is_prefix_of(other.events)
           and @pattern.size < other.events.size
           and other.events[@pattern.size] == branch.event {
-        kept.has(branch)
+        needs[i] is some(needed) and @pattern.size + needed < other.events.size
       }
     }
   } by {
-    prove every sibling in old extensions {
-      if @prunes_detours and continues(@database, sibling.projection.windows, branch) {
-        not is_closed(@database, @options, other.events)
-      }
-    } by {
-      detour_absorbs(@database, @options, @pattern, sibling, branch, other.events)
+    if @options.closed_only {
+      detour.wanted_meets_need(
+        @database,
+        @options,
+        @pattern,
+        all,
+        branch,
+        needs[i],
+        room,
+        other.events,
+      )
     }
   }
 
   while extensions.pop() is some(branch) {
-    invariant every next in kept {
-      extensions.has(next) or any waiting in @pending {
-        waiting.prefix_length == @pattern.size and waiting.branch.event == next.event
+    invariant extensions.is_prefix_of(all) and every i in extensions.size..all.size {
+      if needs[i] is some(needed) {
+        any waiting in @pending {
+          waiting.prefix_length == @pattern.size
+            and waiting.branch.event == all[i].event
+            and waiting.needed == needed
+        }
       }
     }
 
@@ -245,7 +275,8 @@ fn Walk.schedule(edit self, projection: Projection, take extensions: List<Branch
       }
     }
 
-    @pending.push(Pending { prefix_length: @pattern.size, branch })
+    needed = needs[extensions.size] else continue
+    @pending.push(Pending { prefix_length: @pattern.size, branch, needed })
   }
 }
 
@@ -254,7 +285,6 @@ fn Walk.schedule(edit self, projection: Projection, take extensions: List<Branch
 pub spec fn Walk.is_valid(self) -> Bool {
   @tallies.is_blank()
     and @has_its_check()
-    and (not @prunes_detours or (@options.closed_only and has_room_for_all(@database, @options)))
     and (every waiting in @pending { @is_extension(waiting.prefix_length, waiting.branch) })
     and (every waiting in @pending {
       waiting.prefix_length >= @pattern.size
@@ -297,10 +327,11 @@ spec fn Walk.has_all_after(self, start: [Event]) -> Bool {
   }
 }
 
-// Whether a pattern starts with one that's pending.
+// Whether a pattern starts with one that's pending, and is as long as that one needs.
 spec fn Walk.is_ahead(self, other: [Event]) -> Bool {
   any waiting in @pending {
     waiting.prefix_length < other.size
+      and waiting.prefix_length + waiting.needed < other.size
       and waiting.prefix_length <= @pattern.size
       and other[waiting.prefix_length] == waiting.branch.event
       and every i in 0..waiting.prefix_length { @pattern[i] == other[i] }
