@@ -97,3 +97,9 @@ test "a max_length that no frequent pattern exceeds costs little, and changes no
   expect found.any(pattern => pattern.events == route)
   expect found == mine(sequences, unlimited).list()
 }
+
+test "a min_length just above the longest route doesn't cost a visit to each of its parts" {
+  route = List.filled_by(60, i => i)
+  sequences = [-1, -2].map(own => route + List.filled(60, own))
+  expect mine(sequences, Options { min_support: 2, min_length: 61 }).count() == 0
+}
