@@ -103,3 +103,21 @@ test "a min_length just above the longest route doesn't cost a visit to each of 
   sequences = [-1, -2].map(own => route + List.filled(60, own))
   expect mine(sequences, Options { min_support: 2, min_length: 61 }).count() == 0
 }
+
+test "a min_length near the longest route's costs little among other events" (seed: u64) {
+  var rng = random.new(seed)
+  route = List.filled_by(35 + rng.below(10), i => i)
+  var sequences = noisy_copies(edit rng, route)
+  if rng.below(2) == 0 { sequences.insert(0, route.reversed()) }
+
+  // Any gap of 5 or more lets a match leave out one step.
+  options = Options {
+    min_support: 2,
+    min_length: route.size - 1 + rng.below(3),
+    max_gap: if rng.below(2) == 0 { none } else { 5 + rng.below(6) },
+  }
+
+  long_parts = [route] + route.map(missing => route.filter(step => step != missing))
+  expect mine(sequences, options).map(pattern => pattern.events).sorted()
+    == long_parts.filter(part => part.size >= options.min_length).sorted()
+}
