@@ -72,7 +72,8 @@ pub fn Walk.advance(edit self) -> Size? {
       @is_valid() and (@pattern == old @pattern or comes_before(old @pattern, @pattern))
     }
 
-    if not can_grow(@database, branch.projection, needed, @options.min_support, edit @tallies) {
+    at_least = max(needed, @shortfall(prefix_length))
+    if not can_grow(@database, branch.projection, at_least, @options.min_support, edit @tallies) {
       prove every other: AnyPattern {
         if is_ready
             and is_wanted(@database, @options, other.events)
@@ -85,7 +86,7 @@ pub fn Walk.advance(edit self) -> Size? {
           @pattern[..prefix_length] + [branch.event],
           branch.projection,
           other.events,
-          needed,
+          at_least,
           @options.min_support,
         )
       }
@@ -119,6 +120,14 @@ pub fn Walk.advance(edit self) -> Size? {
   }
 
   none
+}
+
+// Returns how many events a pending pattern lacks for `min_length`, or 0 if it's quicker to visit
+// it than to ask whether it can grow by those. That's so if it lacks just one, or if the walk is
+// going straight on, since asking at each step would take time in the square of the length.
+fn Walk.shortfall(self, prefix_length: Size) -> Int {
+  missing = @options.min_length - prefix_length - 1
+  if missing > 1 and prefix_length < @pattern.size { missing } else { 0 }
 }
 
 // Whether the current pattern, which is frequent and short enough, meets the other options too.
