@@ -121,3 +121,9 @@ test "a min_length near the longest route's costs little among other events" (se
   expect mine(sequences, options).map(pattern => pattern.events).sorted()
     == long_parts.filter(part => part.size >= options.min_length).sorted()
 }
+
+test "an event long after a shared route is found closed without trying each of the route's parts" {
+  route = List.filled_by(80, i => i)
+  expect mine([route + [-1, -2, 99], route + [-3, -4, 99]], Options { ..closed, max_gap: 1 }).list()
+    == [Pattern { events: route, count: 2 }, Pattern { events: [99], count: 2 }]
+}
