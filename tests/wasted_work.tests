@@ -1,7 +1,7 @@
 // Each input has few patterns for its size, so a miner whose work grew much faster than its input
 // would run into the test's limit on steps.
 import random
-import seqminer { Options, Pattern, mine }
+import seqminer { Options, Pattern, Positive, mine }
 
 const closed = Options { min_support: 2, closed_only: true }
 
@@ -126,4 +126,18 @@ test "an event long after a shared route is found closed without trying each of 
   route = List.filled_by(80, i => i)
   expect mine([route + [-1, -2, 99], route + [-3, -4, 99]], Options { ..closed, max_gap: 1 }).list()
     == [Pattern { events: route, count: 2 }, Pattern { events: [99], count: 2 }]
+}
+
+test "routes that are too far apart to join are each found closed at little cost" (seed: u64) {
+  var rng = random.new(seed)
+  max_gap = 1 + rng.below(5)
+  sizes = [50 + rng.below(10), 1 + rng.below(10), 1 + rng.below(10)]
+  var routes = List.filled_by(3, r => List.filled_by(sizes[r], step => 100 * r + step))
+  rng.shuffle(edit routes)
+
+  sequences =
+    List.filled_by(2 + rng.below(3), own => routes.join(List.filled(max_gap + 1, -1 - own)))
+  max_length = if rng.below(2) == 0 { none } else { some(Positive(sizes[0] + rng.below(10))) }
+  expect mine(sequences, Options { ..closed, max_gap, max_length }).list()
+    == routes.map(events => Pattern { events, count: sequences.size })
 }
