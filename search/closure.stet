@@ -7,10 +7,13 @@
 // contain the given one, with its count as the threshold.
 //
 // Without a gap limit, any step off the pattern's own path leads to an answer, so the search is
-// short. With one, it can be as long as mining those sequences.
+// short. With one, it can be as long as mining those sequences, so it takes detours as the walk
+// does.
 part closure_proofs
 
 import ./database { Branch, Database, Event, Tallies }
+import ./detour { are_fair, detour_needs, is_room_after, meets_a_need }
+import ./growth { can_grow, has_growth }
 import ./meaning {
   AnyPattern, are_valid, contains, continues, event_support, has_event, has_position, is_closed,
   is_longer_form, is_part_of, is_projection_of, is_short_enough, support,
@@ -31,8 +34,8 @@ pub type ClosureCheck {
 }
 
 // The start of a longer pattern. It has `length` events, which contain the given pattern's first
-// `matched` events and no more.
-type Attempt { length: Size, matched: Size, projection: Projection }
+// `matched` events and no more. It's only worth going on with if it can grow by `needed` more.
+type Attempt { length: Size, matched: Size, projection: Projection, needed: Int }
 
 pub fn ClosureCheck.new(database: Database, options: Options) -> ClosureCheck {
   claim result.is_valid(database, options)
@@ -122,8 +125,14 @@ fn ClosureCheck.has_longer(
         and (every waiting in attempts {
           waiting.is_valid(database, @options, pattern, @deadlines)
         })
-        and has_longer_among(database, @options, pattern, sequences, count)
-          == any waiting in attempts { waiting.can_finish(database, @options, pattern, count) }
+    }
+
+    invariant if is_ready {
+      if has_longer_among(database, @options, pattern, sequences, count) {
+        any waiting in attempts { waiting.will_finish(database, @options, pattern, count) }
+      } else {
+        not any waiting in attempts { waiting.can_finish(database, @options, pattern, count) }
+      }
     }
 
     proof if is_ready {
@@ -132,7 +141,9 @@ fn ClosureCheck.has_longer(
 
     is_longer = attempt.matched == pattern.size and attempt.length > pattern.size
     if is_longer and attempt.projection.count == count { return true }
-    attempts.append(@next_attempts(database, pattern, attempt, count))
+    if can_grow(database, attempt.projection, attempt.needed, count, edit @tallies) {
+      attempts.append(@next_attempts(database, pattern, attempt, count))
+    }
   }
 
   false
@@ -147,7 +158,7 @@ fn ClosureCheck.first_attempt(
   sequences: [Size],
 ) -> Attempt {
   claim identical(self, ClosureCheck { ..old self, deadlines: @deadlines })
-  claim result.length == 0 and result.matched == 0
+  claim result.length == 0 and result.matched == 0 and result.needed == 0
   claim if are_sequences(database, sequences) {
     result.is_valid(database, @options, pattern, @deadlines)
       and covers_candidates(database, pattern, sequences, result.projection)
@@ -161,7 +172,7 @@ fn ClosureCheck.first_attempt(
     }
   }
 
-  Attempt { length: 0, matched: 0, projection: anywhere }
+  Attempt { length: 0, matched: 0, projection: anywhere, needed: 0 }
 }
 
 // Matches the pattern as late as possible, with no gap limit. Returns false if it doesn't match.
@@ -215,8 +226,7 @@ fn ClosureCheck.next_attempts(
   }
 
   claim if is_ready and not attempt.is_answer(pattern, count) {
-    attempt.can_finish(database, @options, pattern, count)
-      == any later in result { later.can_finish(database, @options, pattern, count) }
+    attempt.hands_on_to(database, @options, pattern, count, result)
   }
 
   length = attempt.length + 1
@@ -225,16 +235,26 @@ fn ClosureCheck.next_attempts(
 
   windows = @windows_in_time(proof_only(database), attempt, pattern)
   branches = database.branches(windows, count, edit @tallies)
+  room = @options.room_after(length)
+  needs = if database.max_gap is not none {
+    detour_needs(database, attempt.projection, branches, room, count)
+  } else {
+    List.filled(branches.size, some(0))
+  }
+
   spec all = branches
-  for branch in take branches {
+  for i, branch in take branches {
+    needed = needs[i] else continue
     matched = attempt.matched + Int(pattern.get(attempt.matched) == branch.event)
     if @options.has_room_for(length + pattern.size - matched) {
-      next.push(Attempt { length, matched, projection: branch.projection })
+      next.push(Attempt { length, matched, projection: branch.projection, needed })
     }
   }
 
   proof if is_ready {
-    next_attempts_keep_the_goal(database, @options, pattern, count, attempt, windows, all, next)
+    next_attempts_keep_the_goal(
+      database, @options, pattern, count, attempt, windows, all, needs, room, next,
+    )
   }
 
   next

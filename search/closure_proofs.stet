@@ -215,6 +215,34 @@ spec fn Attempt.can_finish(
   }
 }
 
+// Whether an attempt can be finished, and won't be given up for lack of growth.
+spec fn Attempt.will_finish(
+  self,
+  database: Database,
+  options: Options,
+  pattern: [Event],
+  count: Int,
+) -> Bool {
+  @can_finish(database, options, pattern, count)
+    and (@needed <= 0 or has_growth(database, @projection.windows, @needed, count))
+}
+
+// Whether one of the next attempts will be finished if this one can be, and none can be otherwise.
+spec fn Attempt.hands_on_to(
+  self,
+  database: Database,
+  options: Options,
+  pattern: [Event],
+  count: Int,
+  next: [Attempt],
+) -> Bool {
+  if @can_finish(database, options, pattern, count) {
+    any later in next { later.will_finish(database, options, pattern, count) }
+  } else {
+    not any later in next { later.can_finish(database, options, pattern, count) }
+  }
+}
+
 spec fn Attempt.is_answer(self, pattern: [Event], count: Int) -> Bool {
   @matched == pattern.size and @length > pattern.size and @projection.count == count
 }
@@ -367,23 +395,63 @@ proof fn step_keeps_the_goal(
   }
 }
 
-// Whether `next` has an attempt for each branch that leaves room for the pattern, and no others.
+// Whether `next` has an attempt for each branch that's worth taking and leaves room for the
+// pattern, and none that isn't a branch's.
 spec fn Attempt.fans_out_to(
   self,
   options: Options,
   pattern: [Event],
   branches: [Branch],
+  needs: [Int?],
   next: [Attempt],
 ) -> Bool {
   (every later in next {
     any branch in branches { @steps_to(pattern, branch, later) }
   })
-    and every branch in branches {
+    and needs.size == branches.size
+    and every i, branch in branches {
       matched = @matched + Int(@matched < pattern.size and pattern[@matched] == branch.event)
-      if is_short_enough(options, @length + 1 + pattern.size - matched) {
-        any later in next { @steps_to(pattern, branch, later) }
+      if needs[i] is some(needed)
+          and is_short_enough(options, @length + 1 + pattern.size - matched) {
+        any later in next { @steps_to(pattern, branch, later) and later.needed == needed }
       }
     }
+}
+
+// A way to finish an attempt that meets its branch's need finishes one of the next attempts.
+proof fn finish_takes_a_branch(
+  database: Database,
+  options: Options,
+  pattern: [Event],
+  count: Int,
+  attempt: Attempt,
+  windows: [Window],
+  branches: [Branch],
+  needs: [Int?],
+  next: [Attempt],
+  rest: [Event],
+) {
+  require attempt.is_trimmed_to(database, pattern, windows),
+    attempt.fans_out_to(options, pattern, branches, needs, next)
+  require every branch in branches { continues(database, windows, branch) }
+  require attempt.is_finished_by(database, options, pattern, count, rest),
+    meets_a_need(branches, needs, rest)
+  claim any later in next { later.will_finish(database, options, pattern, count) }
+
+  spec tail = AnyPattern { events: rest[1..] }
+  prove every branch in branches {
+    every later in next {
+      if branch.event == rest[0]
+          and attempt.steps_to(pattern, branch, later)
+          and later.needed < rest.size {
+        later.will_finish(database, options, pattern, count)
+      }
+    }
+  } by {
+    step_keeps_the_goal(database, options, pattern, count, attempt, windows, branch, later, rest)
+    prove later.is_finished_by(database, options, pattern, count, tail.events)
+    prove later.needed <= 0 or has_growth(database, later.projection.windows, later.needed, count)
+  }
 }
 
 // An attempt can be finished just if it's an answer already, or one of the next attempts can be.
@@ -395,10 +463,15 @@ proof fn next_attempts_keep_the_goal(
   attempt: Attempt,
   windows: [Window],
   branches: [Branch],
+  needs: [Int?],
+  room: Int?,
   next: [Attempt],
 ) {
   require attempt.is_trimmed_to(database, pattern, windows),
-    attempt.fans_out_to(options, pattern, branches, next)
+    attempt.fans_out_to(options, pattern, branches, needs, next)
+  require count >= 1,
+    is_room_after(options, attempt.length + 1, room),
+    are_fair(database, branches, needs, room, count)
   require is_short_enough(options, attempt.length),
     every branch in branches { continues(database, windows, branch) }
   require every event: Event {
@@ -407,9 +480,8 @@ proof fn next_attempts_keep_the_goal(
     }
   }
 
-  claim attempt.can_finish(database, options, pattern, count)
-    == (attempt.is_answer(pattern, count)
-      or any later in next { later.can_finish(database, options, pattern, count) })
+  claim attempt.is_answer(pattern, count)
+    or attempt.hands_on_to(database, options, pattern, count, next)
 
   answer_is_finished(database, options, pattern, count, attempt)
   prove every later in next {
@@ -431,21 +503,30 @@ proof fn next_attempts_keep_the_goal(
   prove every rest: AnyPattern {
     if rest.events.size > 0
         and attempt.is_finished_by(database, options, pattern, count, rest.events) {
-      any later in next { later.can_finish(database, options, pattern, count) }
+      any later in next { later.will_finish(database, options, pattern, count) }
     }
   } by {
     trimming_changes_no_count(database, pattern, attempt, windows, rest.events)
     suffixes.first_event_is_commoner(database, windows, rest.events)
+    detour.detours_end_somewhere(database, windows, branches, needs, room, count, rest.events)
 
-    prove every branch in branches {
-      every later in next {
-        if branch.event == rest.events[0] and attempt.steps_to(pattern, branch, later) {
-          later.can_finish(database, options, pattern, count)
-        }
+    prove every longer: AnyPattern {
+      if detour.ends_with(longer.events, rest.events)
+          and detour.fits(longer.events.size - 1, room)
+          and support_after(database, windows, longer.events) == count
+          and meets_a_need(branches, needs, longer.events) {
+        any later in next { later.will_finish(database, options, pattern, count) }
       }
     } by {
-      step_keeps_the_goal(
-        database, options, pattern, count, attempt, windows, branch, later, rest.events,
+      subsequences.part_of_tail(
+        pattern[attempt.matched..],
+        longer.events,
+        0,
+        longer.events.size - rest.events.size,
+      )
+      trimming_changes_no_count(database, pattern, attempt, windows, longer.events)
+      finish_takes_a_branch(
+        database, options, pattern, count, attempt, windows, branches, needs, next, longer.events,
       )
     }
   }
