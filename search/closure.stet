@@ -186,8 +186,10 @@ fn find_deadlines(events: [Event], pattern: [Event], edit deadlines: List<Size>)
   deadlines.clear()
   var end = events.size
   for at, wanted in reverse pattern {
-    // `end` is the deadline of the events that are done, whose own are listed from last to first.
+    // `end` is the deadline of the events that are done.
     invariant end <= events.size and is_deadline(events, pattern[at..], end)
+
+    // Their own deadlines are listed from last to first.
     invariant deadlines.size == pattern.size - at and every i in at..pattern.size {
       is_deadline(events, pattern[i..], deadlines[pattern.size - 1 - i])
     }

@@ -438,7 +438,6 @@ proof fn finish_takes_a_branch(
     meets_a_need(branches, needs, rest)
   claim any later in next { later.will_finish(database, options, pattern, count) }
 
-  spec tail = AnyPattern { events: rest[1..] }
   prove every branch in branches {
     every later in next {
       if branch.event == rest[0]
@@ -449,8 +448,6 @@ proof fn finish_takes_a_branch(
     }
   } by {
     step_keeps_the_goal(database, options, pattern, count, attempt, windows, branch, later, rest)
-    prove later.is_finished_by(database, options, pattern, count, tail.events)
-    prove later.needed <= 0 or has_growth(database, later.projection.windows, later.needed, count)
   }
 }
 
@@ -483,7 +480,6 @@ proof fn next_attempts_keep_the_goal(
   claim attempt.is_answer(pattern, count)
     or attempt.hands_on_to(database, options, pattern, count, next)
 
-  answer_is_finished(database, options, pattern, count, attempt)
   prove every later in next {
     every branch in branches {
       every rest: AnyPattern {
@@ -524,7 +520,6 @@ proof fn next_attempts_keep_the_goal(
         0,
         longer.events.size - rest.events.size,
       )
-      trimming_changes_no_count(database, pattern, attempt, windows, longer.events)
       finish_takes_a_branch(
         database, options, pattern, count, attempt, windows, branches, needs, next, longer.events,
       )

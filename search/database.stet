@@ -303,16 +303,6 @@ pub fn Database.leads_to(self, from: Projection, branch: Branch) -> Bool {
         break  // A later match would add nothing.
       }
     }
-
-    proof if is_ready {
-      lemmas.scan_skips(
-        self,
-        from.windows,
-        reached,
-        Place { sequence, position: window.end },
-        lemmas.start_of(self, from.windows, at + 1),
-      )
-    }
   }
 
   reached.projection.windows == wanted

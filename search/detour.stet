@@ -216,7 +216,6 @@ pub proof fn wanted_meets_need(
     }
   }
 
-  prove straight.is_prefix_of(wanted)
   if straight.size < wanted.size {
     suffixes.longer_is_rarer(
       database,
@@ -270,12 +269,9 @@ pub proof fn detours_end_somewhere(
     suffixes.room_is_commoner(database, branch.projection.windows, rest[1..], rest.size - 1)
   }
 
-  prove is_bypassed(database, branches, branch) and fits(rest.size, room)
-
   spec j =
     branches.find_where(other => continues(database, other.projection.windows, branch)) else 0
   spec around = [branches[j].event] + rest
-  prove around[1..] == rest
   suffixes.branch_takes_first(database, windows, branches[j], around)
   suffixes.branch_takes_first(database, branches[j].projection.windows, branch, rest)
   suffixes.match_is_short(database, windows, around)

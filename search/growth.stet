@@ -68,23 +68,12 @@ fn next_shoots(
 
   spec windows = shoot.projection.windows
   var shoots = List<Shoot>()
-  if database.count_with_room(shoot.projection, shoot.needed) < min_count {
-    proof if is_ready {
-      growth_needs_room(database, windows, shoot.needed, min_count)
-    }
-
-    return shoots
-  }
+  if database.count_with_room(shoot.projection, shoot.needed) < min_count { return shoots }
 
   var branches = database.branches(shoot.projection.windows, min_count, edit tallies)
   needs = detour_needs(database, shoot.projection, branches, none, min_count)
   spec all = branches
   while branches.pop() is some(branch) {
-    invariant branches.is_prefix_of(all)
-    invariant if is_ready {
-      every next in shoots { are_valid(database, next.projection.windows) }
-    }
-
     invariant every i in branches.size..all.size {
       if needs[i] is not none {
         any next in shoots {
@@ -115,17 +104,6 @@ pub spec fn has_growth(database: Database, windows: [Window], needed: Int, min_c
 
 spec fn Shoot.can_finish(self, database: Database, min_count: Int) -> Bool {
   @needed <= 0 or has_growth(database, @projection.windows, @needed, min_count)
-}
-
-proof fn growth_needs_room(database: Database, windows: [Window], needed: Int, min_count: Int) {
-  require suffixes.support_with_room(database, windows, needed) < min_count
-  claim not has_growth(database, windows, needed, min_count)
-
-  prove every rest: AnyPattern {
-    if rest.events.size >= needed { support_after(database, windows, rest.events) < min_count }
-  } by {
-    suffixes.room_is_commoner(database, windows, rest.events, needed)
-  }
 }
 
 // If a pattern can grow enough, then it can do so by a branch that has no detour.
@@ -163,9 +141,7 @@ proof fn growth_takes_a_branch(
       }
     }
   } by {
-    spec tail = AnyPattern { events: rest.events[1..] }
     suffixes.branch_takes_first(database, windows, branch, rest.events)
-    prove support_after(database, branch.projection.windows, tail.events) >= min_count
   }
 
   prove every rest: AnyPattern {
@@ -196,8 +172,6 @@ pub proof fn growth_is_a_pattern(
 
   if pattern.is_prefix_of(longer) and pattern.size < longer.size {
     spec rest = AnyPattern { events: longer[pattern.size..] }
-    prove longer == pattern + rest.events
     suffixes.projection_decides(database, pattern, projection, rest.events)
-    prove support(database, longer) == support_after(database, projection.windows, rest.events)
   }
 }

@@ -172,10 +172,6 @@ pub proof fn branch_takes_first(
 pub proof fn room_is_commoner(database: Database, windows: [Window], rest: [Event], needed: Int) {
   require needed <= rest.size
   claim support_after(database, windows, rest) <= support_with_room(database, windows, needed)
-
-  prove every sequence: Size {
-    if goes_on(database, windows, sequence, rest) { has_room(database, windows, sequence, needed) }
-  }
 }
 
 pub spec fn total_size(database: Database) -> Int { database.sequences.sum(events => events.size) }
@@ -183,9 +179,4 @@ pub spec fn total_size(database: Database) -> Int { database.sequences.sum(event
 pub proof fn match_is_short(database: Database, windows: [Window], rest: [Event]) {
   require support_after(database, windows, rest) > 0
   claim rest.size <= total_size(database)
-
-  prove every events in database.sequences { events.size <= total_size(database) }
-  prove every sequence in 0..database.sequences.size {
-    if goes_on(database, windows, sequence, rest) { rest.size <= database.sequences[sequence].size }
-  }
 }
