@@ -1,13 +1,11 @@
 // Finds out whether a pattern can grow by some number of events and stay frequent. Any way will do,
-// and a detour only makes a way longer, so this never takes a branch that has one. That's what
+// and a detour only makes a way longer, so this skips the branches that have one. That's what
 // makes it cheaper than visiting the patterns in between.
 import ./database { Branch, Database, Event, Tallies }
-import ./detour { are_fair, detour_needs, meets_a_need }
-import ./meaning {
-  AnyPattern, are_valid, continues, event_support, is_projection_of, support, contains,
-}
+import ./detour { are_fair, detour_needs }
+import ./meaning { AnyPattern, are_valid, continues, event_support, is_projection_of, support }
 import ./projection { Projection, Window }
-import ./suffixes { support_after, goes_on }
+import ./suffixes { support_after }
 
 // A pattern that has still to grow by `needed` events.
 type Shoot { projection: Projection, needed: Int }
