@@ -55,24 +55,30 @@ with `Positive.of(n)`, or `Gap.of(n)` for the gap, which return none if it's out
 `mine` reads the input once and keeps its own copy, as numbers. `mine_with` compares each event with
 the different ones before it, so it's slower to start if there are thousands. The miner doesn't keep
 the patterns that it has returned. It keeps the matches of the branches that are waiting beside the
-current pattern, so its memory grows with that pattern's length.
+current pattern, which can be as large as the input for each event of that pattern. Two copies of a
+sequence of 4,000 different events take 800 MB without a gap limit or `closed_only`.
 
 If you stop early, the miner hasn't searched the branches that are waiting. But it has counted the
 first event of each, and with `closed_only` it has compared those with each other, to skip branches
-that can't be closed. That can take time in the square of the number of different frequent events,
-even before the first pattern: 0.07 s for a sequence of 2,000 and its reverse.
+that can't be closed. That can take as long as reading the input once for each different frequent
+event, even before the first pattern: 0.07 s for a sequence of 2,000 and its reverse, and 8 s for
+20,000.
 
 The number of patterns can be exponential, so begin with a high `min_support` or a `max_length`.
-`closed_only` needs extra searching, and one call of `next` can take a long time, most of all with a
-gap limit. Then even two copies of a repetitive sequence of 60 events can take over a minute,
-and longer ones far more.
+`closed_only` and a high `min_length` need extra searching, so one call of `next` can take a long
+time, even if there are few patterns:
+- With a gap limit, the wait can be exponential where events repeat. Two copies of a random sequence
+  of 60 events of two kinds take about 10 s with `max_gap: 1` and `closed_only`, and 66 take 40 s.
+- To find that a shared route falls short of `min_length`, or with `closed_only` of `max_length`, can
+  take time in the fourth power of its length: about 1 s for 100 steps.
 
-For 100,000 random sequences of 20 events on average, drawn unevenly from 200 kinds:
+For test/large.stet's 100,000 random sequences, of 20 events on average, drawn unevenly from 200
+kinds:
 
 | Options | Patterns | All | `closed_only` |
 |-|-:|-:|-:|
-| `min_support: 3000` | 6,016 | 4 s | 4 s |
-| `min_support: 200, max_gap: 2` | 13,910 | 0.7 s | 45 s |
+| `min_support: 3000` | 1,015 | 0.6 s | 0.6 s |
+| `min_support: 200, max_gap: 2` | 7,973 | 0.4 s | 9 s |
 
 ## What's proved
 If you call `mine` or `mine_with`, and then `next` until it returns none, it's proved for any
@@ -97,8 +103,11 @@ The proofs stop here:
 ## What's only tested
 - **Stopping early is cheap.** The first patterns have to come at once from inputs that have far too
   many to list, with and without gap limits, length limits and the closed filter.
-- **Hopeless branches are skipped,** under a high `min_length` or the closed filter. It's proved that
-  skipping loses no pattern, but not that it happens.
+- **The parts of a long route aren't tried one by one,** under a high `min_length` or the closed
+  filter. That's tested for routes among other events, with and without gap and length limits. It's
+  proved that skipping loses no pattern, but not that it happens.
+- **Very common events and very long sequences aren't read again for each other event** by the
+  closed filter.
 - **Runs end without a panic.** The tests compare the whole output with brute force, for every pair
   of short sequences of two kinds of event and for random inputs and options. They compare it with a
   plain miner for up to 150 random sequences, and test/large.stet does so for 100,000. It also mines
