@@ -106,8 +106,8 @@ The proofs stop here:
 - **The parts of a long route aren't tried one by one,** under a high `min_length` or the closed
   filter. That's tested for routes among other events, with and without gap and length limits. It's
   proved that skipping loses no pattern, but not that it happens.
-- **Very common events and very long sequences aren't read again for each other event** by the
-  closed filter.
+- **The closed filter is quick on uneven inputs:** many rare events beside a very common one, and a
+  long stretch of one event before the others.
 - **Runs end without a panic.** The tests compare the whole output with brute force, for every pair
   of short sequences of two kinds of event and for random inputs and options. They compare it with a
   plain miner for up to 150 random sequences, and test/large.stet does so for 100,000. It also mines
