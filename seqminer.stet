@@ -6,6 +6,7 @@
 pub module
 
 import ./search/database { Database }
+import ./search/goals { Goals }
 import ./search/meaning { AnyPattern, comes_before, is_closed, is_wanted, support }
 import ./search/numbering {
   Numbering, are_equal, is_equivalence, is_numbering, number_by_key, number_with,
@@ -100,5 +101,56 @@ pub Miner<T: Owned + Copy> is Iterator {
 
     count = try @walk.advance()
     Pattern { events: @walk.pattern.map(event => @alphabet[event]), count }
+  }
+}
+
+// A pattern of two or more events whose last is a goal.
+pub data Route<T: Owned> { events: List<T>, count: Size }
+
+// An iterator over routes, which searches only as far as the one that it's asked for.
+pub type RouteMiner<T: Owned> { internal readonly alphabet: List<T>, internal readonly walk: Walk }
+
+// Returns the routes to any of the goals that meet the options, each once. They come in dictionary
+// order when read backward from the goal, where events rank by their first appearance in the
+// sequences.
+pub fn mine_routes<T: Owned + Copy + Key>(
+  sequences: [List<T>],
+  goals: [T],
+  options: Options,
+) -> RouteMiner<T> {
+  numbering = number_by_key(sequences)
+  wanted = Set.of(goals)
+  is_goal = numbering.alphabet.map(event => wanted.has(event))
+  RouteMiner.new(numbering, Goals { is_goal }, options)
+}
+
+// Works as `mine_routes` does, with a sameness like `mine_with`'s, which also decides what's a
+// goal.
+pub fn mine_routes_with<T: Owned + Copy>(
+  sequences: [List<T>],
+  goals: [T],
+  options: Options,
+  is_same: fn(T, T) -> Bool,
+) -> RouteMiner<T> {
+  numbering = number_with(sequences, is_same)
+  is_goal = numbering.alphabet.map(event => goals.any(goal => is_same(event, goal)))
+  RouteMiner.new(numbering, Goals { is_goal }, options)
+}
+
+fn RouteMiner.new(
+  take numbering: Numbering<T>,
+  take goals: Goals,
+  options: Options,
+) -> RouteMiner<T> {
+  Numbering { alphabet, numbered } = take numbering
+  database = Database.for_routes(numbered, options.max_gap, goals)
+  RouteMiner { alphabet, walk: Walk.new(database, options) }
+}
+
+pub RouteMiner<T: Owned + Copy> is Iterator {
+  // Returns the next route, or none when there are no more.
+  fn next(edit self) -> Route<T>? {
+    count = try @walk.advance()
+    Route { events: @walk.pattern.reversed().map(event => @alphabet[event]), count }
   }
 }

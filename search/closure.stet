@@ -1,5 +1,5 @@
 // Decides whether a pattern is closed: that no longer one within the limits contains it and has the
-// same count.
+// same count. For a route, the longer one has to have the same goal.
 //
 // Under a gap limit it isn't enough to try inserting one event. With no gaps allowed, `a b` and
 // `a x y b` can have equal counts while `a x b` is nowhere. Nor need the two be in the same
@@ -149,8 +149,7 @@ fn ClosureCheck.has_longer(
   false
 }
 
-// Returns the empty pattern, in the sequences that could hold a longer one, and sets their
-// deadlines.
+// Returns what every longer pattern starts with, which is a route's goal, or else nothing.
 fn ClosureCheck.first_attempt(
   edit self,
   database: Database,
@@ -164,6 +163,23 @@ fn ClosureCheck.first_attempt(
       and covers_candidates(database, pattern, sequences, result.projection)
   }
 
+  anywhere = @candidates(database, pattern, sequences)
+  if database.goals is none {
+    return Attempt { length: 0, matched: 0, projection: anywhere, needed: 0 }
+  }
+
+  goal = database.follow(anywhere, pattern[0])
+  Attempt { length: 1, matched: 1, projection: goal.projection, needed: 0 }
+}
+
+// Returns the whole of each of the sequences that could hold a longer pattern, and sets their
+// deadlines.
+fn ClosureCheck.candidates(
+  edit self,
+  database: Database,
+  pattern: [Event],
+  sequences: [Size],
+) -> Projection {
   var anywhere = Projection.new()
   for sequence in sequences {
     events = database.sequences[sequence]
@@ -172,7 +188,7 @@ fn ClosureCheck.first_attempt(
     }
   }
 
-  Attempt { length: 0, matched: 0, projection: anywhere, needed: 0 }
+  anywhere
 }
 
 // Matches the pattern as late as possible, with no gap limit. Returns false if it doesn't match.

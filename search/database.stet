@@ -1,4 +1,5 @@
 // The sequences that are mined, and the step that grows a pattern by one event.
+import ./goals { Goals }
 import ./lemmas
 import ./meaning {
   Place, are_ascending, are_valid, can_follow, continues, continues_until, event_support,
@@ -15,6 +16,8 @@ pub type Database {
   pub readonly sequences: List<List<Event>>,
   pub readonly event_count: Size,
   pub readonly max_gap: Gap?,
+  // This is none unless routes are wanted. Then each sequence is held in reverse.
+  pub readonly goals: Goals? = none,
 }
 
 pub fn Database.new(
@@ -23,6 +26,15 @@ pub fn Database.new(
   max_gap: Gap? = none,
 ) -> Database {
   Database { sequences, event_count, max_gap }
+}
+
+pub fn Database.for_routes(
+  take sequences: List<List<Event>>,
+  max_gap: Gap?,
+  take goals: Goals,
+) -> Database {
+  for edit events in sequences { events.reverse() }
+  Database { sequences, event_count: goals.is_goal.size, max_gap, goals }
 }
 
 // Returns the projection of the empty pattern, whose next event can be anywhere.
@@ -279,7 +291,16 @@ pub fn Database.leads_to(self, from: Projection, branch: Branch) -> Bool {
   wanted = branch.projection.windows
   if not wanted.all(window => from.reaches(window.sequence, window.start - 1)) { return false }
 
-  var reached = Branch { event: branch.event, projection: Projection.new() }
+  @follow(from, branch.event).projection.windows == wanted
+}
+
+// Returns one event's branch, however rare it is.
+pub fn Database.follow(self, from: Projection, event: Event) -> Branch {
+  spec is_ready = are_valid(self, from.windows)
+  claim result.event == event
+  claim if is_ready { continues(self, from.windows, result) }
+
+  var reached = Branch { event, projection: Projection.new() }
   for at, window in from.windows {
     invariant if is_ready {
       continues_until(self, from.windows, reached, lemmas.start_of(self, from.windows, at))
@@ -292,7 +313,7 @@ pub fn Database.leads_to(self, from: Projection, branch: Branch) -> Bool {
         continues_until(self, from.windows, reached, Place { sequence, position })
       }
 
-      if events[position] != branch.event { continue }
+      if events[position] != event { continue }
 
       @add_match(proof_only(from.windows), window.sequence, position, edit reached)
       if @window_after(window.sequence, position).end == events.size {
@@ -305,7 +326,7 @@ pub fn Database.leads_to(self, from: Projection, branch: Branch) -> Bool {
     }
   }
 
-  reached.projection.windows == wanted
+  reached
 }
 
 // Counts the sequences that have at least `needed` events left after a pattern's earliest match.

@@ -146,6 +146,7 @@ fn Walk.qualifies(edit self, projection: Projection, extensions: [Branch]) -> Bo
   }
 
   if @pattern.size < @options.min_length { return false }
+  if @database.goals is not none and @pattern.size < 2 { return false }
   prove every branch in extensions {
     if is_ready and branch.projection.count == projection.count {
       not is_closed(@database, @options, @pattern)
@@ -233,7 +234,10 @@ fn Walk.schedule(edit self, projection: Projection, take extensions: List<Branch
   }
 
   room = @options.room_after(@pattern.size + 1)
-  needs = if @options.closed_only {
+  needs = if @pattern.is_empty() and @database.goals is some(goals) {
+    // There are no detours here, since one would make a route to another goal.
+    extensions.map(branch => if goals.is_goal[branch.event] { some(0) } else { none })
+  } else if @options.closed_only {
     detour_needs(@database, projection, extensions, room, @options.min_support)
   } else {
     List.filled(extensions.size, some(0))

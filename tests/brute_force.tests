@@ -1,7 +1,7 @@
 // A model that's written from SPEC.md and shares no code with the miner. It tries every way to
 // choose positions in every sequence.
 import random
-import seqminer { Options, Pattern, mine, mine_with }
+import seqminer { Options, Pattern, Route, mine, mine_routes, mine_routes_with, mine_with }
 import ./plain_miner { mine_plainly }
 
 // Returns every nonempty choice of positions below `size`, each in rising order.
@@ -138,4 +138,60 @@ test "random sequences agree with brute force" (seed: u64) {
 test "any options agree with brute force" (seed: u64, options: Options) {
   var rng = random.new(seed)
   expect_agreement(random_sequences(edit rng), options)
+}
+
+fn brute_force_routes(sequences: [List<Int>], goals: [Int], options: Options) -> List<Route<Int>> {
+  routes = brute_force(sequences, Options { ..options, closed_only: false })
+    .filter(route => route.events.size >= 2 and goals.any(goal => route.events.last() == goal))
+
+  routes
+    .filter(
+      route => not options.closed_only
+        or not routes.any(
+          other => other.events.last() == route.events.last() and absorbs(other, route)
+        )
+    )
+    .map(route => Route { events: route.events, count: route.count })
+}
+
+fn expect_same_routes(sequences: [List<Int>], goals: [Int], options: Options) {
+  all_events = sequences.flat_map(events => events)
+  expected = brute_force_routes(sequences, goals, options).sorted_by(
+    route => route.events.reversed()
+      .map(event => all_events.find(event) else panic("unknown event"))
+  )
+
+  expect mine_routes(sequences, goals, options).list() == expected
+  expect mine_routes_with(sequences, goals, options, (a, b) => a == b).list() == expected
+}
+
+// There may be none, or one twice, or one that's in no sequence.
+fn random_goals(edit rng: random.Rng) -> List<Int> {
+  List.filled_by(rng.below(5), _ => rng.below(1 + rng.below(6)))
+}
+
+test "the routes of every pair of short sequences agree with brute force" {
+  options = Options {
+    min_support: each(1, 2),
+    max_length: each(none, some(3)),
+    max_gap: each(none, some(0), some(1)),
+    closed_only: each(false, true),
+  }
+
+  sequences = binary_sequences(4)
+  for first in sequences {
+    for second in sequences { expect_same_routes([first, second], [0], options) }
+  }
+}
+
+test "the routes of random sequences agree with brute force" (seed: u64) {
+  var rng = random.new(seed)
+  for _ in 0..10 {
+    expect_same_routes(random_sequences(edit rng), random_goals(edit rng), random_options(edit rng))
+  }
+}
+
+test "routes under any options agree with brute force" (seed: u64, options: Options) {
+  var rng = random.new(seed)
+  expect_same_routes(random_sequences(edit rng), random_goals(edit rng), options)
 }

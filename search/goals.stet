@@ -1,0 +1,7 @@
+// What the caller asks of routes, beyond the options.
+//
+// Routes are mined from the sequences reversed, so the search sees each as a pattern that starts
+// with its goal. Starting only from goals, it then never meets a pattern that leads to none.
+
+// `is_goal` has an item for each event's number.
+pub data Goals { is_goal: List<Bool> }
