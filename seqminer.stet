@@ -12,7 +12,7 @@ import ./search/numbering {
   Numbering, are_equal, is_equivalence, is_numbering, number_by_key, number_with,
 }
 import ./search/options as search_options
-import ./search/walk { Walk }
+import ./search/walk { Counts, Walk }
 
 pub type Options = search_options.Options
 pub type Positive = search_options.Positive
@@ -99,13 +99,14 @@ pub Miner<T: Owned + Copy> is Iterator {
       }
     }
 
-    count = try @walk.advance()
+    Counts { count, .. } = try @walk.advance()
     Pattern { events: @walk.pattern.map(event => @alphabet[event]), count }
   }
 }
 
-// A pattern of two or more events whose last is a goal.
-pub data Route<T: Owned> { events: List<T>, count: Size }
+// A pattern of two or more events whose last is a goal. `lead_count` is the number of sequences
+// that contain the events before that one, whether or not they hold a goal.
+pub data Route<T: Owned> { events: List<T>, count: Size, lead_count: Size }
 
 // An iterator over routes, which searches only as far as the one that it's asked for.
 pub type RouteMiner<T: Owned> { internal readonly alphabet: List<T>, internal readonly walk: Walk }
@@ -150,7 +151,11 @@ fn RouteMiner.new(
 pub RouteMiner<T: Owned + Copy> is Iterator {
   // Returns the next route, or none when there are no more.
   fn next(edit self) -> Route<T>? {
-    count = try @walk.advance()
-    Route { events: @walk.pattern.reversed().map(event => @alphabet[event]), count }
+    Counts { count, lead_count } = try @walk.advance()
+    Route {
+      events: @walk.pattern.reversed().map(event => @alphabet[event]),
+      count,
+      lead_count: lead_count else panic("every route has a lead"),
+    }
   }
 }

@@ -128,6 +128,20 @@ pub fn Database.branches(
   branches
 }
 
+// Returns a branch for each of the events, however rare it is. They must all be different.
+pub fn Database.branches_of(
+  self,
+  windows: [Window],
+  events: [Event],
+  edit tallies: Tallies,
+) -> List<Branch> {
+  tallies.assign_branches(events)
+  var branches = events.map(event => Branch { event, projection: Projection.new() })
+  if not branches.is_empty() { @project(windows, tallies, edit branches) }
+  tallies.erase(events)
+  branches
+}
+
 // Gives each of the events its place in that list as its branch.
 fn Tallies.assign_branches(edit self, events: [Event]) {
   spec is_ready = (every tally in old @by_event { tally.branch is none })

@@ -88,7 +88,7 @@ fn is_cheap_detour(database: Database, detour: Branch, branch: Branch) -> Bool {
     and database.leads_to(detour.projection, branch)
 }
 
-fn branch_for(branches: [Branch], event: Event) -> read Branch? {
+pub fn branch_for(branches: [Branch], event: Event) -> read Branch? {
   branch = try branches.get(branches.partition_point(branch => branch.event < event))
   if branch.event == event { branch } else { none }
 }

@@ -2,7 +2,7 @@
 // any pattern, and a long pattern can't overflow the call stack.
 import ./closure { ClosureCheck }
 import ./database { Branch, Database, Event, Tallies }
-import ./detour { detour_needs }
+import ./detour { branch_for, detour_needs }
 import ./growth { can_grow }
 import ./lemmas
 import ./meaning {
@@ -16,8 +16,11 @@ import ./suffixes
 
 // A frequent pattern that the walk has still to visit. It's the first `prefix_length` events of the
 // walk's current pattern, and then the branch's event. It's only worth a visit if it can grow by
-// `needed` more.
-type Pending { prefix_length: Size, branch: Branch, needed: Int }
+// `needed` more. If it's a route, `lead` is its lead's projection.
+type Pending { prefix_length: Size, branch: Branch, needed: Int, lead: Projection? }
+
+// Only a route has a `lead_count`.
+pub data Counts { count: Size, lead_count: Size? }
 
 pub type Walk {
   pub readonly database: Database,
@@ -25,6 +28,8 @@ pub type Walk {
   tallies: Tallies,
   // This is none unless only closed patterns are wanted.
   closure: ClosureCheck?,
+  // For routes, the branch of each frequent event. Every goal's leads start with one of these.
+  first_leads: List<Branch> = [],
   pending: List<Pending> = [],
   pub readonly pattern: List<Event> = [],
 }
@@ -36,15 +41,17 @@ pub fn Walk.new(take database: Database, options: Options) -> Walk {
   whole = database.whole()
   closure = if options.closed_only { some(ClosureCheck.new(database, options)) } else { none }
   var walk = Walk { tallies: Tallies.new(database), closure, database, options }
-  walk.schedule(whole, walk.extensions(whole))
+  extensions = walk.extensions(whole)
+  if walk.database.goals is not none { walk.first_leads = extensions }
+  walk.schedule(whole, extensions, [])
   walk
 }
 
-// Moves `pattern` on to the next one that qualifies, and returns its count.
-pub fn Walk.advance(edit self) -> Size? {
+// Moves `pattern` on to the next one that qualifies, and returns its counts.
+pub fn Walk.advance(edit self) -> Counts? {
   claim @database == old @database and @options == old @options
   claim if (old self).is_valid() { @is_valid() }
-  claim if (old self).is_valid() and result is some(count) {
+  claim if (old self).is_valid() and result is some(Counts { count, .. }) {
     count == support(@database, @pattern)
       and count >= @options.min_support
       and (not @options.closed_only or is_closed(@database, @options, @pattern))
@@ -66,7 +73,7 @@ pub fn Walk.advance(edit self) -> Size? {
     }
   }
 
-  while @pending.pop() is some(Pending { prefix_length, branch, needed }) {
+  while @pending.pop() is some(Pending { prefix_length, branch, needed, lead }) {
     invariant if is_ready { @has_all_after(old @pattern) }
     invariant if (old self).is_valid() {
       @is_valid() and (@pattern == old @pattern or comes_before(old @pattern, @pattern))
@@ -104,8 +111,9 @@ pub fn Walk.advance(edit self) -> Size? {
 
     extensions = @extensions(branch.projection)
     qualifies = @qualifies(branch.projection, extensions)
+    leads = @leads_of(extensions, lead)
     spec visited = self
-    @schedule(branch.projection, extensions)
+    @schedule(branch.projection, extensions, leads)
     prove every other: AnyPattern {
       if is_ready
           and is_wanted(@database, @options, other.events)
@@ -116,7 +124,9 @@ pub fn Walk.advance(edit self) -> Size? {
       prove visited.is_ahead(other.events) or @pattern.is_prefix_of(other.events)
     }
 
-    if qualifies { return branch.projection.count }
+    if qualifies {
+      return Counts { count: branch.projection.count, lead_count: lead?.count }
+    }
   }
 
   none
@@ -214,8 +224,28 @@ fn Walk.extensions(edit self, projection: Projection) -> List<Branch> {
   branches
 }
 
+// Returns the lead of each of the current pattern's extensions, if they're routes. `lead` is the
+// current pattern's.
+fn Walk.leads_of(edit self, extensions: [Branch], lead: Projection?) -> List<Branch> {
+  if @database.goals is none { return [] }
+
+  events = extensions.map(branch => branch.event)
+  if lead is some(shorter) {
+    return @database.branches_of(shorter.windows, events, edit @tallies)
+  }
+
+  events.map(
+    event => copy branch_for(@first_leads, event) else panic("a route's events are frequent")
+  )
+}
+
 // Puts the current pattern's extensions on the stack, with the first one on top.
-fn Walk.schedule(edit self, projection: Projection, take extensions: List<Branch>) {
+fn Walk.schedule(
+  edit self,
+  projection: Projection,
+  take extensions: List<Branch>,
+  take leads: List<Branch>,
+) {
   spec is_ready = (old self).is_valid()
     and (every waiting in old @pending { waiting.prefix_length < old @pattern.size })
     and are_ascending(old extensions)
@@ -288,8 +318,9 @@ fn Walk.schedule(edit self, projection: Projection, take extensions: List<Branch
       }
     }
 
+    lead = leads.pop()?.projection
     needed = needs[extensions.size] else continue
-    @pending.push(Pending { prefix_length: @pattern.size, branch, needed })
+    @pending.push(Pending { prefix_length: @pattern.size, branch, needed, lead })
   }
 }
 

@@ -141,17 +141,30 @@ test "any options agree with brute force" (seed: u64, options: Options) {
 }
 
 fn brute_force_routes(sequences: [List<Int>], goals: [Int], options: Options) -> List<Route<Int>> {
-  routes = brute_force(sequences, Options { ..options, closed_only: false })
-    .filter(route => route.events.size >= 2 and goals.any(goal => route.events.last() == goal))
+  counts = Map.of(
+    brute_force(sequences, Options { min_support: 1, max_gap: options.max_gap }),
+    pattern => (pattern.events, pattern.count),
+  )
 
-  routes
-    .filter(
-      route => not options.closed_only
-        or not routes.any(
-          other => other.events.last() == route.events.last() and absorbs(other, route)
-        )
-    )
-    .map(route => Route { events: route.events, count: route.count })
+  var routes = List<Route<Int>>()
+  for Pattern { events, count } in brute_force(sequences, Options {
+    ..options,
+    closed_only: false,
+  }) {
+    if events.size >= 2 and goals.has(events[events.size - 1]) {
+      routes.push(Route { events, count, lead_count: counts[events[..events.size - 1]] })
+    }
+  }
+
+  if not options.closed_only { return routes }
+  routes.filter(route => not routes.any(other => absorbs_route(other, route)))
+}
+
+fn absorbs_route(longer: Route<Int>, shorter: Route<Int>) -> Bool {
+  longer.count == shorter.count
+    and longer.events.size > shorter.events.size
+    and longer.events.last() == shorter.events.last()
+    and contains(longer.events, shorter.events)
 }
 
 fn expect_same_routes(sequences: [List<Int>], goals: [Int], options: Options) {

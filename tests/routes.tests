@@ -1,11 +1,12 @@
-// Cases of routes that were worked out by hand. Semicolons separate sequences.
+// Cases of routes that were worked out by hand. Semicolons separate sequences, and "2/3" is a count
+// of 2 with a lead count of 3.
 import seqminer { Options, Route, RouteMiner, mine_routes, mine_routes_with }
 
 fn events_of(text: Str) -> List<Text> { text.words().map(word => "{word}") }
 fn sequences_of(text: Str) -> List<List<Text>> { text.split(';').map(events_of) }
 
 fn listed(take miner: RouteMiner<Text>) -> Text {
-  (take miner).map(route => "{route.events.join(" ")} {route.count}").join(", ")
+  (take miner).map(route => "{route.events.join(" ")} {route.count}/{route.lead_count}").join(", ")
 }
 
 fn routes(sequences: Str, goals: Str, options: Options) -> Text {
@@ -20,7 +21,7 @@ const visits = "home cart buy; home search cart buy; home search; home cart"
 const run: Text = List.filled_by(60, i => "r{i}").join(" ")
 
 test "a route is two or more events that end in a goal" {
-  expect routes(visits, "buy", twice) == "home buy 2, cart buy 2, home cart buy 2"
+  expect routes(visits, "buy", twice) == "home buy 2/4, cart buy 2/3, home cart buy 2/3"
 }
 
 test "there may be no routes" {
@@ -31,42 +32,48 @@ test "there may be no routes" {
 
 test "routes are in order from the goal backward, however the goals are listed" {
   expect routes("a y b x; a y b x", each("x y", "y x", "x z y x"), Options { ..twice, max_gap: 0 })
-    == "a y 2, b x 2, y b x 2, a y b x 2"
+    == "a y 2/2, b x 2/2, y b x 2/2, a y b x 2/2"
 }
 
 test "a route is dropped only for a longer one to the same goal, within the limits" {
   logs = "hot stop reset; hot stop reset"
-  expect routes(logs, "stop", closed) == "hot stop 2"
-  expect routes(logs, "stop reset stop", closed) == "hot stop 2, hot stop reset 2"
-  expect routes(logs, "reset", Options { ..closed, max_length: 2 }) == "hot reset 2, stop reset 2"
+  expect routes(logs, "stop", closed) == "hot stop 2/2"
+  expect routes(logs, "stop reset stop", closed) == "hot stop 2/2, hot stop reset 2/2"
+  expect routes(logs, "reset", Options { ..closed, max_length: 2 })
+    == "hot reset 2/2, stop reset 2/2"
 }
 
 test "the limits apply to the whole route" {
   options = Options { min_support: 1, max_gap: 0, max_length: 2 }
-  expect routes("a x a stop; a x stop; stop a", "stop", options) == "a stop 1, x stop 1"
+  expect routes("a x a stop; a x stop; stop a", "stop", options) == "a stop 1/3, x stop 1/2"
 }
 
 test "the caller's sameness decides what's a goal, and a lead may hold one" {
   logs = sequences_of("Stop a stop; stop A STOP; stop")
   miner = mine_routes_with(logs, ["STOP"], twice, (a, b) => a.equals_no_case_ascii(b))
-  expect listed(miner) == "Stop Stop 2, a Stop 2, Stop a Stop 2"
+  expect listed(miner) == "Stop Stop 2/3, a Stop 2/2, Stop a Stop 2/2"
 }
 
 test "routes can be of events that can't be keys, and stay finished" {
   readings: List<List<F64>> = [[0.5, 2.0, 1.5], [0.5, 1.5], [0.5]]
   var miner = mine_routes_with(readings, [1.5], twice, (a, b) => a == b)
-  expect miner.next() == Route { events: [0.5, 1.5], count: 2 }
+  expect miner.next() == Route { events: [0.5, 1.5], count: 2, lead_count: 3 }
   expect miner.next() is none and miner.next() is none
 }
 
 test "patterns that lead to no goal aren't visited" {
   options = each(twice, closed)
-  expect routes("{run}; {run}; a stop {run}; a stop {run}", "stop", options) == "a stop 2"
+  expect routes("{run}; {run}; a stop {run}; a stop {run}", "stop", options) == "a stop 2/2"
   expect routes("{run} p q a stop; {run} u v a stop", "stop", Options { ..options, max_gap: 1 })
-    == "a stop 2"
+    == "a stop 2/2"
 }
 
 test "a long closed route is found without a visit to each of its parts" {
   options = Options { ..closed, max_gap: each(none, some(0), some(1), some(5)) }
-  expect routes("{run} stop; {run} stop; {run}", "stop", options) == "{run} stop 2"
+  expect routes("{run} stop; {run} stop; {run}", "stop", options) == "{run} stop 2/3"
+}
+
+test "a lead is counted under the gap limit, in sequences with or without a goal" {
+  options = Options { min_support: 1, min_length: 3, max_gap: 0 }
+  expect routes("a b stop; a b; a x b; a x a b", "stop", options) == "a b stop 1/3"
 }

@@ -1,7 +1,7 @@
 // Each input has few patterns for its size, so a miner whose work grew much faster than its input
 // would run into the test's limit on steps.
 import random
-import seqminer { Options, Pattern, Positive, mine }
+import seqminer { Options, Pattern, Positive, Route, mine, mine_routes }
 
 const closed = Options { min_support: 2, closed_only: true }
 
@@ -140,4 +140,20 @@ test "routes that are too far apart to join are each found closed at little cost
   max_length = if rng.below(2) == 0 { none } else { some(Positive(sizes[0] + rng.below(10))) }
   expect mine(sequences, Options { ..closed, max_gap, max_length }).list()
     == routes.map(events => Pattern { events, count: sequences.size })
+}
+
+test "a page just before every checkout isn't read again for each product's lead" {
+  (cart, checkout) = (-1, -2)
+  visits: List<List<Int>> = List.filled_by(100_000, i => [i / 2, cart, checkout])
+  found = mine_routes(visits, [checkout], Options { ..closed, closed_only: each(false, true) })
+    .filter(route => route.events.size == 3)
+  expect found
+    == List.filled_by(50_000, i => Route { events: [i, cart, checkout], count: 2, lead_count: 2 })
+}
+
+test "the sequences aren't all read again for each goal" {
+  goals = List.filled_by(50_000, i => -1 - i)
+  visits: List<List<Int>> = List.filled_by(100_000, i => [i / 2, goals[i / 2]])
+  expect mine_routes(visits, goals, Options { ..closed, closed_only: each(false, true) }).list()
+    == List.filled_by(50_000, i => Route { events: [i, goals[i]], count: 2, lead_count: 2 })
 }
