@@ -17,6 +17,7 @@ import ./search/walk { Counts, Walk }
 pub type Options = search_options.Options
 pub type Positive = search_options.Positive
 pub type Gap = search_options.Gap
+pub type Percent = search_options.Percent
 
 // `count` is the number of sequences that contain the events.
 pub data Pattern<T: Owned> { events: List<T>, count: Size }
@@ -113,16 +114,17 @@ pub type RouteMiner<T: Owned> { internal readonly alphabet: List<T>, internal re
 
 // Returns the routes to any of the goals that meet the options, each once. They come in dictionary
 // order when read backward from the goal, where events rank by their first appearance in the
-// sequences.
+// sequences. A route's count has to be at least `min_confidence` percent of its lead count.
 pub fn mine_routes<T: Owned + Copy + Key>(
   sequences: [List<T>],
   goals: [T],
   options: Options,
+  min_confidence: Percent = 0,
 ) -> RouteMiner<T> {
   numbering = number_by_key(sequences)
   wanted = Set.of(goals)
   is_goal = numbering.alphabet.map(event => wanted.has(event))
-  RouteMiner.new(numbering, Goals { is_goal }, options)
+  RouteMiner.new(numbering, Goals { is_goal, min_confidence }, options)
 }
 
 // Works as `mine_routes` does, with a sameness like `mine_with`'s, which also decides what's a
@@ -132,10 +134,11 @@ pub fn mine_routes_with<T: Owned + Copy>(
   goals: [T],
   options: Options,
   is_same: fn(T, T) -> Bool,
+  min_confidence: Percent = 0,
 ) -> RouteMiner<T> {
   numbering = number_with(sequences, is_same)
   is_goal = numbering.alphabet.map(event => goals.any(goal => is_same(event, goal)))
-  RouteMiner.new(numbering, Goals { is_goal }, options)
+  RouteMiner.new(numbering, Goals { is_goal, min_confidence }, options)
 }
 
 fn RouteMiner.new(

@@ -1,5 +1,5 @@
 // Decides whether a pattern is closed: that no longer one within the limits contains it and has the
-// same count. For a route, the longer one has to have the same goal.
+// same count. For a route, the longer one has to have the same goal, and the least confidence.
 //
 // Under a gap limit it isn't enough to try inserting one event. With no gaps allowed, `a b` and
 // `a x y b` can have equal counts while `a x b` is nowhere. Nor need the two be in the same
@@ -14,6 +14,7 @@ part closure_proofs
 import ./database { Branch, Database, Event, Tallies }
 import ./detour { are_fair, detour_needs, is_room_after, meets_a_need }
 import ./growth { can_grow, has_growth }
+import ./leads { can_lose_confidence, has_confidence }
 import ./meaning {
   AnyPattern, are_valid, contains, continues, event_support, has_event, has_position, is_closed,
   is_longer_form, is_part_of, is_projection_of, is_short_enough, support,
@@ -35,7 +36,8 @@ pub type ClosureCheck {
 
 // The start of a longer pattern. It has `length` events, which contain the given pattern's first
 // `matched` events and no more. It's only worth going on with if it can grow by `needed` more.
-type Attempt { length: Size, matched: Size, projection: Projection, needed: Int }
+// `lead` is its lead's projection, and is none if its confidence doesn't matter.
+type Attempt { length: Size, matched: Size, projection: Projection, needed: Int, lead: Projection? }
 
 pub fn ClosureCheck.new(database: Database, options: Options) -> ClosureCheck {
   claim result.is_valid(database, options)
@@ -73,12 +75,20 @@ pub fn ClosureCheck.is_closed(
 
   if database.max_gap is not none {
     // A longer pattern can be in sequences that this one isn't in, though they have its events.
-    rarest = pattern.min_by(event => @sequences_with[event].size) else panic("no pattern is empty")
+    rarest = @rarest_in(pattern)
     proof if is_ready {
       one_event_decides(database, @options, pattern, rarest, @sequences_with[rarest])
     }
 
-    return not @has_longer(database, pattern, @sequences_with[rarest], projection.count)
+    if not @has_longer(database, pattern, @sequences_with[rarest], projection.count, none) {
+      return true
+    }
+
+    if not can_lose_confidence(database) { return false }
+
+    // Leads can be far more common than their routes, so they aren't followed until they matter.
+    lead = @candidates(database, pattern[1..], @sequences_with[@rarest_in(pattern[1..])])
+    return not @has_longer(database, pattern, @sequences_with[rarest], projection.count, lead)
   }
 
   // Without a gap limit, a longer pattern with the same count is in every one of this pattern's
@@ -92,20 +102,26 @@ pub fn ClosureCheck.is_closed(
       sample_decides(database, @options, pattern, projection, sample)
     }
 
-    if not @has_longer(database, pattern, sample, sample.size) { return true }
+    if not @has_longer(database, pattern, sample, sample.size, none) { return true }
     if sample.size == projection.windows.size { return false }
     sample_size *= 4
   }
 }
 
+fn ClosureCheck.rarest_in(self, pattern: [Event]) -> Event {
+  pattern.min_by(event => @sequences_with[event].size) else panic("no pattern is empty")
+}
+
 // Whether a longer pattern, within the limits, contains this one and is in exactly `count` of the
-// given sequences, which are in order.
+// given sequences, which are in order. `lead` is where a longer route's lead could start, or none
+// to ignore its confidence.
 fn ClosureCheck.has_longer(
   edit self,
   database: Database,
   pattern: [Event],
   sequences: [Size],
   count: Size,
+  take lead: Projection?,
 ) -> Bool {
   spec is_ready = (old @tallies).is_blank() and are_sequences(database, sequences) and count >= 1
   claim @options == old @options and @sequences_with == old @sequences_with
@@ -114,7 +130,7 @@ fn ClosureCheck.has_longer(
     result == has_longer_among(database, @options, pattern, sequences, count)
   }
 
-  var attempts: List<Attempt> = [@first_attempt(database, pattern, sequences)]
+  var attempts: List<Attempt> = [@first_attempt(database, pattern, sequences, lead)]
   proof if is_ready {
     first_attempt_is_general(database, @options, pattern, sequences, count, attempts[0])
   }
@@ -140,7 +156,8 @@ fn ClosureCheck.has_longer(
     }
 
     is_longer = attempt.matched == pattern.size and attempt.length > pattern.size
-    if is_longer and attempt.projection.count == count { return true }
+    is_doubtful = attempt.lead is some(found) and not has_confidence(database, count, found.count)
+    if is_longer and attempt.projection.count == count and not is_doubtful { return true }
     if can_grow(database, attempt.projection, attempt.needed, count, edit @tallies) {
       attempts.append(@next_attempts(database, pattern, attempt, count))
     }
@@ -155,6 +172,7 @@ fn ClosureCheck.first_attempt(
   database: Database,
   pattern: [Event],
   sequences: [Size],
+  take lead: Projection?,
 ) -> Attempt {
   claim identical(self, ClosureCheck { ..old self, deadlines: @deadlines })
   claim result.length == 0 and result.matched == 0 and result.needed == 0
@@ -165,11 +183,11 @@ fn ClosureCheck.first_attempt(
 
   anywhere = @candidates(database, pattern, sequences)
   if database.goals is none {
-    return Attempt { length: 0, matched: 0, projection: anywhere, needed: 0 }
+    return Attempt { length: 0, matched: 0, projection: anywhere, needed: 0, lead: none }
   }
 
   goal = database.follow(anywhere, pattern[0])
-  Attempt { length: 1, matched: 1, projection: goal.projection, needed: 0 }
+  Attempt { length: 1, matched: 1, projection: goal.projection, needed: 0, lead }
 }
 
 // Returns the whole of each of the sequences that could hold a longer pattern, and sets their
@@ -253,9 +271,15 @@ fn ClosureCheck.next_attempts(
 
   windows = @windows_in_time(proof_only(database), attempt, pattern)
   branches = database.branches(windows, count, edit @tallies)
+  leads = if attempt.lead is some(lead) {
+    database.branches_of(lead.windows, branches.map(branch => branch.event), edit @tallies)
+  } else {
+    List<Branch>()
+  }
+
   room = @options.room_after(length)
   needs = if database.max_gap is not none {
-    detour_needs(database, attempt.projection, branches, room, count)
+    detour_needs(database, attempt.projection, branches, leads, room, count)
   } else {
     List.filled(branches.size, some(0))
   }
@@ -265,7 +289,8 @@ fn ClosureCheck.next_attempts(
     needed = needs[i] else continue
     matched = attempt.matched + Int(pattern.get(attempt.matched) == branch.event)
     if @options.has_room_for(length + pattern.size - matched) {
-      next.push(Attempt { length, matched, projection: branch.projection, needed })
+      lead = leads.get(i)?.projection
+      next.push(Attempt { length, matched, projection: branch.projection, needed, lead })
     }
   }
 

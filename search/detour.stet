@@ -6,10 +6,13 @@
 // contains the other. So no pattern that goes straight on with `y` is closed, unless it's exactly
 // as long as the length limit, which then rules out its detour.
 //
+// A route's detour has to meet the least confidence too, if the route does.
+//
 // Missing a detour only costs time, since the closure check has the last word on what's left.
 part detour_proofs
 
 import ./database { Branch, Database, Event }
+import ./leads { keeps_confidence }
 import ./lemmas
 import ./meaning {
   AnyPattern, are_valid, continues, is_closed, is_longer_form, is_projection_of, is_short_enough,
@@ -28,23 +31,28 @@ const max_count_ratio = 64
 // For each branch, returns how many events have to be able to follow its own for it to be worth
 // taking, or none if it's never worth it. `branches` are a pattern's, in order of their events, and
 // `projection` is that pattern's. The length limit lets `room` events follow a branch's own.
+// `leads` are the branches', and are empty if confidence doesn't matter.
 pub fn detour_needs(
   database: Database,
   projection: Projection,
   branches: [Branch],
+  leads: [Branch],
   room: Int?,
   min_count: Int,
 ) -> List<Int?> {
   claim result.size == branches.size
   claim if are_sound(database, branches) { are_fair(database, branches, result, room, min_count) }
 
-  branches.map(branch => detour_need(database, projection, branches, branch, room, min_count))
+  branches.map(
+    branch => detour_need(database, projection, branches, leads, branch, room, min_count)
+  )
 }
 
 fn detour_need(
   database: Database,
   projection: Projection,
   branches: [Branch],
+  leads: [Branch],
   branch: Branch,
   room: Int?,
   min_count: Int,
@@ -53,7 +61,10 @@ fn detour_need(
     is_fair(database, branches, branch, result, room, min_count)
   }
 
-  if room == 0 or not has_detour(database, projection, branches, branch) { return 0 }
+  if room == 0 or not has_detour(database, projection, branches, leads, branch, min_count) {
+    return 0
+  }
+
   needed = try room
   if database.count_with_room(branch.projection, needed) >= min_count { needed } else { none }
 }
@@ -62,7 +73,9 @@ fn has_detour(
   database: Database,
   projection: Projection,
   branches: [Branch],
+  leads: [Branch],
   branch: Branch,
+  min_count: Int,
 ) -> Bool {
   claim if are_sound(database, branches) and branches.has(branch) and result {
     is_bypassed(database, branches, branch)
@@ -76,16 +89,24 @@ fn has_detour(
   before = database.sequences[first.sequence][start..position]
   for event in reverse before.last_items(branches.size) {
     detour = branch_for(branches, event) else continue
-    if is_cheap_detour(database, detour, branch) { return true }
+    if is_cheap_detour(database, leads, detour, branch, min_count) { return true }
   }
 
   // Any more of those events could be repeats or rare, so it's quicker to try each branch once.
-  before.size > branches.size and branches.any(detour => is_cheap_detour(database, detour, branch))
+  before.size > branches.size
+    and branches.any(detour => is_cheap_detour(database, leads, detour, branch, min_count))
 }
 
-fn is_cheap_detour(database: Database, detour: Branch, branch: Branch) -> Bool {
+fn is_cheap_detour(
+  database: Database,
+  leads: [Branch],
+  detour: Branch,
+  branch: Branch,
+  min_count: Int,
+) -> Bool {
   detour.projection.count <= max_count_ratio * branch.projection.count
     and database.leads_to(detour.projection, branch)
+    and keeps_confidence(database, leads, detour.event, branch.event, min_count)
 }
 
 pub fn branch_for(branches: [Branch], event: Event) -> read Branch? {

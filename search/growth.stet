@@ -69,7 +69,7 @@ fn next_shoots(
   if database.count_with_room(shoot.projection, shoot.needed) < min_count { return shoots }
 
   var branches = database.branches(shoot.projection.windows, min_count, edit tallies)
-  needs = detour_needs(database, shoot.projection, branches, none, min_count)
+  needs = detour_needs(database, shoot.projection, branches, [], none, min_count)
   spec all = branches
   while branches.pop() is some(branch) {
     invariant every i in branches.size..all.size {

@@ -2,6 +2,7 @@
 
 pub type Positive = Int where it >= 1
 pub type Gap = Int where it >= 0
+pub type Percent = Int where 0 <= it <= 100
 
 pub data Options {
   // The fewest sequences that must contain a pattern.

@@ -51,6 +51,20 @@ pub fn Projection.reaches(self, sequence: Size, position: Int) -> Bool {
   window.sequence == sequence and window.start <= position
 }
 
+// Whether another projection has each of this one's sequences and positions.
+pub fn Projection.is_within(self, other: Projection) -> Bool {
+  @windows.all(window => other.holds(window))
+}
+
+fn Projection.holds(self, inner: Window) -> Bool {
+  after = @windows.partition_point(
+    window => (window.sequence, window.start) <= (inner.sequence, inner.start)
+  )
+  outer = @windows.get(after - 1) else return false
+  outer.sequence == inner.sequence
+    and (inner.start == inner.end or (outer.start <= inner.start and inner.end <= outer.end))
+}
+
 // Counts the windows that end before a position.
 fn Projection.windows_before(self, sequence: Size, position: Int) -> Size {
   @windows.partition_point(window => (window.sequence, window.end) <= (sequence, position))

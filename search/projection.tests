@@ -31,3 +31,9 @@ test "a projection reaches just the positions inside its windows" {
   expect projection.reaches(sequence, position)
     == [(0, 1), (0, 2), (0, 4), (0, 5), (3, 0), (3, 1)].has((sequence, position))
 }
+
+test "a projection is within one that has its positions and its sequences" {
+  outer = projection_of([(0, 1, 3), (0, 4, 6), (2, 0, 5)])
+  expect projection_of([(0, 2, 3), (0, 4, 6), (2, 7, 7)]).is_within(outer)
+  expect not projection_of([each((0, 0, 2), (0, 2, 5), (0, 5, 7), (1, 2, 2))]).is_within(outer)
+}

@@ -4,6 +4,7 @@ import ./closure { ClosureCheck }
 import ./database { Branch, Database, Event, Tallies }
 import ./detour { branch_for, detour_needs }
 import ./growth { can_grow }
+import ./leads { has_confidence }
 import ./lemmas
 import ./meaning {
   AnyPattern, are_ascending, comes_before, continues, event_support, is_closed, is_projection_of,
@@ -110,7 +111,7 @@ pub fn Walk.advance(edit self) -> Counts? {
     }
 
     extensions = @extensions(branch.projection)
-    qualifies = @qualifies(branch.projection, extensions)
+    qualifies = @qualifies(branch.projection, lead, extensions)
     leads = @leads_of(extensions, lead)
     spec visited = self
     @schedule(branch.projection, extensions, leads)
@@ -141,7 +142,12 @@ fn Walk.shortfall(self, prefix_length: Size) -> Int {
 }
 
 // Whether the current pattern, which is frequent and short enough, meets the other options too.
-fn Walk.qualifies(edit self, projection: Projection, extensions: [Branch]) -> Bool {
+fn Walk.qualifies(
+  edit self,
+  projection: Projection,
+  lead: Projection?,
+  extensions: [Branch],
+) -> Bool {
   spec is_ready = (old self).has_its_check()
     and is_projection_of(old @database, old @pattern, projection)
     and old @pattern.size > 0
@@ -157,6 +163,10 @@ fn Walk.qualifies(edit self, projection: Projection, extensions: [Branch]) -> Bo
 
   if @pattern.size < @options.min_length { return false }
   if @database.goals is not none and @pattern.size < 2 { return false }
+  if lead is some(found) and not has_confidence(@database, projection.count, found.count) {
+    return false
+  }
+
   prove every branch in extensions {
     if is_ready and branch.projection.count == projection.count {
       not is_closed(@database, @options, @pattern)
@@ -268,7 +278,7 @@ fn Walk.schedule(
     // There are no detours here, since one would make a route to another goal.
     extensions.map(branch => if goals.is_goal[branch.event] { some(0) } else { none })
   } else if @options.closed_only {
-    detour_needs(@database, projection, extensions, room, @options.min_support)
+    detour_needs(@database, projection, extensions, leads, room, @options.min_support)
   } else {
     List.filled(extensions.size, some(0))
   }

@@ -1,7 +1,7 @@
 // A model that's written from SPEC.md and shares no code with the miner. It tries every way to
 // choose positions in every sequence.
 import random
-import seqminer { Options, Pattern, Route, mine, mine_routes, mine_routes_with, mine_with }
+import seqminer { Options, Pattern, Percent, Route, mine, mine_routes, mine_routes_with, mine_with }
 import ./plain_miner { mine_plainly }
 
 // Returns every nonempty choice of positions below `size`, each in rising order.
@@ -140,7 +140,12 @@ test "any options agree with brute force" (seed: u64, options: Options) {
   expect_agreement(random_sequences(edit rng), options)
 }
 
-fn brute_force_routes(sequences: [List<Int>], goals: [Int], options: Options) -> List<Route<Int>> {
+fn brute_force_routes(
+  sequences: [List<Int>],
+  goals: [Int],
+  options: Options,
+  percent: Percent,
+) -> List<Route<Int>> {
   counts = Map.of(
     brute_force(sequences, Options { min_support: 1, max_gap: options.max_gap }),
     pattern => (pattern.events, pattern.count),
@@ -156,6 +161,7 @@ fn brute_force_routes(sequences: [List<Int>], goals: [Int], options: Options) ->
     }
   }
 
+  routes.retain(route => 100 * route.count >= percent * route.lead_count)
   if not options.closed_only { return routes }
   routes.filter(route => not routes.any(other => absorbs_route(other, route)))
 }
@@ -167,15 +173,15 @@ fn absorbs_route(longer: Route<Int>, shorter: Route<Int>) -> Bool {
     and contains(longer.events, shorter.events)
 }
 
-fn expect_same_routes(sequences: [List<Int>], goals: [Int], options: Options) {
+fn expect_same_routes(sequences: [List<Int>], goals: [Int], options: Options, percent: Percent) {
   all_events = sequences.flat_map(events => events)
-  expected = brute_force_routes(sequences, goals, options).sorted_by(
+  expected = brute_force_routes(sequences, goals, options, percent).sorted_by(
     route => route.events.reversed()
       .map(event => all_events.find(event) else panic("unknown event"))
   )
 
-  expect mine_routes(sequences, goals, options).list() == expected
-  expect mine_routes_with(sequences, goals, options, (a, b) => a == b).list() == expected
+  expect mine_routes(sequences, goals, options, percent).list() == expected
+  expect mine_routes_with(sequences, goals, options, (a, b) => a == b, percent).list() == expected
 }
 
 // There may be none, or one twice, or one that's in no sequence.
@@ -191,20 +197,44 @@ test "the routes of every pair of short sequences agree with brute force" {
     closed_only: each(false, true),
   }
 
+  percent = each(0, 51)
   sequences = binary_sequences(4)
   for first in sequences {
-    for second in sequences { expect_same_routes([first, second], [0], options) }
+    for second in sequences { expect_same_routes([first, second], [0], options, percent) }
   }
 }
 
 test "the routes of random sequences agree with brute force" (seed: u64) {
   var rng = random.new(seed)
   for _ in 0..10 {
-    expect_same_routes(random_sequences(edit rng), random_goals(edit rng), random_options(edit rng))
+    (sequences, goals) = (random_sequences(edit rng), random_goals(edit rng))
+    options = random_options(edit rng)
+    for percent in [0, rng.below(101)] { expect_same_routes(sequences, goals, options, percent) }
   }
 }
 
-test "routes under any options agree with brute force" (seed: u64, options: Options) {
+test "routes under any options agree with brute force" (
+  seed: u64,
+  options: Options,
+  percent: Percent,
+) {
   var rng = random.new(seed)
-  expect_same_routes(random_sequences(edit rng), random_goals(edit rng), options)
+  expect_same_routes(random_sequences(edit rng), random_goals(edit rng), options, percent)
+}
+
+// The copies without the goal have stray events, which can put a short lead's events too far apart
+// and leave a longer one's close enough.
+test "routes whose longer forms have commoner leads agree with brute force" (seed: u64) {
+  var rng = random.new(seed)
+  goal = 0
+  lead = List.filled_by(3 + rng.below(3), _ => rng.below(8))
+  var sequences = List.filled_by(1 + rng.below(3), _ => lead.filter(_ => rng.below(8) > 0) + [goal])
+  for _ in 0..1 + rng.below(4) {
+    var events = lead.filter(_ => rng.below(8) > 0)
+    for _ in 0..rng.below(4) { events.insert(rng.below(events.size + 1), -1) }
+    sequences.push(events)
+  }
+
+  options = Options { ..random_options(edit rng), max_gap: rng.below(3), closed_only: true }
+  for percent in [30, 50, 60, 100] { expect_same_routes(sequences, [goal], options, percent) }
 }

@@ -1,6 +1,6 @@
 // Cases of routes that were worked out by hand. Semicolons separate sequences, and "2/3" is a count
 // of 2 with a lead count of 3.
-import seqminer { Options, Route, RouteMiner, mine_routes, mine_routes_with }
+import seqminer { Options, Percent, Route, RouteMiner, mine_routes, mine_routes_with }
 
 fn events_of(text: Str) -> List<Text> { text.words().map(word => "{word}") }
 fn sequences_of(text: Str) -> List<List<Text>> { text.split(';').map(events_of) }
@@ -9,8 +9,8 @@ fn listed(take miner: RouteMiner<Text>) -> Text {
   (take miner).map(route => "{route.events.join(" ")} {route.count}/{route.lead_count}").join(", ")
 }
 
-fn routes(sequences: Str, goals: Str, options: Options) -> Text {
-  listed(mine_routes(sequences_of(sequences), events_of(goals), options))
+fn routes(sequences: Str, goals: Str, options: Options, min_confidence: Percent = 0) -> Text {
+  listed(mine_routes(sequences_of(sequences), events_of(goals), options, min_confidence))
 }
 
 const twice = Options { min_support: 2 }
@@ -76,4 +76,50 @@ test "a long closed route is found without a visit to each of its parts" {
 test "a lead is counted under the gap limit, in sequences with or without a goal" {
   options = Options { min_support: 1, min_length: 3, max_gap: 0 }
   expect routes("a b stop; a b; a x b; a x a b", "stop", options) == "a b stop 1/3"
+}
+
+test "confidence isn't rounded" {
+  expect routes(visits, "buy", twice, 50) == "home buy 2/4, cart buy 2/3, home cart buy 2/3"
+  expect routes(visits, "buy", twice, each(51, 66)) == "cart buy 2/3, home cart buy 2/3"
+  expect routes(visits, "buy", twice, each(67, 100)) == ""
+}
+
+test "a percent that's out of range is refused" {
+  expect Percent.of(each(-1, 101)) is none
+  expect Percent.of(0) == 0 and Percent.of(100) == 100
+}
+
+test "a route is only dropped for one that has the least confidence" {
+  logs = "a b stop; a x b stop; a x b"
+  options = Options { ..closed, min_support: 1, max_gap: 0 }
+  expect routes(logs, "stop", options) == "b stop 2/3, a x b stop 1/2"
+  expect routes(logs, "stop", options, 60) == "b stop 2/3, a b stop 1/1"
+}
+
+test "a route isn't skipped for a detour that lacks the least confidence" {
+  logs = "a x b stop; a x b stop; a x y b"
+  expect routes(logs, "stop", Options { ..closed, max_gap: 1 }, 66) == "a x b stop 2/3"
+  expect routes(logs, "stop", Options { ..closed, max_gap: 1 }, 67) == "a b stop 2/2"
+}
+
+test "a long route's parts are skipped whether or not it has the least confidence" {
+  logs = "{run} stop; {run} stop; {run}"
+  options = Options { ..closed, max_gap: each(none, some(0), some(1), some(5)) }
+  expect routes(logs, "stop", options, 66) == "{run} stop 2/3"
+  expect routes(logs, "stop", options, 67) == ""
+}
+
+test "they're skipped if their leads are commoner than the whole route's" {
+  steps = events_of(run)
+  near_misses = steps.map(missing => steps.filter(step => step != missing).join(" ")).join("; ")
+  options = Options { ..closed, max_gap: each(none, some(1), some(3)) }
+  expect routes("{run} stop; {run} stop; {near_misses}", "stop", options, each(1, 50, 100))
+    == "{run} stop 2/2"
+}
+
+test "they're skipped if their leads are rarer, but none is common enough to matter" {
+  steps = events_of(run)
+  strays = List.filled_by(60, at => "{steps[..at].join(" ")} x {steps[at..].join(" ")}").join("; ")
+  expect routes("{run} stop; {run} stop; {strays}", "stop", Options { ..closed, max_gap: 1 }, 3)
+    == "{run} stop 2/62"
 }
