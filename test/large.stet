@@ -1,8 +1,8 @@
 // Runs the miner at sizes that brute force can't reach. It compares all that it finds with the
 // plain miner's answer, and recounts a sample.
 import random
-import seqminer { Options, Pattern, mine }
-import /tests/plain_miner { mine_plainly }
+import seqminer { Options, Pattern, Route, mine, mine_routes }
+import /tests/plain_miner { mine_plainly, mine_routes_plainly }
 
 // Whether the pattern matches with its first event somewhere in start..end.
 // allow(deep-input): it goes one level deeper for each event of a pattern, and these have at most 39.
@@ -20,9 +20,15 @@ fn matches(events: [Int], pattern: [Int], start: Int, end: Int, max_gap: Int) ->
   false
 }
 
-data Wrong { what: Text }
+fn recount(sequences: [List<Int>], pattern: [Int], options: Options) -> Int {
+  sequences.count(
+    events => matches(events, pattern, 0, events.size, options.max_gap else events.size)
+  )
+}
 
-fn expect_true(holds: Bool, what: Str) {
+pub data Wrong { what: Text }
+
+pub fn expect_true(holds: Bool, what: Str) {
   if not holds { fail Wrong { what } }
 }
 
@@ -36,9 +42,7 @@ fn mine_and_recount(sequences: [List<Int>], options: Options) -> List<Pattern<In
   )
   for i in 0..20 {
     pattern = found[i * found.size / 20]
-    count = sequences.count(
-      events => matches(events, pattern.events, 0, events.size, options.max_gap else events.size)
-    )
+    count = recount(sequences, pattern.events, options)
     expect_true(count == pattern.count, "the count of {pattern.events} for {options}")
   }
 
@@ -89,8 +93,32 @@ fn one_long_pattern() {
   expect_true(found == [Pattern { events, count: 2 }], "a pattern of 200,000 events")
 }
 
+fn routes_in_many_sequences() {
+  sequences = random_sequences()
+  for options in [
+    Options { min_support: 3000 },
+    Options { min_support: 1500, max_gap: 2, closed_only: true },
+  ] {
+    found = mine_routes(sequences, [0, 3, 7], options, 5).list()
+    expect_true(
+      found == mine_routes_plainly(sequences, [0, 3, 7], options, 5),
+      "the routes for {options}",
+    )
+    expect_true(found.size >= 30, "too few routes for {options}")
+  }
+}
+
+fn one_long_route() {
+  events = List.filled_by(200_000, i => i)
+  options = Options { min_support: 2, max_gap: 1, closed_only: true }
+  found = mine_routes([events, events, events[..199_999]], [199_999], options, 66).list()
+  expect_true(found == [Route { events, count: 2, lead_count: 3 }], "a route of 200,000 events")
+}
+
 fn main() {
   many_sequences()
   many_sequences_with_a_route()
   one_long_pattern()
+  routes_in_many_sequences()
+  one_long_route()
 }

@@ -1,7 +1,7 @@
 // A model for inputs that are too large for brute force. It's written from SPEC.md and shares no
 // code with the miner. It keeps every position where a match ends, visits every frequent pattern,
 // and only then applies the minimum length and the closed filter.
-import seqminer { Options, Pattern }
+import seqminer { Options, Pattern, Route }
 
 // The positions in one sequence where a match of a pattern has its last event.
 type Ends { sequence: Int, positions: List<Int> }
@@ -19,6 +19,44 @@ pub fn mine_plainly(sequences: [List<Int>], options: Options) -> List<Pattern<In
     )
   }
 
+  ranks = ranks_in(sequences)
+  patterns.sorted_by(pattern => pattern.events.map(event => ranks[event]))
+}
+
+// Returns what `mine_routes` should, in the same order.
+pub fn mine_routes_plainly(
+  sequences: [List<Int>],
+  goals: [Int],
+  options: Options,
+  percent: Int,
+) -> List<Route<Int>> {
+  // A frequent route's lead is frequent too.
+  patterns = frequent_patterns(sequences, options)
+  counts = Map.of(patterns, pattern => (pattern.events, pattern.count))
+  var routes = List<Route<Int>>()
+  for Pattern { events, count } in patterns {
+    if events.size < max(2, options.min_length) or not goals.has(events[events.size - 1]) {
+      continue
+    }
+
+    lead_count = counts[events[..events.size - 1]]
+    if 100 * count >= percent * lead_count { routes.push(Route { events, count, lead_count }) }
+  }
+
+  if options.closed_only {
+    rivals = routes.group_by(route => (route.count, route.events[route.events.size - 1]))
+    routes.retain(
+      route => not rivals[(route.count, route.events[route.events.size - 1])].any(
+        other => is_inside(route.events, other.events)
+      )
+    )
+  }
+
+  ranks = ranks_in(sequences)
+  routes.sorted_by(route => route.events.reversed().map(event => ranks[event]))
+}
+
+fn ranks_in(sequences: [List<Int>]) -> Map<Int, Int> {
   var ranks = Map<Int, Int>()
   for events in sequences {
     for event in events {
@@ -26,7 +64,7 @@ pub fn mine_plainly(sequences: [List<Int>], options: Options) -> List<Pattern<In
     }
   }
 
-  patterns.sorted_by(pattern => pattern.events.map(event => ranks[event]))
+  ranks
 }
 
 fn frequent_patterns(sequences: [List<Int>], options: Options) -> List<Pattern<Int>> {

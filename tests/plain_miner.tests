@@ -1,7 +1,7 @@
 // Inputs between brute force's and test/large.stet's, with enough sequences to need each of the
 // closure check's samples, and patterns long enough to have several detours.
 import random
-import seqminer { mine, mine_with }
+import seqminer { mine, mine_routes, mine_with }
 
 // Most sequences hold one of a few routes, some with a step missing, among other events. So counts
 // often tie, or miss a tie by one sequence.
@@ -22,18 +22,35 @@ fn noisy_routes(edit rng: random.Rng, count: Int) -> List<List<Int>> {
   })
 }
 
-test "up to 150 noisy routes agree with the plain miner" (seed: u64) {
-  var rng = random.new(seed)
-  sequences = noisy_routes(edit rng, 8 + rng.below(143))
-  options = Options {
-    min_support: 2 + sequences.size / (3 + rng.below(8)),
+fn random_options(edit rng: random.Rng, sequence_count: Size) -> Options {
+  Options {
+    min_support: 2 + sequence_count / (3 + rng.below(8)),
     min_length: if rng.below(2) == 0 { 1 } else { 1 + rng.below(5) },
     max_length: if rng.below(2) == 0 { none } else { 1 + rng.below(18) },
     max_gap: if rng.below(2) == 0 { none } else { rng.below(6) },
     closed_only: rng.below(4) > 0,
   }
+}
 
+test "up to 150 noisy routes agree with the plain miner" (seed: u64) {
+  var rng = random.new(seed)
+  sequences = noisy_routes(edit rng, 8 + rng.below(143))
+  options = random_options(edit rng, sequences.size)
   expected = mine_plainly(sequences, options)
   expect mine(sequences, options).list() == expected
   expect mine_with(sequences, options, (a, b) => a == b).list() == expected
+}
+
+test "their routes to a goal agree with the plain miner" (seed: u64) {
+  var rng = random.new(seed)
+  var sequences = noisy_routes(edit rng, 8 + rng.below(143))
+  for edit events in sequences {
+    if rng.below(4) > 0 { events.push(-1) }
+  }
+
+  goals = [-1, rng.below(8), rng.below(8)]
+  options = random_options(edit rng, sequences.size)
+  percent = if rng.below(3) == 0 { 0 } else { 50 + rng.below(40) }
+  expect mine_routes(sequences, goals, options, percent).list()
+    == mine_routes_plainly(sequences, goals, options, percent)
 }

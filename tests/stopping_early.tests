@@ -1,6 +1,6 @@
 // Each input has far too many patterns to list, so a miner that searched ahead would run into the
 // test's limit on steps.
-import seqminer { Miner, Options, Pattern, mine, mine_with }
+import seqminer { Miner, Options, Pattern, Route, mine, mine_routes, mine_with }
 
 fn first_patterns(take miner: Miner<Int>, count: Size) -> List<Pattern<Int>> {
   List.filled_by(count, _ => miner.next() else panic("the miner ran out of patterns"))
@@ -81,4 +81,28 @@ test "the first closed pattern doesn't wait long for other events' detours" {
   options = Options { min_support: 2, max_gap, closed_only: true }
   expect first_patterns(mine([events, events.reversed()], options), 1)
     == [Pattern { events: [0], count: 2 }]
+}
+
+test "the first routes come at once under any limits, even if only closed ones are wanted" {
+  options = Options {
+    min_support: each(1, 10),
+    min_length: each(2, 30),
+    max_length: each(none, some(40)),
+    max_gap: each(none, some(1), some(5)),
+    closed_only: each(false, true),
+  }
+
+  // The first sequences set the events' ranks. The others count down to the goal, 0, and all but
+  // one of those lack a different event, so that every route is closed.
+  all = numbers_below(80).reversed()
+  ranking: List<List<Int>> = List.filled_by(80, event => [event])
+  sequences = ranking + [all] + all.map(missing => all.filter(event => event != missing))
+  var miner = mine_routes(sequences, [0], options, each(0, 90))
+  for size in options.min_length..options.min_length + 3 {
+    expect miner.next() == Route {
+      events: numbers_below(size).reversed(),
+      count: 81 - size,
+      lead_count: if size == 2 { 81 } else { 82 - size },
+    }
+  }
 }

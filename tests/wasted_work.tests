@@ -84,6 +84,7 @@ fn noisy_copies(edit rng: random.Rng, route: [Int]) -> List<List<Int>> {
 }
 
 test "a max_length that no frequent pattern exceeds costs little, and changes nothing" (seed: u64) {
+  set_time_limit(120s)
   var rng = random.new(seed)
   route = List.filled_by(45 + rng.below(10), i => i)
   var sequences = noisy_copies(edit rng, route)

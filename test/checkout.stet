@@ -1,0 +1,42 @@
+// Mines over 80,000 routes from 50,000 visits of about 11 pages, and recounts a sample. 9% of the
+// visits end in the checkout, which a long one is likelier to.
+import random
+import seqminer { Options, Route, mine_routes }
+import ./large { expect_true }
+
+fn main() {
+  checkout = -1
+  var rng = random.new(1)
+  visits = List.filled_by(50_000, _ => {
+    var size = 1
+    while rng.below(11) > 0 { size += 1 }
+    var pages = List.filled_by(size, _ => rng.below(1 + rng.below(12)))
+    if rng.below(122) < size { pages.push(checkout) }
+    pages
+  })
+
+  options = Options { min_support: 500 }
+  found = mine_routes(visits, [checkout], options).list()
+  expect_true(found.size >= 80_000, "too few routes to the checkout")
+  for i in 0..20 {
+    Route { events, count, lead_count } = found[i * found.size / 20]
+    lead = events[..events.size - 1]
+    expect_true(
+      count == visits.count(pages => has_in_order(pages, lead + [checkout])),
+      "the count of {events}",
+    )
+    expect_true(
+      lead_count == visits.count(pages => has_in_order(pages, lead)),
+      "the lead count of {events}",
+    )
+  }
+}
+
+fn has_in_order(events: [Int], pattern: [Int]) -> Bool {
+  var found = 0
+  for event in events {
+    if pattern.get(found) == event { found += 1 }
+  }
+
+  found == pattern.size
+}
