@@ -62,7 +62,9 @@ spec fn Miner.is_at_start_of<T: Owned + Copy>(
   sequences: [List<T>],
   is_same: fn(T, T) -> Bool,
 ) -> Bool {
-  @walk.pattern.size == 0 and is_numbering(@alphabet, @walk.database.sequences, sequences, is_same)
+  @walk.pattern.size == 0
+    and @walk.database.goals is none
+    and is_numbering(@alphabet, @walk.database.sequences, sequences, is_same)
 }
 
 pub Miner<T: Owned + Copy> is Iterator {

@@ -21,6 +21,7 @@ pub spec fn stands_for<T: Owned + Copy>(
   is_same: fn(T, T) -> Bool,
 ) -> Bool {
   is_equivalence(is_same)
+    and database.goals is none
     and alphabet.size <= 1 << 48
     and is_numbering(alphabet, database.sequences, sequences, is_same)
 }

@@ -14,15 +14,18 @@ part closure_proofs
 import ./database { Branch, Database, Event, Tallies }
 import ./detour { are_fair, detour_needs, is_room_after, meets_a_need }
 import ./growth { can_grow, has_growth }
-import ./leads { can_lose_confidence, has_confidence }
+import ./leads {
+  can_lose_confidence, has_confidence, is_confident_after, leads_go_on_from, longer_stays_confident,
+}
 import ./meaning {
-  AnyPattern, are_valid, contains, continues, event_support, has_event, has_position, is_closed,
-  is_longer_form, is_part_of, is_projection_of, is_short_enough, support,
+  AnyPattern, are_valid, contains, continues, event_support, has_event, has_position, has_same_goal,
+  is_closed, is_confident_route, is_longer_form, is_part_of, is_projection_of, is_short_enough,
+  support,
 }
 import ./options { Options }
 import ./projection { Projection, Window }
 import ./subsequences
-import ./suffixes { goes_on, starts_at, support_after }
+import ./suffixes { count_after, goes_on, starts_at, support_after }
 
 pub type ClosureCheck {
   options: Options,
@@ -55,7 +58,7 @@ pub fn ClosureCheck.new(database: Database, options: Options) -> ClosureCheck {
   ClosureCheck { options, tallies: Tallies.new(database), sequences_with, deadlines }
 }
 
-// `projection` is the pattern's own.
+// `projection` is the pattern's own. If it's a route, it has to have the least confidence.
 pub fn ClosureCheck.is_closed(
   edit self,
   database: Database,
@@ -66,6 +69,7 @@ pub fn ClosureCheck.is_closed(
     and is_projection_of(database, pattern, projection)
     and pattern.size > 0
     and projection.count > 0
+    and is_confident_route(database, pattern)
   claim @options == old @options
   claim if is_ready {
     @is_valid(database, @options) and result == is_closed(database, @options, pattern)
@@ -77,7 +81,8 @@ pub fn ClosureCheck.is_closed(
     // A longer pattern can be in sequences that this one isn't in, though they have its events.
     rarest = @rarest_in(pattern)
     proof if is_ready {
-      one_event_decides(database, @options, pattern, rarest, @sequences_with[rarest])
+      one_event_is_enough(database, pattern, rarest, @sequences_with[rarest])
+      sequences_decide(database, @options, pattern, @sequences_with[rarest])
     }
 
     if not @has_longer(database, pattern, @sequences_with[rarest], projection.count, none) {
@@ -87,7 +92,20 @@ pub fn ClosureCheck.is_closed(
     if not can_lose_confidence(database) { return false }
 
     // Leads can be far more common than their routes, so they aren't followed until they matter.
-    lead = @candidates(database, pattern[1..], @sequences_with[@rarest_in(pattern[1..])])
+    rarest_of_lead = @rarest_in(pattern[1..])
+    lead = @candidates(database, pattern[1..], @sequences_with[rarest_of_lead])
+    proof if is_ready {
+      one_event_is_enough(database, pattern[1..], rarest_of_lead, @sequences_with[rarest_of_lead])
+      lead_decides(
+        database,
+        @options,
+        pattern,
+        @sequences_with[rarest],
+        @sequences_with[rarest_of_lead],
+        lead,
+      )
+    }
+
     return not @has_longer(database, pattern, @sequences_with[rarest], projection.count, lead)
   }
 
@@ -123,18 +141,17 @@ fn ClosureCheck.has_longer(
   count: Size,
   take lead: Projection?,
 ) -> Bool {
-  spec is_ready = (old @tallies).is_blank() and are_sequences(database, sequences) and count >= 1
+  spec is_ready = (old @tallies).is_blank()
+    and are_sequences(database, sequences)
+    and count >= 1
+    and is_valid_lead(database, old lead)
   claim @options == old @options and @sequences_with == old @sequences_with
   claim if is_ready { @tallies.is_blank() }
   claim if is_ready {
-    result == has_longer_among(database, @options, pattern, sequences, count)
+    result == has_longer_among(database, @options, pattern, sequences, count, old lead)
   }
 
   var attempts: List<Attempt> = [@first_attempt(database, pattern, sequences, lead)]
-  proof if is_ready {
-    first_attempt_is_general(database, @options, pattern, sequences, count, attempts[0])
-  }
-
   while attempts.pop() is some(attempt) {
     invariant if is_ready {
       @tallies.is_blank()
@@ -144,7 +161,7 @@ fn ClosureCheck.has_longer(
     }
 
     invariant if is_ready {
-      if has_longer_among(database, @options, pattern, sequences, count) {
+      if has_longer_among(database, @options, pattern, sequences, count, old lead) {
         any waiting in attempts { waiting.will_finish(database, @options, pattern, count) }
       } else {
         not any waiting in attempts { waiting.can_finish(database, @options, pattern, count) }
@@ -175,19 +192,45 @@ fn ClosureCheck.first_attempt(
   take lead: Projection?,
 ) -> Attempt {
   claim identical(self, ClosureCheck { ..old self, deadlines: @deadlines })
-  claim result.length == 0 and result.matched == 0 and result.needed == 0
-  claim if are_sequences(database, sequences) {
-    result.is_valid(database, @options, pattern, @deadlines)
-      and covers_candidates(database, pattern, sequences, result.projection)
+  claim result.needed == 0
+
+  spec is_ready = are_sequences(database, sequences) and is_valid_lead(database, old lead)
+  claim if is_ready { result.is_valid(database, @options, pattern, @deadlines) }
+  claim if is_ready {
+    every count: Size {
+      result.can_finish(database, @options, pattern, count)
+        == has_longer_among(database, @options, pattern, sequences, count, old lead)
+    }
   }
 
   anywhere = @candidates(database, pattern, sequences)
-  if database.goals is none {
-    return Attempt { length: 0, matched: 0, projection: anywhere, needed: 0, lead: none }
+  spec covered = anywhere
+  attempt = if database.goals is none {
+    Attempt { length: 0, matched: 0, projection: anywhere, needed: 0, lead: none }
+  } else {
+    goal = database.follow(anywhere, pattern[0])
+    Attempt { length: 1, matched: 1, projection: goal.projection, needed: 0, lead }
   }
 
-  goal = database.follow(anywhere, pattern[0])
-  Attempt { length: 1, matched: 1, projection: goal.projection, needed: 0, lead }
+  prove every count: Size {
+    if is_ready {
+      attempt.can_finish(database, @options, pattern, count)
+        == has_longer_among(database, @options, pattern, sequences, count, old lead)
+    }
+  } by {
+    first_attempt_is_general(
+      database,
+      @options,
+      pattern,
+      sequences,
+      count,
+      old lead,
+      covered,
+      attempt,
+    )
+  }
+
+  attempt
 }
 
 // Returns the whole of each of the sequences that could hold a longer pattern, and sets their
@@ -198,6 +241,12 @@ fn ClosureCheck.candidates(
   pattern: [Event],
   sequences: [Size],
 ) -> Projection {
+  claim identical(self, ClosureCheck { ..old self, deadlines: @deadlines })
+  claim if are_sequences(database, sequences) {
+    have_deadlines(database, pattern, result.windows, @deadlines)
+      and covers_candidates(database, pattern, sequences, result)
+  }
+
   var anywhere = Projection.new()
   for sequence in sequences {
     events = database.sequences[sequence]
@@ -261,7 +310,7 @@ fn ClosureCheck.next_attempts(
       and every later in result { later.is_valid(database, @options, pattern, @deadlines) }
   }
 
-  claim if is_ready and not attempt.is_answer(pattern, count) {
+  claim if is_ready and not attempt.is_answer(database, pattern, count) {
     attempt.hands_on_to(database, @options, pattern, count, result)
   }
 
@@ -285,18 +334,36 @@ fn ClosureCheck.next_attempts(
   }
 
   spec all = branches
+  prove if is_ready { leads_go_on_from(database, attempt.lead, all, leads) }
+  prove if is_ready {
+    every branch in all {
+      have_deadlines(database, pattern, branch.projection.windows, @deadlines)
+    }
+  }
+
   for i, branch in take branches {
+    invariant if is_ready {
+      every later in next { later.is_valid(database, @options, pattern, @deadlines) }
+    }
+
+    invariant if is_ready {
+      attempt.fans_out_to(database, @options, pattern, all[..i], needs[..i], next)
+    }
+
     needed = needs[i] else continue
     matched = attempt.matched + Int(pattern.get(attempt.matched) == branch.event)
     if @options.has_room_for(length + pattern.size - matched) {
       lead = leads.get(i)?.projection
       next.push(Attempt { length, matched, projection: branch.projection, needed, lead })
+      prove if is_ready {
+        attempt.steps_to(database, pattern, all[i], next[next.size - 1])
+      }
     }
   }
 
   proof if is_ready {
     next_attempts_keep_the_goal(
-      database, @options, pattern, count, attempt, windows, all, needs, room, next,
+      database, @options, pattern, count, attempt, windows, all, leads, needs, room, next,
     )
   }
 

@@ -9,11 +9,27 @@ spec fn has_longer_among(
   pattern: [Event],
   sequences: [Size],
   count: Int,
+  lead: Projection?,
 ) -> Bool {
+  opaque
   any longer: AnyPattern {
-    is_longer_form(options, longer.events, pattern)
-      and support_among(database, sequences, longer.events) == count
+    is_longer_among(database, options, pattern, sequences, count, lead, longer.events)
   }
+}
+
+spec fn is_longer_among(
+  database: Database,
+  options: Options,
+  pattern: [Event],
+  sequences: [Size],
+  count: Int,
+  lead: Projection?,
+  longer: [Event],
+) -> Bool {
+  is_longer_form(options, longer, pattern)
+    and support_among(database, sequences, longer) == count
+    and has_same_goal(database, longer, pattern)
+    and is_confident_after(database, lead, count, longer[1..])
 }
 
 spec fn support_among(database: Database, sequences: [Size], pattern: [Event]) -> Int {
@@ -46,10 +62,15 @@ spec fn is_index_until(
   }
 }
 
-// A longer pattern can only be in sequences that have all of this one's events.
-proof fn one_event_decides(
+// Whether the given sequences include each one that has the pattern's events in order.
+spec fn are_enough(database: Database, pattern: [Event], sequences: [Size]) -> Bool {
+  every sequence, events in database.sequences {
+    if is_part_of(pattern, events) { sequences.has(sequence) }
+  }
+}
+
+proof fn one_event_is_enough(
   database: Database,
-  options: Options,
   pattern: [Event],
   event: Event,
   sequences: [Size],
@@ -59,20 +80,96 @@ proof fn one_event_decides(
       if has_event(database, sequence, at, event) { sequences.has(sequence) }
     }
 
-  claim is_closed(database, options, pattern)
-    == not has_longer_among(database, options, pattern, sequences, support(database, pattern))
+  claim are_enough(database, pattern, sequences)
 
+  prove every sequence, events in database.sequences {
+    if is_part_of(pattern, events) { sequences.has(sequence) }
+  } by {
+    subsequences.whole_has_events(pattern, events)
+  }
+}
+
+// A longer pattern can only be in sequences that have all of this one's events.
+proof fn enough_count_in_full(
+  database: Database,
+  pattern: [Event],
+  sequences: [Size],
+  longer: [Event],
+) {
+  require are_enough(database, pattern, sequences), is_part_of(pattern, longer)
+  claim support_among(database, sequences, longer) == support(database, longer)
+
+  prove every sequence in 0..database.sequences.size {
+    if contains(database, sequence, longer) { sequences.has(sequence) }
+  } by {
+    subsequences.sequence_has_part(database, longer, sequence, pattern)
+  }
+}
+
+// So a search of those sequences decides, unless what it finds could lack the least confidence.
+proof fn sequences_decide(
+  database: Database,
+  options: Options,
+  pattern: [Event],
+  sequences: [Size],
+) {
+  require are_enough(database, pattern, sequences), is_confident_route(database, pattern)
+
+  spec has_longer =
+    has_longer_among(database, options, pattern, sequences, support(database, pattern), none)
+  claim has_longer or is_closed(database, options, pattern)
+  claim if has_longer and not can_lose_confidence(database) {
+    not is_closed(database, options, pattern)
+  }
+
+  if not can_lose_confidence(database) { confidence_is_kept(database, options, pattern) }
   prove every longer: AnyPattern {
     if is_longer_form(options, longer.events, pattern) {
       support_among(database, sequences, longer.events) == support(database, longer.events)
     }
   } by {
-    prove every sequence in 0..database.sequences.size {
-      if contains(database, sequence, longer.events) { sequences.has(sequence) }
-    } by {
-      subsequences.sequence_has_part(database, longer.events, sequence, pattern)
-      subsequences.whole_has_events(pattern, database.sequences[sequence])
+    enough_count_in_full(database, pattern, sequences, longer.events)
+  }
+}
+
+proof fn confidence_is_kept(database: Database, options: Options, pattern: [Event]) {
+  require not can_lose_confidence(database), is_confident_route(database, pattern)
+  claim every longer: AnyPattern {
+    if is_longer_form(options, longer.events, pattern)
+        and has_same_goal(database, longer.events, pattern)
+        and support(database, longer.events) == support(database, pattern) {
+      is_confident_route(database, longer.events)
     }
+  } by {
+    longer_stays_confident(database, pattern, longer.events)
+  }
+}
+
+// A search that also follows the lead, through every sequence that could hold it, always decides.
+proof fn lead_decides(
+  database: Database,
+  options: Options,
+  pattern: [Event],
+  sequences: [Size],
+  lead_sequences: [Size],
+  lead: Projection,
+) {
+  require database.goals is not none, pattern.size >= 2, are_enough(database, pattern, sequences)
+  require are_enough(database, pattern[1..], lead_sequences),
+    covers_candidates(database, pattern[1..], lead_sequences, lead)
+  claim is_closed(database, options, pattern)
+    == not has_longer_among(database, options, pattern, sequences, support(database, pattern), lead)
+
+  prove every longer: AnyPattern {
+    if is_longer_form(options, longer.events, pattern)
+        and has_same_goal(database, longer.events, pattern) {
+      support_among(database, sequences, longer.events) == support(database, longer.events)
+        and count_after(database, lead, longer.events[1..]) == support(database, longer.events[1..])
+    }
+  } by {
+    enough_count_in_full(database, pattern, sequences, longer.events)
+    enough_count_in_full(database, pattern[1..], lead_sequences, longer.events[1..])
+    candidates_count_in_full(database, pattern[1..], lead_sequences, lead, longer.events[1..])
   }
 }
 
@@ -88,11 +185,12 @@ proof fn sample_decides(
 ) {
   require database.max_gap is none,
     is_projection_of(database, pattern, projection),
+    is_confident_route(database, pattern),
     pattern.size > 0
   require sample.size <= projection.windows.size,
     every i, sequence in sample { sequence == projection.windows[i].sequence }
 
-  spec has_longer = has_longer_among(database, options, pattern, sample, sample.size)
+  spec has_longer = has_longer_among(database, options, pattern, sample, sample.size, none)
   claim are_sequences(database, sample) and (projection.count == 0 or projection.windows.size > 0)
   claim has_longer or is_closed(database, options, pattern)
   claim if has_longer and sample.size == projection.windows.size {
@@ -101,6 +199,7 @@ proof fn sample_decides(
 
   spec all = range_list(0, database.sequences.size)
   counts_a_sample(database, sample)
+  confidence_is_kept(database, options, pattern)
   prove if sample.size == projection.windows.size {
     every sequence in all {
       sample.has(sequence) == contains(database, sequence, pattern)
@@ -174,11 +273,25 @@ spec fn Attempt.is_valid(
 ) -> Bool {
   @matched <= pattern.size
     and is_short_enough(options, @length)
-    and are_valid(database, @projection.windows)
-    and every window in @projection.windows {
-      window.sequence < deadlines.size
-        and are_deadlines(database.sequences[window.sequence], pattern, deadlines[window.sequence])
-    }
+    and have_deadlines(database, pattern, @projection.windows, deadlines)
+    and is_valid_lead(database, @lead)
+}
+
+spec fn is_valid_lead(database: Database, lead: Projection?) -> Bool {
+  projection = lead else return true
+  can_lose_confidence(database) and are_valid(database, projection.windows)
+}
+
+spec fn have_deadlines(
+  database: Database,
+  pattern: [Event],
+  windows: [Window],
+  deadlines: [List<Size>],
+) -> Bool {
+  are_valid(database, windows) and every window in windows {
+    window.sequence < deadlines.size
+      and are_deadlines(database.sequences[window.sequence], pattern, deadlines[window.sequence])
+  }
 }
 
 // Whether the attempt and then `rest` make a longer pattern of the kind that's being looked for.
@@ -194,12 +307,8 @@ spec fn Attempt.is_finished_by(
     and is_part_of(pattern[@matched..], rest)
     and @length + rest.size > pattern.size
     and is_short_enough(options, @length + rest.size)
-    and count
-      == if rest.size == 0 {
-        Int(@projection.count)
-      } else {
-        support_after(database, @projection.windows, rest)
-      }
+    and count == count_after(database, @projection, rest)
+    and is_confident_after(database, @lead, count, rest)
 }
 
 spec fn Attempt.can_finish(
@@ -243,8 +352,11 @@ spec fn Attempt.hands_on_to(
   }
 }
 
-spec fn Attempt.is_answer(self, pattern: [Event], count: Int) -> Bool {
-  @matched == pattern.size and @length > pattern.size and @projection.count == count
+spec fn Attempt.is_answer(self, database: Database, pattern: [Event], count: Int) -> Bool {
+  @matched == pattern.size
+    and @length > pattern.size
+    and @projection.count == count
+    and is_confident_after(database, @lead, count, [])
 }
 
 proof fn answer_is_finished(
@@ -255,13 +367,35 @@ proof fn answer_is_finished(
   attempt: Attempt,
 ) {
   require is_short_enough(options, attempt.length)
-  claim if attempt.is_answer(pattern, count) {
+  claim if attempt.is_answer(database, pattern, count) {
     attempt.can_finish(database, options, pattern, count)
   }
 
   spec nothing = AnyPattern { events: [] }
-  prove attempt.is_answer(pattern, count)
+  prove attempt.is_answer(database, pattern, count)
     == attempt.is_finished_by(database, options, pattern, count, nothing.events)
+}
+
+proof fn candidates_count_in_full(
+  database: Database,
+  pattern: [Event],
+  sequences: [Size],
+  anywhere: Projection,
+  longer: [Event],
+) {
+  require covers_candidates(database, pattern, sequences, anywhere), is_part_of(pattern, longer)
+  claim support_among(database, sequences, longer)
+    == support_after(database, anywhere.windows, longer)
+
+  prove every sequence in 0..database.sequences.size {
+    (sequences.has(sequence) and contains(database, sequence, longer))
+      == goes_on(database, anywhere.windows, sequence, longer)
+  } by {
+    suffixes.match_starts(database, longer, sequence)
+    if contains(database, sequence, longer) {
+      subsequences.sequence_has_part(database, longer, sequence, pattern)
+    }
+  }
 }
 
 // The first attempt stands for every longer pattern.
@@ -271,29 +405,59 @@ proof fn first_attempt_is_general(
   pattern: [Event],
   sequences: [Size],
   count: Int,
+  lead: Projection?,
+  anywhere: Projection,
   attempt: Attempt,
 ) {
-  require attempt.length == 0,
-    attempt.matched == 0,
-    covers_candidates(database, pattern, sequences, attempt.projection)
+  require covers_candidates(database, pattern, sequences, anywhere),
+    attempt.matched == attempt.length
+  require if database.goals is none {
+    attempt.length == 0 and attempt.projection == anywhere and attempt.lead is none and lead is none
+  } else {
+    attempt.length == 1
+      and attempt.lead == lead
+      and pattern.size > 0
+      and continues(database, anywhere.windows, Branch {
+        event: pattern[0],
+        projection: attempt.projection,
+      })
+  }
+
   claim attempt.can_finish(database, options, pattern, count)
-    == has_longer_among(database, options, pattern, sequences, count)
+    == has_longer_among(database, options, pattern, sequences, count, lead)
 
   prove every longer: AnyPattern {
-    if is_longer_form(options, longer.events, pattern) {
+    if is_longer_form(options, longer.events, pattern)
+        and has_same_goal(database, longer.events, pattern) {
       support_among(database, sequences, longer.events)
-        == support_after(database, attempt.projection.windows, longer.events)
+        == count_after(database, attempt.projection, longer.events[attempt.length..])
     }
   } by {
-    prove every sequence in 0..database.sequences.size {
-      (sequences.has(sequence) and contains(database, sequence, longer.events))
-        == goes_on(database, attempt.projection.windows, sequence, longer.events)
-    } by {
-      suffixes.match_starts(database, longer.events, sequence)
-      if contains(database, sequence, longer.events) {
-        subsequences.sequence_has_part(database, longer.events, sequence, pattern)
-      }
+    candidates_count_in_full(database, pattern, sequences, anywhere, longer.events)
+    if database.goals is not none {
+      spec goal = Branch { event: pattern[0], projection: attempt.projection }
+      suffixes.branch_takes_first(database, anywhere.windows, goal, longer.events)
     }
+  }
+
+  prove every longer: AnyPattern {
+    if is_longer_among(database, options, pattern, sequences, count, lead, longer.events) {
+      attempt.can_finish(database, options, pattern, count)
+    }
+  } by {
+    spec rest = AnyPattern { events: longer.events[attempt.length..] }
+    prove attempt.is_finished_by(database, options, pattern, count, rest.events)
+  }
+
+  prove every rest: AnyPattern {
+    if attempt.is_finished_by(database, options, pattern, count, rest.events) {
+      has_longer_among(database, options, pattern, sequences, count, lead)
+    }
+  } by {
+    spec longer = AnyPattern { events: pattern[..attempt.length] + rest.events }
+    prove longer.events[attempt.length..] == rest.events
+    prove is_longer_form(options, longer.events, pattern)
+    prove is_longer_among(database, options, pattern, sequences, count, lead, longer.events)
   }
 }
 
@@ -365,11 +529,23 @@ proof fn trimming_changes_no_count(
 }
 
 // Whether `next` is the attempt that a branch makes from this one.
-spec fn Attempt.steps_to(self, pattern: [Event], branch: Branch, next: Attempt) -> Bool {
+spec fn Attempt.steps_to(
+  self,
+  database: Database,
+  pattern: [Event],
+  branch: Branch,
+  next: Attempt,
+) -> Bool {
   next.length == @length + 1
     and next.projection == branch.projection
     and next.matched
       == @matched + Int(@matched < pattern.size and pattern[@matched] == branch.event)
+    and if @lead is some(shorter) {
+      next.lead is some(projection)
+        and continues(database, shorter.windows, Branch { event: branch.event, projection })
+    } else {
+      next.lead is none
+    }
 }
 
 // To finish an attempt with an event and then some more is to finish the next attempt with those.
@@ -385,7 +561,7 @@ proof fn step_keeps_the_goal(
   rest: [Event],
 ) {
   require attempt.is_trimmed_to(database, pattern, windows), continues(database, windows, branch)
-  require attempt.steps_to(pattern, branch, next), rest.size > 0, rest[0] == branch.event
+  require attempt.steps_to(database, pattern, branch, next), rest.size > 0, rest[0] == branch.event
   claim attempt.is_finished_by(database, options, pattern, count, rest)
     == next.is_finished_by(database, options, pattern, count, rest[1..])
 
@@ -393,12 +569,22 @@ proof fn step_keeps_the_goal(
     trimming_changes_no_count(database, pattern, attempt, windows, rest)
     suffixes.branch_takes_first(database, windows, branch, rest)
   }
+
+  if attempt.lead is some(shorter) and next.lead is some(projection) {
+    suffixes.branch_takes_first(
+      database,
+      shorter.windows,
+      Branch { event: branch.event, projection },
+      rest,
+    )
+  }
 }
 
 // Whether `next` has an attempt for each branch that's worth taking and leaves room for the
 // pattern, and none that isn't a branch's.
 spec fn Attempt.fans_out_to(
   self,
+  database: Database,
   options: Options,
   pattern: [Event],
   branches: [Branch],
@@ -406,14 +592,16 @@ spec fn Attempt.fans_out_to(
   next: [Attempt],
 ) -> Bool {
   (every later in next {
-    any branch in branches { @steps_to(pattern, branch, later) }
+    any branch in branches { @steps_to(database, pattern, branch, later) }
   })
     and needs.size == branches.size
     and every i, branch in branches {
       matched = @matched + Int(@matched < pattern.size and pattern[@matched] == branch.event)
       if needs[i] is some(needed)
           and is_short_enough(options, @length + 1 + pattern.size - matched) {
-        any later in next { @steps_to(pattern, branch, later) and later.needed == needed }
+        any later in next {
+          @steps_to(database, pattern, branch, later) and later.needed == needed
+        }
       }
     }
 }
@@ -432,7 +620,7 @@ proof fn finish_takes_a_branch(
   rest: [Event],
 ) {
   require attempt.is_trimmed_to(database, pattern, windows),
-    attempt.fans_out_to(options, pattern, branches, needs, next)
+    attempt.fans_out_to(database, options, pattern, branches, needs, next)
   require every branch in branches { continues(database, windows, branch) }
   require attempt.is_finished_by(database, options, pattern, count, rest),
     meets_a_need(branches, needs, rest)
@@ -441,7 +629,7 @@ proof fn finish_takes_a_branch(
   prove every branch in branches {
     every later in next {
       if branch.event == rest[0]
-          and attempt.steps_to(pattern, branch, later)
+          and attempt.steps_to(database, pattern, branch, later)
           and later.needed < rest.size {
         later.will_finish(database, options, pattern, count)
       }
@@ -460,15 +648,17 @@ proof fn next_attempts_keep_the_goal(
   attempt: Attempt,
   windows: [Window],
   branches: [Branch],
+  leads: [Branch],
   needs: [Int?],
   room: Int?,
   next: [Attempt],
 ) {
   require attempt.is_trimmed_to(database, pattern, windows),
-    attempt.fans_out_to(options, pattern, branches, needs, next)
+    attempt.fans_out_to(database, options, pattern, branches, needs, next)
   require count >= 1,
     is_room_after(options, attempt.length + 1, room),
-    are_fair(database, branches, needs, room, count)
+    are_fair(database, branches, leads, needs, room, count),
+    leads_go_on_from(database, attempt.lead, branches, leads)
   require is_short_enough(options, attempt.length),
     every branch in branches { continues(database, windows, branch) }
   require every event: Event {
@@ -477,13 +667,13 @@ proof fn next_attempts_keep_the_goal(
     }
   }
 
-  claim attempt.is_answer(pattern, count)
+  claim attempt.is_answer(database, pattern, count)
     or attempt.hands_on_to(database, options, pattern, count, next)
 
   prove every later in next {
     every branch in branches {
       every rest: AnyPattern {
-        if attempt.steps_to(pattern, branch, later)
+        if attempt.steps_to(database, pattern, branch, later)
             and later.is_finished_by(database, options, pattern, count, rest.events) {
           attempt.can_finish(database, options, pattern, count)
         }
@@ -504,12 +694,15 @@ proof fn next_attempts_keep_the_goal(
   } by {
     trimming_changes_no_count(database, pattern, attempt, windows, rest.events)
     suffixes.first_event_is_commoner(database, windows, rest.events)
-    detour.detours_end_somewhere(database, windows, branches, needs, room, count, rest.events)
+    detour.detours_end_somewhere(
+      database, windows, branches, attempt.lead, leads, needs, room, count, rest.events,
+    )
 
     prove every longer: AnyPattern {
       if detour.ends_with(longer.events, rest.events)
           and detour.fits(longer.events.size - 1, room)
           and support_after(database, windows, longer.events) == count
+          and is_confident_after(database, attempt.lead, count, longer.events)
           and meets_a_need(branches, needs, longer.events) {
         any later in next { later.will_finish(database, options, pattern, count) }
       }

@@ -33,6 +33,10 @@ pub fn Database.for_routes(
   max_gap: Gap?,
   take goals: Goals,
 ) -> Database {
+  claim result.max_gap == max_gap and result.goals == old goals
+  claim result.sequences.size == old sequences.size
+  claim every i, events in result.sequences { events == (old sequences)[i].reversed() }
+
   for edit events in sequences { events.reverse() }
   Database { sequences, event_count: goals.is_goal.size, max_gap, goals }
 }
@@ -135,6 +139,14 @@ pub fn Database.branches_of(
   events: [Event],
   edit tallies: Tallies,
 ) -> List<Branch> {
+  claim if (old tallies).is_blank() { tallies.is_blank() }
+  claim result.size == events.size and every i, branch in result { branch.event == events[i] }
+  claim if (old tallies).is_blank() and are_valid(self, windows) and every j in 0..events.size {
+    every i in 0..j { events[i] != events[j] }
+  } {
+    every branch in result { continues(self, windows, branch) }
+  }
+
   tallies.assign_branches(events)
   var branches = events.map(event => Branch { event, projection: Projection.new() })
   if not branches.is_empty() { @project(windows, tallies, edit branches) }

@@ -12,11 +12,14 @@
 part detour_proofs
 
 import ./database { Branch, Database, Event }
-import ./leads { keeps_confidence }
+import ./leads {
+  are_leads_of, detour_stays_confident, detour_stays_confident_after, is_confident_after,
+  keeps_confidence, leads_go_on_from, spares_confidence,
+}
 import ./lemmas
 import ./meaning {
-  AnyPattern, are_valid, continues, is_closed, is_longer_form, is_projection_of, is_short_enough,
-  is_wanted, support,
+  AnyPattern, are_valid, continues, is_closed, is_confident_route, is_longer_form, is_projection_of,
+  is_short_enough, is_wanted, support,
 }
 import ./options { Options }
 import ./projection { Projection, Window }
@@ -41,7 +44,9 @@ pub fn detour_needs(
   min_count: Int,
 ) -> List<Int?> {
   claim result.size == branches.size
-  claim if are_sound(database, branches) { are_fair(database, branches, result, room, min_count) }
+  claim if are_sound(database, branches) and are_sound(database, leads) {
+    are_fair(database, branches, leads, result, room, min_count)
+  }
 
   branches.map(
     branch => detour_need(database, projection, branches, leads, branch, room, min_count)
@@ -57,8 +62,8 @@ fn detour_need(
   room: Int?,
   min_count: Int,
 ) -> Int? {
-  claim if are_sound(database, branches) and branches.has(branch) {
-    is_fair(database, branches, branch, result, room, min_count)
+  claim if are_sound(database, branches) and are_sound(database, leads) and branches.has(branch) {
+    is_fair(database, branches, leads, branch, result, room, min_count)
   }
 
   if room == 0 or not has_detour(database, projection, branches, leads, branch, min_count) {
@@ -77,8 +82,11 @@ fn has_detour(
   branch: Branch,
   min_count: Int,
 ) -> Bool {
-  claim if are_sound(database, branches) and branches.has(branch) and result {
-    is_bypassed(database, branches, branch)
+  claim if are_sound(database, branches)
+      and are_sound(database, leads)
+      and branches.has(branch)
+      and result {
+    is_bypassed(database, branches, leads, branch, min_count)
   }
 
   // A detour has to work for every match, so only the events just before the first one are tried.
@@ -114,26 +122,37 @@ pub fn branch_for(branches: [Branch], event: Event) -> read Branch? {
   if branch.event == event { branch } else { none }
 }
 
-spec fn are_sound(database: Database, branches: [Branch]) -> Bool {
+pub spec fn are_sound(database: Database, branches: [Branch]) -> Bool {
   every branch in branches {
     branch.projection.is_valid() and are_valid(database, branch.projection.windows)
   }
 }
 
-// Whether going by one of the branches first leaves the same windows.
-spec fn is_bypassed(database: Database, branches: [Branch], branch: Branch) -> Bool {
-  any detour in branches { continues(database, detour.projection.windows, branch) }
+// Whether going by one of the branches first leaves the same windows, and costs no route its
+// confidence.
+spec fn is_bypassed(
+  database: Database,
+  branches: [Branch],
+  leads: [Branch],
+  branch: Branch,
+  min_count: Int,
+) -> Bool {
+  any detour in branches {
+    continues(database, detour.projection.windows, branch)
+      and spares_confidence(database, leads, detour.event, branch.event, min_count)
+  }
 }
 
 pub spec fn are_fair(
   database: Database,
   branches: [Branch],
+  leads: [Branch],
   needs: [Int?],
   room: Int?,
   min_count: Int,
 ) -> Bool {
   needs.size == branches.size and every i, branch in branches {
-    is_fair(database, branches, branch, needs[i], room, min_count)
+    is_fair(database, branches, leads, branch, needs[i], room, min_count)
   }
 }
 
@@ -141,6 +160,7 @@ pub spec fn are_fair(
 pub spec fn is_fair(
   database: Database,
   branches: [Branch],
+  leads: [Branch],
   branch: Branch,
   need: Int?,
   room: Int?,
@@ -148,9 +168,11 @@ pub spec fn is_fair(
 ) -> Bool {
   if need is some(needed) {
     needed == 0
-      or (is_bypassed(database, branches, branch) and room is some(most) and needed == most)
+      or (is_bypassed(database, branches, leads, branch, min_count)
+        and room is some(most)
+        and needed == most)
   } else {
-    is_bypassed(database, branches, branch)
+    is_bypassed(database, branches, leads, branch, min_count)
       and if room is some(most) {
         most != 0
           and suffixes.support_with_room(database, branch.projection.windows, most) < min_count

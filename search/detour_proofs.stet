@@ -7,6 +7,8 @@ pub proof fn detour_absorbs(
   database: Database,
   options: Options,
   pattern: [Event],
+  branches: [Branch],
+  leads: [Branch],
   detour: Branch,
   branch: Branch,
   grown: [Event],
@@ -20,7 +22,11 @@ pub proof fn detour_absorbs(
   require pattern.is_prefix_of(grown),
     pattern.size < grown.size,
     grown[pattern.size] == branch.event,
-    support(database, grown) > 0
+    support(database, grown) >= options.min_support
+  require database.goals is none or pattern.size > 0, is_confident_route(database, grown)
+  require branches.size > 0,
+    are_leads_of(database, pattern, branches, leads),
+    spares_confidence(database, leads, detour.event, branch.event, options.min_support)
 
   claim not is_closed(database, options, grown)
 
@@ -41,6 +47,17 @@ pub proof fn detour_absorbs(
   prove grown == pattern + grown[pattern.size..]
     and longer.events == pattern + [detour.event] + grown[pattern.size..]
   prove is_longer_form(options, longer.events, grown)
+  if database.goals is not none {
+    detour_stays_confident(
+      database,
+      pattern,
+      branches,
+      leads,
+      detour.event,
+      grown[pattern.size..],
+      options.min_support,
+    )
+  }
 }
 
 // A wanted pattern has as many events after a branch's as that branch needs.
@@ -49,6 +66,7 @@ pub proof fn wanted_meets_need(
   options: Options,
   pattern: [Event],
   branches: [Branch],
+  leads: [Branch],
   branch: Branch,
   need: Int?,
   room: Int?,
@@ -66,17 +84,20 @@ pub proof fn wanted_meets_need(
     }
 
   require is_room_after(options, straight.size, room),
-    is_fair(database, branches, branch, need, room, options.min_support)
+    is_fair(database, branches, leads, branch, need, room, options.min_support)
+  require database.goals is none or pattern.size > 0,
+    are_leads_of(database, pattern, branches, leads)
 
   claim need is some(needed) and pattern.size + needed < wanted.size
 
   prove every sibling in branches {
-    if continues(database, sibling.projection.windows, branch) {
+    if continues(database, sibling.projection.windows, branch)
+        and spares_confidence(database, leads, sibling.event, branch.event, options.min_support) {
       not is_short_enough(options, wanted.size + 1)
     }
   } by {
     if is_short_enough(options, wanted.size + 1) {
-      detour_absorbs(database, options, pattern, sibling, branch, wanted)
+      detour_absorbs(database, options, pattern, branches, leads, sibling, branch, wanted)
     }
   }
 
@@ -100,18 +121,23 @@ pub spec fn is_room_after(options: Options, length: Int, room: Int?) -> Bool {
 }
 
 // If a frequent way to go on starts with a branch that needs more than it has, then detours lead
-// from it to one that doesn't. That one is still within the length limit, and has the same count.
+// from it to one that doesn't. That one is still within the length limit, has the same count, and
+// keeps its confidence.
 pub proof fn detours_end_somewhere(
   database: Database,
   windows: [Window],
   branches: [Branch],
+  lead: Projection?,
+  leads: [Branch],
   needs: [Int?],
   room: Int?,
   min_count: Int,
   rest: [Event],
 ) {
   decreases total_size(database) - rest.size
-  require min_count >= 1, are_fair(database, branches, needs, room, min_count)
+  require min_count >= 1, are_fair(database, branches, leads, needs, room, min_count)
+  require leads_go_on_from(database, lead, branches, leads),
+    is_confident_after(database, lead, min_count, rest)
   require every branch in branches { continues(database, windows, branch) }
   require any branch in branches { rest.size > 0 and branch.event == rest[0] }
   require fits(rest.size - 1, room), support_after(database, windows, rest) >= min_count
@@ -121,6 +147,7 @@ pub proof fn detours_end_somewhere(
       and fits(longer.events.size - 1, room)
       and support_after(database, windows, longer.events) == support_after(database, windows, rest)
       and meets_a_need(branches, needs, longer.events)
+      and is_confident_after(database, lead, min_count, longer.events)
   }
 
   spec same = AnyPattern { events: rest }
@@ -133,13 +160,16 @@ pub proof fn detours_end_somewhere(
     suffixes.room_is_commoner(database, branch.projection.windows, rest[1..], rest.size - 1)
   }
 
-  spec j =
-    branches.find_where(other => continues(database, other.projection.windows, branch)) else 0
+  spec j = branches.find_where(
+    other => continues(database, other.projection.windows, branch)
+      and spares_confidence(database, leads, other.event, branch.event, min_count)
+  ) else 0
   spec around = [branches[j].event] + rest
   suffixes.branch_takes_first(database, windows, branches[j], around)
   suffixes.branch_takes_first(database, branches[j].projection.windows, branch, rest)
   suffixes.match_is_short(database, windows, around)
-  detours_end_somewhere(database, windows, branches, needs, room, min_count, around)
+  detour_stays_confident_after(database, lead, branches, leads, branches[j].event, rest, min_count)
+  detours_end_somewhere(database, windows, branches, lead, leads, needs, room, min_count, around)
 }
 
 // Whether a way to go on starts with one of the branches, and is as long as that one needs.

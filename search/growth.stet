@@ -113,7 +113,7 @@ proof fn growth_takes_a_branch(
   needed: Int,
   min_count: Int,
 ) {
-  require needed > 0, min_count >= 1, are_fair(database, branches, needs, none, min_count)
+  require needed > 0, min_count >= 1, are_fair(database, branches, [], needs, none, min_count)
   require every branch in branches { continues(database, windows, branch) }
   require every event: Event {
     if event_support(database, windows, event) >= min_count {
@@ -148,7 +148,17 @@ proof fn growth_takes_a_branch(
     }
   } by {
     suffixes.first_event_is_commoner(database, windows, rest.events)
-    detour.detours_end_somewhere(database, windows, branches, needs, none, min_count, rest.events)
+    detour.detours_end_somewhere(
+      database,
+      windows,
+      branches,
+      none,
+      [],
+      needs,
+      none,
+      min_count,
+      rest.events,
+    )
   }
 }
 

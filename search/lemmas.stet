@@ -129,7 +129,7 @@ pub proof fn branch_has_event_support(database: Database, windows: [Window], bra
 }
 
 // Counting along the windows gives the same answer as asking about each sequence in turn.
-proof fn counts_its_sequences(windows: [Window], limit: Int) {
+pub proof fn counts_its_sequences(windows: [Window], limit: Int) {
   require limit >= 0, every window in windows { window.sequence < limit }
   claim sequence_count(windows)
     == range_list(0, limit).count(sequence => any window in windows { window.sequence == sequence })

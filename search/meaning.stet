@@ -10,6 +10,7 @@ pub spec data AnyPattern { events: List<Event> }
 // Whether the miner should return a pattern.
 pub spec fn is_wanted(database: Database, options: Options, pattern: [Event]) -> Bool {
   meets_limits(database, options, pattern)
+    and meets_goals(database, pattern)
     and (not options.closed_only or is_closed(database, options, pattern))
 }
 
@@ -24,11 +25,38 @@ pub spec fn is_short_enough(options: Options, length: Int) -> Bool {
   if options.max_length is some(limit) { length <= limit } else { true }
 }
 
+// If routes are wanted, whether a pattern is one, reversed, and has the least confidence.
+pub spec fn meets_goals(database: Database, pattern: [Event]) -> Bool {
+  starts_with_a_goal(database, pattern) and is_confident_route(database, pattern)
+}
+
+pub spec fn starts_with_a_goal(database: Database, pattern: [Event]) -> Bool {
+  goals = database.goals else return true
+  pattern.size > 0 and 0 <= pattern[0] < goals.is_goal.size and goals.is_goal[pattern[0]]
+}
+
+pub spec fn has_same_goal(database: Database, first: [Event], second: [Event]) -> Bool {
+  database.goals is none or (first.size > 0 and second.size > 0 and first[0] == second[0])
+}
+
+pub spec fn is_confident_route(database: Database, pattern: [Event]) -> Bool {
+  database.goals is none
+    or (pattern.size >= 2
+      and is_confident(database, support(database, pattern), support(database, pattern[1..])))
+}
+
+pub spec fn is_confident(database: Database, count: Int, lead_count: Int) -> Bool {
+  goals = database.goals else return true
+  100 * count >= goals.min_confidence * lead_count
+}
+
 // Whether no longer pattern within the limits contains this one and has the same count.
 pub spec fn is_closed(database: Database, options: Options, pattern: [Event]) -> Bool {
   not any longer: AnyPattern {
     is_longer_form(options, longer.events, pattern)
       and support(database, longer.events) == support(database, pattern)
+      and has_same_goal(database, longer.events, pattern)
+      and is_confident_route(database, longer.events)
   }
 }
 

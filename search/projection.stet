@@ -53,6 +53,8 @@ pub fn Projection.reaches(self, sequence: Size, position: Int) -> Bool {
 
 // Whether another projection has each of this one's sequences and positions.
 pub fn Projection.is_within(self, other: Projection) -> Bool {
+  claim if result { @lies_within(other) }
+
   @windows.all(window => other.holds(window))
 }
 
@@ -61,8 +63,12 @@ fn Projection.holds(self, inner: Window) -> Bool {
     window => (window.sequence, window.start) <= (inner.sequence, inner.start)
   )
   outer = @windows.get(after - 1) else return false
-  outer.sequence == inner.sequence
-    and (inner.start == inner.end or (outer.start <= inner.start and inner.end <= outer.end))
+  outer.holds(inner)
+}
+
+fn Window.holds(self, inner: Window) -> Bool {
+  @sequence == inner.sequence
+    and (inner.start == inner.end or (@start <= inner.start and inner.end <= @end))
 }
 
 // Counts the windows that end before a position.
@@ -82,6 +88,12 @@ pub spec fn Projection.covers(self, sequence: Int, position: Int) -> Bool {
 
 pub spec fn Projection.has_sequence(self, sequence: Int) -> Bool {
   any window in @windows { window.sequence == sequence }
+}
+
+pub spec fn Projection.lies_within(self, other: Projection) -> Bool {
+  every inner in @windows {
+    any outer in other.windows { outer.holds(inner) }
+  }
 }
 
 pub spec fn Projection.is_valid(self) -> Bool {

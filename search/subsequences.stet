@@ -1,6 +1,7 @@
 // The steps of the proofs about one pattern that contains another.
 import ./database { Database, Event }
-import ./meaning { contains, is_closed, is_part_of, is_short_enough, support }
+import ./leads
+import ./meaning { contains, is_closed, is_confident_route, is_part_of, is_short_enough, support }
 import ./options { Options }
 import ./suffixes { starts_at }
 
@@ -131,10 +132,12 @@ pub proof fn extension_absorbs(
   event: Event,
 ) {
   require is_short_enough(options, pattern.size + 1),
+    is_confident_route(database, pattern),
     support(database, pattern + [event]) == support(database, pattern)
   claim not is_closed(database, options, pattern)
 
   insertion_keeps_part(pattern, event, [])
+  leads.extension_stays_confident(database, pattern, event)
 }
 
 pub proof fn insertion_keeps_part(before: [Event], event: Event, after: [Event]) {

@@ -129,6 +129,31 @@ pub spec fn support_after(database: Database, windows: [Window], rest: [Event]) 
     .count(sequence => goes_on(database, windows, sequence, rest))
 }
 
+// The count of a projection's pattern once `rest`, which may be empty, is added to it.
+pub spec fn count_after(database: Database, projection: Projection, rest: [Event]) -> Int {
+  if rest.size == 0 {
+    Int(projection.count)
+  } else {
+    support_after(database, projection.windows, rest)
+  }
+}
+
+pub proof fn projection_counts(
+  database: Database,
+  pattern: [Event],
+  projection: Projection,
+  rest: [Event],
+) {
+  require is_projection_of(database, pattern, projection), pattern.size > 0
+  claim support(database, pattern + rest) == count_after(database, projection, rest)
+
+  if rest.size > 0 {
+    projection_decides(database, pattern, projection, rest)
+  } else {
+    prove pattern + rest == pattern
+  }
+}
+
 pub proof fn first_event_is_commoner(database: Database, windows: [Window], rest: [Event]) {
   require rest.size > 0
   claim support_after(database, windows, rest) <= event_support(database, windows, rest[0])

@@ -4,11 +4,11 @@ import ./closure { ClosureCheck }
 import ./database { Branch, Database, Event, Tallies }
 import ./detour { branch_for, detour_needs }
 import ./growth { can_grow }
-import ./leads { has_confidence }
+import ./leads { are_leads_of, has_confidence, is_lead_of }
 import ./lemmas
 import ./meaning {
   AnyPattern, are_ascending, comes_before, continues, event_support, is_closed, is_projection_of,
-  is_wanted, meets_limits, parts_at, support,
+  is_wanted, is_confident_route, meets_goals, meets_limits, parts_at, starts_with_a_goal, support,
 }
 import ./options { Options }
 import ./projection { Projection }
@@ -58,6 +58,12 @@ pub fn Walk.advance(edit self) -> Counts? {
       and (not @options.closed_only or is_closed(@database, @options, @pattern))
       and @options.min_length <= @pattern.size
       and if @options.max_length is some(limit) { @pattern.size <= limit } else { true }
+  }
+
+  claim if (old self).is_valid() and result is some(counts) {
+    meets_goals(@database, @pattern)
+      and (@database.goals is none
+        or (counts.lead_count is some(count) and count == support(@database, @pattern[1..])))
   }
 
   // The walk only goes forward, so no pattern comes twice.
@@ -150,6 +156,7 @@ fn Walk.qualifies(
 ) -> Bool {
   spec is_ready = (old self).has_its_check()
     and is_projection_of(old @database, old @pattern, projection)
+    and is_lead_of(old @database, old @pattern, lead)
     and old @pattern.size > 0
     and projection.count > 0
     and every branch in extensions { (old self).is_extension(old @pattern.size, branch) }
@@ -158,6 +165,7 @@ fn Walk.qualifies(
     @has_its_check()
       and result
         == (@pattern.size >= @options.min_length
+          and is_confident_route(@database, @pattern)
           and (not @options.closed_only or is_closed(@database, @options, @pattern)))
   }
 
@@ -237,11 +245,30 @@ fn Walk.extensions(edit self, projection: Projection) -> List<Branch> {
 // Returns the lead of each of the current pattern's extensions, if they're routes. `lead` is the
 // current pattern's.
 fn Walk.leads_of(edit self, extensions: [Branch], lead: Projection?) -> List<Branch> {
+  claim identical(self, Walk { ..old self, tallies: @tallies })
+  claim if (old @tallies).is_blank() { @tallies.is_blank() }
+  claim if (old @tallies).is_blank()
+      and @has_first_leads()
+      and are_ascending(extensions)
+      and @pattern.size > 0
+      and is_lead_of(@database, @pattern, lead) {
+    are_leads_of(@database, @pattern, extensions, result)
+  }
+
   if @database.goals is none { return [] }
 
   events = extensions.map(branch => branch.event)
   if lead is some(shorter) {
-    return @database.branches_of(shorter.windows, events, edit @tallies)
+    leads = @database.branches_of(shorter.windows, events, edit @tallies)
+    prove every longer in leads {
+      if is_lead_of(@database, @pattern, lead) and continues(@database, shorter.windows, longer) {
+        is_projection_of(@database, @pattern[1..] + [longer.event], longer.projection)
+      }
+    } by {
+      lemmas.branch_is_projection(@database, @pattern[1..], shorter, longer)
+    }
+
+    return leads
   }
 
   events.map(
@@ -258,6 +285,8 @@ fn Walk.schedule(
 ) {
   spec is_ready = (old self).is_valid()
     and (every waiting in old @pending { waiting.prefix_length < old @pattern.size })
+    and (old @pattern.size == 0 or starts_with_a_goal(old @database, old @pattern))
+    and are_leads_of(old @database, old @pattern, old extensions, old leads)
     and are_ascending(old extensions)
     and every branch in old extensions { (old self).is_extension(old @pattern.size, branch) }
   claim identical(self, Walk { ..old self, pending: @pending })
@@ -295,12 +324,13 @@ fn Walk.schedule(
       }
     }
   } by {
-    if @options.closed_only {
+    if @options.closed_only and (@database.goals is none or @pattern.size > 0) {
       detour.wanted_meets_need(
         @database,
         @options,
         @pattern,
         all,
+        leads,
         branch,
         needs[i],
         room,
@@ -320,6 +350,7 @@ fn Walk.schedule(
       }
     }
 
+    invariant if is_ready { are_leads_of(@database, @pattern, extensions, leads) }
     invariant if is_ready {
       @is_valid() and are_ascending(extensions) and every next in extensions {
         @is_extension(@pattern.size, next) and every waiting in @pending {
@@ -330,6 +361,10 @@ fn Walk.schedule(
 
     lead = leads.pop()?.projection
     needed = needs[extensions.size] else continue
+    prove if is_ready and @pattern.size > 0 {
+      (@pattern[..@pattern.size] + [branch.event])[1..] == @pattern[1..] + [branch.event]
+    }
+
     @pending.push(Pending { prefix_length: @pattern.size, branch, needed, lead })
   }
 }
@@ -339,6 +374,8 @@ fn Walk.schedule(
 pub spec fn Walk.is_valid(self) -> Bool {
   @tallies.is_blank()
     and @has_its_check()
+    and @has_first_leads()
+    and (every waiting in @pending { @has_goal_and_lead(waiting) })
     and (every waiting in @pending { @is_extension(waiting.prefix_length, waiting.branch) })
     and (every waiting in @pending {
       waiting.prefix_length >= @pattern.size
@@ -355,6 +392,16 @@ spec fn Walk.has_its_check(self) -> Bool {
   } else {
     not @options.closed_only
   }
+}
+
+spec fn Walk.has_first_leads(self) -> Bool {
+  every lead in @first_leads { is_projection_of(@database, [lead.event], lead.projection) }
+}
+
+spec fn Walk.has_goal_and_lead(self, waiting: Pending) -> Bool {
+  if waiting.prefix_length > @pattern.size { return false }
+  pattern = @pattern[..waiting.prefix_length] + [waiting.branch.event]
+  starts_with_a_goal(@database, pattern) and is_lead_of(@database, pattern, waiting.lead)
 }
 
 spec fn Pending.goes_before(self, other: Pending) -> Bool {
