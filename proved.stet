@@ -1,10 +1,15 @@
 // Claims about a whole run, from the caller's sequences to the last pattern. This file is only here
 // for its proofs, and the package's users can't import it.
+import ./route_rules { Request }
+import ./route_translation { are_spelled_by }
 import ./rules { are_right, is_the_answer }
 import ./search/lemmas
 import ./search/meaning { comes_before }
-import ./search/numbering { are_equal, is_equivalence }
-import ./seqminer { Miner, Options, Pattern, mine, mine_with }
+import ./search/numbering { are_equal, is_equivalence, spells_backward }
+import ./seqminer {
+  Miner, Options, Pattern, Percent, Route, RouteMiner, mine, mine_routes, mine_routes_with,
+  mine_with,
+}
 import ./translation { Numbered, nothing_is_missing, order_carries_over, stands_for }
 
 pub fn mine_all(sequences: [List<Text>], options: Options) -> List<Pattern<Text>> {
@@ -76,6 +81,95 @@ fn drain<T: Owned + Copy>(
   proof if is_ready {
     nothing_is_missing(database, alphabet, _sequences, options, numbered, all, _is_same)
     order_carries_over(alphabet, numbered, all, _is_same)
+  }
+
+  all
+}
+
+pub fn mine_all_routes(
+  sequences: [List<Text>],
+  goals: [Text],
+  options: Options,
+  min_confidence: Percent,
+) -> List<Route<Text>> {
+  spec request = Request { sequences, goals, options, min_confidence }
+  claim request.is_answered_by(result, are_equal)
+  claim request.loses_nothing(result, are_equal)
+
+  drain_routes(
+    mine_routes(sequences, goals, options, min_confidence),
+    proof_only(request),
+    are_equal,
+  )
+}
+
+// Like `mine_all_with`, this is proved for any `is_same` only while nothing here calls it.
+pub fn mine_all_routes_with(
+  sequences: [List<Int>],
+  goals: [Int],
+  options: Options,
+  is_same: fn(Int, Int) -> Bool,
+  min_confidence: Percent,
+) -> List<Route<Int>> {
+  spec request = Request { sequences, goals, options, min_confidence }
+  claim if is_equivalence(is_same) { request.is_answered_by(result, is_same) }
+  claim if is_equivalence(is_same) { request.loses_nothing(result, is_same) }
+
+  miner = mine_routes_with(sequences, goals, options, is_same, min_confidence)
+  drain_routes(miner, proof_only(request), is_same)
+}
+
+fn drain_routes<T: Owned + Copy>(
+  take miner: RouteMiner<T>,
+  request: ProofOnly<Request<T>>,
+  _is_same: fn(T, T) -> Bool,
+) -> List<Route<T>> {
+  spec database = old miner.walk.database
+  spec options = old miner.walk.options
+  spec alphabet = old miner.alphabet
+  spec is_ready = (old miner).is_at_start_of(request, _is_same)
+  claim if is_ready {
+    request.is_answered_by(result, _is_same) and request.loses_nothing(result, _is_same)
+  }
+
+  var all = List<Route<T>>()
+  spec var numbered = Numbered { patterns: [] }
+  spec var previous = miner.walk.pattern
+
+  while miner.next() is some(found) {
+    invariant previous == miner.walk.pattern
+    invariant if is_ready {
+      every earlier in all { request.is_right(earlier, _is_same) }
+    }
+
+    invariant if is_ready {
+      are_spelled_by(all, numbered, alphabet, _is_same) and numbered.are_ascending_to(previous)
+    }
+
+    invariant if is_ready { numbered.have_all_up_to(previous, database, options) }
+
+    spec numbers = miner.walk.pattern
+    proof if is_ready {
+      translation.numbers_are_known(database, alphabet.size, numbers)
+      prove spells_backward(alphabet, numbers, found.events, _is_same)
+      route_translation.limits_agree(database, alphabet, request, numbers, found.events, _is_same)
+      route_translation.wishes_agree(database, alphabet, request, numbers, found.events, _is_same)
+    }
+
+    prove every earlier in numbered.patterns {
+      if is_ready { comes_before(earlier, numbers) }
+    } by {
+      lemmas.order_is_transitive(earlier, previous, numbers)
+    }
+
+    all.push(found)
+    spec numbered = Numbered { patterns: numbered.patterns + [numbers] }
+    spec previous = numbers
+  }
+
+  proof if is_ready {
+    route_translation.nothing_is_missing(database, alphabet, request, numbered, all, _is_same)
+    route_translation.order_carries_over(alphabet, numbered, all, _is_same)
   }
 
   all

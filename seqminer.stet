@@ -5,11 +5,13 @@
 
 pub module
 
+import ./route_rules { Request }
+import ./route_translation
 import ./search/database { Database }
 import ./search/goals { Goals }
 import ./search/meaning { AnyPattern, comes_before, is_closed, is_wanted, support }
 import ./search/numbering {
-  Numbering, are_equal, is_equivalence, is_numbering, number_by_key, number_with,
+  Numbering, are_equal, first_appearances, is_equivalence, is_numbering, number_by_key, number_with,
 }
 import ./search/options as search_options
 import ./search/walk { Counts, Walk }
@@ -113,6 +115,7 @@ pub data Route<T: Owned> { events: List<T>, count: Size, lead_count: Size }
 
 // An iterator over routes, which searches only as far as the one that it's asked for.
 pub type RouteMiner<T: Owned> { internal readonly alphabet: List<T>, internal readonly walk: Walk }
+  claim @walk.is_valid() and @walk.misses_nothing()
 
 // Returns the routes to any of the goals that meet the options, each once. They come in dictionary
 // order when read backward from the goal, where events rank by their first appearance in the
@@ -123,6 +126,8 @@ pub fn mine_routes<T: Owned + Copy + Key>(
   options: Options,
   min_confidence: Percent = 0,
 ) -> RouteMiner<T> {
+  claim result.is_at_start_of(Request { sequences, goals, options, min_confidence }, are_equal)
+
   numbering = number_by_key(sequences)
   wanted = Set.of(goals)
   is_goal = numbering.alphabet.map(event => wanted.has(event))
@@ -138,6 +143,10 @@ pub fn mine_routes_with<T: Owned + Copy>(
   is_same: fn(T, T) -> Bool,
   min_confidence: Percent = 0,
 ) -> RouteMiner<T> {
+  claim if is_equivalence(is_same) {
+    result.is_at_start_of(Request { sequences, goals, options, min_confidence }, is_same)
+  }
+
   numbering = number_with(sequences, is_same)
   is_goal = numbering.alphabet.map(event => goals.any(goal => is_same(event, goal)))
   RouteMiner.new(numbering, Goals { is_goal, min_confidence }, options)
@@ -153,9 +162,44 @@ fn RouteMiner.new(
   RouteMiner { alphabet, walk: Walk.new(database, options) }
 }
 
+// Whether a miner holds this request, as numbers, and has returned nothing yet.
+internal spec fn RouteMiner.is_at_start_of<T: Owned + Copy>(
+  self,
+  request: Request<T>,
+  is_same: fn(T, T) -> Bool,
+) -> Bool {
+  @walk.pattern.size == 0
+    and @walk.options == request.options
+    and identical(@alphabet, first_appearances(request.sequences, is_same))
+    and route_translation.stands_for(@walk.database, @alphabet, request, is_same)
+}
+
 pub RouteMiner<T: Owned + Copy> is Iterator {
   // Returns the next route, or none when there are no more.
   fn next(edit self) -> Route<T>? {
+    claim identical(@alphabet, old @alphabet)
+      and @walk.database == old @walk.database
+      and @walk.options == old @walk.options
+
+    // The route is the walk's pattern, reversed. It's wanted, and its counts are exact.
+    claim if result is some(found) and @walk.database.goals is not none {
+      identical(found.events, @walk.pattern.reversed().map(event => @alphabet[event]))
+        and is_wanted(@walk.database, @walk.options, @walk.pattern)
+        and found.count == support(@walk.database, @walk.pattern)
+        and found.lead_count == support(@walk.database, @walk.pattern[1..])
+    }
+
+    // It comes after the last one, and nothing that's wanted lies between them or is left at the
+    // end.
+    claim if result is not none { comes_before(old @walk.pattern, @walk.pattern) }
+    claim every other: AnyPattern {
+      if is_wanted(@walk.database, @walk.options, other.events)
+          and comes_before(old @walk.pattern, other.events) {
+        result is not none
+          and (@walk.pattern == other.events or comes_before(@walk.pattern, other.events))
+      }
+    }
+
     Counts { count, lead_count } = try @walk.advance()
     Route {
       events: @walk.pattern.reversed().map(event => @alphabet[event]),

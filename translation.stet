@@ -27,7 +27,7 @@ pub spec fn stands_for<T: Owned + Copy>(
 }
 
 // Two events are the same just if their numbers are.
-proof fn numbers_decide<T: Owned + Copy>(
+pub proof fn numbers_decide<T: Owned + Copy>(
   alphabet: [T],
   a: T,
   a_number: Int,
@@ -105,19 +105,17 @@ pub proof fn counts_agree<T: Owned + Copy>(
 }
 
 // Each number of a pattern that's in some sequence stands for an event.
-pub proof fn numbers_are_known<T: Owned + Copy>(
-  database: Database,
-  alphabet: [T],
-  sequences: [List<T>],
-  numbers: [Event],
-  is_same: fn(T, T) -> Bool,
-) {
-  require stands_for(database, alphabet, sequences, is_same), support(database, numbers) > 0
-  claim every number in numbers { 0 <= number < alphabet.size }
+pub proof fn numbers_are_known(database: Database, alphabet_size: Int, numbers: [Event]) {
+  require every events in database.sequences {
+    every number in events { number < alphabet_size }
+  }
 
-  prove every sequence in 0..sequences.size {
+  require support(database, numbers) > 0
+  claim every number in numbers { 0 <= number < alphabet_size }
+
+  prove every sequence in 0..database.sequences.size {
     if contains(database, sequence, numbers) {
-      every number in numbers { 0 <= number < alphabet.size }
+      every number in numbers { 0 <= number < alphabet_size }
     }
   } by {
     subsequences.part_of_itself(numbers)
@@ -176,7 +174,7 @@ proof fn events_are_known<T: Owned + Copy>(
   }
 }
 
-proof fn match_has_known_events<T: Owned + Copy>(
+pub proof fn match_has_known_events<T: Owned + Copy>(
   alphabet: [T],
   numbers: [Event],
   events: [T],
@@ -205,7 +203,7 @@ proof fn match_has_known_events<T: Owned + Copy>(
 }
 
 // One pattern contains another just if the same is true of their numbers.
-proof fn parts_agree<T: Owned + Copy>(
+pub proof fn parts_agree<T: Owned + Copy>(
   alphabet: [T],
   whole_numbers: [Event],
   whole: [T],
@@ -268,7 +266,7 @@ pub proof fn wishes_agree<T: Owned + Copy>(
       any other: AnyEvents<T> { absorbs(sequences, options, other.events, pattern, is_same) }
     }
   } by {
-    numbers_are_known(database, alphabet, sequences, longer.events, is_same)
+    numbers_are_known(database, alphabet.size, longer.events)
     spec spelled = AnyEvents { events: longer.events.map(number => alphabet[number]) }
     parts_agree(alphabet, longer.events, spelled.events, numbers, pattern, 0, is_same)
   }
@@ -289,7 +287,7 @@ pub spec fn Numbered.stand_for<T: Owned + Copy>(
   }
 }
 
-spec fn Numbered.are_ascending(self) -> Bool {
+pub spec fn Numbered.are_ascending(self) -> Bool {
   every j in 0..@patterns.size {
     every i in 0..j { comes_before(@patterns[i], @patterns[j]) }
   }

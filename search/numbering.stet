@@ -96,6 +96,17 @@ pub spec fn spells<T: Owned + Copy>(
   }
 }
 
+pub spec fn spells_backward<T: Owned + Copy>(
+  alphabet: [T],
+  numbers: [Event],
+  events: [T],
+  is_same: fn(T, T) -> Bool,
+) -> Bool {
+  numbers.size == events.size and every i, number in numbers {
+    0 <= number < alphabet.size and is_same(alphabet[number], events[events.size - 1 - i])
+  }
+}
+
 pub spec fn has_no_repeats<T: Owned + Copy>(alphabet: [T], is_same: fn(T, T) -> Bool) -> Bool {
   every j in 0..alphabet.size {
     every i in 0..j { not is_same(alphabet[i], alphabet[j]) }

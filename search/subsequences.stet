@@ -152,3 +152,46 @@ pub proof fn insertion_keeps_part(before: [Event], event: Event, after: [Event])
 }
 
 pub proof fn part_of_itself(events: [Event]) { claim is_part_of(events, events) }
+
+pub proof fn part_of_a_part(part: [Event], middle: [Event], whole: [Event]) {
+  decreases whole.size
+  require is_part_of(part, middle), is_part_of(middle, whole)
+  claim is_part_of(part, whole)
+
+  if part.size == 0 { return }
+  if middle[0] == whole[0] {
+    part_of_a_part(if part[0] == whole[0] { part[1..] } else { part }, middle[1..], whole[1..])
+  } else {
+    part_of_a_part(part, middle, whole[1..])
+    part_gives_way(part, whole)
+  }
+}
+
+pub proof fn reversing_keeps_parts(part: [Event], whole: [Event]) {
+  decreases whole.size
+  claim if is_part_of(part, whole) { is_part_of(part.reversed(), whole.reversed()) }
+
+  if part.size == 0 or not is_part_of(part, whole) { return }
+
+  spec rest = if part[0] == whole[0] { part[1..] } else { part }
+  reversing_keeps_parts(rest, whole[1..])
+  adding_keeps_parts(rest.reversed(), whole[1..].reversed(), whole[0])
+  prove whole.reversed() == whole[1..].reversed() + [whole[0]]
+  prove part.reversed() == part[1..].reversed() + [part[0]]
+}
+
+proof fn adding_keeps_parts(part: [Event], whole: [Event], event: Event) {
+  decreases whole.size
+  require is_part_of(part, whole)
+  claim is_part_of(part, whole + [event]) and is_part_of(part + [event], whole + [event])
+
+  if whole.size > 0 {
+    adding_keeps_parts(
+      if part.size > 0 and part[0] == whole[0] { part[1..] } else { part },
+      whole[1..],
+      event,
+    )
+    prove (whole + [event])[1..] == whole[1..] + [event]
+    prove if part.size > 0 { (part + [event])[1..] == part[1..] + [event] }
+  }
+}

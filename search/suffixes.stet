@@ -205,3 +205,14 @@ pub proof fn match_is_short(database: Database, windows: [Window], rest: [Event]
   require support_after(database, windows, rest) > 0
   claim rest.size <= total_size(database)
 }
+
+pub proof fn pattern_is_short(database: Database, pattern: [Event]) {
+  require support(database, pattern) > 0
+  claim pattern.size <= total_size(database)
+
+  prove every sequence in 0..database.sequences.size {
+    if contains(database, sequence, pattern) { pattern.size <= database.sequences[sequence].size }
+  } by {
+    match_starts(database, pattern, sequence)
+  }
+}
