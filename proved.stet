@@ -151,7 +151,6 @@ fn drain_routes<T: Owned + Copy>(
     spec numbers = miner.walk.pattern
     proof if is_ready {
       translation.numbers_are_known(database, alphabet.size, numbers)
-      prove spells_backward(alphabet, numbers, found.events, _is_same)
       route_translation.limits_agree(database, alphabet, request, numbers, found.events, _is_same)
       route_translation.wishes_agree(database, alphabet, request, numbers, found.events, _is_same)
     }

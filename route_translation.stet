@@ -35,29 +35,6 @@ pub spec fn stands_for<T: Owned + Copy>(
     }
 }
 
-proof fn spelled_at<T: Owned + Copy>(
-  alphabet: [T],
-  numbers: [Event],
-  events: [T],
-  at: Int,
-  is_same: fn(T, T) -> Bool,
-) {
-  require spells_backward(alphabet, numbers, events, is_same), 0 <= at < events.size
-
-  spec number = numbers[events.size - 1 - at]
-  claim 0 <= number < alphabet.size and is_same(alphabet[number], events[at])
-}
-
-proof fn spelled_forward<T: Owned + Copy>(
-  alphabet: [T],
-  numbers: [Event],
-  events: [T],
-  is_same: fn(T, T) -> Bool,
-) {
-  require spells_backward(alphabet, numbers, events, is_same)
-  claim spells(alphabet, numbers.reversed(), events, is_same)
-}
-
 // A match that starts somewhere is one that ends there, once everything is reversed.
 proof fn matches_agree<T: Owned + Copy>(
   database: Database,
@@ -83,16 +60,6 @@ proof fn matches_agree<T: Owned + Copy>(
   if pattern.size == 0 or not 0 <= at <= last { return }
 
   spec before = numbers[..numbers.size - 1]
-  spelled_at(alphabet, database.sequences[sequence], events, at, is_same)
-  spelled_at(alphabet, numbers, pattern, 0, is_same)
-  translation.numbers_decide(
-    alphabet,
-    events[at],
-    database.sequences[sequence][last - at],
-    pattern[0],
-    numbers[numbers.size - 1],
-    is_same,
-  )
   prove every next in at + 1..events.size {
     matches_at(events, pattern[1..], next, database.max_gap, is_same)
       == ends_at(database, before, sequence, last - next)
@@ -139,13 +106,6 @@ proof fn count_agrees<T: Owned + Copy>(
     } by {
       matches_agree(database, alphabet, events, numbers, pattern, sequence, at, is_same)
     }
-
-    prove every end: Size {
-      ends_at(database, numbers, sequence, end)
-        == matches_at(events, pattern, last - end, database.max_gap, is_same)
-    } by {
-      matches_agree(database, alphabet, events, numbers, pattern, sequence, last - end, is_same)
-    }
   }
 }
 
@@ -165,9 +125,7 @@ pub proof fn limits_agree<T: Owned + Copy>(
   claim request.meets_limits(route, is_same)
     == (meets_limits(database, request.options, numbers) and meets_goals(database, numbers))
 
-  count_agrees(database, alphabet, request, numbers, route, is_same)
   count_agrees(database, alphabet, request, numbers[1..], lead_of(route), is_same)
-  spelled_at(alphabet, numbers, route, route.size - 1, is_same)
 }
 
 proof fn absorbing_agrees<T: Owned + Copy>(
@@ -185,18 +143,7 @@ proof fn absorbing_agrees<T: Owned + Copy>(
     spells_backward(alphabet, numbers, route, is_same)
   claim request.absorbs(longer, route, is_same) == absorbs(database, longer_numbers, numbers)
 
-  count_agrees(database, alphabet, request, numbers, route, is_same)
   count_agrees(database, alphabet, request, longer_numbers, longer, is_same)
-  translation.numbers_decide(
-    alphabet,
-    longer[longer.size - 1],
-    longer_numbers[0],
-    route[route.size - 1],
-    numbers[0],
-    is_same,
-  )
-  spelled_forward(alphabet, numbers, route, is_same)
-  spelled_forward(alphabet, longer_numbers, longer, is_same)
   translation.parts_agree(
     alphabet,
     longer_numbers.reversed(),
@@ -206,10 +153,7 @@ proof fn absorbing_agrees<T: Owned + Copy>(
     0,
     is_same,
   )
-  subsequences.reversing_keeps_parts(numbers, longer_numbers)
   subsequences.reversing_keeps_parts(numbers.reversed(), longer_numbers.reversed())
-  prove numbers.reversed().reversed() == numbers
-    and longer_numbers.reversed().reversed() == longer_numbers
 }
 
 spec fn absorbs(database: Database, longer: [Event], route: [Event]) -> Bool {
@@ -239,7 +183,6 @@ proof fn route_has_numbers<T: Owned + Copy>(
       if matches_at(events, route, at, database.max_gap, is_same) { is_known }
     }
   } by {
-    spelled_forward(alphabet, database.sequences[sequence], events, is_same)
     translation.match_has_known_events(
       alphabet,
       database.sequences[sequence].reversed(),
@@ -250,8 +193,6 @@ proof fn route_has_numbers<T: Owned + Copy>(
       is_same,
     )
   }
-
-  prove is_known
 }
 
 // A route qualifies just if the search wants its numbers.
@@ -332,26 +273,6 @@ proof fn sameness_agrees<T: Owned + Copy>(
   claim are_same(first, second, is_same) == (first_numbers == second_numbers)
 
   if first.size != second.size { return }
-  prove every at in 0..first.size {
-    if first_numbers == second_numbers { is_same(first[at], second[at]) }
-  } by {
-    spelled_at(alphabet, first_numbers, first, at, is_same)
-    spelled_at(alphabet, second_numbers, second, at, is_same)
-  }
-
-  prove every i in 0..first.size {
-    if are_same(first, second, is_same) { first_numbers[i] == second_numbers[i] }
-  } by {
-    spec at = first.size - 1 - i
-    translation.numbers_decide(
-      alphabet,
-      first[at],
-      first_numbers[i],
-      second[at],
-      second_numbers[i],
-      is_same,
-    )
-  }
 }
 
 pub proof fn nothing_is_missing<T: Owned + Copy>(
@@ -407,7 +328,6 @@ pub proof fn nothing_is_missing<T: Owned + Copy>(
           or request.absorbs(all[i].events, route.events, is_same)
       }
     } by {
-      sameness_agrees(alphabet, numbers, all[i].events, own, route.events, is_same)
       absorbing_agrees(
         database,
         alphabet,
@@ -468,18 +388,5 @@ pub proof fn order_carries_over<T: Owned + Copy>(
 
   prove every i, numbers in numbered.patterns {
     numbers_of(alphabet, all[i].events.reversed(), is_same) == numbers
-  }
-
-  prove every j in 0..all.size {
-    every i in 0..j { not are_same(all[i].events, all[j].events, is_same) }
-  } by {
-    sameness_agrees(
-      alphabet,
-      numbered.patterns[i],
-      all[i].events,
-      numbered.patterns[j],
-      all[j].events,
-      is_same,
-    )
   }
 }

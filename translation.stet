@@ -27,7 +27,7 @@ pub spec fn stands_for<T: Owned + Copy>(
 }
 
 // Two events are the same just if their numbers are.
-pub proof fn numbers_decide<T: Owned + Copy>(
+proof fn numbers_decide<T: Owned + Copy>(
   alphabet: [T],
   a: T,
   a_number: Int,
@@ -118,7 +118,6 @@ pub proof fn numbers_are_known(database: Database, alphabet_size: Int, numbers: 
       every number in numbers { 0 <= number < alphabet_size }
     }
   } by {
-    subsequences.part_of_itself(numbers)
     subsequences.sequence_has_part(database, numbers, sequence, numbers)
     subsequences.whole_has_events(numbers, database.sequences[sequence])
   }

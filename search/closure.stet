@@ -82,6 +82,8 @@ pub fn ClosureCheck.is_closed(
     rarest = @rarest_in(pattern)
     proof if is_ready {
       one_event_is_enough(database, pattern, rarest, @sequences_with[rarest])
+
+      // This is why the two early answers below are right.
       sequences_decide(database, @options, pattern, @sequences_with[rarest])
     }
 
@@ -343,10 +345,6 @@ fn ClosureCheck.next_attempts(
 
   for i, branch in take branches {
     invariant if is_ready {
-      every later in next { later.is_valid(database, @options, pattern, @deadlines) }
-    }
-
-    invariant if is_ready {
       attempt.fans_out_to(database, @options, pattern, all[..i], needs[..i], next)
     }
 
@@ -355,9 +353,6 @@ fn ClosureCheck.next_attempts(
     if @options.has_room_for(length + pattern.size - matched) {
       lead = leads.get(i)?.projection
       next.push(Attempt { length, matched, projection: branch.projection, needed, lead })
-      prove if is_ready {
-        attempt.steps_to(database, pattern, all[i], next[next.size - 1])
-      }
     }
   }
 

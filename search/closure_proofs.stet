@@ -168,7 +168,6 @@ proof fn lead_decides(
     }
   } by {
     enough_count_in_full(database, pattern, sequences, longer.events)
-    enough_count_in_full(database, pattern[1..], lead_sequences, longer.events[1..])
     candidates_count_in_full(database, pattern[1..], lead_sequences, lead, longer.events[1..])
   }
 }
@@ -370,10 +369,6 @@ proof fn answer_is_finished(
   claim if attempt.is_answer(database, pattern, count) {
     attempt.can_finish(database, options, pattern, count)
   }
-
-  spec nothing = AnyPattern { events: [] }
-  prove attempt.is_answer(database, pattern, count)
-    == attempt.is_finished_by(database, options, pattern, count, nothing.events)
 }
 
 proof fn candidates_count_in_full(
@@ -444,9 +439,6 @@ proof fn first_attempt_is_general(
     if is_longer_among(database, options, pattern, sequences, count, lead, longer.events) {
       attempt.can_finish(database, options, pattern, count)
     }
-  } by {
-    spec rest = AnyPattern { events: longer.events[attempt.length..] }
-    prove attempt.is_finished_by(database, options, pattern, count, rest.events)
   }
 
   prove every rest: AnyPattern {
@@ -455,9 +447,7 @@ proof fn first_attempt_is_general(
     }
   } by {
     spec longer = AnyPattern { events: pattern[..attempt.length] + rest.events }
-    prove longer.events[attempt.length..] == rest.events
     prove is_longer_form(options, longer.events, pattern)
-    prove is_longer_among(database, options, pattern, sequences, count, lead, longer.events)
   }
 }
 
@@ -568,15 +558,6 @@ proof fn step_keeps_the_goal(
   if is_part_of(pattern[attempt.matched..], rest) {
     trimming_changes_no_count(database, pattern, attempt, windows, rest)
     suffixes.branch_takes_first(database, windows, branch, rest)
-  }
-
-  if attempt.lead is some(shorter) and next.lead is some(projection) {
-    suffixes.branch_takes_first(
-      database,
-      shorter.windows,
-      Branch { event: branch.event, projection },
-      rest,
-    )
   }
 }
 

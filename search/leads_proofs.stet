@@ -1,12 +1,6 @@
 // The steps of the proofs that a longer route keeps a shorter one's confidence.
 part of leads
 
-proof fn confidence_grows(database: Database, count: Int, lead_count: Int, more: Int, fewer: Int) {
-  claim if is_confident(database, count, lead_count) and more >= count and fewer <= lead_count {
-    is_confident(database, more, fewer)
-  }
-}
-
 // Without a gap limit, a longer route's lead is only in sequences that the shorter one's is in.
 pub proof fn longer_stays_confident(database: Database, pattern: [Event], longer: [Event]) {
   require not can_lose_confidence(database), is_confident_route(database, pattern)
@@ -20,16 +14,6 @@ pub proof fn longer_stays_confident(database: Database, pattern: [Event], longer
     } by {
       subsequences.part_is_contained(database, longer[1..], sequence, pattern[1..])
     }
-
-    spec count = support(database, pattern)
-    prove support(database, longer[1..]) <= support(database, pattern[1..])
-    confidence_grows(
-      database,
-      count,
-      support(database, pattern[1..]),
-      count,
-      support(database, longer[1..]),
-    )
   }
 }
 
@@ -45,16 +29,6 @@ pub proof fn extension_stays_confident(database: Database, pattern: [Event], eve
     prove every sequence in 0..database.sequences.size {
       if contains(database, sequence, longer) { contains(database, sequence, pattern[1..]) }
     }
-
-    spec count = support(database, pattern)
-    prove support(database, longer) <= support(database, pattern[1..])
-    confidence_grows(
-      database,
-      count,
-      support(database, pattern[1..]),
-      count,
-      support(database, longer),
-    )
   }
 }
 
@@ -68,15 +42,7 @@ proof fn inner_is_rarer(database: Database, inner: Projection, outer: Projection
 
   lemmas.counts_its_sequences(inner.windows, database.sequences.size)
   lemmas.counts_its_sequences(outer.windows, database.sequences.size)
-  if inner.lies_within(outer) {
-    prove every sequence: Size {
-      if goes_on(database, inner.windows, sequence, rest) {
-        goes_on(database, outer.windows, sequence, rest)
-      }
-    }
-
-    prove inner.count <= outer.count
-  }
+  if inner.lies_within(outer) { prove inner.count <= outer.count }
 }
 
 proof fn rarer_lead_is_safe(
@@ -106,43 +72,7 @@ proof fn rarer_lead_is_safe(
   } by {
     suffixes.branch_takes_first(database, aside.projection.windows, around, rest.events)
     inner_is_rarer(database, around.projection, straight.projection, rest.events[1..])
-    confidence_grows(
-      database,
-      min_count,
-      around.projection.count,
-      min_count,
-      count_after(database, around.projection, rest.events[1..]),
-    )
   }
-}
-
-proof fn safe_lead_stays_confident(
-  database: Database,
-  aside: Branch,
-  straight: Branch,
-  min_count: Int,
-  count: Int,
-  rest: [Event],
-) {
-  require is_safe(database, aside, straight, min_count), rest.size > 0, rest[0] == straight.event
-  require count >= min_count,
-    is_confident(database, count, count_after(database, straight.projection, rest[1..]))
-
-  spec around = support_after(database, aside.projection.windows, rest)
-  claim is_confident(database, count, around)
-
-  spec same = AnyPattern { events: rest }
-  prove support_after(database, aside.projection.windows, same.events)
-      <= count_after(database, straight.projection, same.events[1..])
-    or is_confident(database, min_count, around)
-  confidence_grows(database, min_count, around, count, around)
-  confidence_grows(
-    database,
-    count,
-    count_after(database, straight.projection, rest[1..]),
-    count,
-    around,
-  )
 }
 
 // This is what `keeps_confidence` means to the walk.
@@ -176,7 +106,6 @@ pub proof fn detour_stays_confident(
   }
 
   prove grown[1..] == pattern[1..] + [rest[0]] + rest[1..]
-  prove longer[1..] == pattern[1..] + [detour] + rest
   prove every aside in leads {
     every straight in leads {
       if aside.event == detour
@@ -188,7 +117,6 @@ pub proof fn detour_stays_confident(
   } by {
     suffixes.projection_counts(database, pattern[1..] + [rest[0]], straight.projection, rest[1..])
     suffixes.projection_counts(database, pattern[1..] + [detour], aside.projection, rest)
-    safe_lead_stays_confident(database, aside, straight, min_count, support(database, grown), rest)
   }
 }
 
@@ -210,7 +138,6 @@ pub proof fn detour_stays_confident_after(
   claim is_confident_after(database, lead, count, around)
 
   if lead is some(shorter) {
-    prove around[1..] == rest
     prove every aside in leads {
       every straight in leads {
         if aside.event == detour
@@ -220,9 +147,7 @@ pub proof fn detour_stays_confident_after(
         }
       }
     } by {
-      suffixes.branch_takes_first(database, shorter.windows, straight, rest)
       suffixes.branch_takes_first(database, shorter.windows, aside, around)
-      safe_lead_stays_confident(database, aside, straight, count, count, rest)
     }
   }
 }

@@ -176,8 +176,6 @@ pub proof fn reversing_keeps_parts(part: [Event], whole: [Event]) {
   spec rest = if part[0] == whole[0] { part[1..] } else { part }
   reversing_keeps_parts(rest, whole[1..])
   adding_keeps_parts(rest.reversed(), whole[1..].reversed(), whole[0])
-  prove whole.reversed() == whole[1..].reversed() + [whole[0]]
-  prove part.reversed() == part[1..].reversed() + [part[0]]
 }
 
 proof fn adding_keeps_parts(part: [Event], whole: [Event], event: Event) {
@@ -191,7 +189,5 @@ proof fn adding_keeps_parts(part: [Event], whole: [Event], event: Event) {
       whole[1..],
       event,
     )
-    prove (whole + [event])[1..] == whole[1..] + [event]
-    prove if part.size > 0 { (part + [event])[1..] == part[1..] + [event] }
   }
 }

@@ -147,11 +147,7 @@ pub proof fn projection_counts(
   require is_projection_of(database, pattern, projection), pattern.size > 0
   claim support(database, pattern + rest) == count_after(database, projection, rest)
 
-  if rest.size > 0 {
-    projection_decides(database, pattern, projection, rest)
-  } else {
-    prove pattern + rest == pattern
-  }
+  if rest.size > 0 { projection_decides(database, pattern, projection, rest) }
 }
 
 pub proof fn first_event_is_commoner(database: Database, windows: [Window], rest: [Event]) {

@@ -113,7 +113,6 @@ pub fn Walk.advance(edit self) -> Counts? {
     @pattern.push(branch.event)
     prove if (old self).is_valid() { comes_before(old @pattern, @pattern) } by {
       prove parts_at(previous, @pattern, prefix_length)
-      lemmas.order_is_transitive(old @pattern, previous, @pattern)
     }
 
     extensions = @extensions(branch.projection)
@@ -361,9 +360,6 @@ fn Walk.schedule(
 
     lead = leads.pop()?.projection
     needed = needs[extensions.size] else continue
-    prove if is_ready and @pattern.size > 0 {
-      (@pattern[..@pattern.size] + [branch.event])[1..] == @pattern[1..] + [branch.event]
-    }
 
     @pending.push(Pending { prefix_length: @pattern.size, branch, needed, lead })
   }
