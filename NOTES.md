@@ -1,7 +1,10 @@
 # Notes
 
 ## Open questions
-None.
+- **Are the waits that a least confidence adds acceptable too?** They came after the owner accepted
+  the others, and README.md gives them. One `next` passes over every frequent route that falls short,
+  which can take exponential time to give little or nothing. The alternative is a budget of work for
+  each call, which would add "not yet" to what `next` can return.
 
 ## Rules that must always hold
 1. I get every pattern that qualifies, once, and no other.

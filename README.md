@@ -2,7 +2,8 @@
 Finds which events tend to follow which, across many sequences: common routes to a shop's checkout,
 say, or runs of alarms before a breakdown. It uses PrefixSpan, and gives each recurring pattern
 once, with the exact number of sequences that contain it. Patterns are found one at a time, so you
-can stop whenever you like.
+can stop whenever you like. It can also find just the [routes to a goal](#routes-to-a-goal), and how
+often they get there.
 
 Add it to a Stet project with `stet add PATH/TO/THIS/FOLDER local/seqminer`.
 
@@ -51,6 +52,50 @@ with `Positive.of(n)`, or `Gap.of(n)` for the gap, which return none if it's out
 - One pattern contains another if it has the other's events in order, whatever the gap limit.
 - Patterns come in dictionary order, where events rank by their first appearance in the input.
 
+## Routes to a goal
+A *route* is a pattern of two or more events whose last is one of your goals. Its *lead* is the rest,
+which may hold goals too. Its *lead count* is the number of all your sequences that contain the lead,
+under the same gap limit, whether or not they hold a goal.
+
+```stet
+import local/seqminer { Options, mine_routes }
+
+fn main() {
+  visits: List<List<Text>> = [
+    ["home", "cart", "buy"],
+    ["home", "search", "cart", "buy"],
+    ["home", "search"],
+    ["home", "cart"],
+  ]
+
+  for route in mine_routes(visits, ["buy"], Options { min_support: 2 }, min_confidence: 60) {
+    Console.print("{route.count} of {route.lead_count}: {route.events.join(" ")}")
+  }
+}
+```
+```text
+2 of 3: cart buy
+2 of 3: home cart buy
+```
+`home buy` is left out, since only 2 of the 4 visits to `home` go on to `buy`.
+
+| Call | What it does |
+|-|-|
+| `mine_routes(sequences, goals, options, min_confidence)` | Returns a `RouteMiner`, for the event types that `mine` takes. |
+| `mine_routes_with(sequences, goals, options, is_same, min_confidence)` | The same for any type, as with `mine_with`. `is_same` also decides what's a goal. Routes show the first of the events in the sequences that are the same, however you wrote the goal. |
+| `miner.next()` | Returns the next `Route { events, count, lead_count }`, or none at the end. A `RouteMiner` is an iterator too. |
+
+- `min_confidence` is a whole percent from 0, the default, to 100. A route qualifies only if
+  `100 * count >= min_confidence * lead_count`. A percent that's out of range panics at the call, so
+  check one that comes from a user with `Percent.of(n)`.
+- `min_support`, the length limits and `max_gap` apply to the whole route, its goal included.
+- `closed_only` drops a route exactly when a longer route to the same goal contains it, has the same
+  count, and itself meets every limit, `min_confidence` included. Their lead counts may differ.
+- No goals give no routes. A goal that's in no sequence adds none, and one given twice counts once.
+- Routes come in dictionary order when read backward from the goal, where events rank by their first
+  appearance in the sequences. So each goal's routes come together, whatever order you list the goals
+  in, and `cart buy` comes before `home cart buy`.
+
 ## Time and memory
 `mine` reads the input once and keeps its own copy, as numbers. `mine_with` compares each event with
 the different ones before it, so it's slower to start if there are thousands. The miner doesn't keep
@@ -80,6 +125,19 @@ kinds:
 | `min_support: 3000` | 1,015 | 0.6 s | 0.6 s |
 | `min_support: 200, max_gap: 2` | 7,973 | 0.4 s | 9 s |
 
+Routes are searched backward from each goal, so patterns that lead to no goal aren't searched. What's
+said above holds for them too, and the miner also finds and keeps the matches of their leads.
+test/checkout.stet's 50,000 visits have 83,308 routes. The first takes 0.05 s, and all of them about
+20 s, or 25 s with `closed_only`. These can be slow:
+- `min_confidence` doesn't shorten the search, since a route that falls short can grow into one that
+  doesn't. One call of `next` passes over every route that falls short, and there can be exponentially
+  many: 4 s for the parts of a shared route of 24 steps, and twice that for each further step.
+  `closed_only` skips such parts.
+- With `closed_only`, a gap limit and `min_confidence` together, a part can't be skipped if its lead
+  may be rarer than the longer route's by enough to matter. That's exponential too if many sequences
+  stray from one long lead, each at a different step: 0.5 s for 28 steps.
+- Each goal counts its own leads. 2,000 goals that follow the same two pages of 100,000 visits take 4 s.
+
 ## What's proved
 If you call `mine` or `mine_with`, and then `next` until it returns none, it's proved for any
 sequences and options that:
@@ -92,23 +150,39 @@ sequences and options that:
 
 rules.stet says this in terms of your own sequences, and proved.stet claims it of a whole run.
 
+For a whole run of `mine_routes` or `mine_routes_with`, it's proved for any sequences, goals, options
+and `min_confidence` that:
+- You get every route that qualifies, once, and no other, by the rules under "Routes to a goal".
+- Each count and lead count is exactly the number of your sequences that contain the route or its lead.
+- The closed filter never drops a route unless you get a longer one to the same goal that contains it
+  and has the same count.
+- The routes come in the order given above, and show the first of the events that are the same.
+
+route_rules.stet says this, and proved.stet claims it too.
+
 The proofs stop here:
-- A whole run is proved for `mine` on Text, and for `mine_with` on Int with any `is_same` that's
-  reflexive, symmetric and transitive. Other event types use the same code, and a few are tested.
-  They say nothing of an `is_same` that breaks those rules, and nothing checks that yours keeps them.
+- A whole run is proved for `mine` and `mine_routes` on Text, and for `mine_with` and
+  `mine_routes_with` on Int with any `is_same` that's reflexive, symmetric and transitive. Other event
+  types use the same code, and a few are tested. They say nothing of an `is_same` that breaks those
+  rules, and nothing checks that yours keeps them.
 - They cover the calls that return. It isn't proved that a call ends, or that it never panics.
-  Indexes and sums that aren't proved safe are checked at run time, as are the options' ranges.
+  Indexes and sums that aren't proved safe are checked at run time, as are the ranges of the options
+  and of `min_confidence`.
 - They say nothing about time or memory.
 
 ## What's only tested
-- **Stopping early is cheap.** The first patterns have to come at once from inputs that have far too
-  many to list, with and without gap limits, length limits and the closed filter.
-- **The parts of a long route aren't tried one by one,** under a high `min_length` or the closed
-  filter. That's tested for routes among other events, with and without gap and length limits. It's
+- **Stopping early is cheap.** The first patterns or routes have to come at once from inputs that have
+  far too many to list, with and without gap limits, length limits and the closed filter.
+- **Routes don't wait for patterns that lead to no goal,** even if there are 2^60. Nor are all the
+  sequences read again for each of many goals, or for each of many events before a common lead.
+- **The closed filter skips the parts of a long route to a goal,** with and without a gap limit and
+  `min_confidence`, apart from the slow case above.
+- **The parts of a long pattern aren't tried one by one,** under a high `min_length` or the closed
+  filter. That's tested for patterns among other events, with and without gap and length limits. It's
   proved that skipping loses no pattern, but not that it happens.
 - **The closed filter is quick on uneven inputs:** many rare events beside a very common one, and a
   long stretch of one event before the others.
 - **Runs end without a panic.** The tests compare the whole output with brute force, for every pair
   of short sequences of two kinds of event and for random inputs and options. They compare it with a
   plain miner for up to 150 random sequences, and test/large.stet does so for 100,000. It also mines
-  a pattern of 200,000 events.
+  a pattern of 200,000 events. Routes are tested in each of those ways too.
