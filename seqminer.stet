@@ -119,29 +119,33 @@ pub type RouteMiner<T: Owned> { internal readonly alphabet: List<T>, internal re
 
 // Returns the routes to any of the goals that meet the options, each once. They come in dictionary
 // order when read backward from the goal, where events rank by their first appearance in the
-// sequences. A route's count has to be at least `min_confidence` percent of its lead count.
+// sequences. A route's count has to be at least `min_confidence` percent of its lead count, and
+// its lead can't hold a `barred` event. Those are still counted in gaps, and can still be goals.
 pub fn mine_routes<T: Owned + Copy + Key>(
   sequences: [List<T>],
   goals: [T],
   options: Options,
   min_confidence: Percent = 0,
+  barred: [T] = [],
 ) -> RouteMiner<T> {
   claim result.is_at_start_of(Request { sequences, goals, options, min_confidence }, are_equal)
 
   numbering = number_by_key(sequences)
-  wanted = Set.of(goals)
+  (wanted, unwanted) = (Set.of(goals), Set.of(barred))
   is_goal = numbering.alphabet.map(event => wanted.has(event))
-  RouteMiner.new(numbering, Goals { is_goal, min_confidence }, options)
+  is_barred = numbering.alphabet.map(event => unwanted.has(event))
+  RouteMiner.new(numbering, Goals { is_goal, is_barred, min_confidence }, options)
 }
 
 // Works as `mine_routes` does, with a sameness like `mine_with`'s, which also decides what's a
-// goal.
+// goal and what's barred.
 pub fn mine_routes_with<T: Owned + Copy>(
   sequences: [List<T>],
   goals: [T],
   options: Options,
   is_same: fn(T, T) -> Bool,
   min_confidence: Percent = 0,
+  barred: [T] = [],
 ) -> RouteMiner<T> {
   claim if is_equivalence(is_same) {
     result.is_at_start_of(Request { sequences, goals, options, min_confidence }, is_same)
@@ -149,7 +153,8 @@ pub fn mine_routes_with<T: Owned + Copy>(
 
   numbering = number_with(sequences, is_same)
   is_goal = numbering.alphabet.map(event => goals.any(goal => is_same(event, goal)))
-  RouteMiner.new(numbering, Goals { is_goal, min_confidence }, options)
+  is_barred = numbering.alphabet.map(event => barred.any(other => is_same(event, other)))
+  RouteMiner.new(numbering, Goals { is_goal, is_barred, min_confidence }, options)
 }
 
 fn RouteMiner.new(

@@ -1,5 +1,6 @@
 // Decides whether a pattern is closed: that no longer one within the limits contains it and has the
-// same count. For a route, the longer one has to have the same goal, and the least confidence.
+// same count. For a route, the longer one has to have the same goal, the least confidence, and no
+// barred event in its lead.
 //
 // Under a gap limit it isn't enough to try inserting one event. With no gaps allowed, `a b` and
 // `a x y b` can have equal counts while `a x b` is nowhere. Nor need the two be in the same

@@ -41,6 +41,9 @@ pub fn Database.for_routes(
   Database { sequences, event_count: goals.is_goal.size, max_gap, goals }
 }
 
+// Whether an event has to be kept out of leads.
+fn Database.bars(self, event: Event) -> Bool { @goals is some(goals) and goals.is_barred[event] }
+
 // Returns the projection of the empty pattern, whose next event can be anywhere.
 pub fn Database.whole(self) -> Projection {
   claim is_projection_of(self, [], result)
@@ -84,11 +87,13 @@ pub fn Tallies.new(database: Database) -> Tallies {
 
 // Returns a branch for each event that's inside the windows of at least `min_count` sequences, in
 // order of the events' numbers. It counts first, so that it builds no projection for a rare event.
+// A barred event gets none either, unless it `is_first` in its pattern, where a route has its goal.
 pub fn Database.branches(
   self,
   windows: [Window],
   min_count: Int,
   edit tallies: Tallies,
+  is_first: Bool = false,
 ) -> List<Branch> {
   claim if (old tallies).is_blank() { tallies.is_blank() and are_ascending(result) }
   claim if (old tallies).is_blank() and are_valid(self, windows) {
@@ -106,7 +111,9 @@ pub fn Database.branches(
   }
 
   seen = @count_events(windows, edit tallies)
-  var frequent = seen.filter(event => tallies.by_event[event].count >= min_count)
+  var frequent = seen.filter(
+    event => tallies.by_event[event].count >= min_count and (is_first or not @bars(event))
+  )
   frequent.sort()
   spec is_ready = (old tallies).is_blank() and are_valid(self, windows)
 

@@ -229,7 +229,8 @@ fn Walk.extensions(edit self, projection: Projection) -> List<Branch> {
     return []
   }
 
-  branches = @database.branches(projection.windows, @options.min_support, edit @tallies)
+  is_first = @pattern.is_empty()
+  branches = @database.branches(projection.windows, @options.min_support, edit @tallies, is_first)
   prove every branch in branches {
     if (old @tallies).is_blank() and is_projection_of(@database, @pattern, projection) {
       is_projection_of(@database, @pattern + [branch.event], branch.projection)

@@ -145,6 +145,7 @@ fn brute_force_routes(
   goals: [Int],
   options: Options,
   percent: Percent,
+  barred: [Int],
 ) -> List<Route<Int>> {
   counts = Map.of(
     brute_force(sequences, Options { min_support: 1, max_gap: options.max_gap }),
@@ -162,6 +163,7 @@ fn brute_force_routes(
   }
 
   routes.retain(route => 100 * route.count >= percent * route.lead_count)
+  routes.retain(route => not barred.any(event => route.events[..route.events.size - 1].has(event)))
   if not options.closed_only { return routes }
   routes.filter(route => not routes.any(other => absorbs_route(other, route)))
 }
@@ -173,15 +175,22 @@ fn absorbs_route(longer: Route<Int>, shorter: Route<Int>) -> Bool {
     and contains(longer.events, shorter.events)
 }
 
-fn expect_same_routes(sequences: [List<Int>], goals: [Int], options: Options, percent: Percent) {
+fn expect_same_routes(
+  sequences: [List<Int>],
+  goals: [Int],
+  options: Options,
+  percent: Percent,
+  barred: [Int] = [],
+) {
   all_events = sequences.flat_map(events => events)
-  expected = brute_force_routes(sequences, goals, options, percent).sorted_by(
+  expected = brute_force_routes(sequences, goals, options, percent, barred).sorted_by(
     route => route.events.reversed()
       .map(event => all_events.find(event) else panic("unknown event"))
   )
 
-  expect mine_routes(sequences, goals, options, percent).list() == expected
-  expect mine_routes_with(sequences, goals, options, (a, b) => a == b, percent).list() == expected
+  expect mine_routes(sequences, goals, options, percent, barred).list() == expected
+  expect mine_routes_with(sequences, goals, options, (a, b) => a == b, percent, barred).list()
+    == expected
 }
 
 // There may be none, or one twice, or one that's in no sequence.
@@ -236,5 +245,39 @@ test "routes whose longer forms have commoner leads agree with brute force" (see
   }
 
   options = Options { ..random_options(edit rng), max_gap: rng.below(3), closed_only: true }
-  for percent in [30, 50, 60, 100] { expect_same_routes(sequences, [goal], options, percent) }
+  barred = rng.below(8)
+  for percent in [30, 50, 60, 100] {
+    expect_same_routes(sequences, [goal], options, percent)
+    expect_same_routes(sequences, [goal], options, percent, [barred])
+  }
+}
+
+test "the routes of every pair of short sequences agree with brute force if an event is barred" {
+  options = Options {
+    min_support: each(1, 2),
+    max_gap: each(none, some(0), some(1)),
+    closed_only: each(false, true),
+  }
+
+  barred = each(0, 1)
+  sequences = binary_sequences(4)
+  for first in sequences {
+    for second in sequences {
+      expect_same_routes([first, second], [0, 1], options, 0, [barred])
+    }
+  }
+}
+
+test "the routes of random sequences agree with brute force if events are barred" (seed: u64) {
+  var rng = random.new(seed)
+  for _ in 0..10 {
+    (sequences, goals) = (random_sequences(edit rng), random_goals(edit rng))
+    options = random_options(edit rng)
+
+    // One may be a goal, or be given twice, or be in no sequence.
+    barred = List.filled_by(1 + rng.below(3), _ => rng.below(6))
+    for percent in [0, rng.below(101)] {
+      expect_same_routes(sequences, goals, options, percent, barred)
+    }
+  }
 }

@@ -13,6 +13,18 @@ fn routes(sequences: Str, goals: Str, options: Options, min_confidence: Percent 
   listed(mine_routes(sequences_of(sequences), events_of(goals), options, min_confidence))
 }
 
+fn routes_without(
+  barred: Str,
+  sequences: Str,
+  goals: Str,
+  options: Options,
+  percent: Percent = 0,
+) -> Text {
+  listed(
+    mine_routes(sequences_of(sequences), events_of(goals), options, percent, events_of(barred))
+  )
+}
+
 const twice = Options { min_support: 2 }
 const closed = Options { min_support: 2, closed_only: true }
 const visits = "home cart buy; home search cart buy; home search; home cart"
@@ -122,4 +134,61 @@ test "they're skipped if their leads are rarer, but none is common enough to mat
   strays = List.filled_by(60, at => "{steps[..at].join(" ")} x {steps[at..].join(" ")}").join("; ")
   expect routes("{run} stop; {run} stop; {strays}", "stop", Options { ..closed, max_gap: 1 }, 3)
     == "{run} stop 2/62"
+}
+
+const paid_visits = "home cart pay buy; home search cart pay buy; home search; home cart"
+
+test "a route whose lead holds a barred event is left out" {
+  expect routes_without("pay", paid_visits, "buy", twice)
+    == "home buy 2/4, cart buy 2/3, home cart buy 2/3"
+  expect routes_without(each("pay cart pay", "cart pay"), paid_visits, "buy", twice)
+    == "home buy 2/4"
+  expect routes_without("home cart pay", paid_visits, "buy", twice) == ""
+  expect routes_without("pay", paid_visits, "buy", twice, 60) == "cart buy 2/3, home cart buy 2/3"
+}
+
+test "barring nothing, or an event that's in no sequence, changes nothing" {
+  all = "home buy 2/4, cart buy 2/3, home cart buy 2/3, "
+    + "pay buy 2/2, home pay buy 2/2, cart pay buy 2/2, home cart pay buy 2/2"
+  expect routes(paid_visits, "buy", twice) == all
+  expect routes_without(each("", "refund"), paid_visits, "buy", twice) == all
+}
+
+test "a barred goal still ends routes, but is in no lead" {
+  logs = "hot stop hot stop; hot stop hot stop; hot"
+  expect routes_without("stop", logs, "stop", twice) == "hot stop 2/3, hot hot stop 2/2"
+  expect routes_without("stop", "hot stop reset; hot stop reset", "stop reset", twice)
+    == "hot stop 2/2, hot reset 2/2"
+}
+
+test "a barred event still counts toward a gap" {
+  logs = "a x stop; a stop; a x stop"
+  expect routes_without("x", logs, "stop", Options { min_support: 1, max_gap: 0 }) == "a stop 1/3"
+  expect routes_without("x", logs, "stop", Options { min_support: 1, max_gap: 1 }) == "a stop 3/3"
+}
+
+test "the caller's sameness decides what's barred" {
+  logs = sequences_of("Cart Pay Buy; cart PAY buy; CART")
+  miner =
+    mine_routes_with(logs, ["BUY"], twice, (a, b) => a.equals_no_case_ascii(b), barred: ["pay"])
+  expect listed(miner) == "Cart Buy 2/3"
+}
+
+test "events that can't be keys can be barred" {
+  readings: List<List<F64>> = [[0.5, 2.0, 1.5], [0.5, 2.0, 1.5], [0.5]]
+  expect mine_routes_with(readings, [1.5], twice, (a, b) => a == b, barred: [2.0]).list()
+    == [Route { events: [0.5, 1.5], count: 2, lead_count: 3 }]
+}
+
+test "the closed filter doesn't drop a route for one that's left out" {
+  options = Options { ..closed, max_gap: each(none, some(1), some(5)) }
+  expect routes(paid_visits, "buy", options) == "home cart pay buy 2/2"
+  expect routes_without("pay", paid_visits, "buy", options) == "home cart buy 2/3"
+  expect routes_without("home", paid_visits, "buy", options) == "cart pay buy 2/2"
+  expect routes_without("stop", "stop hot stop; stop hot stop", "stop", options) == "hot stop 2/2"
+}
+
+test "the routes that are left out aren't visited" {
+  options = Options { ..each(twice, closed), max_gap: each(none, some(1), some(5)) }
+  expect routes_without(run, "{run} a stop; {run} a stop", "stop", options) == "a stop 2/2"
 }
