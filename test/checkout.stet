@@ -1,5 +1,5 @@
 // Mines over 80,000 routes from 50,000 visits of about 11 pages, and recounts a sample. 9% of the
-// visits end in the checkout, which a long one is likelier to.
+// visits end in the checkout, which a long one is likelier to. Then it bars some of the pages.
 import random
 import seqminer { Options, Route, mine_routes }
 import ./large { expect_true }
@@ -30,6 +30,14 @@ fn main() {
       "the lead count of {events}",
     )
   }
+
+  barred: List<Int> = [0, 3]
+  kept = found.filter(route => not route.events.any(page => barred.has(page)))
+  expect_true(kept.size >= 100, "too few routes without the barred pages")
+  expect_true(
+    mine_routes(visits, [checkout], options, barred: barred).list() == kept,
+    "the routes without the barred pages",
+  )
 }
 
 fn has_in_order(events: [Int], pattern: [Int]) -> Bool {

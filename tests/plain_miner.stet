@@ -29,6 +29,7 @@ pub fn mine_routes_plainly(
   goals: [Int],
   options: Options,
   percent: Int,
+  barred: [Int] = [],
 ) -> List<Route<Int>> {
   // A frequent route's lead is frequent too.
   patterns = frequent_patterns(sequences, options)
@@ -39,7 +40,10 @@ pub fn mine_routes_plainly(
       continue
     }
 
-    lead_count = counts[events[..events.size - 1]]
+    lead = events[..events.size - 1]
+    if lead.any(event => barred.has(event)) { continue }
+
+    lead_count = counts[lead]
     if 100 * count >= percent * lead_count { routes.push(Route { events, count, lead_count }) }
   }
 

@@ -53,4 +53,9 @@ test "their routes to a goal agree with the plain miner" (seed: u64) {
   percent = if rng.below(3) == 0 { 0 } else { 50 + rng.below(40) }
   expect mine_routes(sequences, goals, options, percent).list()
     == mine_routes_plainly(sequences, goals, options, percent)
+
+  // Events that are drawn from a sequence are likely to be in its routes.
+  barred = sequences[rng.below(sequences.size)].filter(_ => rng.below(4) == 0)
+  expect mine_routes(sequences, goals, options, percent, barred).list()
+    == mine_routes_plainly(sequences, goals, options, percent, barred)
 }

@@ -106,3 +106,26 @@ test "the first routes come at once under any limits, even if only closed ones a
     }
   }
 }
+
+test "the first routes come at once, though too many to list are left out before them" {
+  options = Options {
+    min_support: each(1, 10),
+    min_length: each(2, 30),
+    max_gap: each(none, some(60)),
+    closed_only: each(false, true),
+  }
+
+  // These are like the sequences above, but with barred events before the goal, which rank first.
+  barred = List.filled_by(40, i => -1 - i)
+  all = numbers_below(80).reversed()[..79] + barred + [0]
+  ranking: List<List<Int>> = (barred + numbers_below(80)).map(event => [event])
+  sequences = ranking + [all] + List.filled_by(80, missing => all.filter(event => event != missing))
+  var miner = mine_routes(sequences, [0], options, each(0, 90), barred)
+  for size in options.min_length..options.min_length + 3 {
+    expect miner.next() == Route {
+      events: numbers_below(size).reversed(),
+      count: 81 - size,
+      lead_count: if size == 2 { 81 } else { 82 - size },
+    }
+  }
+}

@@ -158,3 +158,30 @@ test "the sequences aren't all read again for each goal" {
   expect mine_routes(visits, goals, Options { ..closed, closed_only: each(false, true) }).list()
     == List.filled_by(50_000, i => Route { events: [i, goals[i]], count: 2, lead_count: 2 })
 }
+
+// Returns a way to the goal 0 through 40 steps and 40 barred events, which are negative. Those come
+// before the steps, after them, or one after each.
+fn each_way_with_barred_events() -> List<Int> {
+  steps = List.filled_by(40, i => i + 1)
+  barred = steps.map(step => -step)
+  each(barred + steps, steps + barred, steps.flat_map(step => [step, -step])) + [0]
+}
+
+test "a min_length that only barred events would reach doesn't cost a visit to each shorter route" {
+  way = each_way_with_barred_events()
+  options = Options { min_support: 2, min_length: 42, closed_only: each(false, true) }
+  expect mine_routes([way, way], [0], options, barred: way.filter(event => event < 0)).count() == 0
+}
+
+test "a long closed route among barred events is found without a visit to each of its parts" {
+  way = each_way_with_barred_events()
+  options = Options {
+    ..closed,
+    max_length: each(none, some(41), some(60)),
+    max_gap: each(none, some(40), some(50)),
+  }
+
+  barred = way.filter(event => event < 0)
+  expect mine_routes([way, way, way[..80]], [0], options, each(0, 66), barred).list()
+    == [Route { events: way.filter(event => event >= 0), count: 2, lead_count: 3 }]
+}
