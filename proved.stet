@@ -91,13 +91,14 @@ pub fn mine_all_routes(
   goals: [Text],
   options: Options,
   min_confidence: Percent,
+  barred: [Text],
 ) -> List<Route<Text>> {
-  spec request = Request { sequences, goals, options, min_confidence }
+  spec request = Request { sequences, goals, options, min_confidence, barred }
   claim request.is_answered_by(result, are_equal)
   claim request.loses_nothing(result, are_equal)
 
   drain_routes(
-    mine_routes(sequences, goals, options, min_confidence),
+    mine_routes(sequences, goals, options, min_confidence, barred),
     proof_only(request),
     are_equal,
   )
@@ -110,12 +111,13 @@ pub fn mine_all_routes_with(
   options: Options,
   is_same: fn(Int, Int) -> Bool,
   min_confidence: Percent,
+  barred: [Int],
 ) -> List<Route<Int>> {
-  spec request = Request { sequences, goals, options, min_confidence }
+  spec request = Request { sequences, goals, options, min_confidence, barred }
   claim if is_equivalence(is_same) { request.is_answered_by(result, is_same) }
   claim if is_equivalence(is_same) { request.loses_nothing(result, is_same) }
 
-  miner = mine_routes_with(sequences, goals, options, is_same, min_confidence)
+  miner = mine_routes_with(sequences, goals, options, is_same, min_confidence, barred)
   drain_routes(miner, proof_only(request), is_same)
 }
 

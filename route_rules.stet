@@ -12,6 +12,7 @@ pub spec data Request<T: Owned + Copy> {
   goals: List<T>,
   options: Options,
   min_confidence: Int,
+  barred: List<T>,
 }
 
 // Whether `all` is what a route miner should return.
@@ -57,7 +58,8 @@ pub spec fn Request.qualifies(self, route: [T], is_same: fn(T, T) -> Bool) -> Bo
     })
 }
 
-// Whether the events are a route that meets every limit, the least confidence included.
+// Whether the events are a route that meets every limit, the least confidence and the barred events
+// included.
 pub spec fn Request.meets_limits(self, events: [T], is_same: fn(T, T) -> Bool) -> Bool {
   events.size >= 2
     and (any goal in @goals { is_same(events[events.size - 1], goal) })
@@ -65,6 +67,11 @@ pub spec fn Request.meets_limits(self, events: [T], is_same: fn(T, T) -> Bool) -
     and is_at_most(events.size, @options.max_length)
     and @count(events, is_same) >= @options.min_support
     and 100 * @count(events, is_same) >= @min_confidence * @count(lead_of(events), is_same)
+    and not any event in lead_of(events) { @bars(event, is_same) }
+}
+
+pub spec fn Request.bars(self, event: T, is_same: fn(T, T) -> Bool) -> Bool {
+  any other in @barred { is_same(event, other) }
 }
 
 // Whether a longer route to the same goal contains this one, and has the same count.

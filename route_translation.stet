@@ -3,8 +3,8 @@ import ./route_rules { Request, are_distinct, are_in_order, lead_of }
 import ./rules { AnyEvents, are_same, is_in, matches_at }
 import ./search/database { Database, Event }
 import ./search/meaning {
-  AnyPattern, can_follow, contains, ends_at, has_same_goal, is_closed, is_confident_route,
-  is_longer_form, is_part_of, is_wanted, meets_goals, meets_limits, support,
+  AnyPattern, can_follow, contains, ends_at, has_allowed_lead, has_same_goal, is_closed,
+  is_confident_route, is_longer_form, is_part_of, is_wanted, meets_goals, meets_limits, support,
 }
 import ./search/numbering { has_no_repeats, is_equivalence, spells, spells_backward }
 import ./search/subsequences
@@ -12,7 +12,8 @@ import ./search/suffixes
 import ./seqminer { Options, Route }
 import ./translation { Numbered, numbers_of }
 
-// Whether a database and an alphabet stand for the caller's sequences, goals and least confidence.
+// Whether a database and an alphabet stand for the caller's sequences, goals, barred events and
+// least confidence.
 pub spec fn stands_for<T: Owned + Copy>(
   database: Database,
   alphabet: [T],
@@ -28,6 +29,10 @@ pub spec fn stands_for<T: Owned + Copy>(
     and goals.is_goal.size == alphabet.size
     and (every number, event in alphabet {
       goals.is_goal[number] == any goal in request.goals { is_same(event, goal) }
+    })
+    and goals.is_barred.size == alphabet.size
+    and (every number, event in alphabet {
+      goals.is_barred[number] == request.bars(event, is_same)
     })
     and database.sequences.size == request.sequences.size
     and every i, numbers in database.sequences {
@@ -229,7 +234,8 @@ pub proof fn wishes_agree<T: Owned + Copy>(
   prove every longer: AnyPattern {
     if is_longer_form(request.options, longer.events, numbers)
         and absorbs(database, longer.events, numbers)
-        and is_confident_route(database, longer.events) {
+        and is_confident_route(database, longer.events)
+        and has_allowed_lead(database, longer.events) {
       any other: AnyEvents<T> {
         request.meets_limits(other.events, is_same)
           and request.absorbs(other.events, route, is_same)
@@ -366,7 +372,8 @@ proof fn absorbing_ends_somewhere(
   prove every next: AnyPattern {
     if is_longer_form(options, next.events, longer)
         and absorbs(database, next.events, longer)
-        and is_confident_route(database, next.events) {
+        and is_confident_route(database, next.events)
+        and has_allowed_lead(database, next.events) {
       is_kept
     }
   } by {

@@ -128,7 +128,10 @@ pub fn mine_routes<T: Owned + Copy + Key>(
   min_confidence: Percent = 0,
   barred: [T] = [],
 ) -> RouteMiner<T> {
-  claim result.is_at_start_of(Request { sequences, goals, options, min_confidence }, are_equal)
+  claim result.is_at_start_of(
+    Request { sequences, goals, options, min_confidence, barred },
+    are_equal,
+  )
 
   numbering = number_by_key(sequences)
   (wanted, unwanted) = (Set.of(goals), Set.of(barred))
@@ -148,7 +151,7 @@ pub fn mine_routes_with<T: Owned + Copy>(
   barred: [T] = [],
 ) -> RouteMiner<T> {
   claim if is_equivalence(is_same) {
-    result.is_at_start_of(Request { sequences, goals, options, min_confidence }, is_same)
+    result.is_at_start_of(Request { sequences, goals, options, min_confidence, barred }, is_same)
   }
 
   numbering = number_with(sequences, is_same)

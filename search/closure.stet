@@ -19,9 +19,9 @@ import ./leads {
   can_lose_confidence, has_confidence, is_confident_after, leads_go_on_from, longer_stays_confident,
 }
 import ./meaning {
-  AnyPattern, are_valid, contains, continues, event_support, has_event, has_position, has_same_goal,
-  is_closed, is_confident_route, is_longer_form, is_part_of, is_projection_of, is_short_enough,
-  support,
+  AnyPattern, are_allowed, are_valid, contains, continues, event_support, has_allowed_lead,
+  has_event, has_position, has_same_goal, is_barred, is_closed, is_confident_route, is_longer_form,
+  is_part_of, is_projection_of, is_short_enough, support,
 }
 import ./options { Options }
 import ./projection { Projection, Window }

@@ -29,6 +29,7 @@ spec fn is_longer_among(
   is_longer_form(options, longer, pattern)
     and support_among(database, sequences, longer) == count
     and has_same_goal(database, longer, pattern)
+    and has_allowed_lead(database, longer)
     and is_confident_after(database, lead, count, longer[1..])
 }
 
@@ -308,6 +309,7 @@ spec fn Attempt.is_finished_by(
     and is_short_enough(options, @length + rest.size)
     and count == count_after(database, @projection, rest)
     and is_confident_after(database, @lead, count, rest)
+    and are_allowed(database, rest)
 }
 
 spec fn Attempt.can_finish(
@@ -552,6 +554,7 @@ proof fn step_keeps_the_goal(
 ) {
   require attempt.is_trimmed_to(database, pattern, windows), continues(database, windows, branch)
   require attempt.steps_to(database, pattern, branch, next), rest.size > 0, rest[0] == branch.event
+  require not is_barred(database, branch.event)
   claim attempt.is_finished_by(database, options, pattern, count, rest)
     == next.is_finished_by(database, options, pattern, count, rest[1..])
 
@@ -602,7 +605,10 @@ proof fn finish_takes_a_branch(
 ) {
   require attempt.is_trimmed_to(database, pattern, windows),
     attempt.fans_out_to(database, options, pattern, branches, needs, next)
-  require every branch in branches { continues(database, windows, branch) }
+  require every branch in branches {
+    continues(database, windows, branch) and not is_barred(database, branch.event)
+  }
+
   require attempt.is_finished_by(database, options, pattern, count, rest),
     meets_a_need(branches, needs, rest)
   claim any later in next { later.will_finish(database, options, pattern, count) }
@@ -641,9 +647,12 @@ proof fn next_attempts_keep_the_goal(
     are_fair(database, branches, leads, needs, room, count),
     leads_go_on_from(database, attempt.lead, branches, leads)
   require is_short_enough(options, attempt.length),
-    every branch in branches { continues(database, windows, branch) }
+    every branch in branches {
+      continues(database, windows, branch) and not is_barred(database, branch.event)
+    }
+
   require every event: Event {
-    if event_support(database, windows, event) >= count {
+    if event_support(database, windows, event) >= count and not is_barred(database, event) {
       any branch in branches { branch.event == event }
     }
   }
@@ -684,6 +693,7 @@ proof fn next_attempts_keep_the_goal(
           and detour.fits(longer.events.size - 1, room)
           and support_after(database, windows, longer.events) == count
           and is_confident_after(database, attempt.lead, count, longer.events)
+          and are_allowed(database, longer.events)
           and meets_a_need(branches, needs, longer.events) {
         any later in next { later.will_finish(database, options, pattern, count) }
       }

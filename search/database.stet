@@ -2,7 +2,7 @@
 import ./goals { Goals }
 import ./lemmas
 import ./meaning {
-  Place, are_ascending, are_valid, can_follow, continues, continues_until, event_support,
+  Place, are_ascending, are_valid, can_follow, continues, continues_until, event_support, is_barred,
   is_counted_until, is_match, is_projection_of,
 }
 import ./options { Gap }
@@ -42,7 +42,11 @@ pub fn Database.for_routes(
 }
 
 // Whether an event has to be kept out of leads.
-fn Database.bars(self, event: Event) -> Bool { @goals is some(goals) and goals.is_barred[event] }
+fn Database.bars(self, event: Event) -> Bool {
+  claim result == is_barred(self, event)
+
+  @goals is some(goals) and goals.is_barred[event]
+}
 
 // Returns the projection of the empty pattern, whose next event can be anywhere.
 pub fn Database.whole(self) -> Projection {
@@ -96,6 +100,7 @@ pub fn Database.branches(
   is_first: Bool = false,
 ) -> List<Branch> {
   claim if (old tallies).is_blank() { tallies.is_blank() and are_ascending(result) }
+  claim is_first or every branch in result { not is_barred(self, branch.event) }
   claim if (old tallies).is_blank() and are_valid(self, windows) {
     every branch in result {
       continues(self, windows, branch) and branch.projection.count >= min_count
@@ -104,7 +109,8 @@ pub fn Database.branches(
 
   claim if (old tallies).is_blank() and are_valid(self, windows) {
     every event: Event {
-      if event_support(self, windows, event) >= max(min_count, 1) {
+      if event_support(self, windows, event) >= max(min_count, 1)
+          and (is_first or not is_barred(self, event)) {
         any branch in result { branch.event == event }
       }
     }
@@ -119,7 +125,10 @@ pub fn Database.branches(
 
   prove if is_ready {
     every event: Event {
-      if event_support(self, windows, event) >= max(min_count, 1) { frequent.has(event) }
+      if event_support(self, windows, event) >= max(min_count, 1)
+          and (is_first or not is_barred(self, event)) {
+        frequent.has(event)
+      }
     }
   }
 

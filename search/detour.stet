@@ -6,7 +6,8 @@
 // contains the other. So no pattern that goes straight on with `y` is closed, unless it's exactly
 // as long as the length limit, which then rules out its detour.
 //
-// A route's detour has to meet the least confidence too, if the route does.
+// A route's detour has to meet the least confidence too, if the route does. It's never barred,
+// since it's one of the branches.
 //
 // Missing a detour only costs time, since the closure check has the last word on what's left.
 part detour_proofs
@@ -18,8 +19,8 @@ import ./leads {
 }
 import ./lemmas
 import ./meaning {
-  AnyPattern, are_valid, continues, is_closed, is_confident_route, is_longer_form, is_projection_of,
-  is_short_enough, is_wanted, support,
+  AnyPattern, are_allowed, are_valid, continues, has_allowed_lead, is_barred, is_closed,
+  is_confident_route, is_longer_form, is_projection_of, is_short_enough, is_wanted, support,
 }
 import ./options { Options }
 import ./projection { Projection, Window }

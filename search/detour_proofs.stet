@@ -24,6 +24,7 @@ pub proof fn detour_absorbs(
     grown[pattern.size] == branch.event,
     support(database, grown) >= options.min_support
   require database.goals is none or pattern.size > 0, is_confident_route(database, grown)
+  require has_allowed_lead(database, grown), not is_barred(database, detour.event)
   require branches.size > 0,
     are_leads_of(database, pattern, branches, leads),
     spares_confidence(database, leads, detour.event, branch.event, options.min_support)
@@ -81,6 +82,7 @@ pub proof fn wanted_meets_need(
   require branches.has(branch),
     every sibling in branches {
       is_projection_of(database, pattern + [sibling.event], sibling.projection)
+        and not is_barred(database, sibling.event)
     }
 
   require is_room_after(options, straight.size, room),
@@ -121,8 +123,8 @@ pub spec fn is_room_after(options: Options, length: Int, room: Int?) -> Bool {
 }
 
 // If a frequent way to go on starts with a branch that needs more than it has, then detours lead
-// from it to one that doesn't. That one is still within the length limit, has the same count, and
-// keeps its confidence.
+// from it to one that doesn't. That one is still within the length limit, has the same count,
+// keeps its confidence and has no barred event.
 pub proof fn detours_end_somewhere(
   database: Database,
   windows: [Window],
@@ -138,9 +140,13 @@ pub proof fn detours_end_somewhere(
   require min_count >= 1, are_fair(database, branches, leads, needs, room, min_count)
   require leads_go_on_from(database, lead, branches, leads),
     is_confident_after(database, lead, min_count, rest)
-  require every branch in branches { continues(database, windows, branch) }
+  require every branch in branches {
+    continues(database, windows, branch) and not is_barred(database, branch.event)
+  }
+
   require any branch in branches { rest.size > 0 and branch.event == rest[0] }
   require fits(rest.size - 1, room), support_after(database, windows, rest) >= min_count
+  require are_allowed(database, rest)
 
   claim any longer: AnyPattern {
     ends_with(longer.events, rest)
@@ -148,6 +154,7 @@ pub proof fn detours_end_somewhere(
       and support_after(database, windows, longer.events) == support_after(database, windows, rest)
       and meets_a_need(branches, needs, longer.events)
       and is_confident_after(database, lead, min_count, longer.events)
+      and are_allowed(database, longer.events)
   }
 
   spec same = AnyPattern { events: rest }

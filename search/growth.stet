@@ -3,7 +3,10 @@
 // makes it cheaper than visiting the patterns in between.
 import ./database { Branch, Database, Event, Tallies }
 import ./detour { are_fair, detour_needs }
-import ./meaning { AnyPattern, are_valid, continues, event_support, is_projection_of, support }
+import ./meaning {
+  AnyPattern, are_allowed, are_valid, continues, event_support, is_barred, is_projection_of,
+  support,
+}
 import ./projection { Projection, Window }
 import ./suffixes { support_after }
 
@@ -93,10 +96,13 @@ fn next_shoots(
 }
 
 // Whether at least `needed` events can follow from inside the windows, in `min_count` sequences.
+// None of them may be barred.
 pub spec fn has_growth(database: Database, windows: [Window], needed: Int, min_count: Int) -> Bool {
   opaque
   any rest: AnyPattern {
-    rest.events.size >= needed and support_after(database, windows, rest.events) >= min_count
+    rest.events.size >= needed
+      and support_after(database, windows, rest.events) >= min_count
+      and are_allowed(database, rest.events)
   }
 }
 
@@ -114,9 +120,12 @@ proof fn growth_takes_a_branch(
   min_count: Int,
 ) {
   require needed > 0, min_count >= 1, are_fair(database, branches, [], needs, none, min_count)
-  require every branch in branches { continues(database, windows, branch) }
+  require every branch in branches {
+    continues(database, windows, branch) and not is_barred(database, branch.event)
+  }
+
   require every event: Event {
-    if event_support(database, windows, event) >= min_count {
+    if event_support(database, windows, event) >= min_count and not is_barred(database, event) {
       any branch in branches { branch.event == event }
     }
   }
@@ -133,6 +142,7 @@ proof fn growth_takes_a_branch(
     every branch in branches {
       if needed > 1
           and rest.events.size >= needed
+          and are_allowed(database, rest.events)
           and branch.event == rest.events[0]
           and support_after(database, windows, rest.events) >= min_count {
         has_growth(database, branch.projection.windows, needed - 1, min_count)
@@ -143,7 +153,9 @@ proof fn growth_takes_a_branch(
   }
 
   prove every rest: AnyPattern {
-    if rest.events.size >= needed and support_after(database, windows, rest.events) >= min_count {
+    if rest.events.size >= needed
+        and are_allowed(database, rest.events)
+        and support_after(database, windows, rest.events) >= min_count {
       can_go_on
     }
   } by {
@@ -174,6 +186,7 @@ pub proof fn growth_is_a_pattern(
   require is_projection_of(database, pattern, projection), needed > 0
   claim if pattern.is_prefix_of(longer)
       and pattern.size + needed <= longer.size
+      and are_allowed(database, longer[pattern.size..])
       and support(database, longer) >= min_count {
     has_growth(database, projection.windows, needed, min_count)
   }

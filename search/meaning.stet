@@ -25,9 +25,25 @@ pub spec fn is_short_enough(options: Options, length: Int) -> Bool {
   if options.max_length is some(limit) { length <= limit } else { true }
 }
 
-// If routes are wanted, whether a pattern is one, reversed, and has the least confidence.
+// If routes are wanted, whether a pattern is one, reversed, that has the least confidence and no
+// barred event in its lead.
 pub spec fn meets_goals(database: Database, pattern: [Event]) -> Bool {
-  starts_with_a_goal(database, pattern) and is_confident_route(database, pattern)
+  starts_with_a_goal(database, pattern)
+    and is_confident_route(database, pattern)
+    and has_allowed_lead(database, pattern)
+}
+
+pub spec fn has_allowed_lead(database: Database, pattern: [Event]) -> Bool {
+  every i in 1..pattern.size { not is_barred(database, pattern[i]) }
+}
+
+pub spec fn are_allowed(database: Database, events: [Event]) -> Bool {
+  every event in events { not is_barred(database, event) }
+}
+
+pub spec fn is_barred(database: Database, event: Int) -> Bool {
+  goals = database.goals else return false
+  0 <= event < goals.is_barred.size and goals.is_barred[event]
 }
 
 pub spec fn starts_with_a_goal(database: Database, pattern: [Event]) -> Bool {
@@ -57,6 +73,7 @@ pub spec fn is_closed(database: Database, options: Options, pattern: [Event]) ->
       and support(database, longer.events) == support(database, pattern)
       and has_same_goal(database, longer.events, pattern)
       and is_confident_route(database, longer.events)
+      and has_allowed_lead(database, longer.events)
   }
 }
 

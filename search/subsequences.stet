@@ -1,7 +1,9 @@
 // The steps of the proofs about one pattern that contains another.
 import ./database { Database, Event }
 import ./leads
-import ./meaning { contains, is_closed, is_confident_route, is_part_of, is_short_enough, support }
+import ./meaning {
+  contains, has_allowed_lead, is_closed, is_confident_route, is_part_of, is_short_enough, support,
+}
 import ./options { Options }
 import ./suffixes { starts_at }
 
@@ -133,6 +135,7 @@ pub proof fn extension_absorbs(
 ) {
   require is_short_enough(options, pattern.size + 1),
     is_confident_route(database, pattern),
+    has_allowed_lead(database, pattern + [event]),
     support(database, pattern + [event]) == support(database, pattern)
   claim not is_closed(database, options, pattern)
 

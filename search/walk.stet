@@ -7,8 +7,9 @@ import ./growth { can_grow }
 import ./leads { are_leads_of, has_confidence, is_lead_of }
 import ./lemmas
 import ./meaning {
-  AnyPattern, are_ascending, comes_before, continues, event_support, is_closed, is_projection_of,
-  is_wanted, is_confident_route, meets_goals, meets_limits, parts_at, starts_with_a_goal, support,
+  AnyPattern, are_ascending, comes_before, continues, event_support, has_allowed_lead, is_barred,
+  is_closed, is_projection_of, is_wanted, is_confident_route, meets_goals, meets_limits, parts_at,
+  starts_with_a_goal, support,
 }
 import ./options { Options }
 import ./projection { Projection }
@@ -156,6 +157,7 @@ fn Walk.qualifies(
   spec is_ready = (old self).has_its_check()
     and is_projection_of(old @database, old @pattern, projection)
     and is_lead_of(old @database, old @pattern, lead)
+    and has_allowed_lead(old @database, old @pattern)
     and old @pattern.size > 0
     and projection.count > 0
     and every branch in extensions { (old self).is_extension(old @pattern.size, branch) }
@@ -189,8 +191,9 @@ fn Walk.qualifies(
   closure.is_closed(@database, @pattern, projection)
 }
 
-// Returns the ways to add an event to the current pattern that leave it frequent and short enough.
-// It returns none of them if the pattern can never grow long enough.
+// Returns the ways to add an event to the current pattern that leave it frequent and short enough,
+// and put no barred event in a lead. It returns none of them if the pattern can never grow long
+// enough.
 fn Walk.extensions(edit self, projection: Projection) -> List<Branch> {
   claim identical(self, Walk { ..old self, tallies: @tallies })
   claim if (old @tallies).is_blank() { @tallies.is_blank() and are_ascending(result) }
@@ -286,6 +289,7 @@ fn Walk.schedule(
   spec is_ready = (old self).is_valid()
     and (every waiting in old @pending { waiting.prefix_length < old @pattern.size })
     and (old @pattern.size == 0 or starts_with_a_goal(old @database, old @pattern))
+    and has_allowed_lead(old @database, old @pattern)
     and are_leads_of(old @database, old @pattern, old extensions, old leads)
     and are_ascending(old extensions)
     and every branch in old extensions { (old self).is_extension(old @pattern.size, branch) }
@@ -398,7 +402,9 @@ spec fn Walk.has_first_leads(self) -> Bool {
 spec fn Walk.has_goal_and_lead(self, waiting: Pending) -> Bool {
   if waiting.prefix_length > @pattern.size { return false }
   pattern = @pattern[..waiting.prefix_length] + [waiting.branch.event]
-  starts_with_a_goal(@database, pattern) and is_lead_of(@database, pattern, waiting.lead)
+  starts_with_a_goal(@database, pattern)
+    and has_allowed_lead(@database, pattern)
+    and is_lead_of(@database, pattern, waiting.lead)
 }
 
 spec fn Pending.goes_before(self, other: Pending) -> Bool {
@@ -406,10 +412,12 @@ spec fn Pending.goes_before(self, other: Pending) -> Bool {
     or (@prefix_length == other.prefix_length and @branch.event < other.branch.event)
 }
 
-// Whether a branch is right for a prefix of the current pattern, frequent and short enough.
+// Whether a branch is right for a prefix of the current pattern, frequent, short enough and not
+// barred.
 spec fn Walk.is_extension(self, prefix_length: Int, branch: Branch) -> Bool {
   if @options.max_length is some(limit) and prefix_length >= limit { return false }
   0 <= prefix_length <= @pattern.size
+    and (prefix_length == 0 or not is_barred(@database, branch.event))
     and branch.projection.count >= @options.min_support
     and is_projection_of(@database, @pattern[..prefix_length] + [branch.event], branch.projection)
 }
@@ -445,6 +453,7 @@ spec fn leaves_nothing_out(
 ) -> Bool {
   every other: AnyPattern {
     if meets_limits(database, options, other.events)
+        and has_allowed_lead(database, other.events)
         and pattern.is_prefix_of(other.events)
         and pattern.size < other.events.size {
       any branch in branches { branch.event == other.events[pattern.size] }
