@@ -1,6 +1,6 @@
 // Claims about a whole run, from the caller's sequences to the last pattern. This file is only here
 // for its proofs, and the package's users can't import it.
-import ./route_rules { Request }
+import ./route_rules { Request, have_same_counts }
 import ./route_translation { are_spelled_by }
 import ./rules { are_right, is_the_answer }
 import ./search/lemmas
@@ -96,6 +96,7 @@ pub fn mine_all_routes(
   spec request = Request { sequences, goals, options, min_confidence, barred }
   claim request.is_answered_by(result, are_equal)
   claim request.loses_nothing(result, are_equal)
+  claim request.keeps_out_barred(result, are_equal)
 
   drain_routes(
     mine_routes(sequences, goals, options, min_confidence, barred),
@@ -116,9 +117,23 @@ pub fn mine_all_routes_with(
   spec request = Request { sequences, goals, options, min_confidence, barred }
   claim if is_equivalence(is_same) { request.is_answered_by(result, is_same) }
   claim if is_equivalence(is_same) { request.loses_nothing(result, is_same) }
+  claim if is_equivalence(is_same) { request.keeps_out_barred(result, is_same) }
 
   miner = mine_routes_with(sequences, goals, options, is_same, min_confidence, barred)
   drain_routes(miner, proof_only(request), is_same)
+}
+
+pub proof fn barring_changes_no_count(
+  sequences: List<List<Text>>,
+  goals: List<Text>,
+  options: Options,
+  min_confidence: Percent,
+  barred: List<Text>,
+) {
+  claim have_same_counts(
+    mine_all_routes(sequences, goals, options, min_confidence, barred),
+    mine_all_routes(sequences, goals, options, min_confidence, []),
+  )
 }
 
 fn drain_routes<T: Owned + Copy>(

@@ -51,6 +51,27 @@ pub spec fn Request.loses_nothing(self, all: [Route<T>], is_same: fn(T, T) -> Bo
   }
 }
 
+// No event but a route's last is the same as one that's barred. This is worded apart from
+// `meets_limits`, so that a slip there can't change it.
+pub spec fn Request.keeps_out_barred(self, all: [Route<T>], is_same: fn(T, T) -> Bool) -> Bool {
+  every found in all {
+    every at, event in found.events {
+      at == found.events.size - 1 or every other in @barred { not is_same(event, other) }
+    }
+  }
+}
+
+// A route that's in both answers has the same counts in each.
+pub spec fn have_same_counts<T: Owned + Copy>(first: [Route<T>], second: [Route<T>]) -> Bool {
+  every one in first {
+    every other in second {
+      if identical(one.events, other.events) {
+        one.count == other.count and one.lead_count == other.lead_count
+      }
+    }
+  }
+}
+
 pub spec fn Request.qualifies(self, route: [T], is_same: fn(T, T) -> Bool) -> Bool {
   @meets_limits(route, is_same)
     and not (@options.closed_only and any longer: AnyEvents<T> {
