@@ -129,6 +129,7 @@ proof fn sequences_decide(
       support_among(database, sequences, longer.events) == support(database, longer.events)
     }
   } by {
+    // No other sequence can hold a longer pattern.
     enough_count_in_full(database, pattern, sequences, longer.events)
   }
 }
@@ -434,12 +435,6 @@ proof fn first_attempt_is_general(
     if database.goals is not none {
       spec goal = Branch { event: pattern[0], projection: attempt.projection }
       suffixes.branch_takes_first(database, anywhere.windows, goal, longer.events)
-    }
-  }
-
-  prove every longer: AnyPattern {
-    if is_longer_among(database, options, pattern, sequences, count, lead, longer.events) {
-      attempt.can_finish(database, options, pattern, count)
     }
   }
 

@@ -290,6 +290,8 @@ fn Database.project(self, windows: [Window], tallies: Tallies, edit branches: [B
 
       spec here = Place { sequence: window.sequence, position }
       spec next = Place { sequence: window.sequence, position: position + 1 }
+
+      // The other events' branches have no match here, so they stay right as they are.
       prove every branch in branches {
         if is_ready and branch.event != events[position] {
           continues_until(self, windows, branch, next)
