@@ -81,8 +81,8 @@ fn main() {
 
 | Call | What it does |
 |-|-|
-| `mine_routes(sequences, goals, options, min_confidence)` | Returns a `RouteMiner`, for the event types that `mine` takes. |
-| `mine_routes_with(sequences, goals, options, is_same, min_confidence)` | The same for any type, as with `mine_with`. `is_same` also decides what's a goal. Routes show the first of the events in the sequences that are the same, however you wrote the goal. |
+| `mine_routes(sequences, goals, options, min_confidence, barred)` | Returns a `RouteMiner`, for the event types that `mine` takes. |
+| `mine_routes_with(sequences, goals, options, is_same, min_confidence, barred)` | The same for any type, as with `mine_with`. `is_same` also decides what's a goal and what's barred. Routes show the first of the events in the sequences that are the same, however you wrote the goal. |
 | `miner.next()` | Returns the next `Route { events, count, lead_count }`, or none at the end. A `RouteMiner` is an iterator too. |
 
 - `min_confidence` is a whole percent from 0, the default, to 100. A route qualifies only if
@@ -90,11 +90,49 @@ fn main() {
   check one that comes from a user with `Percent.of(n)`.
 - `min_support`, the length limits and `max_gap` apply to the whole route, its goal included.
 - `closed_only` drops a route exactly when a longer route to the same goal contains it, has the same
-  count, and itself meets every limit, `min_confidence` included. Their lead counts may differ.
+  count, and itself meets every limit, `min_confidence` and `barred` included. Their lead counts may
+  differ.
 - No goals give no routes. A goal that's in no sequence adds none, and one given twice counts once.
 - Routes come in dictionary order when read backward from the goal, where events rank by their first
   appearance in the sequences. So each goal's routes come together, whatever order you list the goals
   in, and `cart buy` comes before `home cart buy`.
+
+### Barred events
+Every buyer passes the payment page, so routes through it tell you nothing. List such events as
+`barred`, and every route whose lead holds one is left out. The list is empty by default.
+
+```stet
+import local/seqminer { Options, mine_routes }
+
+fn main() {
+  visits: List<List<Text>> = [
+    ["home", "cart", "pay", "buy"],
+    ["home", "search", "cart", "pay", "buy"],
+    ["home", "search"],
+    ["home", "cart"],
+  ]
+
+  for route in mine_routes(visits, ["buy"], Options { min_support: 2 }, barred: ["pay"]) {
+    Console.print("{route.count} of {route.lead_count}: {route.events.join(" ")}")
+  }
+}
+```
+```text
+2 of 4: home buy
+2 of 3: cart buy
+2 of 3: home cart buy
+```
+With nothing barred, four routes through `pay` would follow those.
+
+- Barring changes no route's count or lead count, nor the order of those that are left. A barred event
+  keeps its place in a sequence, so it still counts toward `max_gap`.
+- A goal may be barred, so that one breakdown isn't reported as a warning of the next. It still ends
+  routes, but is in no lead.
+- `closed_only` never drops a route for one that's left out, so barring can bring back a shorter
+  route. Above, it gives just `home cart buy`, which `home cart pay buy` would replace if nothing were
+  barred.
+- A barred event that's in no sequence changes nothing, and one given twice counts once. The list's
+  order doesn't matter.
 
 ## Time and memory
 `mine` reads the input once and keeps its own copy, as numbers. `mine_with` compares each event with
@@ -128,7 +166,8 @@ kinds:
 Routes are searched backward from each goal, so patterns that lead to no goal aren't searched. What's
 said above holds for them too, and the miner also finds and keeps the matches of their leads.
 test/checkout.stet's 50,000 visits have 83,308 routes. The first takes 0.05 s, and all of them about
-20 s, or 25 s with `closed_only`. These can be slow:
+20 s, or 25 s with `closed_only`. Routes that barred events leave out aren't searched either, though
+with `closed_only` the shorter ones that come back can take longer to count. These can be slow:
 - `min_confidence` doesn't shorten the search, since a route that falls short can grow into one that
   doesn't. One call of `next` passes over every route that falls short, and there can be exponentially
   many: 4 s for the parts of a shared route of 24 steps, and twice that for each further step.
@@ -150,10 +189,12 @@ sequences and options that:
 
 rules.stet says this in terms of your own sequences, and proved.stet claims it of a whole run.
 
-For a whole run of `mine_routes` or `mine_routes_with`, it's proved for any sequences, goals, options
-and `min_confidence` that:
+For a whole run of `mine_routes` or `mine_routes_with`, it's proved for any sequences, goals, options,
+`min_confidence` and barred events that:
 - You get every route that qualifies, once, and no other, by the rules under "Routes to a goal".
 - Each count and lead count is exactly the number of your sequences that contain the route or its lead.
+  So barring events never changes either.
+- You never get a route with a barred event in its lead.
 - The closed filter never drops a route unless you get a longer one to the same goal that contains it
   and has the same count.
 - The routes come in the order given above, and show the first of the events that are the same.
@@ -175,6 +216,8 @@ The proofs stop here:
   far too many to list, with and without gap limits, length limits and the closed filter.
 - **Routes don't wait for patterns that lead to no goal,** even if there are 2^60. Nor are all the
   sequences read again for each of many goals, or for each of many events before a common lead.
+- **Nor do they wait for the routes that barred events leave out,** with and without gap limits,
+  length limits and the closed filter.
 - **The closed filter skips the parts of a long route to a goal,** with and without a gap limit and
   `min_confidence`, apart from the slow case above.
 - **The parts of a long pattern aren't tried one by one,** under a high `min_length` or the closed
@@ -185,4 +228,5 @@ The proofs stop here:
 - **Runs end without a panic.** The tests compare the whole output with brute force, for every pair
   of short sequences of two kinds of event and for random inputs and options. They compare it with a
   plain miner for up to 150 random sequences, and test/large.stet does so for 100,000. It also mines
-  a pattern of 200,000 events. Routes are tested in each of those ways too.
+  a pattern of 200,000 events. Routes are tested in each of those ways too. So are barred events, but on
+  test/checkout.stet's 50,000 visits at the largest, and not on a long route.
