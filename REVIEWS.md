@@ -1,0 +1,67 @@
+# Reviews
+
+## 2027-01-06, at 65e0d0c
+I found no wrong answer and no panic, but two inputs that take minutes where a second would do. Times
+are from `stet build` of a project that imports the package, with up to four runs sharing four cores.
+
+### Bug 1: `closed_only` takes exponential time if some sequences skip a step and then end
+**Input.** Two sequences are the whole way `1 2 … n`. For each i from 0 to n - 2, another has the
+first i steps and then just step i + 2, like a visitor who skips a page and leaves. For n = 5 that's
+`1 2 3 4 5; 1 2 3 4 5; 2; 1 3; 1 2 4; 1 2 3 5`. Call `mine` with
+`Options { min_support: 2, closed_only: true }`, and take all the patterns.
+
+**Right answer.** The 2n - 3 closed patterns, within seconds. There's no gap or length limit and no
+event repeats, so it's none of the waits that README.md lists and the owner accepted. README.md says
+that under the closed filter "the parts of a long pattern aren't tried one by one". SPEC.md allows
+long waits, but a short Python version of the usual closed miner, BIDE, needs 0.25 s for n = 40.
+
+**What it did.** n = 24 took 2 s, 28 took 16 s, and 32 took 120 s for 61 patterns. I stopped n = 40
+after 5 minutes.
+- Routes do the same. With each sequence reversed and a goal added at its end, n = 32 took 140 s.
+- n = 40 also ran for over a minute with a `max_gap` of 1 or 2, but took 0.03 s with 0.
+- An ordinary funnel meets it sooner. Take 2,000 visits that follow one way from its first step, and
+  leave after each step with a chance of 4%. One in five of those who leave after step k sees step
+  k + 2 last. With `min_support: 100` and `closed_only`, 20 steps took 23 s, and 25 took 255 s for 48
+  patterns (BIDE: 0.09 s). I stopped 30 steps after 5 minutes. Without the skips, they take 0.04 s.
+
+### Bug 2: a `min_length` that's out of reach takes exponential time, even if only barred events reach it
+**Input.** One sequence has the steps `1 2 … n`, and n others each lack a different step. Each begins
+with n `tick` events and ends with `stop`. Call `mine_routes` with the goal `stop`, `tick` barred, and
+`Options { min_support: 2, min_length: n + 2 }`.
+
+**Right answer.** No routes, at once, since no sequence has n + 2 events that a route may use. That
+takes under 0.01 s if the ticks are deleted from the input, and with nothing barred the first route
+comes in 0.01 s. README.md gives "the fourth power of its length: about 1 s for 100 steps" for finding
+that a shared route falls short of `min_length`.
+
+**What it did.** The first `next` returned none after 2 s for n = 20, 40 s for 24, and 175 s for 26.
+- `mine` can be as slow, with nothing barred. Give each of bug 1's sequences n more events at its end,
+  of a kind that no other has, and use `Options { min_support: 2, min_length: n + 1 }`. Finding no
+  patterns took 3 s for n = 28, 25 s for 32, and 200 s for 36.
+
+### For the owner to decide
+README.md or NOTES.md names these gaps, and the owner has accepted them. The first two are worse than
+README.md says.
+- **`closed_only` with a gap limit, where events repeat.** README.md gives about 10 s for two copies of
+  60 random events of two kinds, with `max_gap: 1`. Six such sequences took 3, 18, 57, 79, 191 and over
+  200 s. The last was `001011110010110110010000101001101001101001011011110101101101`.
+- **That wait doesn't need repeats.** Take `z; 1 2 3 4 … 2n a b c z y; 2 1 4 3 … 2n 2n-1 d e f z y`, with
+  `min_support: 2`, `max_gap: 2` and `closed_only`. The first two patterns took 9 s for n = 24, and over
+  a minute for 28, so stopping early isn't cheap there.
+- **`min_confidence`.** Two buyers and one other visitor who share 26 steps took 16 s to give no routes
+  at 100 percent, as documented.
+- **Memory.** The first 4,000 patterns of two copies of 4,000 different events took about 1 GB.
+- **A sameness that breaks its rules** gives wrong answers with no warning, and lets barred events
+  through. With `==`, `NaN 1; NaN 1`, the goal 1, a threshold of 1 and NaN barred, `NaN 1` comes twice.
+  With "within 0.5", `1 9; 1.4 9`, the goal 9 and 1.8 barred, `1 9` is counted in both sequences.
+
+### What else I tried
+- 40,000 small random cases of all four calls agreed with a brute force of my own, in events, counts
+  and order. They had many ties, empty sequences, limits at the largest Int, a sameness other than `==`,
+  and goals and barred events that were repeated, absent or both at once.
+- README.md's three examples print what it shows. Empty and accented text, records, variants,
+  optionals and lists all work as events.
+- These took at most about 5 s: barred noise between 40 steps under gap and length limits, a barred
+  goal that repeats, a run of 10,000 of one event, and every prefix or suffix of 200 steps.
+- I read the whole-run claims against README.md, and found no rule that they leave out. They don't
+  cover an `is_same` that has side effects, which README.md didn't say.
