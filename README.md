@@ -178,8 +178,10 @@ with `closed_only` the shorter ones that come back can take longer to count. The
 - Each goal counts its own leads. 2,000 goals that follow the same two pages of 100,000 visits take 4 s.
 
 ## What's proved
-If you call `mine` or `mine_with`, and then `next` until it returns none, it's proved for any
-sequences and options that:
+The proofs are about a *whole run*, in which you call `next` until it returns none. Their limits,
+including which event types they cover, are at the end of this section.
+
+For a whole run of `mine` or `mine_with`, it's proved for any sequences and options that:
 - You get every pattern that qualifies, once, and no other. A pattern qualifies if it reaches
   `min_support` and is within the length limits. With `closed_only`, there must also be no longer one
   within the same limits that contains it and has the same count.
@@ -202,10 +204,10 @@ For a whole run of `mine_routes` or `mine_routes_with`, it's proved for any sequ
 route_rules.stet says this, and proved.stet claims it too.
 
 The proofs stop here:
-- A whole run is proved for `mine` and `mine_routes` on Text, and for `mine_with` and
-  `mine_routes_with` on Int with any `is_same` that's reflexive, symmetric and transitive. Other event
-  types use the same code, and a few are tested. They say nothing of an `is_same` that breaks those
-  rules, and nothing checks that yours keeps them.
+- They cover `mine` and `mine_routes` for Text events, and `mine_with` and `mine_routes_with` for Int
+  events. Other event types use the same code, and a few are only tested.
+- They cover any `is_same` that's reflexive, symmetric and transitive, and has no side effects, such
+  as logging or filling a cache. Nothing checks that yours keeps those rules.
 - They cover the calls that return. It isn't proved that a call ends, or that it never panics.
   Indexes and sums that aren't proved safe are checked at run time, as are the ranges of the options
   and of `min_confidence`.
