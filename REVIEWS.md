@@ -65,3 +65,62 @@ README.md says.
   goal that repeats, a run of 10,000 of one event, and every prefix or suffix of 200 steps.
 - I read the whole-run claims against README.md, and found no rule that they leave out. They don't
   cover an `is_same` that has side effects, which README.md didn't say.
+
+## 2027-01-06, at c800823
+The last review tried short sequences built to be hard, so this one tried long logs, large ordinary
+inputs, and the package as a dependency. I found no wrong answer and no panic, but two more inputs
+that take minutes where a second or two would do. The code hasn't changed, so bugs 1 and 2 are still
+open. Times were taken as above. Random inputs are in Python, each with a new `r = random.Random(1)`
+unless another seed is given.
+
+### Bug 3: `closed_only` with a gap limit takes minutes on ordinary long logs, even with a gap of 0
+**Input.** 20 logs of 10,000 alarms of 100 kinds:
+`[[r.randrange(100) for _ in range(10000)] for _ in range(20)]`. Call `mine` with
+`Options { min_support: 10, max_gap: 0, closed_only: true }`, and take all the patterns.
+
+**Right answer.** 9,322 patterns, within a second or so. Without `closed_only` the miner gives 9,326
+in 0.04 s, and a few lines of Python drop the other four in 0.09 s. SPEC.md allows long waits between
+results, but no single wait is the trouble here, and nothing is exponential. The worst that README.md
+shows for random sequences is 9 s against 0.4 s, on ten times as many events.
+
+**What it did.** It gave the right patterns in 166 s, about 4,000 times as long as without the filter.
+- A `max_length`, which README.md advises, doesn't help: 144 s with a limit of 3.
+- With `min_support: 2` I stopped it after 500 s. All 26,873 patterns take 0.02 s without the filter.
+- No event has to repeat, so this isn't the wait that the owner accepted. Take
+  `[r.sample(range(1000), 1000) for _ in range(400)]`, with `min_support: 2` and `max_gap: 0`. The
+  62,222 closed patterns took 330 s, and all 62,350 took 0.06 s. Half as many sequences took 51 s.
+- Routes to one goal in those 20 logs took about 0.1 s.
+
+### Bug 4: the first closed pattern takes minutes if sequences share a long run of one event
+**Input.** Two sequences each have 100,000 `tick` events and then `stop`, like two logs of a heartbeat.
+Call `mine` with `Options { min_support: 2, closed_only: true }`, and call `next` once.
+
+**Right answer.** The whole sequence, with a count of 2, within seconds. A short Python closed miner,
+written for a threshold of all the sequences, takes 1.7 s. There's no gap or length limit and there
+are just two kinds of event, so it's none of the waits that README.md lists.
+
+**What it did.** It gave that pattern after 110 s. 50,000 ticks took 27 s, so the time grows with the
+square of the run, which the last review's 10,000 was too short to show. It took 113 s with
+`max_gap: 0`, and `mine_routes` with the goal `stop` took 121 s. With `tick` barred it ends at once.
+
+### For the owner to decide
+- **The accepted wait for `closed_only` with a gap limit needs few repeats.** README.md's example has
+  two kinds of event, but one log of 100 kinds that's given twice is enough. With the seed 3, take two
+  copies of `[r.randrange(100) for _ in range(500)]`, `min_support: 2` and `max_gap: 2`. I stopped it
+  after 70 s, where 200 events took 0.2 s. The answer is one pattern, the log itself.
+- **A long log that's given twice is slow with no gap limit too.** The same with 100,000 events took
+  76 s. README.md doesn't list that wait, but my Python miner took 51 s, so I don't call it a bug.
+
+### What else I tried
+- A program that adds the package passes `stet release`, with no grants. Bytes, characters, the least
+  and greatest Int, decimals, durations, empty records, sets, frozen values and the two zeros of a float
+  all work as events. So does an `is_same` that counts its calls.
+- A miner outlives its input, keeps returning none after its end, and runs in four tasks that each
+  have their own. `Positive.of`, `Gap.of` and `Percent.of` work from the importing program.
+- On 200,000 shop visits over 5,000 pages, 24 mixes of patterns, routes, barred events, gap and length
+  limits, confidence and the closed filter each took at most about 4 s. So did 500,000 different Int
+  events that differ only in their high bits, with a `max_length` of 1.
+- Against the code from before barred events (f0154b2), on those visits: closed routes under a gap
+  limit and a least confidence came out the same, in the same order, and three calls took about as long.
+- Three of bug 3's answers, of up to 26,686 patterns, agreed with my own closed filter over the
+  miner's unfiltered patterns.
