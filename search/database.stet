@@ -42,7 +42,7 @@ pub fn Database.for_routes(
 }
 
 // Whether an event has to be kept out of leads.
-fn Database.bars(self, event: Event) -> Bool {
+pub fn Database.bars(self, event: Event) -> Bool {
   claim result == is_barred(self, event)
 
   @goals is some(goals) and goals.is_barred[event]

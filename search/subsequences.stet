@@ -1,4 +1,4 @@
-// The steps of the proofs about one pattern that contains another.
+// Whether one pattern contains another, and the steps of the proofs about that.
 import ./database { Database, Event }
 import ./leads
 import ./meaning {
@@ -6,6 +6,21 @@ import ./meaning {
 }
 import ./options { Options }
 import ./suffixes { starts_at }
+
+pub fn has_in_order(whole: [Event], part: [Event]) -> Bool {
+  claim result == is_part_of(part, whole)
+
+  var found = 0
+  for at, event in whole {
+    invariant 0 <= found <= part.size
+      and is_part_of(part, whole) == is_part_of(part[found..], whole[at..])
+
+    if found == part.size { return true }
+    found += Int(part[found] == event)
+  }
+
+  found == part.size
+}
 
 // Events before the place where a part is found make no difference.
 pub proof fn part_of_tail(part: [Event], whole: [Event], from: Int, to: Int) {

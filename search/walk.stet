@@ -11,6 +11,7 @@ import ./meaning {
   is_closed, is_projection_of, is_wanted, is_confident_route, meets_goals, meets_limits, parts_at,
   starts_with_a_goal, support,
 }
+import ./omission { has_omission }
 import ./options { Options }
 import ./projection { Projection }
 import ./subsequences
@@ -18,8 +19,9 @@ import ./suffixes
 
 // A frequent pattern that the walk has still to visit. It's the first `prefix_length` events of the
 // walk's current pattern, and then the branch's event. It's only worth a visit if it can grow by
-// `needed` more. If it's a route, `lead` is its lead's projection.
-type Pending { prefix_length: Size, branch: Branch, needed: Int, lead: Projection? }
+// `needed` more. If it's a route, `lead` is its lead's projection. It `is_rarer` if it's in fewer
+// sequences than its prefix.
+type Pending { prefix_length: Size, branch: Branch, needed: Int, lead: Projection?, is_rarer: Bool }
 
 // Only a route has a `lead_count`.
 pub data Counts { count: Size, lead_count: Size? }
@@ -81,13 +83,14 @@ pub fn Walk.advance(edit self) -> Counts? {
     }
   }
 
-  while @pending.pop() is some(Pending { prefix_length, branch, needed, lead }) {
+  while @pending.pop() is some(next) {
     invariant if is_ready { @has_all_after(old @pattern) }
     invariant if (old self).is_valid() {
       @is_valid() and (@pattern == old @pattern or comes_before(old @pattern, @pattern))
     }
 
-    at_least = max(needed, @shortfall(prefix_length))
+    at_least = @need_of(next) else continue
+    Pending { prefix_length, branch, lead, .. } = take next
     if not can_grow(@database, branch.projection, at_least, @options.min_support, edit @tallies) {
       prove every other: AnyPattern {
         if is_ready
@@ -137,6 +140,21 @@ pub fn Walk.advance(edit self) -> Counts? {
   }
 
   none
+}
+
+// Returns how many events have to be able to follow a pending pattern for it to be worth a visit,
+// or none if it's never worth one.
+fn Walk.need_of(self, next: Pending) -> Int? {
+  Pending { prefix_length, branch, needed, is_rarer, .. } = next
+  at_least = max(needed, @shortfall(prefix_length))
+
+  // A pattern only gains an omission by losing the sequences that lacked that event.
+  if not @options.closed_only or not is_rarer { return at_least }
+  if not has_omission(@database, @pattern[..prefix_length] + [branch.event], branch.projection) {
+    return at_least
+  }
+
+  max(at_least, try @options.room_after(prefix_length + 1))
 }
 
 // Returns how many events a pending pattern lacks for `min_length`, or 0 if it's quicker to visit
@@ -366,7 +384,8 @@ fn Walk.schedule(
     lead = leads.pop()?.projection
     needed = needs[extensions.size] else continue
 
-    @pending.push(Pending { prefix_length: @pattern.size, branch, needed, lead })
+    is_rarer = branch.projection.count < projection.count
+    @pending.push(Pending { prefix_length: @pattern.size, branch, needed, lead, is_rarer })
   }
 }
 
