@@ -47,3 +47,27 @@ test "a funnel that's reversed has its patterns as routes" {
       .map(pattern => (pattern.events.reversed() + [buy], pattern.count))
       .sorted()
 }
+
+fn alarm_logs() -> List<List<Int>> {
+  var x = 1
+  List.filled_by(20, _ => List.filled_by(10_000, _ => {
+    x = 48271 * x % 2147483647
+    x % 100
+  }))
+}
+
+test "the closed filter drops four patterns of adjacent alarms from 20 long logs" {
+  logs = alarm_logs()
+  expect logs[0][..4] == [71, 94, 86, 37]
+
+  options = Options { ..closed, min_support: 10, max_gap: 0, max_length: each(none, some(3)) }
+  found = mine(logs, options).list()
+  expect found.size == 9363 and found.count(pattern => pattern.events.size == 1) == 96
+  expect found == mine(logs, Options { ..options, closed_only: false })
+    .filter(pattern => pattern.events.size == 2 or not [0, 12, 18, 54].has(pattern.events[0]))
+}
+
+test "it leaves just the pairs if they may skip one alarm" {
+  found = mine(alarm_logs(), Options { ..closed, min_support: 10, max_gap: 1 }).list()
+  expect found.size == 10_000 and found.all(pattern => pattern.events.size == 2)
+}
