@@ -23,6 +23,9 @@ import ./suffixes
 // sequences than its prefix.
 type Pending { prefix_length: Size, branch: Branch, needed: Int, lead: Projection?, is_rarer: Bool }
 
+// A pattern that's wanted if it passes the closed filter.
+type Candidate { projection: Projection, lead_count: Size? }
+
 // Only a route has a `lead_count`.
 pub data Counts { count: Size, lead_count: Size? }
 
@@ -42,13 +45,18 @@ pub fn Walk.new(take database: Database, options: Options) -> Walk {
   claim result.is_valid() and result.database == old database and result.options == options
   claim result.pattern.size == 0 and result.misses_nothing()
 
-  whole = database.whole()
   closure = if options.closed_only { some(ClosureCheck.new(database, options)) } else { none }
   var walk = Walk { tallies: Tallies.new(database), closure, database, options }
-  extensions = walk.extensions(whole)
-  if walk.database.goals is not none { walk.first_leads = extensions }
-  walk.schedule(whole, extensions, [])
+  walk.start()
   walk
+}
+
+// Puts the patterns of one event on an empty stack.
+fn Walk.start(edit self) {
+  whole = @database.whole()
+  extensions = @extensions(whole)
+  if @database.goals is not none { @first_leads = extensions }
+  @schedule(whole, extensions, [])
 }
 
 // Moves `pattern` on to the next one that qualifies, and returns its counts.
@@ -83,63 +91,40 @@ pub fn Walk.advance(edit self) -> Counts? {
     }
   }
 
-  while @pending.pop() is some(next) {
+  while not @pending.is_empty() {
     invariant if is_ready { @has_all_after(old @pattern) }
     invariant if (old self).is_valid() {
       @is_valid() and (@pattern == old @pattern or comes_before(old @pattern, @pattern))
     }
 
-    at_least = @need_of(next) else continue
-    Pending { prefix_length, branch, lead, .. } = take next
-    if not can_grow(@database, branch.projection, at_least, @options.min_support, edit @tallies) {
-      prove every other: AnyPattern {
-        if is_ready
-            and is_wanted(@database, @options, other.events)
-            and comes_before(old @pattern, other.events) {
-          @is_ahead(other.events)
-        }
-      } by {
-        growth.growth_is_a_pattern(
-          @database,
-          @pattern[..prefix_length] + [branch.event],
-          branch.projection,
-          other.events,
-          at_least,
-          @options.min_support,
-        )
-      }
-
-      continue
-    }
-
-    spec previous = @pattern
-    @pattern.truncate(prefix_length)
-    @pattern.push(branch.event)
-    prove if (old self).is_valid() { comes_before(old @pattern, @pattern) } by {
-      prove parts_at(previous, @pattern, prefix_length)
-    }
-
-    extensions = @extensions(branch.projection)
-    qualifies = @qualifies(branch.projection, lead, extensions)
-    leads = @leads_of(extensions, lead)
-    spec visited = self
-    @schedule(branch.projection, extensions, leads)
-    prove every other: AnyPattern {
-      if is_ready
-          and is_wanted(@database, @options, other.events)
-          and comes_before(old @pattern, other.events) {
-        @pattern == other.events or @is_ahead(other.events)
-      }
-    } by {
-      prove visited.is_ahead(other.events) or @pattern.is_prefix_of(other.events)
-    }
-
-    if qualifies {
-      return Counts { count: branch.projection.count, lead_count: lead?.count }
-    }
+    Candidate { projection, lead_count } = @step() else continue
+    if @passes_filter(projection) { return Counts { count: projection.count, lead_count } }
   }
 
   none
+}
+
+// Takes the top pattern off the stack. If that's worth a visit, it becomes the current one, and its
+// extensions take its place. Returns it if only the closure check could still rule it out.
+fn Walk.step(edit self) -> Candidate? {
+  next = try @pending.pop()
+  at_least = try @need_of(next)
+  Pending { prefix_length, branch, lead, .. } = take next
+  if not can_grow(@database, branch.projection, at_least, @options.min_support, edit @tallies) {
+    return none
+  }
+
+  @pattern.truncate(prefix_length)
+  @pattern.push(branch.event)
+  extensions = @extensions(branch.projection)
+  may_qualify = @may_qualify(branch.projection, lead, extensions)
+  leads = @leads_of(extensions, lead)
+  @schedule(branch.projection, extensions, leads)
+  if may_qualify {
+    Candidate { projection: branch.projection, lead_count: lead?.count }
+  } else {
+    none
+  }
 }
 
 // Returns how many events have to be able to follow a pending pattern for it to be worth a visit,
@@ -165,47 +150,23 @@ fn Walk.shortfall(self, prefix_length: Size) -> Int {
   if missing > 1 and prefix_length < @pattern.size { missing } else { 0 }
 }
 
-// Whether the current pattern, which is frequent and short enough, meets the other options too.
-fn Walk.qualifies(
-  edit self,
-  projection: Projection,
-  lead: Projection?,
-  extensions: [Branch],
-) -> Bool {
-  spec is_ready = (old self).has_its_check()
-    and is_projection_of(old @database, old @pattern, projection)
-    and is_lead_of(old @database, old @pattern, lead)
-    and has_allowed_lead(old @database, old @pattern)
-    and old @pattern.size > 0
-    and projection.count > 0
-    and every branch in extensions { (old self).is_extension(old @pattern.size, branch) }
-  claim identical(self, Walk { ..old self, closure: @closure })
-  claim if is_ready {
-    @has_its_check()
-      and result
-        == (@pattern.size >= @options.min_length
-          and is_confident_route(@database, @pattern)
-          and (not @options.closed_only or is_closed(@database, @options, @pattern)))
-  }
-
+// Whether the current pattern, which is frequent and short enough, meets the other options too, as
+// far as its extensions show.
+fn Walk.may_qualify(self, projection: Projection, lead: Projection?, extensions: [Branch]) -> Bool {
   if @pattern.size < @options.min_length { return false }
   if @database.goals is not none and @pattern.size < 2 { return false }
   if lead is some(found) and not has_confidence(@database, projection.count, found.count) {
     return false
   }
 
-  prove every branch in extensions {
-    if is_ready and branch.projection.count == projection.count {
-      not is_closed(@database, @options, @pattern)
-    }
-  } by {
-    subsequences.extension_absorbs(@database, @options, @pattern, branch.event)
-  }
+  // The extensions are at hand, and often save the closure check's search.
+  not @options.closed_only
+    or not extensions.any(branch => branch.projection.count == projection.count)
+}
 
+// Whether the current pattern is closed, or doesn't have to be.
+fn Walk.passes_filter(edit self, projection: Projection) -> Bool {
   edit closure = @closure else return true
-
-  // The extensions are at hand, and often save the search.
-  if extensions.any(branch => branch.projection.count == projection.count) { return false }
   closure.is_closed(@database, @pattern, projection)
 }
 
