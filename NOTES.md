@@ -1,7 +1,11 @@
 # Notes
 
 ## Open questions
-None.
+- Does rule 6 allow the closed filter's catalog? Under a gap limit, the filter has to look at other
+  patterns to judge the ones that I asked for. Once that has cost several readings of the input, it
+  lists patterns ahead, so as not to search for them again. Each listing may do about half as much
+  work as the filter has done so far. It's taken to be part of judging the patterns that I asked for,
+  and so within the rule.
 
 ## Rules that must always hold
 1. I get every pattern that qualifies, once, and no other.

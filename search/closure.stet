@@ -9,9 +9,11 @@
 //
 // Without a gap limit, any step off the pattern's own path leads to an answer, so the search is
 // short. With one, it can be as long as mining those sequences, so it takes detours as the walk
-// does.
+// does. And once those searches have cost enough, it asks the walk for a catalog that saves most of
+// them.
 part closure_proofs
 
+import ./catalog { Catalog }
 import ./database { Branch, Database, Event, Tallies }
 import ./detour { are_fair, detour_needs, is_room_after, meets_a_need }
 import ./growth { can_grow, has_growth }
@@ -36,6 +38,11 @@ pub type ClosureCheck {
   // `deadlines[sequence][i]` is the last position where the pattern's event i can be matched so
   // that the rest still follow, whatever the gaps. Each check rewrites the rows that it reads.
   deadlines: List<List<Size>>,
+  catalog: Catalog? = none,
+  // The tallies' reads at which a new catalog is due, or none if none ever is.
+  catalog_due: Int?,
+  // No catalog gets more reads than this, which limits its memory and the wait for it.
+  max_catalog_reads: Int,
 }
 
 // The start of a longer pattern. It has `length` events, which contain the given pattern's first
@@ -56,7 +63,31 @@ pub fn ClosureCheck.new(database: Database, options: Options) -> ClosureCheck {
   }
 
   deadlines = List.filled(database.sequences.size, List<Size>())
-  ClosureCheck { options, tallies: Tallies.new(database), sequences_with, deadlines }
+  size = database.sequences.sum(events => events.size)
+
+  // Just to start a catalog can cost a reading of the input for each event that a gap can hold.
+  catalog_due = database.max_gap.map(gap => 8 * size * (min(gap, database.event_count) + 1))
+  ClosureCheck {
+    options,
+    tallies: Tallies.new(database),
+    sequences_with,
+    deadlines,
+    catalog_due,
+    max_catalog_reads: max(1 << 27, 64 * size),
+  }
+}
+
+// If a new catalog is due, returns how many reads it may take. That's at most half of what the
+// searches have taken, so that a caller who stops early never loses much by it.
+pub fn ClosureCheck.reads_for_catalog(self) -> Int? {
+  due = try @catalog_due
+  if @tallies.reads >= due { min(@tallies.reads / 2, @max_catalog_reads) } else { none }
+}
+
+pub fn ClosureCheck.use_catalog(edit self, take catalog: Catalog) {
+  is_last = catalog.is_complete() or @reads_for_catalog() == @max_catalog_reads
+  @catalog_due = if is_last { none } else { 4 * @tallies.reads }
+  @catalog = catalog
 }
 
 // `projection` is the pattern's own. If it's a route, it has to have the least confidence.
@@ -88,6 +119,15 @@ pub fn ClosureCheck.is_closed(
       sequences_decide(database, @options, pattern, @sequences_with[rarest])
     }
 
+    if @catalog is some(catalog) {
+      if catalog.has_longer(database, pattern, projection.count) { return false }
+      if not catalog.may_lack_longer(database, pattern, projection.count, @sequences_with[rarest]) {
+        return true
+      }
+    }
+
+    // Finding the deadlines, and a route's goal, reads the whole of these sequences.
+    @tallies.add_reads(@sequences_with[rarest].sum(sequence => database.sequences[sequence].size))
     if not @has_longer(database, pattern, @sequences_with[rarest], projection.count, none) {
       return true
     }

@@ -81,13 +81,19 @@ type Tally { count: Size = 0, last_sequence: Size? = none, branch: Size? = none 
 
 // Scratch space for `branches`, which leaves it blank again. It's kept from call to call so that a
 // call's cost depends on the windows that it reads, and not on how many different events there are.
-pub type Tallies { by_event: List<Tally> }
+// `reads` is a rough measure of all the work that it has been used for, in events read.
+pub type Tallies { by_event: List<Tally>, pub readonly reads: Int = 0 }
+
+// Making a branch takes about as long as this many reads.
+const reads_per_branch = 32
 
 pub fn Tallies.new(database: Database) -> Tallies {
   claim result.is_blank()
 
   Tallies { by_event: List.filled(database.event_count, Tally {}) }
 }
+
+pub fn Tallies.add_reads(edit self, count: Int) { @reads += count }
 
 // Returns a branch for each event that's inside the windows of at least `min_count` sequences, in
 // order of the events' numbers. It counts first, so that it builds no projection for a rare event.
@@ -135,7 +141,7 @@ pub fn Database.branches(
   tallies.assign_branches(frequent)
 
   var branches = frequent.map(event => Branch { event, projection: Projection.new() })
-  if not branches.is_empty() { @project(windows, tallies, edit branches) }
+  if not branches.is_empty() { @project(windows, edit tallies, edit branches) }
   tallies.erase(seen)
   prove every branch in branches {
     if is_ready {
@@ -165,7 +171,7 @@ pub fn Database.branches_of(
 
   tallies.assign_branches(events)
   var branches = events.map(event => Branch { event, projection: Projection.new() })
-  if not branches.is_empty() { @project(windows, tallies, edit branches) }
+  if not branches.is_empty() { @project(windows, edit tallies, edit branches) }
   tallies.erase(events)
   branches
 }
@@ -214,6 +220,7 @@ fn Database.count_events(self, windows: [Window], edit tallies: Tallies) -> List
       tallies.are_right(self, windows, lemmas.start_of(self, windows, at))
     }
 
+    tallies.reads += 1 + window.end - window.start
     for offset, event in @sequences[window.sequence][window.start..window.end] {
       invariant if is_ready {
         tallies.are_right(self, windows, Place {
@@ -263,16 +270,18 @@ fn Database.count_events(self, windows: [Window], edit tallies: Tallies) -> List
 
 // Adds each match inside the windows to its event's branch, if the event has one. Under a gap
 // limit the earliest match isn't enough, since a later one reaches positions that it doesn't.
-fn Database.project(self, windows: [Window], tallies: Tallies, edit branches: [Branch]) {
+fn Database.project(self, windows: [Window], edit tallies: Tallies, edit branches: [Branch]) {
   spec is_ready = are_valid(self, windows)
-    and tallies.points_to(old branches)
+    and (old tallies).points_to(old branches)
     and every branch in old branches { branch.projection.is_empty() }
 
+  claim tallies.by_event == old tallies.by_event
   claim every i, branch in branches { branch.event == (old branches)[i].event }
   claim if is_ready {
     every branch in branches { continues(self, windows, branch) }
   }
 
+  tallies.reads += reads_per_branch * branches.size
   for at, window in windows {
     invariant if is_ready {
       every branch in branches {
@@ -280,6 +289,7 @@ fn Database.project(self, windows: [Window], tallies: Tallies, edit branches: [B
       }
     }
 
+    tallies.reads += 1 + window.end - window.start
     events = @sequences[window.sequence]
     for position in window.start..window.end {
       invariant if is_ready {

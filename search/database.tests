@@ -6,7 +6,7 @@ test "an event gets a branch if enough sequences have it, and repeats don't coun
   database = Database.new([[2, 1, 1, 1], [0, 2], [], [2, 0]], 3)
   var tallies = Tallies.new(database)
   expect counts(database.branches(database.whole().windows, 2, edit tallies)) == [(0, 2), (2, 3)]
-  expect tallies == Tallies.new(database)
+  expect tallies.by_event == Tallies.new(database).by_event
 }
 
 test "a branch goes on from just after its event" {

@@ -13,13 +13,15 @@ import ./suffixes { support_after }
 // A pattern that has still to grow by `needed` events.
 type Shoot { projection: Projection, needed: Int }
 
-// `projection` is the pattern's, and the longer one has to be in `min_count` sequences.
+// `projection` is the pattern's, and the longer one has to be in `min_count` sequences. If the
+// tallies' reads reach `read_limit` before the answer is known, it's taken to be yes.
 pub fn can_grow(
   database: Database,
   projection: Projection,
   needed: Int,
   min_count: Int,
   edit tallies: Tallies,
+  read_limit: Int? = none,
 ) -> Bool {
   spec is_ready =
     (old tallies).is_blank() and are_valid(database, projection.windows) and min_count >= 1
@@ -41,7 +43,7 @@ pub fn can_grow(
       any waiting in shoots { waiting.can_finish(database, min_count) }
     }
 
-    if shoot.needed <= 0 { return true }
+    if shoot.needed <= 0 or (read_limit is some(limit) and tallies.reads >= limit) { return true }
     shoots.append(next_shoots(database, shoot, min_count, edit tallies))
   }
 

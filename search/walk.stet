@@ -1,5 +1,8 @@
 // The depth-first walk over the frequent patterns. It keeps its own stack, so it can pause after
 // any pattern, and a long pattern can't overflow the call stack.
+part survey
+
+import ./catalog { Catalog, Entry }
 import ./closure { ClosureCheck }
 import ./database { Branch, Database, Event, Tallies }
 import ./detour { branch_for, detour_needs }
@@ -106,11 +109,19 @@ pub fn Walk.advance(edit self) -> Counts? {
 
 // Takes the top pattern off the stack. If that's worth a visit, it becomes the current one, and its
 // extensions take its place. Returns it if only the closure check could still rule it out.
-fn Walk.step(edit self) -> Candidate? {
+// `read_limit` is as in `can_grow`.
+fn Walk.step(edit self, read_limit: Int? = none) -> Candidate? {
   next = try @pending.pop()
   at_least = try @need_of(next)
   Pending { prefix_length, branch, lead, .. } = take next
-  if not can_grow(@database, branch.projection, at_least, @options.min_support, edit @tallies) {
+  if not can_grow(
+    @database,
+    branch.projection,
+    at_least,
+    @options.min_support,
+    edit @tallies,
+    read_limit,
+  ) {
     return none
   }
 
@@ -166,6 +177,11 @@ fn Walk.may_qualify(self, projection: Projection, lead: Projection?, extensions:
 
 // Whether the current pattern is closed, or doesn't have to be.
 fn Walk.passes_filter(edit self, projection: Projection) -> Bool {
+  if @closure?.reads_for_catalog() is some(max_reads) {
+    catalog = @survey(max_reads)
+    if edit @closure is some(closure) { closure.use_catalog(catalog) }
+  }
+
   edit closure = @closure else return true
   closure.is_closed(@database, @pattern, projection)
 }
@@ -253,9 +269,12 @@ fn Walk.leads_of(edit self, extensions: [Branch], lead: Projection?) -> List<Bra
     return leads
   }
 
-  events.map(
+  firsts = events.map(
     event => copy branch_for(@first_leads, event) else panic("a route's events are frequent")
   )
+
+  @tallies.add_reads(firsts.sum(first => first.projection.windows.size))
+  firsts
 }
 
 // Puts the current pattern's extensions on the stack, with the first one on top.
