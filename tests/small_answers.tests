@@ -71,3 +71,19 @@ test "it leaves just the pairs if they may skip one alarm" {
   found = mine(alarm_logs(), Options { ..closed, min_support: 10, max_gap: 1 }).list()
   expect found.size == 10_000 and found.all(pattern => pattern.events.size == 2)
 }
+
+test "barred ticks don't make a route long enough" {
+  (tick, stop) = (-1, 0)
+  ways = [steps(40)] + steps(40).map(missing => steps(40).filter(step => step != missing))
+  logs = ways.map(way => List.filled(40, tick) + way + [stop])
+  options = Options { min_support: 2, min_length: 42 }
+  expect mine_routes(logs, [stop], options, barred: [tick]).count() == 0
+}
+
+test "events that no other sequence has don't make a pattern long enough" {
+  visits = skips(40)
+  padded = List.filled_by(visits.size, i => visits[i] + List.filled(40, -1 - i))
+  expect mine(padded, Options { min_support: 2, min_length: 41 }).count() == 0
+  expect mine(padded, Options { min_support: 2, min_length: 40 }).list()
+    == [Pattern { events: steps(40), count: 2 }]
+}
