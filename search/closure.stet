@@ -27,6 +27,7 @@ import ./meaning {
 }
 import ./options { Options }
 import ./projection { Projection, Window }
+import ./room { Room }
 import ./subsequences
 import ./suffixes { count_after, goes_on, starts_at, support_after }
 
@@ -218,7 +219,13 @@ fn ClosureCheck.has_longer(
     is_longer = attempt.matched == pattern.size and attempt.length > pattern.size
     is_doubtful = attempt.lead is some(found) and not has_confidence(database, count, found.count)
     if is_longer and attempt.projection.count == count and not is_doubtful { return true }
-    if can_grow(database, attempt.projection, attempt.needed, count, edit @tallies) {
+    if can_grow(
+      database,
+      attempt.projection,
+      attempt.needed,
+      Room.unmeasured(count),
+      edit @tallies,
+    ) {
       attempts.append(@next_attempts(database, pattern, attempt, count))
     }
   }

@@ -17,6 +17,7 @@ import ./meaning {
 import ./omission { has_omission }
 import ./options { Options }
 import ./projection { Projection }
+import ./room { Room }
 import ./subsequences
 import ./suffixes
 
@@ -36,6 +37,7 @@ pub type Walk {
   pub readonly database: Database,
   pub readonly options: Options,
   tallies: Tallies,
+  room: Room,
   // This is none unless only closed patterns are wanted.
   closure: ClosureCheck?,
   // For routes, the branch of each frequent event. Every goal's leads start with one of these.
@@ -49,7 +51,16 @@ pub fn Walk.new(take database: Database, options: Options) -> Walk {
   claim result.pattern.size == 0 and result.misses_nothing()
 
   closure = if options.closed_only { some(ClosureCheck.new(database, options)) } else { none }
-  var walk = Walk { tallies: Tallies.new(database), closure, database, options }
+  var tallies = Tallies.new(database)
+
+  // Only these options ever need a pattern to grow by more than one event.
+  room = if options.min_length > 2 or (options.closed_only and options.max_length is not none) {
+    Room.after(database, database.whole(), options.min_support, edit tallies)
+  } else {
+    Room.unmeasured(options.min_support)
+  }
+
+  var walk = Walk { tallies, room, closure, database, options }
   walk.start()
   walk
 }
@@ -114,14 +125,7 @@ fn Walk.step(edit self, read_limit: Int? = none) -> Candidate? {
   next = try @pending.pop()
   at_least = try @need_of(next)
   Pending { prefix_length, branch, lead, .. } = take next
-  if not can_grow(
-    @database,
-    branch.projection,
-    at_least,
-    @options.min_support,
-    edit @tallies,
-    read_limit,
-  ) {
+  if not can_grow(@database, branch.projection, at_least, @room, edit @tallies, read_limit) {
     return none
   }
 
@@ -142,7 +146,17 @@ fn Walk.step(edit self, read_limit: Int? = none) -> Candidate? {
 // or none if it's never worth one.
 fn Walk.need_of(self, next: Pending) -> Int? {
   Pending { prefix_length, branch, needed, is_rarer, .. } = next
-  at_least = max(needed, @shortfall(prefix_length))
+  missing = @options.min_length - prefix_length - 1
+  if @room.rules_out(@database, branch.projection, missing) { return none }
+
+  // If it lacks just one event for `min_length`, it's quicker to visit it than to ask whether it
+  // can grow. So it is if the walk is going straight on, since asking at each step would take time
+  // in the square of the length.
+  at_least = if missing > 1 and prefix_length < @pattern.size {
+    max(needed, missing)
+  } else {
+    needed
+  }
 
   // A pattern only gains an omission by losing the sequences that lacked that event.
   if not @options.closed_only or not is_rarer { return at_least }
@@ -151,14 +165,6 @@ fn Walk.need_of(self, next: Pending) -> Int? {
   }
 
   max(at_least, try @options.room_after(prefix_length + 1))
-}
-
-// Returns how many events a pending pattern lacks for `min_length`, or 0 if it's quicker to visit
-// it than to ask whether it can grow by those. That's so if it lacks just one, or if the walk is
-// going straight on, since asking at each step would take time in the square of the length.
-fn Walk.shortfall(self, prefix_length: Size) -> Int {
-  missing = @options.min_length - prefix_length - 1
-  if missing > 1 and prefix_length < @pattern.size { missing } else { 0 }
 }
 
 // Whether the current pattern, which is frequent and short enough, meets the other options too, as

@@ -62,6 +62,9 @@ test "events that are barred, or too rare for any route, cost little" (seed: u64
     sequences.append(List.filled_by(ways.size, i => List.filled(40, own_event(i))))
   }
 
+  // Padding counts toward a gap, so it can put the goal out of every step's reach.
+  is_cut_off = place == 1 and options.max_gap is some(gap) and gap < 36
+  stripped = ways.map(way => if is_cut_off { [goal] } else { way + [goal] })
   expect mine_routes(sequences, [goal], options, barred: [barred_event]).list()
-    == mine_routes(ways.map(way => way + [goal]), [goal], options).list()
+    == mine_routes(stripped, [goal], options).list()
 }
