@@ -4,7 +4,7 @@
 // because a visitor skipped `b` and then left, and every visitor who goes on to `a c d` has seen
 // `b`. Without a gap limit, `a b c d` then leaves the same windows as `a c d`. So as with a detour,
 // nothing that starts with `a c d` is closed, unless it's exactly as long as the length limit.
-import ./database { Database, Event }
+import ./database { Database, Event, Tallies }
 import ./leads
 import ./meaning {
   AnyPattern, contains, has_allowed_lead, is_barred, is_closed, is_confident_route, is_longer_form,
@@ -19,43 +19,68 @@ data Omission { at: Size, event: Event }
 
 // Whether one more event fits into a pattern, before the end of its earliest match in each
 // sequence.
-pub fn has_omission(database: Database, pattern: [Event], projection: Projection) -> Bool {
+pub fn has_omission(
+  database: Database,
+  pattern: [Event],
+  projection: Projection,
+  edit tallies: Tallies,
+) -> Bool {
   if database.max_gap is not none { return false }
 
-  Omission { at, event } = likely_omission(database, pattern, projection) else return false
+  Omission { at, event } =
+    likely_omission(database, pattern, projection, edit tallies) else return false
   longer = pattern[..at] + [event] + pattern[at..]
   projection.windows.all(window => has_in_order(events_before(database, window), longer))
 }
 
-// Returns an event that each earliest match passes over at the same place, and that a lead may
-// hold.
-fn likely_omission(database: Database, pattern: [Event], projection: Projection) -> Omission? {
+// Returns an event that each sequence could put at the same place, and that a lead may hold.
+fn likely_omission(
+  database: Database,
+  pattern: [Event],
+  projection: Projection,
+  edit tallies: Tallies,
+) -> Omission? {
+  // Usually there's none, which the shortest match or a few of the others are enough to show.
   tightest = try projection.windows.min_by(window => window.start)
-  var common = passed_over(events_before(database, tightest), pattern).filter(
-    omission => not database.bars(omission.event) and (omission.at > 0 or database.goals is none)
-  )
-
-  for window in projection.windows {
-    if common.is_empty() { break }
-    others = Set.of(passed_over(events_before(database, window), pattern))
-    common.retain(omission => others.has(omission))
+  var places = List<Size>()
+  for at, gap in widest_gaps(database, pattern, tightest) {
+    if gap.start < gap.end and (at > 0 or database.goals is none) { places.push(at) }
   }
 
-  common.first()
+  var sample_size = 2
+  while not places.is_empty() {
+    sample = projection.windows.first_items(sample_size)
+    gaps = sample.map(window => widest_gaps(database, pattern, window))
+    omissions = places.filter_map(at => {
+      common = database.branches(gaps.map(row => row[at]), sample.size, edit tallies)
+      Omission { at, event: (try common.first()).event }
+    })
+
+    if sample.size == projection.windows.size { return omissions.first() }
+    places = omissions.map(omission => omission.at)
+    sample_size *= 4
+  }
+
+  none
 }
 
-// Returns the events that the earliest match of a pattern skips, with a run of one listed once.
-fn passed_over(events: [Event], pattern: [Event]) -> List<Omission> {
-  var skipped = List<Omission>(), at: Size = 0
-  for event in events {
-    if pattern.get(at) == event {
-      at += 1
-    } else if skipped.last() != (Omission { at, event }) {
-      skipped.push(Omission { at, event })
-    }
+// For each of a pattern's events, returns the positions that a match could skip just before it, and
+// still end before the window.
+fn widest_gaps(database: Database, pattern: [Event], window: Window) -> List<Window> {
+  events = events_before(database, window)
+  var gaps = List.filled(pattern.size, window), start: Size = 0, end = events.size
+  for at, event in pattern {
+    gaps[at].start = start
+    start += 1 + (events[start..].find(event) else panic("a window follows a match"))
   }
 
-  skipped
+  for at, event in reverse pattern {
+    end = events[..end].find_last_where(other => other == event)
+      else panic("a window follows a match")
+    gaps[at].end = end
+  }
+
+  gaps
 }
 
 fn events_before(database: Database, window: Window) -> [Event] {

@@ -144,7 +144,7 @@ fn Walk.step(edit self, read_limit: Int? = none) -> Candidate? {
 
 // Returns how many events have to be able to follow a pending pattern for it to be worth a visit,
 // or none if it's never worth one.
-fn Walk.need_of(self, next: Pending) -> Int? {
+fn Walk.need_of(edit self, next: Pending) -> Int? {
   Pending { prefix_length, branch, needed, is_rarer, .. } = next
   missing = @options.min_length - prefix_length - 1
   if @room.rules_out(@database, branch.projection, missing) { return none }
@@ -158,13 +158,13 @@ fn Walk.need_of(self, next: Pending) -> Int? {
     needed
   }
 
-  // A pattern only gains an omission by losing the sequences that lacked that event.
-  if not @options.closed_only or not is_rarer { return at_least }
-  if not has_omission(@database, @pattern[..prefix_length] + [branch.event], branch.projection) {
-    return at_least
-  }
+  // It's mostly by losing the sequences that lacked an event that a pattern gains an omission.
+  most = @options.room_after(prefix_length + 1)
+  if not @options.closed_only or not is_rarer or most == 0 { return at_least }
 
-  max(at_least, try @options.room_after(prefix_length + 1))
+  pattern = @pattern[..prefix_length] + [branch.event]
+  if not has_omission(@database, pattern, branch.projection, edit @tallies) { return at_least }
+  max(at_least, try most)
 }
 
 // Whether the current pattern, which is frequent and short enough, meets the other options too, as

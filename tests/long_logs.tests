@@ -90,3 +90,9 @@ test "it costs little if far too many patterns to list come afterward" {
   for pattern in filtered_afterward(logs, options) { expect miner.next() == pattern }
   expect miner.next() == Pattern { events: [-2], count: 79 }
 }
+
+test "it costs little without a gap limit, where each pattern is in different logs" {
+  logs = random_logs(20, 2000, 600)
+  options = Options { min_support: 19, max_length: 2 }
+  expect mine_closed(logs, options) == filtered_afterward(logs, options)
+}
