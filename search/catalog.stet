@@ -15,7 +15,7 @@ data Listing { at: Size, length: Size, signature: u64 }
 
 pub type Catalog {
   entries: List<Entry>,
-  // For each count and event, the entries that have both.
+  // For each count and event, the entries that have both, with the longest first.
   index: Map<(Size, Event), List<Listing>>,
   // For each event, whether the patterns that start with it are left out.
   is_unlisted: List<Bool>,
@@ -45,6 +45,7 @@ fn index_of(entries: [Entry]) -> Map<(Size, Event), List<Listing>> {
     }
   }
 
+  for _, edit listings in index { listings.sort_by_int(listing => -listing.length) }
   index
 }
 
@@ -66,8 +67,8 @@ pub fn Catalog.has_longer(self, database: Database, pattern: [Event], count: Siz
     else panic("no pattern is empty")
   listings = @index.get((count, rarest)) else return false
   signature = signature_of(pattern)
-  listings.any(listing => {
-    if not has_bits(listing.signature, signature) or listing.length <= pattern.size { return false }
+  listings[..listings.partition_point(listing => listing.length > pattern.size)].any(listing => {
+    if not has_bits(listing.signature, signature) { return false }
     longer = @entries[listing.at].events
     (database.goals is none or longer[0] == pattern[0]) and has_in_order(longer, pattern)
   })

@@ -42,8 +42,6 @@ pub type ClosureCheck {
   catalog: Catalog? = none,
   // The tallies' reads at which a new catalog is due, or none if none ever is.
   catalog_due: Int?,
-  // No catalog gets more reads than this, which limits its memory and the wait for it.
-  max_catalog_reads: Int,
 }
 
 // The start of a longer pattern. It has `length` events, which contain the given pattern's first
@@ -68,26 +66,18 @@ pub fn ClosureCheck.new(database: Database, options: Options) -> ClosureCheck {
 
   // Just to start a catalog can cost a reading of the input for each event that a gap can hold.
   catalog_due = database.max_gap.map(gap => 8 * size * (min(gap, database.event_count) + 1))
-  ClosureCheck {
-    options,
-    tallies: Tallies.new(database),
-    sequences_with,
-    deadlines,
-    catalog_due,
-    max_catalog_reads: max(1 << 27, 64 * size),
-  }
+  ClosureCheck { options, tallies: Tallies.new(database), sequences_with, deadlines, catalog_due }
 }
 
-// If a new catalog is due, returns how many reads it may take. That's at most half of what the
+// If a new catalog is due, returns how many reads it may take. That's half of what the
 // searches have taken, so that a caller who stops early never loses much by it.
 pub fn ClosureCheck.reads_for_catalog(self) -> Int? {
   due = try @catalog_due
-  if @tallies.reads >= due { min(@tallies.reads / 2, @max_catalog_reads) } else { none }
+  if @tallies.reads >= due { @tallies.reads / 2 } else { none }
 }
 
 pub fn ClosureCheck.use_catalog(edit self, take catalog: Catalog) {
-  is_last = catalog.is_complete() or @reads_for_catalog() == @max_catalog_reads
-  @catalog_due = if is_last { none } else { 4 * @tallies.reads }
+  @catalog_due = if catalog.is_complete() { none } else { 4 * @tallies.reads }
   @catalog = catalog
 }
 
