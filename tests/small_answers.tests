@@ -87,3 +87,17 @@ test "events that no other sequence has don't make a pattern long enough" {
   expect mine(padded, Options { min_support: 2, min_length: 40 }).list()
     == [Pattern { events: steps(40), count: 2 }]
 }
+
+test "two logs of 100,000 heartbeats have one closed pattern" {
+  (tick, stop) = (1, 0)
+  log = List.filled(100_000, tick) + [stop]
+  expect mine([log, log], Options { ..closed, max_gap: each(none, some(0)) }).list()
+    == [Pattern { events: log, count: 2 }]
+}
+
+test "they have one closed route" {
+  (tick, stop) = (1, 0)
+  log = List.filled(100_000, tick) + [stop]
+  expect mine_routes([log, log], [stop], closed).list()
+    == [Route { events: log, count: 2, lead_count: 2 }]
+}
