@@ -7,6 +7,7 @@ import ./meaning {
 }
 import ./options { Gap }
 import ./projection { Projection, Window }
+import ./runs { are_run_ends, end_of_run, run_ends_of }
 import ./suffixes { support_with_room }
 
 // Events are numbered from 0, so that the search needn't hash or compare the caller's own.
@@ -18,14 +19,17 @@ pub type Database {
   pub readonly max_gap: Gap?,
   // This is none unless routes are wanted. Then each sequence is held in reverse.
   pub readonly goals: Goals? = none,
+  run_ends: List<List<Size>>,
 }
+  claim have_run_ends(@sequences, @run_ends)
 
 pub fn Database.new(
   take sequences: List<List<Event>>,
   event_count: Size,
   max_gap: Gap? = none,
 ) -> Database {
-  Database { sequences, event_count, max_gap }
+  run_ends = sequences.map(events => run_ends_of(events))
+  Database { sequences, event_count, max_gap, run_ends }
 }
 
 pub fn Database.for_routes(
@@ -38,7 +42,8 @@ pub fn Database.for_routes(
   claim every i, events in result.sequences { events == (old sequences)[i].reversed() }
 
   for edit events in sequences { events.reverse() }
-  Database { sequences, event_count: goals.is_goal.size, max_gap, goals }
+  run_ends = sequences.map(events => run_ends_of(events))
+  Database { sequences, event_count: goals.is_goal.size, max_gap, goals, run_ends }
 }
 
 // Whether an event has to be kept out of leads.
@@ -214,24 +219,24 @@ fn Database.count_events(self, windows: [Window], edit tallies: Tallies) -> List
     }
   }
 
-  var seen = List<Event>()
+  var seen = List<Event>(), reads: Int = windows.size
   for at, window in windows {
     invariant if is_ready {
       tallies.are_right(self, windows, lemmas.start_of(self, windows, at))
     }
 
-    tallies.reads += 1 + window.end - window.start
-    for offset, event in @sequences[window.sequence][window.start..window.end] {
+    events = @sequences[window.sequence]
+    ends = @run_ends[window.sequence]
+    var position = window.start
+    while position < window.end {
       invariant if is_ready {
-        tallies.are_right(self, windows, Place {
-          sequence: window.sequence,
-          position: window.start + offset,
-        })
+        window.start <= position <= window.end
+          and tallies.are_right(self, windows, Place { sequence: window.sequence, position })
       }
 
-      spec position = window.start + offset
+      (event, run_end) = (events[position], end_of_run(ends, position, window.end))
       spec here = Place { sequence: window.sequence, position }
-      spec next = Place { sequence: window.sequence, position: position + 1 }
+      spec next = Place { sequence: window.sequence, position: run_end }
       prove every other, tally in tallies.by_event {
         if is_ready and other != event { tally.is_right(self, windows, other, next) }
       } by {
@@ -242,12 +247,15 @@ fn Database.count_events(self, windows: [Window], edit tallies: Tallies) -> List
       proof if is_ready {
         lemmas.count_takes_match(
           self, windows, event, tally.count, tally.last_sequence, window.sequence, position,
+          run_end,
         )
       }
 
       if tally.count == 0 { seen.push(event) }
       tally.count += Int(tally.last_sequence != window.sequence)
       tally.last_sequence = window.sequence
+      position = run_end
+      reads += 1
     }
 
     spec end = Place { sequence: window.sequence, position: window.end }
@@ -265,6 +273,7 @@ fn Database.count_events(self, windows: [Window], edit tallies: Tallies) -> List
     lemmas.count_ends(self, windows, event, tally.count, tally.last_sequence)
   }
 
+  tallies.reads += reads
   seen
 }
 
@@ -281,7 +290,7 @@ fn Database.project(self, windows: [Window], edit tallies: Tallies, edit branche
     every branch in branches { continues(self, windows, branch) }
   }
 
-  tallies.reads += reads_per_branch * branches.size
+  var reads = reads_per_branch * branches.size + windows.size
   for at, window in windows {
     invariant if is_ready {
       every branch in branches {
@@ -289,17 +298,19 @@ fn Database.project(self, windows: [Window], edit tallies: Tallies, edit branche
       }
     }
 
-    tallies.reads += 1 + window.end - window.start
     events = @sequences[window.sequence]
-    for position in window.start..window.end {
+    ends = @run_ends[window.sequence]
+    var position = window.start
+    while position < window.end {
       invariant if is_ready {
-        every branch in branches {
+        window.start <= position <= window.end and every branch in branches {
           continues_until(self, windows, branch, Place { sequence: window.sequence, position })
         }
       }
 
+      run_end = end_of_run(ends, position, window.end)
       spec here = Place { sequence: window.sequence, position }
-      spec next = Place { sequence: window.sequence, position: position + 1 }
+      spec next = Place { sequence: window.sequence, position: run_end }
 
       // The other events' branches have no match here, so they stay right as they are.
       prove every branch in branches {
@@ -310,27 +321,37 @@ fn Database.project(self, windows: [Window], edit tallies: Tallies, edit branche
         lemmas.scan_skips(self, windows, branch, here, next)
       }
 
-      branch = tallies.by_event[events[position]].branch else continue
-      @add_match(proof_only(windows), window.sequence, position, edit branches[branch])
+      if tallies.by_event[events[position]].branch is some(branch) {
+        @add_matches(proof_only(windows), window.sequence, position, run_end, edit branches[branch])
+      }
+
+      position = run_end
+      reads += 1
     }
   }
+
+  tallies.reads += reads
 }
 
-// Adds one match to its branch. `windows` are those that are being scanned.
-fn Database.add_match(
+// Adds the run of matches at start..end to its branch. `windows` are those that are being scanned.
+fn Database.add_matches(
   self,
   windows: ProofOnly<[Window]>,
   sequence: Size,
-  position: Size,
+  start: Size,
+  end: Size,
   edit branch: Branch,
 ) {
   claim branch.event == old branch.event
-  claim if continues_until(self, windows, old branch, Place { sequence, position })
-      and is_match(self, windows, branch.event, sequence, position) {
-    continues_until(self, windows, branch, Place { sequence, position: position + 1 })
+  claim if continues_until(self, windows, old branch, Place { sequence, position: start })
+      and start < end
+      and (every position in start..end {
+        is_match(self, windows, branch.event, sequence, position)
+      }) {
+    continues_until(self, windows, branch, Place { sequence, position: end })
   }
 
-  branch.projection.add(@window_after(sequence, position))
+  branch.projection.add(Window { ..@window_after(sequence, end - 1), start: start + 1 })
 }
 
 // Whether going on from a projection with the branch's event gives exactly the branch's windows.
@@ -362,17 +383,22 @@ pub fn Database.follow(self, from: Projection, event: Event) -> Branch {
 
     spec sequence = window.sequence
     events = @sequences[window.sequence]
-    for position in window.start..window.end {
+    ends = @run_ends[window.sequence]
+    var position = window.start
+    while position < window.end {
       invariant if is_ready {
-        continues_until(self, from.windows, reached, Place { sequence, position })
+        window.start <= position <= window.end
+          and continues_until(self, from.windows, reached, Place { sequence, position })
       }
 
-      if events[position] != event { continue }
+      start = position
+      position = end_of_run(ends, start, window.end)
+      if events[start] != event { continue }
 
-      @add_match(proof_only(from.windows), window.sequence, position, edit reached)
-      if @window_after(window.sequence, position).end == events.size {
+      @add_matches(proof_only(from.windows), window.sequence, start, position, edit reached)
+      if @window_after(window.sequence, position - 1).end == events.size {
         proof if is_ready {
-          lemmas.scan_stops_early(self, from.windows, reached, sequence, position, window.end)
+          lemmas.scan_stops_early(self, from.windows, reached, sequence, position - 1, window.end)
         }
 
         break  // A later match would add nothing.
@@ -409,6 +435,11 @@ pub fn Database.count_with_room(self, projection: Projection, needed: Int) -> In
   }
 
   count
+}
+
+spec fn have_run_ends(sequences: [List<Event>], run_ends: [List<Size>]) -> Bool {
+  opaque
+  run_ends.size == sequences.size and every i, ends in run_ends { are_run_ends(sequences[i], ends) }
 }
 
 // Whether the tallies give each branch's place for its event, and no place for any other.

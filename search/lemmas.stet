@@ -73,7 +73,8 @@ pub proof fn count_skips(
   claim is_counted_until(database, windows, event, count, last, to)
 }
 
-// A match adds to the count only if it's the first in its sequence.
+// A match adds to the count only if it's the first in its sequence. Any more before `end` add
+// nothing.
 pub proof fn count_takes_match(
   database: Database,
   windows: [Window],
@@ -82,11 +83,13 @@ pub proof fn count_takes_match(
   last: Size?,
   sequence: Size,
   position: Size,
+  end: Size,
 ) {
   spec here = Place { sequence, position }
-  spec next = Place { sequence, position: position + 1 }
+  spec next = Place { sequence, position: end }
 
-  require is_counted_until(database, windows, event, count, last, here),
+  require position < end,
+    is_counted_until(database, windows, event, count, last, here),
     is_match(database, windows, event, sequence, position)
 
   claim is_counted_until(database, windows, event, count + Int(last != sequence), sequence, next)

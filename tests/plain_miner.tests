@@ -59,3 +59,21 @@ test "their routes to a goal agree with the plain miner" (seed: u64) {
   expect mine_routes(sequences, goals, options, percent, barred).list()
     == mine_routes_plainly(sequences, goals, options, percent, barred)
 }
+
+test "sequences with long runs of one event agree with the plain miner" (seed: u64) {
+  var rng = random.new(seed)
+  sequences = List.filled_by(2 + rng.below(3), _ => {
+    var events = List.filled(14 + rng.below(8), rng.below(2))
+    for _ in 0..rng.below(4) {
+      at = [0, rng.below(events.size), events.size][rng.below(3)]
+      events.insert(at, rng.below(4))
+    }
+
+    events
+  })
+
+  (options, percent) = (random_options(edit rng, sequences.size), rng.below(101))
+  expect mine(sequences, options).list() == mine_plainly(sequences, options)
+  expect mine_routes(sequences, [0, 2], options, percent, [3]).list()
+    == mine_routes_plainly(sequences, [0, 2], options, percent, [3])
+}
