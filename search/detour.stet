@@ -29,13 +29,14 @@ import ./suffixes { support_after, total_size }
 
 // Checking a detour reads all of its matches. If it's in more than this many times as many
 // sequences as the branch, that costs more than visiting the branch. The detours that this misses
-// can't pile up, since each divides the pattern's count by this much.
+// can't pile up, since each divides the pattern's count by this much. A pattern that's longer than
+// this has its length as the ratio, since a visit can read the whole pattern in each sequence.
 const max_count_ratio = 64
 
 // For each branch, returns how many events have to be able to follow its own for it to be worth
 // taking, or none if it's never worth it. `branches` are a pattern's, in order of their events, and
 // `projection` is that pattern's. The length limit lets `room` events follow a branch's own.
-// `leads` are the branches', and are empty if confidence doesn't matter.
+// `leads` are the branches', and are empty if confidence doesn't matter. `length` is the pattern's.
 pub fn detour_needs(
   database: Database,
   projection: Projection,
@@ -43,14 +44,16 @@ pub fn detour_needs(
   leads: [Branch],
   room: Int?,
   min_count: Int,
+  length: Size = 0,
 ) -> List<Int?> {
   claim result.size == branches.size
   claim if are_sound(database, branches) and are_sound(database, leads) {
     are_fair(database, branches, leads, result, room, min_count)
   }
 
+  max_ratio = max(max_count_ratio, length)
   branches.map(
-    branch => detour_need(database, projection, branches, leads, branch, room, min_count)
+    branch => detour_need(database, projection, branches, leads, branch, room, min_count, max_ratio)
   )
 }
 
@@ -62,12 +65,14 @@ fn detour_need(
   branch: Branch,
   room: Int?,
   min_count: Int,
+  max_ratio: Int,
 ) -> Int? {
   claim if are_sound(database, branches) and are_sound(database, leads) and branches.has(branch) {
     is_fair(database, branches, leads, branch, result, room, min_count)
   }
 
-  if room == 0 or not has_detour(database, projection, branches, leads, branch, min_count) {
+  if room == 0
+      or not has_detour(database, projection, branches, leads, branch, min_count, max_ratio) {
     return 0
   }
 
@@ -82,6 +87,7 @@ fn has_detour(
   leads: [Branch],
   branch: Branch,
   min_count: Int,
+  max_ratio: Int,
 ) -> Bool {
   claim if are_sound(database, branches)
       and are_sound(database, leads)
@@ -98,12 +104,14 @@ fn has_detour(
   before = database.sequences[first.sequence][start..position]
   for event in reverse before.last_items(branches.size) {
     detour = branch_for(branches, event) else continue
-    if is_cheap_detour(database, leads, detour, branch, min_count) { return true }
+    if is_cheap_detour(database, leads, detour, branch, min_count, max_ratio) { return true }
   }
 
   // Any more of those events could be repeats or rare, so it's quicker to try each branch once.
   before.size > branches.size
-    and branches.any(detour => is_cheap_detour(database, leads, detour, branch, min_count))
+    and branches.any(
+      detour => is_cheap_detour(database, leads, detour, branch, min_count, max_ratio)
+    )
 }
 
 fn is_cheap_detour(
@@ -112,8 +120,9 @@ fn is_cheap_detour(
   detour: Branch,
   branch: Branch,
   min_count: Int,
+  max_ratio: Int,
 ) -> Bool {
-  detour.projection.count <= max_count_ratio * branch.projection.count
+  detour.projection.count <= max_ratio * branch.projection.count
     and database.leads_to(detour.projection, branch)
     and keeps_confidence(database, leads, detour.event, branch.event, min_count)
 }

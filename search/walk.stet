@@ -315,7 +315,9 @@ fn Walk.schedule(
     // There are no detours here, since one would make a route to another goal.
     extensions.map(branch => if goals.is_goal[branch.event] { some(0) } else { none })
   } else if @options.closed_only {
-    detour_needs(@database, projection, extensions, leads, room, @options.min_support)
+    detour_needs(
+      @database, projection, extensions, leads, room, @options.min_support, @pattern.size,
+    )
   } else {
     List.filled(extensions.size, some(0))
   }
