@@ -33,6 +33,24 @@ pub fn has_omission(
   projection.windows.all(window => has_in_order(events_before(database, window), longer))
 }
 
+// Returns the event that each of a pattern's sequences has next, if a lead may hold it and there's
+// no gap limit. Going on with any other event would leave it out.
+pub fn next_in_all(database: Database, projection: Projection) -> Event? {
+  if database.max_gap is not none { return none }
+
+  event = try first_event(database, try projection.windows.first())
+  if database.bars(event) { return none }
+  if projection.windows.all(window => first_event(database, window) == event) {
+    event
+  } else {
+    none
+  }
+}
+
+fn first_event(database: Database, window: Window) -> Event? {
+  database.sequences[window.sequence].get(window.start)
+}
+
 // Returns an event that each sequence could put at the same place, and that a lead may hold.
 fn likely_omission(
   database: Database,

@@ -14,7 +14,7 @@ import ./meaning {
   is_closed, is_projection_of, is_wanted, is_confident_route, meets_goals, meets_limits, parts_at,
   starts_with_a_goal, support,
 }
-import ./omission { has_omission }
+import ./omission { has_omission, next_in_all }
 import ./options { Options }
 import ./projection { Projection }
 import ./room { Room }
@@ -131,7 +131,12 @@ fn Walk.step(edit self, read_limit: Int? = none) -> Candidate? {
 
   @pattern.truncate(prefix_length)
   @pattern.push(branch.event)
-  extensions = @extensions(branch.projection)
+  extensions: List<Branch> = if @only_extension(branch.projection) is some(only) {
+    [only]
+  } else {
+    @extensions(branch.projection)
+  }
+
   may_qualify = @may_qualify(branch.projection, lead, extensions)
   leads = @leads_of(extensions, lead)
   @schedule(branch.projection, extensions, leads)
@@ -190,6 +195,22 @@ fn Walk.passes_filter(edit self, projection: Projection) -> Bool {
 
   edit closure = @closure else return true
   closure.is_closed(@database, @pattern, projection)
+}
+
+// Returns the branch that each longer closed pattern has to take, if the very next events show
+// that. Otherwise each step along a run would read all that follows the run.
+fn Walk.only_extension(self, projection: Projection) -> Branch? {
+  if not @options.closed_only { return none }
+
+  event = try next_in_all(@database, projection)
+
+  // A pattern that reaches the length limit is closed, whatever it leaves out.
+  if @options.room_after(@pattern.size) is some(most)
+      and not @room.rules_out(@database, projection, most) {
+    return none
+  }
+
+  @database.follow(projection, event)
 }
 
 // Returns the ways to add an event to the current pattern that leave it frequent and short enough,
@@ -263,7 +284,13 @@ fn Walk.leads_of(edit self, extensions: [Branch], lead: Projection?) -> List<Bra
 
   events = extensions.map(branch => branch.event)
   if lead is some(shorter) {
-    leads = @database.branches_of(shorter.windows, events, edit @tallies)
+    // Without a gap limit, following one event stops at its first match.
+    leads: List<Branch> = if events is [event] and @database.max_gap is none {
+      [@database.follow(shorter, event)]
+    } else {
+      @database.branches_of(shorter.windows, events, edit @tallies)
+    }
+
     prove every longer in leads {
       if is_lead_of(@database, @pattern, lead) and continues(@database, shorter.windows, longer) {
         is_projection_of(@database, @pattern[1..] + [longer.event], longer.projection)
