@@ -27,8 +27,10 @@ pub fn can_grow(
   edit tallies: Tallies,
   read_limit: Int? = none,
 ) -> Bool {
-  spec is_ready =
-    (old tallies).is_blank() and are_valid(database, projection.windows) and room.min_count >= 1
+  spec is_ready = (old tallies).is_blank()
+    and are_valid(database, projection.windows)
+    and room.min_count >= 1
+    and room.is_valid(database)
   claim if (old tallies).is_blank() { tallies.is_blank() }
   claim if is_ready and not result {
     needed > 0 and not has_growth(database, projection.windows, needed, room.min_count)
@@ -47,6 +49,10 @@ pub fn can_grow(
     invariant if (old tallies).is_blank() { tallies.is_blank() }
     invariant if is_ready {
       every waiting in shoots { are_valid(database, waiting.projection.windows) }
+    }
+
+    invariant if is_ready and own_room is some(own) {
+      own.is_valid(database) and own.min_count == room.min_count
     }
 
     invariant if is_ready and has_growth(database, projection.windows, needed, room.min_count) {

@@ -5,7 +5,8 @@ import ./meaning {
   contains, has_allowed_lead, is_closed, is_confident_route, is_part_of, is_short_enough, support,
 }
 import ./options { Options }
-import ./suffixes { starts_at }
+import ./projection { Window }
+import ./suffixes { goes_on, starts_at }
 
 pub fn has_in_order(whole: [Event], part: [Event]) -> Bool {
   claim result == is_part_of(part, whole)
@@ -70,6 +71,31 @@ pub proof fn match_has_part(
       match_has_part(database, pattern[1..], sequence, next, rest)
       part_of_tail(rest, events, position + 1, next)
     }
+  }
+}
+
+// A way to go on from some windows is a part of what follows the start of one of them.
+pub proof fn windows_have_part(database: Database, windows: [Window], rest: [Event]) {
+  claim every sequence, events in database.sequences {
+    if goes_on(database, windows, sequence, rest) {
+      any window in windows {
+        window.sequence == sequence
+          and window.start <= events.size
+          and is_part_of(rest, events[window.start..])
+      }
+    }
+  }
+
+  part_of_itself(rest)
+  prove every window in windows {
+    every position: Size {
+      if window.start <= position and starts_at(database, rest, window.sequence, position) {
+        is_part_of(rest, database.sequences[window.sequence][window.start..])
+      }
+    }
+  } by {
+    match_has_part(database, rest, window.sequence, position, rest)
+    part_of_tail(rest, database.sequences[window.sequence], window.start, position)
   }
 }
 
