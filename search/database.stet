@@ -351,7 +351,14 @@ fn Database.add_matches(
     continues_until(self, windows, branch, Place { sequence, position: end })
   }
 
-  branch.projection.add(Window { ..@window_after(sequence, end - 1), start: start + 1 })
+  window = Window { ..@window_after(sequence, end - 1), start: start + 1 }
+  prove every next: Size {
+    if start < end and window.covers(sequence, next) {
+      can_follow(self, sequence, min(next, end) - 1, next)
+    }
+  }
+
+  branch.projection.add(window)
 }
 
 // Whether going on from a projection with the branch's event gives exactly the branch's windows.
