@@ -4,12 +4,17 @@
 // because a visitor skipped `b` and then left, and every visitor who goes on to `a c d` has seen
 // `b`. Without a gap limit, `a b c d` then leaves the same windows as `a c d`. So as with a detour,
 // nothing that starts with `a c d` is closed, unless it's exactly as long as the length limit.
-import ./database { Database, Event, Tallies }
+part omission_proofs
+
+import ./database { Branch, Database, Event, Tallies }
 import ./leads
+import ./lemmas
 import ./meaning {
-  AnyPattern, contains, has_allowed_lead, is_barred, is_closed, is_confident_route, is_longer_form,
-  is_part_of, is_projection_of, is_short_enough, support,
+  AnyPattern, contains, continues, is_match, has_allowed_lead, has_event, has_same_goal, is_barred,
+  is_closed, is_confident_route, is_longer_form, is_part_of, is_projection_of, is_short_enough,
+  support,
 }
+import ./options { Options }
 import ./projection { Projection, Window }
 import ./subsequences { has_in_order }
 import ./suffixes { goes_on, starts_at }
@@ -25,17 +30,40 @@ pub fn has_omission(
   projection: Projection,
   edit tallies: Tallies,
 ) -> Bool {
+  claim if (old tallies).is_blank() { tallies.is_blank() }
+  claim if result and is_projection_of(database, pattern, projection) and pattern.size > 0 {
+    every grown: AnyPattern {
+      if pattern.is_prefix_of(grown.events) { can_take_one_more(database, grown.events) }
+    }
+  }
+
   if database.max_gap is not none { return false }
 
   Omission { at, event } =
     likely_omission(database, pattern, projection, edit tallies) else return false
   longer = pattern[..at] + [event] + pattern[at..]
-  projection.windows.all(window => has_in_order(events_before(database, window), longer))
+  if not projection.windows.all(window => has_in_order(events_before(database, window), longer)) {
+    return false
+  }
+
+  prove every grown: AnyPattern {
+    if is_projection_of(database, pattern, projection)
+        and pattern.size > 0
+        and pattern.is_prefix_of(grown.events) {
+      can_take_one_more(database, grown.events)
+    }
+  } by {
+    omission_stays(database, pattern, projection, at, event, grown.events)
+  }
+
+  true
 }
 
 // Returns the event that each of a pattern's sequences has next, if a lead may hold it and there's
 // no gap limit. Going on with any other event would leave it out.
 pub fn next_in_all(database: Database, projection: Projection) -> Event? {
+  claim if result is some(event) { is_next_in_all(database, projection, event) }
+
   if database.max_gap is not none { return none }
 
   event = try first_event(database, try projection.windows.first())
@@ -58,15 +86,24 @@ fn likely_omission(
   projection: Projection,
   edit tallies: Tallies,
 ) -> Omission? {
+  claim if (old tallies).is_blank() { tallies.is_blank() }
+  claim if result is some(Omission { at, event }) {
+    is_place_in(database, pattern, at) and not is_barred(database, event)
+  }
+
   // Usually there's none, which the shortest match or a few of the others are enough to show.
   tightest = try projection.windows.min_by(window => window.start)
   var places = List<Size>()
   for at, gap in widest_gaps(database, pattern, tightest) {
+    invariant every place in places { is_place_in(database, pattern, place) }
+
     if gap.start < gap.end and (at > 0 or database.goals is none) { places.push(at) }
   }
 
   var sample_size = 2
   while not places.is_empty() {
+    invariant every place in places { is_place_in(database, pattern, place) }
+
     sample = projection.windows.first_items(sample_size)
     gaps = sample.map(window => widest_gaps(database, pattern, window))
     omissions = places.filter_map(at => {
@@ -103,4 +140,24 @@ fn widest_gaps(database: Database, pattern: [Event], window: Window) -> List<Win
 
 fn events_before(database: Database, window: Window) -> [Event] {
   database.sequences[window.sequence][..window.start]
+}
+
+// Whether a pattern has a form with one more event and the same count, that's a route if it is.
+pub spec fn can_take_one_more(database: Database, pattern: [Event]) -> Bool {
+  opaque
+  database.max_gap is none and any longer: AnyPattern {
+    longer.events.size == pattern.size + 1
+      and is_part_of(pattern, longer.events)
+      and support(database, longer.events) == support(database, pattern)
+      and has_same_goal(database, longer.events, pattern)
+      and (has_allowed_lead(database, longer.events) or not has_allowed_lead(database, pattern))
+  }
+}
+
+pub spec fn is_next_in_all(database: Database, projection: Projection, event: Event) -> Bool {
+  database.max_gap is none
+    and not is_barred(database, event)
+    and every window in projection.windows {
+      has_event(database, window.sequence, window.start, event)
+    }
 }

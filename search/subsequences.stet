@@ -148,7 +148,7 @@ pub proof fn part_is_contained(database: Database, pattern: [Event], sequence: I
   suffixes.match_starts(database, part, sequence)
 }
 
-proof fn part_has_match(database: Database, part: [Event], sequence: Int, from: Int) {
+pub proof fn part_has_match(database: Database, part: [Event], sequence: Int, from: Int) {
   decreases database.sequences[sequence].size - from
   require database.max_gap is none, 0 <= sequence < database.sequences.size, part.size > 0
 
@@ -208,6 +208,25 @@ pub proof fn part_of_a_part(part: [Event], middle: [Event], whole: [Event]) {
   } else {
     part_of_a_part(part, middle, whole[1..])
     part_gives_way(part, whole)
+  }
+}
+
+pub proof fn parts_join(first: [Event], second: [Event], whole: [Event], middle: Int) {
+  decreases middle
+  require 0 <= middle <= whole.size,
+    is_part_of(first, whole[..middle]),
+    is_part_of(second, whole[middle..])
+  claim is_part_of(first + second, whole)
+
+  if first.size == 0 {
+    part_of_tail(second, whole, 0, middle)
+  } else {
+    parts_join(
+      if first[0] == whole[0] { first[1..] } else { first },
+      second,
+      whole[1..],
+      middle - 1,
+    )
   }
 }
 
