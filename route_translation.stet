@@ -3,7 +3,7 @@ import ./route_rules { Request, are_distinct, are_in_order, lead_of }
 import ./rules { AnyEvents, are_same, is_in, matches_at }
 import ./search/database { Database, Event }
 import ./search/meaning {
-  AnyPattern, can_follow, contains, ends_at, has_allowed_lead, has_same_goal, is_closed,
+  AnyPattern, absorbs, can_follow, contains, ends_at, has_allowed_lead, has_same_goal, is_closed,
   is_confident_route, is_longer_form, is_part_of, is_wanted, meets_goals, meets_limits, support,
 }
 import ./search/numbering { has_no_repeats, is_equivalence, spells, spells_backward }
@@ -159,13 +159,6 @@ proof fn absorbing_agrees<T: Owned + Copy>(
     is_same,
   )
   subsequences.reversing_keeps_parts(numbers.reversed(), longer_numbers.reversed())
-}
-
-spec fn absorbs(database: Database, longer: [Event], route: [Event]) -> Bool {
-  longer.size > route.size
-    and has_same_goal(database, longer, route)
-    and is_part_of(route, longer)
-    and support(database, longer) == support(database, route)
 }
 
 // Each event of a route that's in some sequence has a number.
@@ -326,7 +319,7 @@ pub proof fn nothing_is_missing<T: Owned + Copy>(
     spec own = numbers_of(alphabet, route.events.reversed(), is_same)
     route_has_numbers(database, alphabet, request, route.events, is_same)
     limits_agree(database, alphabet, request, own, route.events, is_same)
-    absorbing_ends_somewhere(database, request.options, own, own)
+    subsequences.absorbing_ends_somewhere(database, request.options, own, own)
     prove any numbers in numbered.patterns { numbers == own or absorbs(database, numbers, own) }
     prove every i, numbers in numbered.patterns {
       if numbers == own or absorbs(database, numbers, own) {
@@ -345,41 +338,6 @@ pub proof fn nothing_is_missing<T: Owned + Copy>(
         is_same,
       )
     }
-  }
-}
-
-// A route can be dropped for one that's dropped in its turn, but they can't get longer forever.
-proof fn absorbing_ends_somewhere(
-  database: Database,
-  options: Options,
-  route: [Event],
-  longer: [Event],
-) {
-  decreases suffixes.total_size(database) - longer.size
-  require meets_limits(database, options, longer), meets_goals(database, longer)
-  require longer == route or absorbs(database, longer, route)
-
-  spec is_kept = any kept: AnyPattern {
-    is_wanted(database, options, kept.events)
-      and (kept.events == route or absorbs(database, kept.events, route))
-  }
-
-  claim is_kept
-
-  spec same = AnyPattern { events: longer }
-  if is_wanted(database, options, same.events) { return }
-
-  prove every next: AnyPattern {
-    if is_longer_form(options, next.events, longer)
-        and absorbs(database, next.events, longer)
-        and is_confident_route(database, next.events)
-        and has_allowed_lead(database, next.events) {
-      is_kept
-    }
-  } by {
-    suffixes.pattern_is_short(database, next.events)
-    if longer != route { subsequences.part_of_a_part(route, longer, next.events) }
-    absorbing_ends_somewhere(database, options, route, next.events)
   }
 }
 

@@ -21,9 +21,10 @@ import ./leads {
   can_lose_confidence, has_confidence, is_confident_after, leads_go_on_from, longer_stays_confident,
 }
 import ./meaning {
-  AnyPattern, are_allowed, are_valid, contains, continues, event_support, has_allowed_lead,
-  has_event, has_position, has_same_goal, is_barred, is_closed, is_confident_route, is_longer_form,
-  is_part_of, is_projection_of, is_short_enough, support,
+  AnyPattern, are_allowed, are_enough, are_valid, contains, continues, event_support,
+  has_allowed_lead, has_event, has_position, has_same_goal, is_barred, is_closed,
+  is_confident_route, is_longer_form, is_part_of, is_projection_of, is_short_enough, meets_goals,
+  meets_limits, support,
 }
 import ./options { Options }
 import ./projection { Projection, Window }
@@ -90,9 +91,8 @@ pub fn ClosureCheck.is_closed(
 ) -> Bool {
   spec is_ready = (old self).is_valid(database, old @options)
     and is_projection_of(database, pattern, projection)
-    and pattern.size > 0
-    and projection.count > 0
-    and is_confident_route(database, pattern)
+    and meets_limits(database, old @options, pattern)
+    and meets_goals(database, pattern)
   claim @options == old @options
   claim if is_ready {
     @is_valid(database, @options) and result == is_closed(database, @options, pattern)
@@ -110,11 +110,15 @@ pub fn ClosureCheck.is_closed(
       sequences_decide(database, @options, pattern, @sequences_with[rarest])
     }
 
-    if @catalog is some(catalog) {
-      if catalog.has_longer(database, pattern, projection.count) { return false }
-      if not catalog.may_lack_longer(database, pattern, projection.count, @sequences_with[rarest]) {
-        return true
-      }
+    if @catalog is some(catalog)
+        and catalog.is_closed(
+          database,
+          proof_only(@options),
+          pattern,
+          projection.count,
+          @sequences_with[rarest],
+        ) is some(answer) {
+      return answer
     }
 
     // Finding the deadlines, and a route's goal, reads the whole of these sequences.
@@ -179,7 +183,7 @@ fn ClosureCheck.has_longer(
     and are_sequences(database, sequences)
     and count >= 1
     and is_valid_lead(database, old lead)
-  claim @options == old @options and @sequences_with == old @sequences_with
+  claim identical(self, ClosureCheck { ..old self, tallies: @tallies, deadlines: @deadlines })
   claim if is_ready { @tallies.is_blank() }
   claim if is_ready {
     result == has_longer_among(database, @options, pattern, sequences, count, old lead)
@@ -428,4 +432,5 @@ pub spec fn ClosureCheck.is_valid(self, database: Database, options: Options) ->
   @options == options
     and @tallies.is_blank()
     and is_index_until(database, @sequences_with, database.sequences.size, 0)
+    and if @catalog is some(catalog) { catalog.is_valid(database, options) } else { true }
 }

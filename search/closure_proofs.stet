@@ -63,13 +63,6 @@ spec fn is_index_until(
   }
 }
 
-// Whether the given sequences include each one that has the pattern's events in order.
-spec fn are_enough(database: Database, pattern: [Event], sequences: [Size]) -> Bool {
-  every sequence, events in database.sequences {
-    if is_part_of(pattern, events) { sequences.has(sequence) }
-  }
-}
-
 proof fn one_event_is_enough(
   database: Database,
   pattern: [Event],

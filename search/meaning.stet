@@ -84,6 +84,13 @@ pub spec fn is_longer_form(options: Options, longer: [Event], pattern: [Event]) 
     and is_part_of(pattern, longer)
 }
 
+pub spec fn absorbs(database: Database, longer: [Event], pattern: [Event]) -> Bool {
+  longer.size > pattern.size
+    and has_same_goal(database, longer, pattern)
+    and is_part_of(pattern, longer)
+    and support(database, longer) == support(database, pattern)
+}
+
 // Whether `whole` has the events of `part` in order, however far apart.
 pub spec fn is_part_of(part: [Event], whole: [Event]) -> Bool {
   decreases whole.size
@@ -91,6 +98,13 @@ pub spec fn is_part_of(part: [Event], whole: [Event]) -> Bool {
 
   if part.size == 0 { return true }
   whole.size > 0 and is_part_of(if part[0] == whole[0] { part[1..] } else { part }, whole[1..])
+}
+
+// Whether the given sequences include each one that has the pattern's events in order.
+pub spec fn are_enough(database: Database, pattern: [Event], sequences: [Size]) -> Bool {
+  every sequence, events in database.sequences {
+    if is_part_of(pattern, events) { sequences.has(sequence) }
+  }
 }
 
 // The number of sequences that contain a pattern.

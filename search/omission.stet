@@ -7,12 +7,13 @@
 part omission_proofs
 
 import ./database { Branch, Database, Event, Tallies }
+import ./growth { has_growth }
 import ./leads
 import ./lemmas
 import ./meaning {
   AnyPattern, contains, continues, is_match, has_allowed_lead, has_event, has_same_goal, is_barred,
   is_closed, is_confident_route, is_longer_form, is_part_of, is_projection_of, is_short_enough,
-  support,
+  is_wanted, support,
 }
 import ./options { Options }
 import ./projection { Projection, Window }

@@ -115,7 +115,7 @@ pub proof fn next_keeps_count(
 }
 
 // To go on with any other event is to leave that one out.
-pub proof fn next_is_omitted(
+proof fn next_is_omitted(
   database: Database,
   pattern: [Event],
   projection: Projection,
@@ -142,4 +142,37 @@ pub proof fn next_is_omitted(
   }
 
   insertion_keeps_count(database, grown, pattern.size, event)
+}
+
+// So a closed pattern goes on with that event, unless it could reach the length limit.
+pub proof fn wanted_takes_next(
+  database: Database,
+  options: Options,
+  pattern: [Event],
+  projection: Projection,
+  event: Event,
+  wanted: [Event],
+) {
+  require is_projection_of(database, pattern, projection),
+    is_next_in_all(database, projection, event)
+  require options.closed_only, is_wanted(database, options, wanted)
+  require pattern.is_prefix_of(wanted), 0 < pattern.size < wanted.size
+  require if options.max_length is some(limit) {
+    not has_growth(database, projection.windows, limit - pattern.size, options.min_support)
+  }
+
+  claim wanted[pattern.size] == event
+
+  if wanted[pattern.size] != event {
+    next_is_omitted(database, pattern, projection, event, wanted)
+    omission_absorbs(database, options, wanted)
+    growth.growth_is_a_pattern(
+      database,
+      pattern,
+      projection,
+      wanted,
+      wanted.size - pattern.size,
+      options.min_support,
+    )
+  }
 }

@@ -2,7 +2,8 @@
 import ./database { Database, Event }
 import ./leads
 import ./meaning {
-  contains, has_allowed_lead, is_closed, is_confident_route, is_part_of, is_short_enough, support,
+  AnyPattern, absorbs, contains, has_allowed_lead, is_closed, is_confident_route, is_longer_form,
+  is_part_of, is_short_enough, is_wanted, meets_goals, meets_limits, support,
 }
 import ./options { Options }
 import ./projection { Window }
@@ -182,6 +183,41 @@ pub proof fn extension_absorbs(
 
   insertion_keeps_part(pattern, event, [])
   leads.extension_stays_confident(database, pattern, event)
+}
+
+// A pattern can be dropped for one that's dropped in its turn, but they can't get longer forever.
+pub proof fn absorbing_ends_somewhere(
+  database: Database,
+  options: Options,
+  pattern: [Event],
+  longer: [Event],
+) {
+  decreases suffixes.total_size(database) - longer.size
+  require meets_limits(database, options, longer), meets_goals(database, longer)
+  require longer == pattern or absorbs(database, longer, pattern)
+
+  spec is_kept = any kept: AnyPattern {
+    is_wanted(database, options, kept.events)
+      and (kept.events == pattern or absorbs(database, kept.events, pattern))
+  }
+
+  claim is_kept
+
+  spec same = AnyPattern { events: longer }
+  if is_wanted(database, options, same.events) { return }
+
+  prove every next: AnyPattern {
+    if is_longer_form(options, next.events, longer)
+        and absorbs(database, next.events, longer)
+        and is_confident_route(database, next.events)
+        and has_allowed_lead(database, next.events) {
+      is_kept
+    }
+  } by {
+    suffixes.pattern_is_short(database, next.events)
+    if longer != pattern { part_of_a_part(pattern, longer, next.events) }
+    absorbing_ends_somewhere(database, options, pattern, next.events)
+  }
 }
 
 pub proof fn insertion_keeps_part(before: [Event], event: Event, after: [Event]) {

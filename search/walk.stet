@@ -2,11 +2,11 @@
 // any pattern, and a long pattern can't overflow the call stack.
 part survey
 
-import ./catalog { Catalog, Entry }
+import ./catalog { Catalog, Entry, are_entries, has_entry, is_left_out }
 import ./closure { ClosureCheck }
 import ./database { Branch, Database, Event, Tallies }
 import ./detour { branch_for, detour_needs }
-import ./growth { can_grow }
+import ./growth { can_grow, has_growth }
 import ./leads { are_leads_of, has_confidence, is_lead_of }
 import ./lemmas
 import ./meaning {
@@ -67,6 +67,19 @@ pub fn Walk.new(take database: Database, options: Options) -> Walk {
 
 // Puts the patterns of one event on an empty stack.
 fn Walk.start(edit self) {
+  claim identical(self, Walk {
+    ..old self,
+    tallies: @tallies,
+    first_leads: @first_leads,
+    pending: @pending,
+  })
+
+  claim if (old self).is_valid() and @pattern.size == 0 and old @pending.size == 0 {
+    @is_valid() and every other: AnyPattern {
+      if is_wanted(@database, @options, other.events) { @is_ahead(other.events) }
+    }
+  }
+
   whole = @database.whole()
   extensions = @extensions(whole)
   if @database.goals is not none { @first_leads = extensions }
@@ -122,24 +135,55 @@ pub fn Walk.advance(edit self) -> Counts? {
 // extensions take its place. Returns it if only the closure check could still rule it out.
 // `read_limit` is as in `can_grow`.
 fn Walk.step(edit self, read_limit: Int? = none) -> Candidate? {
-  next = try @pending.pop()
-  at_least = try @need_of(next)
-  Pending { prefix_length, branch, lead, .. } = take next
-  if not can_grow(@database, branch.projection, at_least, @room, edit @tallies, read_limit) {
-    return none
+  claim identical(self, Walk {
+    ..old self,
+    tallies: @tallies,
+    pending: @pending,
+    pattern: @pattern,
+  })
+
+  claim if (old self).is_valid() {
+    @is_valid()
+      and (comes_before(old @pattern, @pattern) or (result is none and @pattern == old @pattern))
   }
 
+  claim if (old self).is_valid() and result is some(candidate) { @is_candidate(candidate) }
+
+  // It passes over nothing that's wanted.
+  claim every other: AnyPattern {
+    if (old self).is_valid()
+        and is_wanted(@database, @options, other.events)
+        and (old self).is_ahead(other.events) {
+      @is_ahead(other.events) or (result is not none and @pattern == other.events)
+    }
+  }
+
+  next = try @pending.pop()
+  if not @is_worth_a_visit(next, read_limit) { return none }
+
+  Pending { prefix_length, branch, lead, .. } = take next
   @pattern.truncate(prefix_length)
   @pattern.push(branch.event)
-  extensions: List<Branch> = if @only_extension(branch.projection) is some(only) {
-    [only]
-  } else {
-    @extensions(branch.projection)
+  prove if (old self).is_valid() { parts_at(old @pattern, @pattern, prefix_length) }
+  prove if (old self).is_valid() {
+    @is_valid() and is_projection_of(@database, @pattern, branch.projection)
   }
 
+  extensions = @extensions(branch.projection)
   may_qualify = @may_qualify(branch.projection, lead, extensions)
   leads = @leads_of(extensions, lead)
+  spec visited = self
   @schedule(branch.projection, extensions, leads)
+  prove every other: AnyPattern {
+    if (old self).is_valid()
+        and is_wanted(@database, @options, other.events)
+        and (old self).is_ahead(other.events) {
+      @pattern == other.events or @is_ahead(other.events)
+    }
+  } by {
+    prove visited.is_ahead(other.events) or @pattern.is_prefix_of(other.events)
+  }
+
   if may_qualify {
     Candidate { projection: branch.projection, lead_count: lead?.count }
   } else {
@@ -147,17 +191,69 @@ fn Walk.step(edit self, read_limit: Int? = none) -> Candidate? {
   }
 }
 
+// Returns false if no wanted pattern can start with a pending one.
+fn Walk.is_worth_a_visit(edit self, next: Pending, read_limit: Int?) -> Bool {
+  spec is_ready = (old @tallies).is_blank()
+    and (old self).has_its_room()
+    and (old self).is_extension(next.prefix_length, next.branch)
+  claim identical(self, Walk { ..old self, tallies: @tallies })
+  claim if is_ready { @tallies.is_blank() }
+  claim every other: AnyPattern {
+    if is_ready
+        and is_wanted(@database, @options, other.events)
+        and next.starts(@pattern, other.events) {
+      result
+    }
+  }
+
+  at_least = @need_of(next) else return false
+  prove every other: AnyPattern {
+    if is_ready
+        and at_least > 0
+        and is_wanted(@database, @options, other.events)
+        and next.starts(@pattern, other.events) {
+      has_growth(@database, next.branch.projection.windows, at_least, @options.min_support)
+    }
+  } by {
+    growth.growth_is_a_pattern(
+      @database,
+      @pattern[..next.prefix_length] + [next.branch.event],
+      next.branch.projection,
+      other.events,
+      at_least,
+      @options.min_support,
+    )
+  }
+
+  can_grow(@database, next.branch.projection, at_least, @room, edit @tallies, read_limit)
+}
+
 // Returns how many events have to be able to follow a pending pattern for it to be worth a visit,
 // or none if it's never worth one.
 fn Walk.need_of(edit self, next: Pending) -> Int? {
+  spec is_ready =
+    (old @tallies).is_blank() and (old self).is_extension(next.prefix_length, next.branch)
+  claim identical(self, Walk { ..old self, tallies: @tallies })
+  claim if is_ready { @tallies.is_blank() }
+  claim every other: AnyPattern {
+    if is_ready
+        and is_wanted(@database, @options, other.events)
+        and next.starts(@pattern, other.events) {
+      result is some(need) and next.prefix_length + need < other.events.size
+    }
+  } by {
+    prove (@pattern[..next.prefix_length] + [next.branch.event]).is_prefix_of(other.events)
+    omission.omission_absorbs(@database, @options, other.events)
+  }
+
   Pending { prefix_length, branch, needed, is_rarer, .. } = next
   missing = @options.min_length - prefix_length - 1
-  if @room.rules_out(@database, branch.projection, missing) { return none }
 
   // If it lacks just one event for `min_length`, it's quicker to visit it than to ask whether it
   // can grow. So it is if the walk is going straight on, since asking at each step would take time
-  // in the square of the length.
-  at_least = if missing > 1 and prefix_length < @pattern.size {
+  // in the square of the length. But it takes no search to rule out one that lacks the room.
+  is_worth_asking = missing > 1 and prefix_length < @pattern.size
+  at_least = if is_worth_asking or @room.rules_out(@database, branch.projection, missing) {
     max(needed, missing)
   } else {
     needed
@@ -175,10 +271,29 @@ fn Walk.need_of(edit self, next: Pending) -> Int? {
 // Whether the current pattern, which is frequent and short enough, meets the other options too, as
 // far as its extensions show.
 fn Walk.may_qualify(self, projection: Projection, lead: Projection?, extensions: [Branch]) -> Bool {
+  spec is_ready = is_projection_of(@database, @pattern, projection)
+    and is_lead_of(@database, @pattern, lead)
+    and has_allowed_lead(@database, @pattern)
+    and @pattern.size > 0
+    and every branch in extensions { @is_extension(@pattern.size, branch) }
+  claim if is_ready and result {
+    @pattern.size >= @options.min_length and is_confident_route(@database, @pattern)
+  }
+
+  claim if is_ready and is_wanted(@database, @options, @pattern) { result }
+
   if @pattern.size < @options.min_length { return false }
   if @database.goals is not none and @pattern.size < 2 { return false }
   if lead is some(found) and not has_confidence(@database, projection.count, found.count) {
     return false
+  }
+
+  prove every branch in extensions {
+    if is_ready and branch.projection.count == projection.count {
+      not is_closed(@database, @options, @pattern)
+    }
+  } by {
+    subsequences.extension_absorbs(@database, @options, @pattern, branch.event)
   }
 
   // The extensions are at hand, and often save the closure check's search.
@@ -188,6 +303,15 @@ fn Walk.may_qualify(self, projection: Projection, lead: Projection?, extensions:
 
 // Whether the current pattern is closed, or doesn't have to be.
 fn Walk.passes_filter(edit self, projection: Projection) -> Bool {
+  spec is_ready = (old self).is_valid()
+    and is_projection_of(old @database, old @pattern, projection)
+    and meets_limits(old @database, old @options, old @pattern)
+    and meets_goals(old @database, old @pattern)
+  claim @is_where(old self)
+  claim if is_ready {
+    @is_valid() and result == is_wanted(@database, @options, @pattern)
+  }
+
   if @closure?.reads_for_catalog() is some(max_reads) {
     catalog = @survey(max_reads)
     if edit @closure is some(closure) { closure.use_catalog(catalog) }
@@ -200,7 +324,14 @@ fn Walk.passes_filter(edit self, projection: Projection) -> Bool {
 // Returns the branch that each longer closed pattern has to take, if the very next events show
 // that. Otherwise each step along a run would read all that follows the run.
 fn Walk.only_extension(self, projection: Projection) -> Branch? {
-  if not @options.closed_only { return none }
+  spec is_ready = @has_its_room() and is_projection_of(@database, @pattern, projection)
+  claim if is_ready and result is some(branch) {
+    is_projection_of(@database, @pattern + [branch.event], branch.projection)
+      and branch.projection.count >= projection.count
+      and leaves_nothing_out(@database, @options, @pattern, [branch])
+  }
+
+  if not @options.closed_only or @pattern.is_empty() { return none }
 
   event = try next_in_all(@database, projection)
 
@@ -210,16 +341,36 @@ fn Walk.only_extension(self, projection: Projection) -> Branch? {
     return none
   }
 
-  @database.follow(projection, event)
+  prove every other: AnyPattern {
+    if is_ready
+        and is_wanted(@database, @options, other.events)
+        and @pattern.is_prefix_of(other.events)
+        and @pattern.size < other.events.size {
+      other.events[@pattern.size] == event
+    }
+  } by {
+    omission.wanted_takes_next(@database, @options, @pattern, projection, event, other.events)
+  }
+
+  branch = @database.follow(projection, event)
+  proof if is_ready {
+    lemmas.branch_is_projection(@database, @pattern, projection, branch)
+    omission.next_keeps_count(@database, @pattern, projection, branch)
+  }
+
+  branch
 }
 
 // Returns the ways to add an event to the current pattern that leave it frequent and short enough,
 // and put no barred event in a lead. It returns none of them if the pattern can never grow long
-// enough.
+// enough, and just one if no other leads to a closed pattern that's wanted.
 fn Walk.extensions(edit self, projection: Projection) -> List<Branch> {
   claim identical(self, Walk { ..old self, tallies: @tallies })
   claim if (old @tallies).is_blank() { @tallies.is_blank() and are_ascending(result) }
-  claim if (old @tallies).is_blank() and is_projection_of(@database, @pattern, projection) {
+  claim if (old @tallies).is_blank()
+      and @has_its_room()
+      and is_projection_of(@database, @pattern, projection)
+      and (@pattern.size == 0 or projection.count >= @options.min_support) {
     (every branch in result { @is_extension(@pattern.size, branch) })
       and leaves_nothing_out(@database, @options, @pattern, result)
   }
@@ -253,6 +404,8 @@ fn Walk.extensions(edit self, projection: Projection) -> List<Branch> {
   if missing > 1 and @database.count_with_room(projection, missing) < @options.min_support {
     return []
   }
+
+  if @only_extension(projection) is some(only) { return [only] }
 
   is_first = @pattern.is_empty()
   branches = @database.branches(projection.windows, @options.min_support, edit @tallies, is_first)
@@ -408,6 +561,7 @@ fn Walk.schedule(
 // and after those above it on the stack. So visiting one never changes the prefix of another.
 pub spec fn Walk.is_valid(self) -> Bool {
   @tallies.is_blank()
+    and @has_its_room()
     and @has_its_check()
     and @has_first_leads()
     and (every waiting in @pending { @has_goal_and_lead(waiting) })
@@ -419,6 +573,24 @@ pub spec fn Walk.is_valid(self) -> Bool {
     and every j in 0..@pending.size {
       every i in 0..j { @pending[j].goes_before(@pending[i]) }
     }
+}
+
+spec fn Walk.has_its_room(self) -> Bool {
+  @room.is_valid(@database) and @room.min_count == @options.min_support
+}
+
+// Whether two walks have the same search, and have got to the same place in it.
+spec fn Walk.is_where(self, other: Walk) -> Bool {
+  identical(self, Walk { ..other, tallies: @tallies, closure: @closure, first_leads: @first_leads })
+}
+
+spec fn Walk.is_candidate(self, candidate: Candidate) -> Bool {
+  is_projection_of(@database, @pattern, candidate.projection)
+    and candidate.projection.count == support(@database, @pattern)
+    and meets_limits(@database, @options, @pattern)
+    and meets_goals(@database, @pattern)
+    and (@database.goals is none
+      or (candidate.lead_count is some(count) and count == support(@database, @pattern[1..])))
 }
 
 spec fn Walk.has_its_check(self) -> Bool {
@@ -469,16 +641,18 @@ spec fn Walk.has_all_after(self, start: [Event]) -> Bool {
 
 // Whether a pattern starts with one that's pending, and is as long as that one needs.
 spec fn Walk.is_ahead(self, other: [Event]) -> Bool {
-  any waiting in @pending {
-    waiting.prefix_length < other.size
-      and waiting.prefix_length + waiting.needed < other.size
-      and waiting.prefix_length <= @pattern.size
-      and other[waiting.prefix_length] == waiting.branch.event
-      and every i in 0..waiting.prefix_length { @pattern[i] == other[i] }
-  }
+  any waiting in @pending { waiting.starts(@pattern, other) }
 }
 
-// Whether each pattern that grows from this one, and meets the limits, goes by one of the branches.
+spec fn Pending.starts(self, current: [Event], other: [Event]) -> Bool {
+  @prefix_length < other.size
+    and @prefix_length + @needed < other.size
+    and @prefix_length <= current.size
+    and other[@prefix_length] == @branch.event
+    and every i in 0..@prefix_length { current[i] == other[i] }
+}
+
+// Whether each pattern that grows from this one, and is wanted, goes by one of the branches.
 spec fn leaves_nothing_out(
   database: Database,
   options: Options,
@@ -486,8 +660,7 @@ spec fn leaves_nothing_out(
   branches: [Branch],
 ) -> Bool {
   every other: AnyPattern {
-    if meets_limits(database, options, other.events)
-        and has_allowed_lead(database, other.events)
+    if is_wanted(database, options, other.events)
         and pattern.is_prefix_of(other.events)
         and pattern.size < other.events.size {
       any branch in branches { branch.event == other.events[pattern.size] }
