@@ -84,8 +84,9 @@ fn has_bits(whole: u64, part: u64) -> Bool { (whole & part) == part }
 
 pub fn Catalog.is_complete(self) -> Bool { not @is_unlisted.has(true) }
 
-// Whether a pattern is closed, or none if that depends on the patterns that are left out.
-// `sequences` include all those that have its events in order.
+// Whether a pattern is closed, or none if that depends on the patterns that are left out, or takes
+// over `max_reads` reads of the entries. `sequences` include all those that have its events in
+// order.
 pub fn Catalog.is_closed(
   self,
   database: Database,
@@ -93,6 +94,7 @@ pub fn Catalog.is_closed(
   pattern: [Event],
   count: Size,
   sequences: [Size],
+  max_reads: Int,
 ) -> Bool? {
   spec is_ready = @is_valid(database, options)
     and meets_limits(database, options, pattern)
@@ -102,14 +104,21 @@ pub fn Catalog.is_closed(
   claim if is_ready and result is some(answer) { answer == is_closed(database, options, pattern) }
 
   proof if is_ready { entries_decide(database, options, self, pattern) }
-  if @has_longer(database, pattern, count) { return false }
+  if try @has_longer(database, pattern, count, max_reads) { return false }
   if @may_lack_longer(database, pattern, count, sequences) { none } else { true }
 }
 
-// Whether a longer entry contains a pattern, and has its count and any goal.
-fn Catalog.has_longer(self, database: Database, pattern: [Event], count: Size) -> Bool {
-  claim if @has_its_index() {
-    result == any entry in @entries { entry.is_longer(database, pattern, count) }
+// Whether a longer entry contains a pattern, and has its count and any goal. It returns none if it
+// runs out of reads first.
+fn Catalog.has_longer(
+  self,
+  database: Database,
+  pattern: [Event],
+  count: Size,
+  max_reads: Int,
+) -> Bool? {
+  claim if @has_its_index() and result is some(answer) {
+    answer == any entry in @entries { entry.is_longer(database, pattern, count) }
   }
 
   rarest = pattern.min_by(event => @index.get((count, event))?.size else 0)
@@ -136,11 +145,22 @@ fn Catalog.has_longer(self, database: Database, pattern: [Event], count: Size) -
   }
 
   signature = signature_of(pattern)
-  listings[..end].any(listing => {
-    if not has_bits(listing.signature, signature) { return false }
+  var reads = 0
+  for at, listing in listings[..end] {
+    invariant every earlier in listings[..at] {
+      not @has_its_index() or not @entries[earlier.at].is_longer(database, pattern, count)
+    }
+
+    if not has_bits(listing.signature, signature) { continue }
+    reads += listing.length
+    if reads > max_reads { return none }
     longer = @entries[listing.at].events
-    (database.goals is none or longer[0] == pattern[0]) and has_in_order(longer, pattern)
-  })
+    if (database.goals is none or longer[0] == pattern[0]) and has_in_order(longer, pattern) {
+      return true
+    }
+  }
+
+  false
 }
 
 // Whether a pattern that's left out could contain this one and have its count.

@@ -43,6 +43,9 @@ pub type ClosureCheck {
   catalog: Catalog? = none,
   // The tallies' reads at which a new catalog is due, or none if none ever is.
   catalog_due: Int?,
+  // How many checks have searched under a gap limit. A look in the catalog is given up once it has
+  // cost as much as those did on average.
+  search_count: Int = 0,
 }
 
 // The start of a longer pattern. It has `length` events, which contain the given pattern's first
@@ -117,9 +120,12 @@ pub fn ClosureCheck.is_closed(
           pattern,
           projection.count,
           @sequences_with[rarest],
+          @tallies.reads / max(@search_count, 1),
         ) is some(answer) {
       return answer
     }
+
+    @search_count += 1
 
     // Finding the deadlines, and a route's goal, reads the whole of these sequences.
     @tallies.add_reads(@sequences_with[rarest].sum(sequence => database.sequences[sequence].size))
