@@ -12,6 +12,7 @@ import ./meaning {
   is_wanted, meets_goals, meets_limits, support,
 }
 import ./options { Options }
+import ./signature { Signature, signature_of }
 import ./subsequences { has_in_order }
 import ./suffixes { starts_at }
 
@@ -19,7 +20,7 @@ import ./suffixes { starts_at }
 pub data Entry { events: List<Event>, count: Size }
 
 // An entry's place in the catalog, with enough about it to rule most entries out at a glance.
-data Listing { at: Size, length: Size, signature: u64 }
+data Listing { at: Size, length: Size, signature: Signature }
 
 pub type Catalog {
   entries: List<Entry>,
@@ -57,7 +58,7 @@ fn index_of(entries: [Entry]) -> Map<(Size, Event), List<Listing>> {
   for at, entry in entries {
     invariant is_index_until(entries, index, at, 0)
 
-    listing = Listing { at, length: entry.events.size, signature: signature_of(entry.events) }
+    listing = Listing { at, length: entry.events.size, signature: Signature.of(entry.events) }
     for position, event in entry.events {
       invariant is_index_until(entries, index, at, position)
 
@@ -69,18 +70,6 @@ fn index_of(entries: [Entry]) -> Map<(Size, Event), List<Listing>> {
   for _, edit listings in index { listings.sort_by_int(listing => -listing.length) }
   index
 }
-
-// A pattern's signature has all the bits of each pattern that it contains.
-fn signature_of(events: [Event]) -> u64 {
-  claim result == bits_of(events)
-
-  var signature: u64 = 0
-  for event in reverse events { signature |= bit_of(event) }
-  signature
-}
-
-fn bit_of(event: Event) -> u64 { u64(1) << (event % 64) }
-fn has_bits(whole: u64, part: u64) -> Bool { (whole & part) == part }
 
 pub fn Catalog.is_complete(self) -> Bool { not @is_unlisted.has(true) }
 
@@ -125,10 +114,10 @@ fn Catalog.has_longer(
     else panic("no pattern is empty")
   prove every entry in @entries {
     if is_part_of(pattern, entry.events) {
-      has_bits(bits_of(entry.events), bits_of(pattern)) and entry.events.has(rarest)
+      signature_of(entry.events).covers(signature_of(pattern)) and entry.events.has(rarest)
     }
   } by {
-    part_has_fewer_bits(pattern, entry.events)
+    signature.whole_covers_part(pattern, entry.events)
     subsequences.whole_has_events(pattern, entry.events)
   }
 
@@ -144,14 +133,14 @@ fn Catalog.has_longer(
     }
   }
 
-  signature = signature_of(pattern)
+  wanted = Signature.of(pattern)
   var reads = 0
   for at, listing in listings[..end] {
     invariant every earlier in listings[..at] {
       not @has_its_index() or not @entries[earlier.at].is_longer(database, pattern, count)
     }
 
-    if not has_bits(listing.signature, signature) { continue }
+    if not listing.signature.covers(wanted) { continue }
     reads += listing.length
     if reads > max_reads { return none }
     longer = @entries[listing.at].events

@@ -1,27 +1,6 @@
 // The steps of the proof that a catalog's answers are right.
 part of catalog
 
-spec fn bits_of(events: [Event]) -> u64 {
-  if events.size == 0 { 0 } else { bits_of(events[1..]) | bit_of(events[0]) }
-}
-
-proof fn part_has_fewer_bits(part: [Event], whole: [Event]) {
-  decreases whole.size
-  require is_part_of(part, whole)
-  claim has_bits(bits_of(whole), bits_of(part))
-
-  if part.size > 0 {
-    spec rest = if part[0] == whole[0] { part[1..] } else { part }
-    part_has_fewer_bits(rest, whole[1..])
-    adding_keeps_bits(bits_of(whole[1..]), bits_of(rest), bit_of(whole[0]))
-  }
-}
-
-proof fn adding_keeps_bits(whole: u64, part: u64, bit: u64) {
-  require has_bits(whole, part)
-  claim has_bits(whole | bit, part) and has_bits(whole | bit, part | bit)
-}
-
 // Whether each listing is right, and the entries' events before this place each have one.
 spec fn is_index_until(
   entries: [Entry],
@@ -44,7 +23,7 @@ spec fn is_index_until(
 
 spec fn Listing.is_right(self, entries: [Entry], count: Int) -> Bool {
   entry = entries.get(@at) else return false
-  entry.count == count and @length == entry.events.size and @signature == bits_of(entry.events)
+  entry.count == count and @length == entry.events.size and @signature == signature_of(entry.events)
 }
 
 spec fn is_longest_first(index: Map<(Size, Event), List<Listing>>) -> Bool {
