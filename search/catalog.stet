@@ -179,9 +179,17 @@ fn Catalog.may_lack_longer(
     unlisted_is_rare(database, self, pattern, sequences, longer.events)
   }
 
-  count <= sequences.count(
-    sequence => has_in_order(database.sequences[sequence][@unlisted_from[sequence]..], pattern)
-  )
+  var found = 0
+  for at, sequence in sequences {
+    invariant if is_ready {
+      found == sequences[..at].count(earlier => @may_hide(database, pattern, earlier))
+    }
+
+    found += Int(has_in_order(database.sequences[sequence][@unlisted_from[sequence]..], pattern))
+    if found >= count { return true }
+  }
+
+  found >= count
 }
 
 pub spec fn Catalog.is_valid(self, database: Database, options: Options) -> Bool {

@@ -32,6 +32,9 @@ import ./room { Room }
 import ./subsequences
 import ./suffixes { count_after, goes_on, starts_at, support_after }
 
+// Passing over this many events, to find a given one, takes about as long as tallying one.
+const passes_per_read = 4
+
 pub type ClosureCheck {
   options: Options,
   tallies: Tallies,
@@ -128,7 +131,8 @@ pub fn ClosureCheck.is_closed(
     @search_count += 1
 
     // Finding the deadlines, and a route's goal, reads the whole of these sequences.
-    @tallies.add_reads(@sequences_with[rarest].sum(sequence => database.sequences[sequence].size))
+    size = @sequences_with[rarest].sum(sequence => database.sequences[sequence].size)
+    @tallies.add_reads(size / passes_per_read)
     if not @has_longer(database, pattern, @sequences_with[rarest], projection.count, none) {
       return true
     }
