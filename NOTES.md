@@ -3,9 +3,12 @@
 ## Open questions
 - Does rule 6 allow the closed filter's catalog? Under a gap limit, the filter has to look at other
   patterns to judge the ones that I asked for. Once that has cost several readings of the input, it
-  lists patterns ahead, so as not to search for them again. Each listing may do about half as much
-  work as the filter has done so far. It's taken to be part of judging the patterns that I asked for,
-  and so within the rule.
+  lists patterns ahead, so as not to search for them again. Where that doesn't help, it can about
+  double my wait. It's taken to be part of judging the patterns that I asked for, and so within the
+  rule.
+- Are the other waits under README.md's "What can be slow" accepted? The owner has accepted those that
+  are listed at the end of these notes. The rest aren't new, but README.md didn't give them, or gave
+  less.
 
 ## Rules that must always hold
 1. I get every pattern that qualifies, once, and no other.
@@ -50,7 +53,9 @@ The owner has decided these:
 - One pattern or route contains another if it has its events in order, whatever the gap limit. So
   with a gap limit of 0, `a b` is dropped for `a x b` if each is in two sequences, even different ones.
 - There's no smallest gap.
-- The waits and the memory that README.md gives for patterns are accepted, as is rule 6's exception.
-- So are the waits that it gives for routes, including those that a least confidence adds. No budget
-  of work is wanted.
+- The closed filter may take exponential time with a gap limit above 0, even on a funnel, and may be
+  slow on copies of a very long log with no gap limit. A high least or greatest length may need a long
+  search. The memory that waiting branches take is accepted too, as is rule 6's exception.
+- So are the waits that README.md gives for routes, including those that a least confidence adds. No
+  budget of work is wanted.
 - A sameness that breaks its rules, as `==` does for NaN, is the caller's responsibility.

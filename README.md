@@ -136,33 +136,78 @@ With nothing barred, four routes through `pay` would follow those.
 
 ## Time and memory
 `mine` reads the input once and keeps its own copy, as numbers. `mine_with` compares each event with
-the different ones before it, so it's slower to start if there are thousands. The miner doesn't keep
-the patterns that it has returned. It keeps the matches of the branches that are waiting beside the
-current pattern, which can be as large as the input for each event of that pattern. Two copies of a
-sequence of 4,000 different events take 800 MB without a gap limit or `closed_only`.
+the different ones before it, so it's slower to start if there are thousands. The miner keeps the
+matches of the branches that are waiting beside the current pattern, which can be as large as the
+input for each event of that pattern. Two copies of a sequence of 4,000 different events take about
+1 GB without a gap limit or `closed_only`.
 
 If you stop early, the miner hasn't searched the branches that are waiting. But it has counted the
 first event of each, and with `closed_only` it has compared those with each other, to skip branches
 that can't be closed. That can take as long as reading the input once for each different frequent
-event, even before the first pattern: 0.07 s for a sequence of 2,000 and its reverse, and 8 s for
+event, even before the first pattern: 0.1 s for a sequence of 2,000 and its reverse, and over 10 s for
 20,000.
 
-The number of patterns can be exponential, so begin with a high `min_support` or a `max_length`.
-`closed_only` and a high `min_length` need extra searching, so one call of `next` can take a long
-time, even if there are few patterns:
-- With a gap limit, the wait can be exponential where events repeat. Two copies of a random sequence
-  of 60 events of two kinds take about 10 s with `max_gap: 1` and `closed_only`, and 66 take 40 s.
-- To find that a shared route falls short of `min_length`, or with `closed_only` of `max_length`, can
-  take time in the fourth power of its length: about 1 s for 100 steps.
+The miner keeps no patterns, unless you give both `closed_only` and a gap limit. Then, once the filter's
+searches have cost several readings of the input, it lists patterns ahead and looks there first. Where
+that list doesn't help, it can about double the time, and it can take 1 GB, or more if the input has
+millions of events.
 
-For test/large.stet's 100,000 random sequences, of 20 events on average, drawn unevenly from 200
-kinds:
+| Input | Options | Patterns | All | `closed_only` |
+|-|-|-:|-:|-:|
+| test/large.stet's 100,000 random sequences, of 20 events on average, drawn unevenly from 200 kinds | `min_support: 3000` | 1,015 | 1 s | 1 s |
+| The same | `min_support: 200, max_gap: 2` | 7,973 | 0.7 s | 6 s |
+| 20 random logs of 10,000 events, of 100 kinds | `min_support: 10, max_gap: 0` | 9,367 | 0.03 s | 0.3 s |
+| The same | `min_support: 2, max_gap: 1` | 202,835 | 0.1 s | 1 s |
 
-| Options | Patterns | All | `closed_only` |
-|-|-:|-:|-:|
-| `min_support: 3000` | 1,015 | 0.6 s | 0.6 s |
-| `min_support: 200, max_gap: 2` | 7,973 | 0.4 s | 9 s |
+### What can be slow
+The number of patterns can be exponential, and `closed_only` and a high `min_length` need extra
+searching. So one call of `next` can take minutes or far longer, even if the input and the answer are
+small, and there's no way to limit its work. The times below are for `min_support: 2` unless they say
+otherwise.
 
+**`closed_only` with a gap limit above 0** can take exponential time wherever sequences share a long
+stretch, even if they're copies, and even if no event repeats. Each of these takes over a minute:
+- Two copies of `001011110010110110010000101001101001101001011011110101101101`, one event to a digit,
+  with `max_gap: 1`.
+- Two copies of a random log of 500 events of 100 kinds, with `max_gap: 2`.
+- Just the first two patterns of `z; 1 2 3 4 … 55 56 a b c z y; 2 1 4 3 … 56 55 d e f z y`, with
+  `max_gap: 2`. So stopping early needn't help.
+- A funnel of 40 steps, where at each step a visitor skips the next page and then leaves, with
+  `max_gap: 1` or 2. With 1, 28 steps take about 10 s.
+
+Each of them ends at once with `max_gap: 0`, or with `max_length: 5`. The copies and the funnel also do
+with no gap limit, so leave the limit out rather than give a very large one.
+
+**`closed_only` with any gap limit, or none,** can be slow on these:
+- Sequences that have very many long patterns in common by chance. With no gap limit, three random logs
+  of 300 events of 30 kinds take over a minute to give their first pattern. Give a small `max_gap` or
+  `max_length`.
+- A very long stretch that sequences share, other than a run of one event, which can take time in the
+  square of its length or more. With `max_gap: 0`, two copies of a random log of 5,000 events take 10 s.
+  With no gap limit, exact copies are quick even at 100,000 events. But if each has other events of
+  its own mixed in, 20,000 take 5 s, and 100,000 over a minute. Cut such logs into shorter sequences,
+  or give a small `max_length`.
+- A funnel of hundreds of steps. With no gap limit, the one above takes 0.3 s for 200 steps, and 3 s for
+  500.
+- A `max_length` that's well short of a stretch that sequences share. Every frequent pattern of just
+  that length is closed, so the funnel of 40 steps has nearly 4 million with `max_length: 6`.
+- Under a gap limit, very many patterns that have the same count, since the filter compares those with
+  each other. 20 random logs of 10,000 events of two kinds take 10 s with `max_gap: 0`, and 1 s if
+  `min_support` is 10. With ten kinds and `max_gap: 1` there are 6 million patterns, and the filter
+  takes over a minute. Raise `min_support`.
+
+**A high `min_length`** is quick to rule out if too few sequences have that many events that a pattern
+could use, which leaves out barred events and those below `min_support`. Otherwise it has to be
+searched for, and with `closed_only` so may a high `max_length`:
+- That can take exponential time. If each of 40 sequences lacks a different one of 40 steps, it takes
+  over a minute to find no patterns with `min_support: 20` and `min_length: 30`.
+- If two sequences share 70 steps, and then take 70 others in opposite orders, it takes 10 s to find
+  that nothing reaches a length of 72.
+
+For your own input, begin with a high `min_support` and a small `max_length`, without `closed_only` or
+`min_length`, and loosen one limit at a time.
+
+### Routes
 Routes are searched backward from each goal, so patterns that lead to no goal aren't searched. What's
 said above holds for them too, and the miner also finds and keeps the matches of their leads.
 test/checkout.stet's 50,000 visits have 83,308 routes. The first takes 0.05 s, and all of them about
@@ -174,7 +219,7 @@ with `closed_only` the shorter ones that come back can take longer to count. The
   `closed_only` skips such parts.
 - With `closed_only`, a gap limit and `min_confidence` together, a part can't be skipped if its lead
   may be rarer than the longer route's by enough to matter. That's exponential too if many sequences
-  stray from one long lead, each at a different step: 0.5 s for 28 steps.
+  stray from one long lead, each at a different step: about 1 s for 28 steps.
 - Each goal counts its own leads. 2,000 goals that follow the same two pages of 100,000 visits take 4 s.
 
 ## What's proved
@@ -223,8 +268,15 @@ The proofs stop here:
 - **The closed filter skips the parts of a long route to a goal,** with and without a gap limit and
   `min_confidence`, apart from the slow case above.
 - **The parts of a long pattern aren't tried one by one,** under a high `min_length` or the closed
-  filter. That's tested for patterns among other events, with and without gap and length limits. It's
-  proved that skipping loses no pattern, but not that it happens.
+  filter. That's tested for patterns among other events, with and without gap and length limits, and
+  with no gap limit for funnels whose visitors skip a page and leave. It's proved that skipping loses
+  no pattern, but not that it happens.
+- **Barred and rare events don't make a high `min_length` slow,** whether they come before the other
+  events, after them or among them.
+- **The closed filter is quick on long random logs under a gap limit,** for patterns and routes, and
+  even if there are far too many other patterns to list.
+- **A long run of one event costs little,** with and without gap and length limits, up to 120,000
+  events.
 - **The closed filter is quick on uneven inputs:** many rare events beside a very common one, and a
   long stretch of one event before the others.
 - **Runs end without a panic.** The tests compare the whole output with brute force, for every pair

@@ -96,3 +96,8 @@ test "it costs little without a gap limit, where each pattern is in different lo
   options = Options { min_support: 19, max_length: 2 }
   expect mine_closed(logs, options) == filtered_afterward(logs, options)
 }
+
+test "it costs little without a gap limit on two copies of a very long log" {
+  log = random_logs(1, 100_000, 100)[0]
+  expect mine_closed([log, log], Options { min_support: 2 }) == [Pattern { events: log, count: 2 }]
+}
