@@ -162,7 +162,6 @@ pub proof fn branch_is_projection(
   spec longer = pattern + [branch.event]
   claim is_projection_of(database, longer, branch.projection)
 
-  prove longer[..longer.size - 1] == pattern
   prove every sequence: Size, position: Size {
     is_match(database, projection.windows, branch.event, sequence, position)
       == ends_at(database, longer, sequence, position)

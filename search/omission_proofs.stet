@@ -46,8 +46,6 @@ proof fn insertion_keeps_count(database: Database, pattern: [Event], at: Int, ev
   } by {
     subsequences.part_is_contained(database, longer.events, sequence, pattern)
   }
-
-  prove support(database, longer.events) == support(database, pattern)
 }
 
 // If an event fits before each of a pattern's windows, it still fits however the pattern grows.
@@ -130,7 +128,6 @@ proof fn next_is_omitted(
   spec rest = grown[pattern.size..]
   spec around = [event] + rest
   prove grown == pattern + rest and pattern + around == grown[..pattern.size] + [event] + rest
-  prove around[1..] == rest
   suffixes.projection_decides(database, pattern, projection, rest)
   suffixes.projection_decides(database, pattern, projection, around)
   prove every window in projection.windows {

@@ -73,9 +73,7 @@ fn counts_from_end(events: [Event], usable: Set<Event>) -> List<Int> {
   claim result.size == events.size + 1 and are_counts_from_end(events, usable, result)
 
   var counts: List<Int> = [0]
-  for at, event in reverse events {
-    invariant counts.size == events.size - at + 1 and are_counts_from_end(events, usable, counts)
-
+  for event in reverse events {
     counts.push(counts[counts.size - 1] + Int(usable.has(event)))
   }
 
@@ -94,10 +92,6 @@ pub fn Room.rules_out(self, database: Database, projection: Projection, needed: 
 
   var count = 0, last: Size? = none
   for at, window in projection.windows {
-    invariant every earlier in windows[..at] {
-      @left_from(database, earlier.sequence, earlier.start) is not none
-    }
-
     invariant if last is some(sequence) { @has_enough(database, windows[..at], sequence, needed) }
     invariant if is_ready {
       count >= @support_with_enough(database, windows[..at], needed)

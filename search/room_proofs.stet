@@ -80,7 +80,6 @@ proof fn event_is_commoner(
   } by {
     spec tail = database.sequences[sequence][start..]
     subsequences.whole_has_events(rest, tail)
-    prove is_match(database, tails, event, sequence, start + (tail.find(event) else 0))
   }
 }
 
@@ -166,12 +165,5 @@ proof fn growth_needs_room(database: Database, room: Room, windows: [Window], ne
     subsequences.windows_have_part(database, windows, rest.events)
     prove support_after(database, windows, rest.events)
       <= room.measured_support(database, rest.events)
-    if support_after(database, windows, rest.events) >= room.min_count {
-      prove every sequence: Size {
-        if goes_on(database, windows, sequence, rest.events) {
-          room.has_enough(database, windows, sequence, needed)
-        }
-      }
-    }
   }
 }

@@ -13,8 +13,6 @@ pub fn run_ends_of(events: [Event]) -> List<Size> {
 
   var ends: List<Size> = List.filled_by(events.size, position => position + 1)
   for position in reverse 1..events.size {
-    invariant ends.size == events.size and are_run_ends(events, ends)
-
     if events[position - 1] == events[position] { ends[position - 1] = ends[position] }
   }
 

@@ -34,10 +34,6 @@ fn word_of(events: [Event], length: PartLength) -> u64 {
     invariant every n in 0..=length { words[n] == bits_of(events[at..], length, n) }
 
     for n in reverse 0..length {
-      invariant every m in 0..=length {
-        words[m] == bits_of(if m > n { events[at..] } else { events[at + 1..] }, length, m)
-      }
-
       words[n + 1] |= words[n].rotate_left(value_of(event, length, n))
     }
   }
@@ -72,6 +68,7 @@ pub proof fn whole_covers_part(part: [Event], whole: [Event]) {
   require is_part_of(part, whole)
   claim signature_of(whole).covers(signature_of(part))
 
+  // The same reason holds for each of the three words.
   part_has_fewer_bits(part, whole, 1, 1)
   part_has_fewer_bits(part, whole, 3, 3)
   part_has_fewer_bits(part, whole, 6, 6)

@@ -87,7 +87,6 @@ pub proof fn windows_have_part(database: Database, windows: [Window], rest: [Eve
     }
   }
 
-  part_of_itself(rest)
   prove every window in windows {
     every position: Size {
       if window.start <= position and starts_at(database, rest, window.sequence, position) {

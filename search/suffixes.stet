@@ -153,12 +153,6 @@ pub proof fn projection_counts(
 pub proof fn first_event_is_commoner(database: Database, windows: [Window], rest: [Event]) {
   require rest.size > 0
   claim support_after(database, windows, rest) <= event_support(database, windows, rest[0])
-
-  prove every sequence: Size {
-    if goes_on(database, windows, sequence, rest) {
-      any position: Size { is_match(database, windows, rest[0], sequence, position) }
-    }
-  }
 }
 
 // A branch's projection is what's left of the windows once its event has been matched.

@@ -23,9 +23,6 @@ fn Walk.survey(edit self, max_reads: Int) -> Catalog {
 
   var entries = List<Entry>(), is_unlisted = List.filled(@database.event_count, false)
   while firsts.pop() is some(first) {
-    invariant @database == old @database
-      and @options == old @options
-      and identical(@room, old @room)
     invariant if is_ready { @is_valid() and are_entries(@database, @options, entries) }
     invariant if is_ready {
       every waiting in firsts { waiting.is_first(@database, @options) }

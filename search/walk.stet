@@ -172,7 +172,6 @@ fn Walk.step(edit self, read_limit: Int? = none) -> Candidate? {
   extensions = @extensions(branch.projection)
   may_qualify = @may_qualify(branch.projection, lead, extensions)
   leads = @leads_of(extensions, lead)
-  spec visited = self
   @schedule(branch.projection, extensions, leads)
   prove every other: AnyPattern {
     if (old self).is_valid()
@@ -180,8 +179,6 @@ fn Walk.step(edit self, read_limit: Int? = none) -> Candidate? {
         and (old self).is_ahead(other.events) {
       @pattern == other.events or @is_ahead(other.events)
     }
-  } by {
-    prove visited.is_ahead(other.events) or @pattern.is_prefix_of(other.events)
   }
 
   if may_qualify {
@@ -242,7 +239,6 @@ fn Walk.need_of(edit self, next: Pending) -> Int? {
       result is some(need) and next.prefix_length + need < other.events.size
     }
   } by {
-    prove (@pattern[..next.prefix_length] + [next.branch.event]).is_prefix_of(other.events)
     omission.omission_absorbs(@database, @options, other.events)
   }
 
