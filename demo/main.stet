@@ -1,5 +1,5 @@
 // A shop looks for the common routes to its checkout.
-import seqminer { Options, mine }
+import seqminer { Options, mine_routes }
 
 const visits = [
   "home search product cart checkout",
@@ -13,13 +13,13 @@ const visits = [
 fn main() {
   sequences: List<List<Text>> = visits.map(visit => visit.words().map(page => "{page}"))
 
-  // A route is in at least three visits, which stray from it by at most one page at a time. Closed
-  // patterns leave out the parts of a route that are no more common than the whole.
-  options = Options { min_support: 3, min_length: 2, max_gap: 1, closed_only: true }
+  // A route is in at least three visits, which stray from it by at most one page at a time. The
+  // closed filter leaves out the parts of a route that are no more common than the whole.
+  options = Options { min_support: 3, max_gap: 1, closed_only: true }
+  routes = mine_routes(sequences, ["checkout"], options).list()
 
-  for route in mine(sequences, options) {
-    if route.events.last() == "checkout" {
-      Console.print("{route.count} visits: {route.events.join(" > ")}")
-    }
+  // The shop wants to see the longest routes first.
+  for route in routes.sorted_by(route => -route.events.size) {
+    Console.print("{route.count} visits: {route.events.join(" > ")}")
   }
 }
