@@ -1,12 +1,11 @@
-const closed = Options { min_support: 1, max_gap: 0, closed_only: true }
-
 // Each entry is a sequence of its own, and nothing is left out.
 fn look_up(entries: [List<Event>], pattern: [Event], max_reads: Int) -> Bool? {
   database = Database.new(entries, 4, 0)
   catalog =
     Catalog.new(database, entries.map(events => Entry { events, count: 1 }), List.filled(4, false))
   sequences: List<Size> = List.filled_by(entries.size, i => i)
-  catalog.is_closed(database, proof_only(closed), pattern, 1, sequences, max_reads)
+  options = Options { min_support: 1, max_gap: 0, closed_only: true }
+  catalog.is_closed(database, proof_only(options), pattern, 1, sequences, max_reads)
 }
 
 test "a look in the catalog gives no answer once it has used up its reads" {

@@ -1,5 +1,6 @@
 // Cases that were worked out by hand. Each letter of a word is an event.
 import seqminer { Gap, Miner, Options, Pattern, Positive, mine, mine_with }
+import ./helpers { closed, steps }
 
 fn letters(words: [Str]) -> List<List<Char>> { words.map(word => word.char_list()) }
 
@@ -40,7 +41,7 @@ test "a miner that has finished stays finished" {
 }
 
 test "the first of 2^200 patterns come at once" {
-  events = List.filled_by(200, i => i)
+  events = steps(200, first: 0)
   expect mine([events, events], Options { min_support: 2 }).get(2)
     == Pattern { events: [0, 1, 2], count: 2 }
 }
@@ -90,48 +91,49 @@ test "a pattern can qualify under a gap limit though part of it doesn't" {
     == "ab:1 abc:1 bc:1"
 }
 
-const closed = Options { min_support: 1, closed_only: true }
+const any_closed = Options { ..closed, min_support: 1 }
 
 test "a pattern is dropped for a longer one with its count, wherever the extra event is" {
   longer = each("xab", "axb", "abx")
-  expect listed(mine(letters([longer, longer]), closed)) == "{longer}:2"
+  expect listed(mine(letters([longer, longer]), any_closed)) == "{longer}:2"
 }
 
 test "a pattern is kept if the longer one is rarer" {
-  expect listed(mine(letters(["abc", "ab", "b"]), closed)) == "ab:2 abc:1 b:3"
+  expect listed(mine(letters(["abc", "ab", "b"]), any_closed)) == "ab:2 abc:1 b:3"
 }
 
 test "a pattern is kept if the longer one is over the length limit" {
-  expect listed(mine(letters(["abc"]), Options { ..closed, max_length: 2 })) == "ab:1 ac:1 bc:1"
+  expect listed(mine(letters(["abc"]), Options { ..any_closed, max_length: 2 })) == "ab:1 ac:1 bc:1"
 }
 
 test "a pattern is kept if the longer one breaks the gap limit" {
   words = letters(["axb", "ayb"])
-  expect listed(mine(words, Options { ..closed, min_support: 2 })) == "ab:2"
-  expect listed(mine(words, Options { ..closed, min_support: 2, max_gap: 0 })) == "a:2 b:2"
+  expect listed(mine(words, closed)) == "ab:2"
+  expect listed(mine(words, Options { ..closed, max_gap: 0 })) == "a:2 b:2"
 }
 
 test "under a gap limit the longer pattern may need several more events, and be elsewhere" {
   words = letters(["ab", "axyb"])
-  expect listed(mine(words, Options { ..closed, max_gap: 0 })) == "a:2 axyb:1 b:2"
-  expect mine(words, Options { ..closed, max_gap: 0, max_length: 3 })
+  expect listed(mine(words, Options { ..any_closed, max_gap: 0 })) == "a:2 axyb:1 b:2"
+  expect mine(words, Options { ..any_closed, max_gap: 0, max_length: 3 })
     .has(Pattern { events: ['a', 'b'], count: 1 })
 }
 
 test "under a gap limit a longer pattern with a higher count drops nothing" {
   words = letters(["ab", "axb", "axb"])
-  expect listed(mine(words, Options { ..closed, max_gap: 0 })) == "a:3 ab:1 axb:2 b:3"
+  expect listed(mine(words, Options { ..any_closed, max_gap: 0 })) == "a:3 ab:1 axb:2 b:3"
 }
 
 test "a longer pattern with a higher count may grow, at either end, to have the same count" {
   words = letters(["ab", "axb", each("zaxb", "axbz")])
-  expect not mine(words, Options { ..closed, max_gap: 0 }).any(pattern => spelled(pattern) == "ab")
+  expect not mine(words, Options { ..any_closed, max_gap: 0 })
+    .any(pattern => spelled(pattern) == "ab")
 }
 
 test "copies of a long sequence give one closed pattern, without a visit to each of its parts" {
-  events = List.filled_by(100, i => i)
+  events = steps(100, first: 0)
   options = Options {
-    ..closed,
+    ..any_closed,
     max_gap: each(none, some(0), some(3)),
     max_length: each(none, some(100)),
   }
@@ -140,21 +142,21 @@ test "copies of a long sequence give one closed pattern, without a visit to each
 }
 
 test "so does a long run that's mixed with rare events" {
-  events = List.filled_by(100, i => i)
+  events = steps(100, first: 0)
   noisy = [1000, 2000].map(noise => events.flat_map(event => [event, noise + event]))
-  options = Options { ..closed, min_support: 2, max_gap: each(none, some(3)) }
+  options = Options { ..closed, max_gap: each(none, some(3)) }
   expect mine(noisy, options).list() == [Pattern { events, count: 2 }]
 }
 
 test "one sequence among many, wherever it is, keeps a pattern closed" {
   var words = letters(List.filled(40, "axb"))
   words[each(0..40)] = ['a', 'b']
-  expect listed(mine(words, closed))
+  expect listed(mine(words, any_closed))
     == if words[0].size == 2 { "ab:40 axb:39" } else { "axb:39 ab:40" }
 }
 
 test "a high minimum length doesn't cost a visit to every shorter pattern" {
-  events = List.filled_by(60, i => i)
+  events = steps(60, first: 0)
   expect mine([events], Options { min_support: 1, min_length: 59 }).count() == 61
   expect mine([events], Options { min_support: 1, min_length: 61 }).count() == 0
   expect mine([events], Options { min_support: 1, min_length: 31, max_length: 30 }).count() == 0
@@ -162,11 +164,11 @@ test "a high minimum length doesn't cost a visit to every shorter pattern" {
 
 test "events that can't be keys can be compared by a function" {
   readings: List<List<F64>> = [[0.5, 2.0, 1.5], [0.5, 1.5]]
-  found = mine_with(readings, Options { ..closed, min_support: 2 }, (a, b) => a == b).list()
+  found = mine_with(readings, closed, (a, b) => a == b).list()
   expect found == [Pattern { events: [0.5, 1.5], count: 2 }]
 }
 
 test "the first of the events that are the same stands for them all" {
-  miner = mine_with(letters(["Ab", "aB"]), closed, (a, b) => a.lower_ascii() == b.lower_ascii())
+  miner = mine_with(letters(["Ab", "aB"]), any_closed, (a, b) => a.lower_ascii() == b.lower_ascii())
   expect listed(miner) == "Ab:2"
 }

@@ -2,10 +2,11 @@
 // some of the visits have in common, which is quick to work out however long the funnel is.
 import random
 import seqminer { Options, Pattern, Positive, Route, mine, mine_routes }
+import ./helpers { steps }
 
 // Returns visits that leave at each step. Some of them skip a few steps just before they leave.
 fn random_funnel(edit rng: random.Rng) -> List<List<Int>> {
-  way = List.filled_by(34 + rng.below(6), i => i + 1)
+  way = steps(34 + rng.below(6))
   var visits = List.filled(3, way)
   for size in 1..way.size {
     if rng.below(4) == 0 { visits.push(way[..size]) }

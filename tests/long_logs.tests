@@ -2,6 +2,7 @@
 // again for each of those, or these would run out of time.
 import random
 import seqminer { Options, Pattern, Positive, mine, mine_routes }
+import ./helpers { each_lacking_a_step, steps }
 
 fn random_logs(count: Size, size: Size, kinds: Positive) -> List<List<Int>> {
   var rng = random.new(1)
@@ -11,7 +12,7 @@ fn random_logs(count: Size, size: Size, kinds: Positive) -> List<List<Int>> {
 fn shuffles(count: Size, size: Size) -> List<List<Int>> {
   var rng = random.new(1)
   List.filled_by(count, _ => {
-    var events = List.filled_by(size, i => i)
+    var events = steps(size, first: 0)
     rng.shuffle(edit events)
     events
   })
@@ -53,7 +54,7 @@ test "it costs little if no event repeats" {
 }
 
 test "it costs little for the routes to many goals" {
-  (logs, goals) = (random_logs(10, 6000, 50), List.filled_by(50, i => i))
+  (logs, goals) = (random_logs(10, 6000, 50), steps(50, first: 0))
   (options, percent) = (Options { min_support: 3, max_gap: 1 }, each(0, 35))
   all = mine_routes(logs, goals, options, percent, [7]).list()
   by_goal = goals.map(
@@ -84,8 +85,7 @@ test "it costs little if far too many patterns to list come afterward" {
   options = Options { min_support: 3, max_gap: 1 }
 
   // Each of these lacks a different event, so all of their patterns are closed.
-  all = List.filled_by(80, i => -1 - i)
-  others = all.map(missing => all.filter(event => event != missing))
+  others = each_lacking_a_step(List.filled_by(80, i => -1 - i))
   var miner = mine(logs + others, Options { ..options, closed_only: true })
   for pattern in filtered_afterward(logs, options) { expect miner.next() == pattern }
   expect miner.next() == Pattern { events: [-2], count: 79 }

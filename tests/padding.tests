@@ -2,14 +2,15 @@
 // padding stripped, each of these inputs is quick under its length limits.
 import random
 import seqminer { Options, mine, mine_routes }
+import ./helpers { each_lacking_a_step, steps }
 
 const goal = 0
 const barred_event = -1
 
 // Returns a way of 36 steps, and one that lacks each of those. They share too many parts to try.
 fn near_copies(edit rng: random.Rng) -> List<List<Int>> {
-  way = List.filled_by(36, i => i + 1)
-  var ways = [way] + way.map(missing => way.filter(step => step != missing))
+  way = steps(36)
+  var ways = [way] + each_lacking_a_step(way)
   rng.shuffle(edit ways)
   ways
 }

@@ -1,6 +1,7 @@
 // Cases of routes that were worked out by hand. Semicolons separate sequences, and "2/3" is a count
 // of 2 with a lead count of 3.
 import seqminer { Options, Percent, Route, RouteMiner, mine_routes, mine_routes_with }
+import ./helpers { closed, each_lacking_a_step, twice }
 
 fn events_of(text: Str) -> List<Text> { text.words().map(word => "{word}") }
 fn sequences_of(text: Str) -> List<List<Text>> { text.split(';').map(events_of) }
@@ -9,24 +10,18 @@ fn listed(take miner: RouteMiner<Text>) -> Text {
   (take miner).map(route => "{route.events.join(" ")} {route.count}/{route.lead_count}").join(", ")
 }
 
-fn routes(sequences: Str, goals: Str, options: Options, min_confidence: Percent = 0) -> Text {
-  listed(mine_routes(sequences_of(sequences), events_of(goals), options, min_confidence))
-}
-
-fn routes_without(
-  barred: Str,
+fn routes(
   sequences: Str,
   goals: Str,
   options: Options,
   percent: Percent = 0,
+  barred: Str = "",
 ) -> Text {
   listed(
     mine_routes(sequences_of(sequences), events_of(goals), options, percent, events_of(barred))
   )
 }
 
-const twice = Options { min_support: 2 }
-const closed = Options { min_support: 2, closed_only: true }
 const visits = "home cart buy; home search cart buy; home search; home cart"
 
 // A run of 60 different events, which has too many parts to try.
@@ -122,8 +117,7 @@ test "a long route's parts are skipped whether or not it has the least confidenc
 }
 
 test "they're skipped if their leads are commoner than the whole route's" {
-  steps = events_of(run)
-  near_misses = steps.map(missing => steps.filter(step => step != missing).join(" ")).join("; ")
+  near_misses = each_lacking_a_step(events_of(run)).map(way => way.join(" ")).join("; ")
   options = Options { ..closed, max_gap: each(none, some(1), some(3)) }
   expect routes("{run} stop; {run} stop; {near_misses}", "stop", options, each(1, 50, 100))
     == "{run} stop 2/2"
@@ -139,32 +133,32 @@ test "they're skipped if their leads are rarer, but none is common enough to mat
 const paid_visits = "home cart pay buy; home search cart pay buy; home search; home cart"
 
 test "a route whose lead holds a barred event is left out" {
-  expect routes_without("pay", paid_visits, "buy", twice)
+  expect routes(paid_visits, "buy", twice, barred: "pay")
     == "home buy 2/4, cart buy 2/3, home cart buy 2/3"
-  expect routes_without(each("pay cart pay", "cart pay"), paid_visits, "buy", twice)
+  expect routes(paid_visits, "buy", twice, barred: each("pay cart pay", "cart pay"))
     == "home buy 2/4"
-  expect routes_without("home cart pay", paid_visits, "buy", twice) == ""
-  expect routes_without("pay", paid_visits, "buy", twice, 60) == "cart buy 2/3, home cart buy 2/3"
+  expect routes(paid_visits, "buy", twice, barred: "home cart pay") == ""
+  expect routes(paid_visits, "buy", twice, 60, barred: "pay") == "cart buy 2/3, home cart buy 2/3"
 }
 
 test "barring nothing, or an event that's in no sequence, changes nothing" {
   all = "home buy 2/4, cart buy 2/3, home cart buy 2/3, "
     + "pay buy 2/2, home pay buy 2/2, cart pay buy 2/2, home cart pay buy 2/2"
   expect routes(paid_visits, "buy", twice) == all
-  expect routes_without(each("", "refund"), paid_visits, "buy", twice) == all
+  expect routes(paid_visits, "buy", twice, barred: each("", "refund")) == all
 }
 
 test "a barred goal still ends routes, but is in no lead" {
   logs = "hot stop hot stop; hot stop hot stop; hot"
-  expect routes_without("stop", logs, "stop", twice) == "hot stop 2/3, hot hot stop 2/2"
-  expect routes_without("stop", "hot stop reset; hot stop reset", "stop reset", twice)
+  expect routes(logs, "stop", twice, barred: "stop") == "hot stop 2/3, hot hot stop 2/2"
+  expect routes("hot stop reset; hot stop reset", "stop reset", twice, barred: "stop")
     == "hot stop 2/2, hot reset 2/2"
 }
 
 test "a barred event still counts toward a gap" {
   logs = "a x stop; a stop; a x stop"
-  expect routes_without("x", logs, "stop", Options { min_support: 1, max_gap: 0 }) == "a stop 1/3"
-  expect routes_without("x", logs, "stop", Options { min_support: 1, max_gap: 1 }) == "a stop 3/3"
+  expect routes(logs, "stop", Options { min_support: 1, max_gap: 0 }, barred: "x") == "a stop 1/3"
+  expect routes(logs, "stop", Options { min_support: 1, max_gap: 1 }, barred: "x") == "a stop 3/3"
 }
 
 test "the caller's sameness decides what's barred" {
@@ -183,12 +177,12 @@ test "events that can't be keys can be barred" {
 test "the closed filter doesn't drop a route for one that's left out" {
   options = Options { ..closed, max_gap: each(none, some(1), some(5)) }
   expect routes(paid_visits, "buy", options) == "home cart pay buy 2/2"
-  expect routes_without("pay", paid_visits, "buy", options) == "home cart buy 2/3"
-  expect routes_without("home", paid_visits, "buy", options) == "cart pay buy 2/2"
-  expect routes_without("stop", "stop hot stop; stop hot stop", "stop", options) == "hot stop 2/2"
+  expect routes(paid_visits, "buy", options, barred: "pay") == "home cart buy 2/3"
+  expect routes(paid_visits, "buy", options, barred: "home") == "cart pay buy 2/2"
+  expect routes("stop hot stop; stop hot stop", "stop", options, barred: "stop") == "hot stop 2/2"
 }
 
 test "the routes that are left out aren't visited" {
   options = Options { ..each(twice, closed), max_gap: each(none, some(1), some(5)) }
-  expect routes_without(run, "{run} a stop; {run} a stop", "stop", options) == "a stop 2/2"
+  expect routes("{run} a stop; {run} a stop", "stop", options, barred: run) == "a stop 2/2"
 }

@@ -1,13 +1,12 @@
 // A pattern grows along a run one event at a time. If each of those steps read the rest of the run,
 // or all that follows it, these would run out of time.
 import seqminer { Options, Pattern, Route, mine, mine_routes }
+import ./helpers { closed, steps }
 
-const closed = Options { min_support: 2, closed_only: true }
 const stop = 0
 const size = 60_000
 
 fn ticks(count: Size) -> List<Int> { List.filled(count, 1) }
-fn steps(first: Int, count: Size) -> List<Int> { List.filled_by(count, i => first + i) }
 
 test "copies of a log with long runs have just that closed pattern and route" {
   log = each(ticks(size), [2] + ticks(size), ticks(size / 2) + List.filled(size / 2, 2)) + [stop]
@@ -41,8 +40,8 @@ test "a run costs little if rare events break it up" {
 }
 
 test "a run costs little between many other events" {
-  shared = steps(1000, 300) + ticks(size) + steps(2000, 300) + [stop]
-  logs = [10_000, 20_000].map(own => steps(own, 5000) + shared + steps(own, 5000))
+  shared = steps(300, first: 1000) + ticks(size) + steps(300, first: 2000) + [stop]
+  logs = [10_000, 20_000].map(own => steps(5000, first: own) + shared + steps(5000, first: own))
   expect mine(logs, closed).list() == [Pattern { events: shared, count: 2 }]
   expect mine_routes(logs, [stop], closed).list()
     == [Route { events: shared, count: 2, lead_count: 2 }]

@@ -1,9 +1,6 @@
 // Cases that were worked out by hand, where the answer is small but a search can be huge.
 import seqminer { Options, Pattern, Route, mine, mine_routes }
-
-const closed = Options { min_support: 2, closed_only: true }
-
-fn steps(count: Size) -> List<Int> { List.filled_by(count, i => i + 1) }
+import ./helpers { closed, each_lacking_a_step, steps }
 
 // Two visits take all the steps. Each of the others skips a different one, and leaves after the
 // next.
@@ -74,7 +71,7 @@ test "it leaves just the pairs if they may skip one alarm" {
 
 test "barred ticks don't make a route long enough" {
   (tick, stop) = (-1, 0)
-  ways = [steps(40)] + steps(40).map(missing => steps(40).filter(step => step != missing))
+  ways = [steps(40)] + each_lacking_a_step(steps(40))
   logs = ways.map(way => List.filled(40, tick) + way + [stop])
   options = Options { min_support: 2, min_length: 42 }
   expect mine_routes(logs, [stop], options, barred: [tick]).count() == 0

@@ -1,12 +1,11 @@
 // Each input has far too many patterns to list, so a miner that searched ahead would run into the
 // test's limit on steps.
 import seqminer { Miner, Options, Pattern, Route, mine, mine_routes, mine_with }
+import ./helpers { each_lacking_a_step, steps }
 
 fn first_patterns(take miner: Miner<Int>, count: Size) -> List<Pattern<Int>> {
   List.filled_by(count, _ => miner.next() else panic("the miner ran out of patterns"))
 }
-
-fn numbers_below(limit: Size) -> List<Int> { List.filled_by(limit, i => i) }
 
 test "the first patterns come at once under any limits, even if only closed ones are wanted" {
   options = Options {
@@ -19,10 +18,10 @@ test "the first patterns come at once under any limits, even if only closed ones
 
   // One sequence has all of 80 events, and each of the others lacks a different one. So each event
   // that's added to a pattern lowers its count, and every pattern is closed.
-  all = numbers_below(80)
-  sequences = [all] + all.map(missing => all.filter(event => event != missing))
+  all = steps(80, first: 0)
+  sequences = [all] + each_lacking_a_step(all)
   expected = List.filled_by(3, i => {
-    events = numbers_below(options.min_length + i)
+    events = steps(options.min_length + i, first: 0)
     Pattern { events, count: sequences.size - events.size }
   })
 
@@ -31,7 +30,7 @@ test "the first patterns come at once under any limits, even if only closed ones
 }
 
 test "the first of a billion runs of adjacent events come at once" {
-  events = numbers_below(50_000)
+  events = steps(50_000, first: 0)
   options = Options {
     min_support: 2,
     min_length: each(1, 30),
@@ -40,11 +39,11 @@ test "the first of a billion runs of adjacent events come at once" {
   }
 
   expect first_patterns(mine([events, events], options), 2)
-    == [0, 1].map(i => Pattern { events: numbers_below(options.min_length + i), count: 2 })
+    == [0, 1].map(i => Pattern { events: steps(options.min_length + i, first: 0), count: 2 })
 }
 
 test "the first closed pattern comes at once when the length limit is what closes it" {
-  events = numbers_below(200)
+  events = steps(200, first: 0)
   options = Options {
     min_support: 2,
     max_length: 30,
@@ -53,7 +52,7 @@ test "the first closed pattern comes at once when the length limit is what close
   }
 
   expect first_patterns(mine([events, events], options), 1)
-    == [Pattern { events: numbers_below(30), count: 2 }]
+    == [Pattern { events: steps(30, first: 0), count: 2 }]
 }
 
 test "a miner goes on from where it stopped, and a copy of it does so separately" {
@@ -77,7 +76,7 @@ test "a miner goes on from where it stopped, and a copy of it does so separately
 // No event has a detour here, and `mine` once took time in the cube of the size to find that out.
 test "the first closed pattern doesn't wait long for other events' detours" {
   (max_gap, size) = each((none, 3000), (some(1), 100_000))
-  events = numbers_below(size)
+  events = steps(size, first: 0)
   options = Options { min_support: 2, max_gap, closed_only: true }
   expect first_patterns(mine([events, events.reversed()], options), 1)
     == [Pattern { events: [0], count: 2 }]
@@ -94,13 +93,13 @@ test "the first routes come at once under any limits, even if only closed ones a
 
   // The first sequences set the events' ranks. The others count down to the goal, 0, and all but
   // one of those lack a different event, so that every route is closed.
-  all = numbers_below(80).reversed()
+  all = steps(80, first: 0).reversed()
   ranking: List<List<Int>> = List.filled_by(80, event => [event])
-  sequences = ranking + [all] + all.map(missing => all.filter(event => event != missing))
+  sequences = ranking + [all] + each_lacking_a_step(all)
   var miner = mine_routes(sequences, [0], options, each(0, 90))
   for size in options.min_length..options.min_length + 3 {
     expect miner.next() == Route {
-      events: numbers_below(size).reversed(),
+      events: steps(size, first: 0).reversed(),
       count: 81 - size,
       lead_count: if size == 2 { 81 } else { 82 - size },
     }
@@ -117,13 +116,14 @@ test "the first routes come at once, though too many to list are left out before
 
   // These are like the sequences above, but with barred events before the goal, which rank first.
   barred = List.filled_by(40, i => -1 - i)
-  all = numbers_below(80).reversed()[..79] + barred + [0]
-  ranking: List<List<Int>> = (barred + numbers_below(80)).map(event => [event])
-  sequences = ranking + [all] + List.filled_by(80, missing => all.filter(event => event != missing))
+  all = steps(79).reversed() + barred + [0]
+  ranking: List<List<Int>> = (barred + steps(80, first: 0)).map(event => [event])
+  near_copies = each_lacking_a_step(all).filter(way => barred.all(event => way.has(event)))
+  sequences = ranking + [all] + near_copies.reversed()
   var miner = mine_routes(sequences, [0], options, each(0, 90), barred)
   for size in options.min_length..options.min_length + 3 {
     expect miner.next() == Route {
-      events: numbers_below(size).reversed(),
+      events: steps(size, first: 0).reversed(),
       count: 81 - size,
       lead_count: if size == 2 { 81 } else { 82 - size },
     }

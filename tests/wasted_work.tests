@@ -2,8 +2,7 @@
 // would run into the test's limit on steps.
 import random
 import seqminer { Options, Pattern, Positive, Route, mine, mine_routes }
-
-const closed = Options { min_support: 2, closed_only: true }
+import ./helpers { closed, each_lacking_a_step, steps }
 
 test "a page that every visit starts at isn't read again for each product" {
   home = -1
@@ -45,7 +44,7 @@ test "a long stretch of one sequence isn't searched again for each event after i
   filler = each(-1, -2)
   max_gap = each(none, some(Int.max_value()))
   (kinds, copies) = each((2, 50_000), (1000, 1))
-  events = List.filled_by(kinds, i => i)
+  events = steps(kinds, first: 0)
 
   // The filler -1 is frequent, and -2 is rare. The last sequence spoils every detour.
   sequences = [List.filled(1_000_000, filler) + events]
@@ -57,7 +56,7 @@ test "a long stretch of one sequence isn't searched again for each event after i
 }
 
 test "one sequence that's longer than max_length doesn't slow down the others" {
-  route = List.filled_by(60, i => i)
+  route = steps(60, first: 0)
   expect mine([route, route, List.filled(101, -1)], Options { ..closed, max_length: 100 }).list()
     == [Pattern { events: route, count: 2 }]
 }
@@ -86,7 +85,7 @@ fn noisy_copies(edit rng: random.Rng, route: [Int]) -> List<List<Int>> {
 test "a max_length that no frequent pattern exceeds costs little, and changes nothing" (seed: u64) {
   set_time_limit(120s)
   var rng = random.new(seed)
-  route = List.filled_by(45 + rng.below(10), i => i)
+  route = steps(45 + rng.below(10), first: 0)
   var sequences = noisy_copies(edit rng, route)
 
   // This ranks each step before its detours.
@@ -100,14 +99,14 @@ test "a max_length that no frequent pattern exceeds costs little, and changes no
 }
 
 test "a min_length just above the longest route doesn't cost a visit to each of its parts" {
-  route = List.filled_by(60, i => i)
+  route = steps(60, first: 0)
   sequences = [-1, -2].map(own => route + List.filled(60, own))
   expect mine(sequences, Options { min_support: 2, min_length: 61 }).count() == 0
 }
 
 test "a min_length near the longest route's costs little among other events" (seed: u64) {
   var rng = random.new(seed)
-  route = List.filled_by(35 + rng.below(10), i => i)
+  route = steps(35 + rng.below(10), first: 0)
   var sequences = noisy_copies(edit rng, route)
   if rng.below(2) == 0 { sequences.insert(0, route.reversed()) }
 
@@ -118,13 +117,13 @@ test "a min_length near the longest route's costs little among other events" (se
     max_gap: if rng.below(2) == 0 { none } else { 5 + rng.below(6) },
   }
 
-  long_parts = [route] + route.map(missing => route.filter(step => step != missing))
+  long_parts = [route] + each_lacking_a_step(route)
   expect mine(sequences, options).map(pattern => pattern.events).sorted()
     == long_parts.filter(part => part.size >= options.min_length).sorted()
 }
 
 test "an event long after a shared route is found closed without trying each of the route's parts" {
-  route = List.filled_by(80, i => i)
+  route = steps(80, first: 0)
   expect mine([route + [-1, -2, 99], route + [-3, -4, 99]], Options { ..closed, max_gap: 1 }).list()
     == [Pattern { events: route, count: 2 }, Pattern { events: [99], count: 2 }]
 }
@@ -162,9 +161,9 @@ test "the sequences aren't all read again for each goal" {
 // Returns a way to the goal 0 through 40 steps and 40 barred events, which are negative. Those come
 // before the steps, after them, or one after each.
 fn each_way_with_barred_events() -> List<Int> {
-  steps = List.filled_by(40, i => i + 1)
-  barred = steps.map(step => -step)
-  each(barred + steps, steps + barred, steps.flat_map(step => [step, -step])) + [0]
+  allowed = steps(40)
+  barred = allowed.map(step => -step)
+  each(barred + allowed, allowed + barred, allowed.flat_map(step => [step, -step])) + [0]
 }
 
 test "a min_length that only barred events would reach doesn't cost a visit to each shorter route" {
