@@ -2,7 +2,7 @@
 // some of the visits have in common, which is quick to work out however long the funnel is.
 import random
 import seqminer { Options, Pattern, Positive, Route, mine, mine_routes }
-import ./helpers { steps }
+import ./helpers { closed, skips, steps }
 
 // Returns visits that leave at each step. Some of them skip a few steps just before they leave.
 fn random_funnel(edit rng: random.Rng) -> List<List<Int>> {
@@ -71,4 +71,41 @@ test "so are its closed routes, even if a step is barred" (seed: u64) {
     == expected
       .filter(route => route.events.size >= options.min_length)
       .sorted_by(route => route.events)
+}
+
+test "a funnel of five steps has seven closed patterns" {
+  expect mine(skips(5), closed).map(pattern => "{pattern.events} {pattern.count}").join(", ")
+    == "[1] 5, [1, 2] 4, [1, 2, 3, 4, 5] 2, [1, 2, 3, 5] 3, [1, 2, 4] 3, [1, 3] 4, [2] 5"
+}
+
+test "a funnel of 40 steps has 77" {
+  found = mine(skips(40), closed).list()
+  expect found.size == 77 and found.has(Pattern { events: steps(40), count: 2 })
+  expect found.first() == Pattern { events: [1], count: 40 }
+  expect found.last() == Pattern { events: [2], count: 40 }
+}
+
+test "a funnel of 1,480 visits has 54" {
+  var visits = List<List<Int>>()
+  for k in 1..=30 {
+    visits.grow_by(40, steps(k))
+    if k <= 28 { visits.grow_by(10, steps(k) + [k + 2]) }
+  }
+
+  found = mine(visits, Options { ..closed, min_support: 100 }).list()
+  expect found.size == 54 and found.has(Pattern { events: [1], count: 1480 })
+  expect found.has(Pattern { events: [1, 2], count: 1430 })
+  expect found.has(Pattern { events: [1, 3], count: 1390 })
+  expect found.max_by(pattern => pattern.events.size) == Pattern { events: steps(28), count: 130 }
+}
+
+test "a funnel that's reversed has its patterns as routes" {
+  buy = 0
+  found = mine_routes(skips(40).map(visit => visit.reversed() + [buy]), [buy], closed).list()
+  expect found.size == 77 and found.has(Route { events: [1, buy], count: 40, lead_count: 40 })
+  expect found.has(Route { events: steps(40).reversed() + [buy], count: 2, lead_count: 2 })
+  expect found.map(route => (route.events, route.count)).sorted()
+    == mine(skips(40), closed)
+      .map(pattern => (pattern.events.reversed() + [buy], pattern.count))
+      .sorted()
 }

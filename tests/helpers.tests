@@ -11,3 +11,9 @@ pub fn steps(count: Size, first: Int = 1) -> List<Int> { List.filled_by(count, i
 pub fn each_lacking_a_step<T: Owned + Copy + Equal>(way: [T]) -> List<List<T>> {
   way.map(missing => way.filter(step => step != missing))
 }
+
+// Returns a funnel in which two visits take all the steps. Each of the others skips a different
+// one, and leaves after the next.
+pub fn skips(count: Size) -> List<List<Int>> {
+  [steps(count), steps(count)] + List.filled_by(count - 1, i => steps(i) + [i + 2])
+}

@@ -2,7 +2,7 @@
 // again for each of those, or these would run out of time.
 import random
 import seqminer { Options, Pattern, Positive, mine, mine_routes }
-import ./helpers { each_lacking_a_step, steps }
+import ./helpers { closed, each_lacking_a_step, steps }
 
 fn random_logs(count: Size, size: Size, kinds: Positive) -> List<List<Int>> {
   var rng = random.new(1)
@@ -100,4 +100,28 @@ test "it costs little without a gap limit, where each pattern is in different lo
 test "it costs little without a gap limit on two copies of a very long log" {
   log = random_logs(1, 100_000, 100)[0]
   expect mine_closed([log, log], Options { min_support: 2 }) == [Pattern { events: log, count: 2 }]
+}
+
+fn alarm_logs() -> List<List<Int>> {
+  var x = 1
+  List.filled_by(20, _ => List.filled_by(10_000, _ => {
+    x = 48271 * x % 2147483647
+    x % 100
+  }))
+}
+
+test "the closed filter drops four patterns of adjacent alarms from 20 long logs" {
+  logs = alarm_logs()
+  expect logs[0][..4] == [71, 94, 86, 37]
+
+  options = Options { ..closed, min_support: 10, max_gap: 0, max_length: each(none, some(3)) }
+  found = mine(logs, options).list()
+  expect found.size == 9363 and found.count(pattern => pattern.events.size == 1) == 96
+  expect found == mine(logs, Options { ..options, closed_only: false })
+    .filter(pattern => pattern.events.size == 2 or not [0, 12, 18, 54].has(pattern.events[0]))
+}
+
+test "it leaves just the pairs if they may skip one alarm" {
+  found = mine(alarm_logs(), Options { ..closed, min_support: 10, max_gap: 1 }).list()
+  expect found.size == 10_000 and found.all(pattern => pattern.events.size == 2)
 }

@@ -1,8 +1,8 @@
 // Events that no answer may use mustn't change an answer, or make it much slower to find. With the
 // padding stripped, each of these inputs is quick under its length limits.
 import random
-import seqminer { Options, mine, mine_routes }
-import ./helpers { each_lacking_a_step, steps }
+import seqminer { Options, Pattern, mine, mine_routes }
+import ./helpers { each_lacking_a_step, skips, steps }
 
 const goal = 0
 const barred_event = -1
@@ -68,4 +68,19 @@ test "events that are barred, or too rare for any route, cost little" (seed: u64
   stripped = ways.map(way => if is_cut_off { [goal] } else { way + [goal] })
   expect mine_routes(sequences, [goal], options, barred: [barred_event]).list()
     == mine_routes(stripped, [goal], options).list()
+}
+
+test "barred ticks don't make a route long enough" {
+  ways = [steps(40)] + each_lacking_a_step(steps(40))
+  logs = ways.map(way => List.filled(40, barred_event) + way + [goal])
+  options = Options { min_support: 2, min_length: 42 }
+  expect mine_routes(logs, [goal], options, barred: [barred_event]).count() == 0
+}
+
+test "events that no other sequence has don't make a pattern long enough" {
+  visits = skips(40)
+  padded = List.filled_by(visits.size, i => visits[i] + List.filled(40, -1 - i))
+  expect mine(padded, Options { min_support: 2, min_length: 41 }).count() == 0
+  expect mine(padded, Options { min_support: 2, min_length: 40 }).list()
+    == [Pattern { events: steps(40), count: 2 }]
 }

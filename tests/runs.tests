@@ -53,3 +53,15 @@ test "a run costs little if few of the logs go on after it" {
   expect mine(logs, Options { ..closed, max_gap: each(none, some(0)) }).list()
     == [Pattern { events: ticks(20_000), count: 132 }, Pattern { events: log, count: 2 }]
 }
+
+test "two logs of 100,000 heartbeats have one closed pattern" {
+  log = ticks(100_000) + [stop]
+  expect mine([log, log], Options { ..closed, max_gap: each(none, some(0)) }).list()
+    == [Pattern { events: log, count: 2 }]
+}
+
+test "they have one closed route" {
+  log = ticks(100_000) + [stop]
+  expect mine_routes([log, log], [stop], closed).list()
+    == [Route { events: log, count: 2, lead_count: 2 }]
+}
