@@ -1,6 +1,6 @@
 // Cases that were worked out by hand. Each letter of a word is an event.
 import seqminer { Gap, Miner, Options, Pattern, Positive, mine, mine_with }
-import ./helpers { closed, steps }
+import ./helpers { closed }
 
 fn letters(words: [Str]) -> List<List<Char>> { words.map(word => word.char_list()) }
 
@@ -38,12 +38,6 @@ test "a miner that has finished stays finished" {
   var miner = mine(letters(["a"]), Options { min_support: 1 })
   expect miner.next() == Pattern { events: ['a'], count: 1 }
   expect miner.next() is none and miner.next() is none
-}
-
-test "the first of 2^200 patterns come at once" {
-  events = steps(200, first: 0)
-  expect mine([events, events], Options { min_support: 2 }).get(2)
-    == Pattern { events: [0, 1, 2], count: 2 }
 }
 
 type Alarm = overheated(Text) | stalled
@@ -130,36 +124,11 @@ test "a longer pattern with a higher count may grow, at either end, to have the 
     .any(pattern => spelled(pattern) == "ab")
 }
 
-test "copies of a long sequence give one closed pattern, without a visit to each of its parts" {
-  events = steps(100, first: 0)
-  options = Options {
-    ..any_closed,
-    max_gap: each(none, some(0), some(3)),
-    max_length: each(none, some(100)),
-  }
-
-  expect mine([events, events], options).list() == [Pattern { events, count: 2 }]
-}
-
-test "so does a long run that's mixed with rare events" {
-  events = steps(100, first: 0)
-  noisy = [1000, 2000].map(noise => events.flat_map(event => [event, noise + event]))
-  options = Options { ..closed, max_gap: each(none, some(3)) }
-  expect mine(noisy, options).list() == [Pattern { events, count: 2 }]
-}
-
 test "one sequence among many, wherever it is, keeps a pattern closed" {
   var words = letters(List.filled(40, "axb"))
   words[each(0..40)] = ['a', 'b']
   expect listed(mine(words, any_closed))
     == if words[0].size == 2 { "ab:40 axb:39" } else { "axb:39 ab:40" }
-}
-
-test "a high minimum length doesn't cost a visit to every shorter pattern" {
-  events = steps(60, first: 0)
-  expect mine([events], Options { min_support: 1, min_length: 59 }).count() == 61
-  expect mine([events], Options { min_support: 1, min_length: 61 }).count() == 0
-  expect mine([events], Options { min_support: 1, min_length: 31, max_length: 30 }).count() == 0
 }
 
 test "events that can't be keys can be compared by a function" {

@@ -84,3 +84,9 @@ test "events that no other sequence has don't make a pattern long enough" {
   expect mine(padded, Options { min_support: 2, min_length: 40 }).list()
     == [Pattern { events: steps(40), count: 2 }]
 }
+
+test "a min_length just above the longest route doesn't cost a visit to each of its parts" {
+  route = steps(60, first: 0)
+  sequences = [-1, -2].map(own => route + List.filled(60, own))
+  expect mine(sequences, Options { min_support: 2, min_length: 61 }).count() == 0
+}

@@ -1,31 +1,9 @@
-// Cases of routes that were worked out by hand. Semicolons separate sequences, and "2/3" is a count
-// of 2 with a lead count of 3.
-import seqminer { Options, Percent, Route, RouteMiner, mine_routes, mine_routes_with }
+// Cases of routes that were worked out by hand. route_cases.tests explains how they're written.
+import seqminer { Options, Percent, Route, mine_routes_with }
 import ./helpers { closed, each_lacking_a_step, twice }
-
-fn events_of(text: Str) -> List<Text> { text.words().map(word => "{word}") }
-fn sequences_of(text: Str) -> List<List<Text>> { text.split(';').map(events_of) }
-
-fn listed(take miner: RouteMiner<Text>) -> Text {
-  (take miner).map(route => "{route.events.join(" ")} {route.count}/{route.lead_count}").join(", ")
-}
-
-fn routes(
-  sequences: Str,
-  goals: Str,
-  options: Options,
-  percent: Percent = 0,
-  barred: Str = "",
-) -> Text {
-  listed(
-    mine_routes(sequences_of(sequences), events_of(goals), options, percent, events_of(barred))
-  )
-}
+import ./route_cases { events_of, listed, routes, run, sequences_of }
 
 const visits = "home cart buy; home search cart buy; home search; home cart"
-
-// A run of 60 different events, which has too many parts to try.
-const run: Text = List.filled_by(60, i => "r{i}").join(" ")
 
 test "a route is two or more events that end in a goal" {
   expect routes(visits, "buy", twice) == "home buy 2/4, cart buy 2/3, home cart buy 2/3"
@@ -128,61 +106,4 @@ test "they're skipped if their leads are rarer, but none is common enough to mat
   strays = List.filled_by(60, at => "{steps[..at].join(" ")} x {steps[at..].join(" ")}").join("; ")
   expect routes("{run} stop; {run} stop; {strays}", "stop", Options { ..closed, max_gap: 1 }, 3)
     == "{run} stop 2/62"
-}
-
-const paid_visits = "home cart pay buy; home search cart pay buy; home search; home cart"
-
-test "a route whose lead holds a barred event is left out" {
-  expect routes(paid_visits, "buy", twice, barred: "pay")
-    == "home buy 2/4, cart buy 2/3, home cart buy 2/3"
-  expect routes(paid_visits, "buy", twice, barred: each("pay cart pay", "cart pay"))
-    == "home buy 2/4"
-  expect routes(paid_visits, "buy", twice, barred: "home cart pay") == ""
-  expect routes(paid_visits, "buy", twice, 60, barred: "pay") == "cart buy 2/3, home cart buy 2/3"
-}
-
-test "barring nothing, or an event that's in no sequence, changes nothing" {
-  all = "home buy 2/4, cart buy 2/3, home cart buy 2/3, "
-    + "pay buy 2/2, home pay buy 2/2, cart pay buy 2/2, home cart pay buy 2/2"
-  expect routes(paid_visits, "buy", twice) == all
-  expect routes(paid_visits, "buy", twice, barred: each("", "refund")) == all
-}
-
-test "a barred goal still ends routes, but is in no lead" {
-  logs = "hot stop hot stop; hot stop hot stop; hot"
-  expect routes(logs, "stop", twice, barred: "stop") == "hot stop 2/3, hot hot stop 2/2"
-  expect routes("hot stop reset; hot stop reset", "stop reset", twice, barred: "stop")
-    == "hot stop 2/2, hot reset 2/2"
-}
-
-test "a barred event still counts toward a gap" {
-  logs = "a x stop; a stop; a x stop"
-  expect routes(logs, "stop", Options { min_support: 1, max_gap: 0 }, barred: "x") == "a stop 1/3"
-  expect routes(logs, "stop", Options { min_support: 1, max_gap: 1 }, barred: "x") == "a stop 3/3"
-}
-
-test "the caller's sameness decides what's barred" {
-  logs = sequences_of("Cart Pay Buy; cart PAY buy; CART")
-  miner =
-    mine_routes_with(logs, ["BUY"], twice, (a, b) => a.equals_no_case_ascii(b), barred: ["pay"])
-  expect listed(miner) == "Cart Buy 2/3"
-}
-
-test "events that can't be keys can be barred" {
-  readings: List<List<F64>> = [[0.5, 2.0, 1.5], [0.5, 2.0, 1.5], [0.5]]
-  expect mine_routes_with(readings, [1.5], twice, (a, b) => a == b, barred: [2.0]).list()
-    == [Route { events: [0.5, 1.5], count: 2, lead_count: 3 }]
-}
-
-test "the closed filter doesn't drop a route for one that's left out" {
-  options = Options { ..closed, max_gap: each(none, some(1), some(5)) }
-  expect routes(paid_visits, "buy", options) == "home cart pay buy 2/2"
-  expect routes(paid_visits, "buy", options, barred: "pay") == "home cart buy 2/3"
-  expect routes(paid_visits, "buy", options, barred: "home") == "cart pay buy 2/2"
-  expect routes("stop hot stop; stop hot stop", "stop", options, barred: "stop") == "hot stop 2/2"
-}
-
-test "the routes that are left out aren't visited" {
-  options = Options { ..each(twice, closed), max_gap: each(none, some(1), some(5)) }
-  expect routes("{run} a stop; {run} a stop", "stop", options, barred: run) == "a stop 2/2"
 }

@@ -65,3 +65,27 @@ test "they have one closed route" {
   expect mine_routes([log, log], [stop], closed).list()
     == [Route { events: log, count: 2, lead_count: 2 }]
 }
+
+test "an alarm that repeats in the first log isn't tried as a detour each time" {
+  logs: List<List<Int>> = [List.filled(60_000, 0) + [1]] + List.filled(60_000, [0, 1]) + [[1, 0]]
+  expect mine(logs, closed).list() == [
+    Pattern { events: [0], count: 60_002 },
+    Pattern { events: [0, 1], count: 60_001 },
+    Pattern { events: [1], count: 60_002 },
+  ]
+}
+
+test "a long stretch of one sequence isn't searched again for each event after it" {
+  filler = each(-1, -2)
+  max_gap = each(none, some(Int.max_value()))
+  (kinds, copies) = each((2, 50_000), (1000, 1))
+  events = steps(kinds, first: 0)
+
+  // The filler -1 is frequent, and -2 is rare. The last sequence spoils every detour.
+  sequences = [List.filled(1_000_000, filler) + events]
+    + List.filled(copies, [-1] + events)
+    + [events.reversed() + [-1]]
+  options = Options { ..closed, min_support: copies + 2, max_gap }
+  first = if filler == -1 { -1 } else { 0 }
+  expect mine(sequences, options).get(0) == Pattern { events: [first], count: copies + 2 }
+}

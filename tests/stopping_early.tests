@@ -129,3 +129,9 @@ test "the first routes come at once, though too many to list are left out before
     }
   }
 }
+
+test "the first of 2^200 patterns come at once" {
+  events = steps(200, first: 0)
+  expect mine([events, events], Options { min_support: 2 }).get(2)
+    == Pattern { events: [0, 1, 2], count: 2 }
+}
