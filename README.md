@@ -154,7 +154,7 @@ millions of events.
 
 | Input | Options | Patterns | All | `closed_only` |
 |-|-|-:|-:|-:|
-| test/large.stet's 100,000 random sequences, of 20 events on average, drawn unevenly from 200 kinds | `min_support: 3000` | 1,015 | 1 s | 1 s |
+| test/helpers.stet's 100,000 random sequences, of 20 events on average, drawn unevenly from 200 kinds | `min_support: 3000` | 1,015 | 1 s | 1 s |
 | The same | `min_support: 200, max_gap: 2` | 7,973 | 0.7 s | 6 s |
 | 20 random logs of 10,000 events, of 100 kinds | `min_support: 10, max_gap: 0` | 9,367 | 0.03 s | 0.3 s |
 | The same | `min_support: 2, max_gap: 1` | 202,835 | 0.1 s | 1 s |
@@ -281,6 +281,6 @@ The proofs stop here:
   long stretch of one event before the others.
 - **Runs end without a panic.** The tests compare the whole output with brute force, for every pair
   of short sequences of two kinds of event and for random inputs and options. They compare it with a
-  plain miner for up to 150 random sequences, and test/large.stet does so for 100,000. It also mines
+  plain miner for up to 150 random sequences, and the scripts in test/ do so for 100,000. They also mine
   a pattern of 200,000 events. Routes are tested in each of those ways too. So are barred events, but on
   test/checkout.stet's 50,000 visits at the largest, and not on a long route.

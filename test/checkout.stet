@@ -2,7 +2,7 @@
 // visits end in the checkout, which a long one is likelier to. Then it bars some of the pages.
 import random
 import seqminer { Options, Route, mine_routes }
-import ./large { expect_true }
+import ./helpers { expect_true }
 
 fn main() {
   checkout = -1

@@ -1,5 +1,5 @@
-// Inputs between brute force's and test/large.stet's, with enough sequences to need each of the
-// closure check's samples, and patterns long enough to have several detours.
+// Inputs between brute force's and those of the scripts in test/, with enough sequences to need
+// each of the closure check's samples, and patterns long enough to have several detours.
 import random
 import seqminer { mine, mine_routes, mine_with }
 
