@@ -48,6 +48,15 @@ test "events that can't be keys can be barred" {
     == [Route { events: [0.5, 1.5], count: 2, lead_count: 3 }]
 }
 
+type Alarm = hot(Text) | reset | stalled
+
+test "goals and barred events can be of the caller's own type" {
+  breakdown: List<Alarm> = [:hot("pump"), :hot("fan"), :reset, :stalled]
+  logs: List<List<Alarm>> = [breakdown, breakdown, [:hot("pump")]]
+  expect mine_routes(logs, [:stalled], twice, barred: [:hot("fan"), :reset]).list()
+    == [Route { events: [:hot("pump"), :stalled], count: 2, lead_count: 3 }]
+}
+
 test "the closed filter doesn't drop a route for one that's left out" {
   options = Options { ..closed, max_gap: each(none, some(1), some(5)) }
   expect routes(paid_visits, "buy", options) == "home cart pay buy 2/2"
@@ -86,4 +95,18 @@ test "a long closed route among barred events is found without a visit to each o
   barred = way.filter(event => event < 0)
   expect mine_routes([way, way, way[..80]], [0], options, each(0, 66), barred).list()
     == [Route { events: way.filter(event => event >= 0), count: 2, lead_count: 3 }]
+}
+
+test "a route of 20,000 events goes around a barred one, if the gap limit lets it" {
+  way = steps(20_000)
+  max_gap = each(none, some(0), some(1))
+  events = if max_gap == 0 {
+    steps(10_000, first: 10_001)
+  } else {
+    way.filter(step => step != 10_000)
+  }
+
+  options = Options { ..closed, max_gap }
+  expect mine_routes([way, way, steps(19_999)], [20_000], options, barred: [10_000]).list()
+    == [Route { events, count: 2, lead_count: 3 }]
 }

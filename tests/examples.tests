@@ -1,6 +1,6 @@
 // Cases that were worked out by hand. Each letter of a word is an event.
 import seqminer { Gap, Miner, Options, Pattern, Positive, mine, mine_with }
-import ./helpers { closed }
+import ./helpers { closed, twice }
 
 fn letters(words: [Str]) -> List<List<Char>> { words.map(word => word.char_list()) }
 
@@ -32,6 +32,15 @@ test "there may be nothing to find" {
 test "a number that's out of an option's range is refused" {
   expect Positive.of(each(0, -1)) is none and Positive.of(1) == 1
   expect Gap.of(-1) is none and Gap.of(0) == 0
+}
+
+test "a miner keeps its own copy of the sequences" {
+  var sequences: List<List<Int>> = [[1, 2], [1, 2]]
+  miner = mine(sequences, twice)
+  sequences.clear()
+  expect sequences.is_empty()
+  expect miner.map(pattern => "{pattern.events} {pattern.count}").join(", ")
+    == "[1] 2, [1, 2] 2, [2] 2"
 }
 
 test "a miner that has finished stays finished" {

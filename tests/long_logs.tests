@@ -121,7 +121,18 @@ test "the closed filter drops four patterns of adjacent alarms from 20 long logs
     .filter(pattern => pattern.events.size == 2 or not [0, 12, 18, 54].has(pattern.events[0]))
 }
 
-test "it leaves just the pairs if they may skip one alarm" {
+test "a copy of a miner that has made its catalog goes on separately" {
+  options = Options { ..closed, min_support: 10, max_gap: 0 }
+  all = mine(alarm_logs(), options).list()
+  expect all.size == 9363
+
+  var miner = mine(alarm_logs(), options)
+  for pattern in all[..5000] { expect miner.next() == pattern }
+  expect (copy miner).list() == all[5000..]
+  expect (take miner).list() == all[5000..]
+}
+
+test "the closed filter leaves just the pairs if they may skip one alarm" {
   found = mine(alarm_logs(), Options { ..closed, min_support: 10, max_gap: 1 }).list()
   expect found.size == 10_000 and found.all(pattern => pattern.events.size == 2)
 }

@@ -33,6 +33,13 @@ test "the limits apply to the whole route" {
   expect routes("a x a stop; a x stop; stop a", "stop", options) == "a stop 1/3, x stop 1/2"
 }
 
+test "closed routes stay within both length limits, which may cross" {
+  logs = "1 2 3 9; 1 2 3 9"
+  expect routes(logs, "9", Options { ..closed, min_length: 3, max_length: 3 })
+    == "1 2 9 2/2, 1 3 9 2/2, 2 3 9 2/2"
+  expect routes(logs, "9", Options { ..closed, min_length: 4, max_length: 3 }) == ""
+}
+
 test "the caller's sameness decides what's a goal, and a lead may hold one" {
   logs = sequences_of("Stop a stop; stop A STOP; stop")
   miner = mine_routes_with(logs, ["STOP"], twice, (a, b) => a.equals_no_case_ascii(b))

@@ -1,7 +1,8 @@
 // Each input has far too many patterns to list, so a miner that searched ahead would run into the
 // test's limit on steps.
 import seqminer { Miner, Options, Pattern, Route, mine, mine_routes, mine_with }
-import ./helpers { each_lacking_a_step, steps }
+import ./helpers { each_lacking_a_step, steps, twice }
+import ./route_cases { listed, sequences_of }
 
 fn first_patterns(take miner: Miner<Int>, count: Size) -> List<Pattern<Int>> {
   List.filled_by(count, _ => miner.next() else panic("the miner ran out of patterns"))
@@ -73,7 +74,14 @@ test "a miner goes on from where it stopped, and a copy of it does so separately
   expect all.size > 3 and miner.next() is none
 }
 
-// No event has a detour here, and `mine` once took time in the cube of the size to find that out.
+test "a copy of a route miner goes on separately too" {
+  var miner = mine_routes(sequences_of("1 2 9; 1 3 2 9; 1 3; 1 2"), ["9"], twice)
+  expect miner.next() == Route { events: ["1", "9"], count: 2, lead_count: 4 }
+  expect listed(copy miner) == "2 9 2/3, 1 2 9 2/3"
+  expect listed(miner) == "2 9 2/3, 1 2 9 2/3"
+}
+
+// No event has a detour here, which mustn't take time in the cube of the size to find out.
 test "the first closed pattern doesn't wait long for other events' detours" {
   (max_gap, size) = each((none, 3000), (some(1), 100_000))
   events = steps(size, first: 0)
