@@ -28,7 +28,6 @@ import ./meaning {
 }
 import ./options { Options }
 import ./projection { Projection, Window }
-import ./room { Room }
 import ./subsequences
 import ./suffixes { count_after, goes_on, starts_at, support_after }
 
@@ -223,13 +222,7 @@ fn ClosureCheck.has_longer(
     is_longer = attempt.matched == pattern.size and attempt.length > pattern.size
     is_doubtful = attempt.lead is some(found) and not has_confidence(database, count, found.count)
     if is_longer and attempt.projection.count == count and not is_doubtful { return true }
-    if can_grow(
-      database,
-      attempt.projection,
-      attempt.needed,
-      Room.unmeasured(count),
-      edit @tallies,
-    ) {
+    if can_grow(database, attempt.projection, attempt.needed, count, edit @tallies) {
       attempts.append(@next_attempts(database, pattern, attempt, count))
     }
   }
@@ -346,7 +339,7 @@ fn find_deadlines(events: [Event], pattern: [Event], edit deadlines: List<Size>)
   true
 }
 
-// Returns the ways to add an event to an attempt that leave room for the rest of the pattern, in at
+// Returns the ways to add an event to an attempt that the rest of the pattern can follow, in at
 // least `count` sequences.
 fn ClosureCheck.next_attempts(
   edit self,

@@ -8,7 +8,6 @@ import ./meaning {
 import ./options { Gap }
 import ./projection { Projection, Window }
 import ./runs { are_run_ends, end_of_run, run_ends_of }
-import ./suffixes { support_with_room }
 
 // Events are numbered from 0, so that the search needn't hash or compare the caller's own.
 pub type Event = Size
@@ -414,34 +413,6 @@ pub fn Database.follow(self, from: Projection, event: Event) -> Branch {
   }
 
   reached
-}
-
-// Counts the sequences that have at least `needed` events left after a pattern's earliest match.
-pub fn Database.count_with_room(self, projection: Projection, needed: Int) -> Int {
-  spec is_ready = are_valid(self, projection.windows)
-  claim if is_ready {
-    result == support_with_room(self, projection.windows, needed)
-  }
-
-  var count = 0, previous: Size? = none
-  for at, window in projection.windows {
-    invariant if at == 0 {
-      previous is none
-    } else {
-      previous == projection.windows[at - 1].sequence
-    }
-
-    invariant if is_ready {
-      count == support_with_room(self, projection.windows[..at], needed)
-    }
-
-    proof if is_ready { suffixes.room_adds_up(self, projection.windows, at, needed) }
-    is_earliest = previous != window.sequence
-    if is_earliest and @sequences[window.sequence].size - window.start >= needed { count += 1 }
-    previous = window.sequence
-  }
-
-  count
 }
 
 spec fn have_run_ends(sequences: [List<Event>], run_ends: [List<Size>]) -> Bool {

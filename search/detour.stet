@@ -26,6 +26,7 @@ import ./options { Options }
 import ./projection { Projection, Window }
 import ./subsequences
 import ./suffixes { support_after, total_size }
+import ./tails { support_with_tail, tails_are_short }
 
 // Checking a detour reads all of its matches. If it's in more than this many times as many
 // sequences as the branch, that costs more than visiting the branch. The detours that this misses
@@ -77,7 +78,7 @@ fn detour_need(
   }
 
   needed = try room
-  if database.count_with_room(branch.projection, needed) >= min_count { needed } else { none }
+  if tails_are_short(database, branch.projection, needed, min_count) { none } else { needed }
 }
 
 fn has_detour(
@@ -184,8 +185,7 @@ pub spec fn is_fair(
   } else {
     is_bypassed(database, branches, leads, branch, min_count)
       and if room is some(most) {
-        most != 0
-          and suffixes.support_with_room(database, branch.projection.windows, most) < min_count
+        most != 0 and support_with_tail(database, branch.projection.windows, most, none) < min_count
       } else {
         true
       }

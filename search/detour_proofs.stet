@@ -104,7 +104,7 @@ pub proof fn wanted_meets_need(
   }
 
   if straight.size < wanted.size {
-    suffixes.longer_is_rarer(
+    tails.longer_needs_tails(
       database,
       straight,
       branch.projection,
@@ -164,7 +164,7 @@ pub proof fn detours_end_somewhere(
   spec branch = branches[i]
   suffixes.branch_takes_first(database, windows, branch, rest)
   if rest.size > 1 {
-    suffixes.room_is_commoner(database, branch.projection.windows, rest[1..], rest.size - 1)
+    tails.tail_is_commoner(database, branch.projection.windows, rest[1..], rest.size - 1)
   }
 
   spec j = branches.find_where(

@@ -8,8 +8,8 @@ import ./meaning {
   support,
 }
 import ./projection { Projection, Window }
-import ./room { Room, tails_of }
 import ./suffixes { support_after }
+import ./tails { UsableCounts, are_right, tails_are_short, tails_of }
 
 // A pattern that has still to grow by `needed` events.
 type Shoot { projection: Projection, needed: Int }
@@ -17,32 +17,33 @@ type Shoot { projection: Projection, needed: Int }
 // A search that has read this many times as many events as follow the pattern is a hard one.
 const hard_search_ratio = 8
 
-// `projection` is the pattern's, and the longer one has to be in `room.min_count` sequences. If the
+// `projection` is the pattern's, and the longer one has to be in `min_count` sequences. If the
 // tallies' reads reach `read_limit` before the answer is known, it's taken to be yes.
 pub fn can_grow(
   database: Database,
   projection: Projection,
   needed: Int,
-  room: Room,
+  min_count: Int,
   edit tallies: Tallies,
+  usable: UsableCounts? = none,
   read_limit: Int? = none,
 ) -> Bool {
   spec is_ready = (old tallies).is_blank()
     and are_valid(database, projection.windows)
-    and room.min_count >= 1
-    and room.is_valid(database)
+    and min_count >= 1
+    and are_right(database, usable, min_count)
   claim if (old tallies).is_blank() { tallies.is_blank() }
   claim if is_ready and not result {
-    needed > 0 and not has_growth(database, projection.windows, needed, room.min_count)
+    needed > 0 and not has_growth(database, projection.windows, needed, min_count)
   }
 
   if needed <= 0 { return true }
-  if room.rules_out(database, projection, needed) { return false }
+  if tails_are_short(database, projection, needed, min_count, usable) { return false }
 
   // An event can be frequent and yet be rare after this pattern, so a hard search measures again.
   size = tails_of(database, projection).sum(tail => tail.end - tail.start)
   hard_from = tallies.reads + hard_search_ratio * size
-  var own_room: Room? = none
+  var own_usable: UsableCounts? = none
 
   var shoots: List<Shoot> = [Shoot { projection, needed }]
   while shoots.pop() is some(shoot) {
@@ -51,21 +52,20 @@ pub fn can_grow(
       every waiting in shoots { are_valid(database, waiting.projection.windows) }
     }
 
-    invariant if is_ready and own_room is some(own) {
-      own.is_valid(database) and own.min_count == room.min_count
-    }
+    invariant if is_ready { are_right(database, own_usable, min_count) }
 
-    invariant if is_ready and has_growth(database, projection.windows, needed, room.min_count) {
-      any waiting in shoots { waiting.can_finish(database, room.min_count) }
+    invariant if is_ready and has_growth(database, projection.windows, needed, min_count) {
+      any waiting in shoots { waiting.can_finish(database, min_count) }
     }
 
     if shoot.needed <= 0 or (read_limit is some(limit) and tallies.reads >= limit) { return true }
-    if own_room is none and tallies.reads > hard_from {
-      own_room = Room.after(database, projection, room.min_count, edit tallies)
+    if own_usable is none and tallies.reads > hard_from {
+      own_usable = UsableCounts.after(database, projection, min_count, edit tallies)
     }
 
-    if not (own_room else room).rules_out(database, shoot.projection, shoot.needed) {
-      shoots.append(next_shoots(database, shoot, room.min_count, edit tallies))
+    latest = if own_usable is none { usable } else { own_usable }
+    if not tails_are_short(database, shoot.projection, shoot.needed, min_count, latest) {
+      shoots.append(next_shoots(database, shoot, min_count, edit tallies))
     }
   }
 
@@ -93,8 +93,6 @@ fn next_shoots(
 
   spec windows = shoot.projection.windows
   var shoots = List<Shoot>()
-  if database.count_with_room(shoot.projection, shoot.needed) < min_count { return shoots }
-
   var branches = database.branches(shoot.projection.windows, min_count, edit tallies)
   needs = detour_needs(database, shoot.projection, branches, [], none, min_count)
   spec all = branches

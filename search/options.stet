@@ -17,6 +17,8 @@ pub data Options {
   closed_only: Bool = false,
 }
 
+// "Room" always means what the length limit allows. Callers can use these two methods as well.
+
 // Whether a pattern of this length is within `max_length`.
 pub fn Options.has_room_for(self, length: Int) -> Bool {
   limit = @max_length else return true

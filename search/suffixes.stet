@@ -60,56 +60,24 @@ pub proof fn projection_decides(
   }
 }
 
-// Whether a sequence has at least `needed` events from the start of one of the windows.
-pub spec fn has_room(database: Database, windows: [Window], sequence: Int, needed: Int) -> Bool {
-  0 <= sequence < database.sequences.size and any window in windows {
-    window.sequence == sequence and database.sequences[sequence].size - window.start >= needed
-  }
-}
-
-pub spec fn support_with_room(database: Database, windows: [Window], needed: Int) -> Int {
-  range_list(0, database.sequences.size)
-    .count(sequence => has_room(database, windows, sequence, needed))
-}
-
-pub proof fn room_adds_up(database: Database, windows: [Window], at: Int, needed: Int) {
-  require 0 <= at < windows.size, windows[at].sequence < database.sequences.size
-
-  spec sequence = windows[at].sequence
-  claim support_with_room(database, windows[..at + 1], needed)
-    == support_with_room(database, windows[..at], needed) + Int(
-      has_room(database, windows[..at + 1], sequence, needed)
-        and not has_room(database, windows[..at], sequence, needed)
-    )
-
-  count_differs_at(
-    range_list(0, database.sequences.size),
-    sequence,
-    other => has_room(database, windows[..at + 1], other, needed),
-    other => has_room(database, windows[..at], other, needed),
-  )
-}
-
-// This is why a branch can be left out if its event is rare, or if too few sequences have room.
+// This is why a branch can be left out if its event is rare.
 pub proof fn longer_is_rarer(
   database: Database,
   pattern: [Event],
   projection: Projection,
   longer: [Event],
-  needed: Int,
 ) {
   require is_projection_of(database, pattern, projection), pattern.is_prefix_of(longer)
-  require pattern.size < longer.size, pattern.size + needed <= longer.size
+  require pattern.size < longer.size
   claim support(database, longer)
     <= event_support(database, projection.windows, longer[pattern.size])
-  claim support(database, longer) <= support_with_room(database, projection.windows, needed)
 
   spec rest = longer[pattern.size..]
   prove longer == pattern + rest
   projection_decides(database, pattern, projection, rest)
   prove every sequence: Size {
     if contains(database, sequence, longer) {
-      has_room(database, projection.windows, sequence, needed) and any position: Size {
+      any position: Size {
         is_match(database, projection.windows, rest[0], sequence, position)
       }
     }
@@ -182,11 +150,6 @@ pub proof fn branch_takes_first(
         == goes_on(database, branch.projection.windows, sequence, rest[1..])
     }
   }
-}
-
-pub proof fn room_is_commoner(database: Database, windows: [Window], rest: [Event], needed: Int) {
-  require needed <= rest.size
-  claim support_after(database, windows, rest) <= support_with_room(database, windows, needed)
 }
 
 pub spec fn total_size(database: Database) -> Int { database.sequences.sum(events => events.size) }

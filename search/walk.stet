@@ -17,9 +17,9 @@ import ./meaning {
 import ./omission { has_omission, next_in_all }
 import ./options { Options }
 import ./projection { Projection }
-import ./room { Room }
 import ./subsequences
 import ./suffixes
+import ./tails { UsableCounts, are_right, support_with_tail, tails_are_short }
 
 // A frequent pattern that the walk has still to visit. It's the first `prefix_length` events of the
 // walk's current pattern, and then the branch's event. It's only worth a visit if it can grow by
@@ -37,7 +37,7 @@ pub type Walk {
   pub readonly database: Database,
   pub readonly options: Options,
   tallies: Tallies,
-  room: Room,
+  usable: UsableCounts?,
   // This is none unless only closed patterns are wanted.
   closure: ClosureCheck?,
   // For routes, the branch of each frequent event. Every goal's leads start with one of these.
@@ -54,13 +54,13 @@ pub fn Walk.new(take database: Database, options: Options) -> Walk {
   var tallies = Tallies.new(database)
 
   // Only these options ever need a pattern to grow by more than one event.
-  room = if options.min_length > 2 or (options.closed_only and options.max_length is not none) {
-    Room.after(database, database.whole(), options.min_support, edit tallies)
+  usable = if options.min_length > 2 or (options.closed_only and options.max_length is not none) {
+    some(UsableCounts.after(database, database.whole(), options.min_support, edit tallies))
   } else {
-    Room.unmeasured(options.min_support)
+    none
   }
 
-  var walk = Walk { tallies, room, closure, database, options }
+  var walk = Walk { tallies, usable, closure, database, options }
   walk.start()
   walk
 }
@@ -191,7 +191,7 @@ fn Walk.step(edit self, read_limit: Int? = none) -> Candidate? {
 // Returns false if no wanted pattern can start with a pending one.
 fn Walk.is_worth_a_visit(edit self, next: Pending, read_limit: Int?) -> Bool {
   spec is_ready = (old @tallies).is_blank()
-    and (old self).has_its_room()
+    and (old self).has_its_counts()
     and (old self).is_extension(next.prefix_length, next.branch)
   claim identical(self, Walk { ..old self, tallies: @tallies })
   claim if is_ready { @tallies.is_blank() }
@@ -222,7 +222,15 @@ fn Walk.is_worth_a_visit(edit self, next: Pending, read_limit: Int?) -> Bool {
     )
   }
 
-  can_grow(@database, next.branch.projection, at_least, @room, edit @tallies, read_limit)
+  can_grow(
+    @database,
+    next.branch.projection,
+    at_least,
+    @options.min_support,
+    edit @tallies,
+    @usable,
+    read_limit,
+  )
 }
 
 // Returns how many events have to be able to follow a pending pattern for it to be worth a visit,
@@ -247,9 +255,10 @@ fn Walk.need_of(edit self, next: Pending) -> Int? {
 
   // If it lacks just one event for `min_length`, it's quicker to visit it than to ask whether it
   // can grow. So it is if the walk is going straight on, since asking at each step would take time
-  // in the square of the length. But it takes no search to rule out one that lacks the room.
+  // in the square of the length. But it takes no search to rule out one whose tails are short.
   is_worth_asking = missing > 1 and prefix_length < @pattern.size
-  at_least = if is_worth_asking or @room.rules_out(@database, branch.projection, missing) {
+  at_least = if is_worth_asking
+      or tails_are_short(@database, branch.projection, missing, @options.min_support, @usable) {
     max(needed, missing)
   } else {
     needed
@@ -320,7 +329,7 @@ fn Walk.passes_filter(edit self, projection: Projection) -> Bool {
 // Returns the branch that each longer closed pattern has to take, if the very next events show
 // that. Otherwise each step along a run would read all that follows the run.
 fn Walk.only_extension(self, projection: Projection) -> Branch? {
-  spec is_ready = @has_its_room() and is_projection_of(@database, @pattern, projection)
+  spec is_ready = @has_its_counts() and is_projection_of(@database, @pattern, projection)
   claim if is_ready and result is some(branch) {
     is_projection_of(@database, @pattern + [branch.event], branch.projection)
       and branch.projection.count >= projection.count
@@ -333,7 +342,7 @@ fn Walk.only_extension(self, projection: Projection) -> Branch? {
 
   // A pattern that reaches the length limit is closed, whatever it leaves out.
   if @options.room_after(@pattern.size) is some(most)
-      and not @room.rules_out(@database, projection, most) {
+      and not tails_are_short(@database, projection, most, @options.min_support, @usable) {
     return none
   }
 
@@ -364,7 +373,7 @@ fn Walk.extensions(edit self, projection: Projection) -> List<Branch> {
   claim identical(self, Walk { ..old self, tallies: @tallies })
   claim if (old @tallies).is_blank() { @tallies.is_blank() and are_ascending(result) }
   claim if (old @tallies).is_blank()
-      and @has_its_room()
+      and @has_its_counts()
       and is_projection_of(@database, @pattern, projection)
       and (@pattern.size == 0 or projection.count >= @options.min_support) {
     (every branch in result { @is_extension(@pattern.size, branch) })
@@ -378,14 +387,16 @@ fn Walk.extensions(edit self, projection: Projection) -> List<Branch> {
         and @pattern.size < other.events.size {
       event_support(@database, projection.windows, other.events[@pattern.size])
           >= @options.min_support
-        and suffixes.support_with_room(
+        and support_with_tail(
           @database,
           projection.windows,
           @options.min_length - @pattern.size,
+          none,
         ) >= @options.min_support
     }
   } by {
-    suffixes.longer_is_rarer(
+    suffixes.longer_is_rarer(@database, @pattern, projection, other.events)
+    tails.longer_needs_tails(
       @database,
       @pattern,
       projection,
@@ -397,7 +408,7 @@ fn Walk.extensions(edit self, projection: Projection) -> List<Branch> {
   if not @options.has_room_for(max(@pattern.size + 1, @options.min_length)) { return [] }
 
   missing = @options.min_length - @pattern.size
-  if missing > 1 and @database.count_with_room(projection, missing) < @options.min_support {
+  if missing > 1 and tails_are_short(@database, projection, missing, @options.min_support) {
     return []
   }
 
@@ -557,7 +568,7 @@ fn Walk.schedule(
 // and after those above it on the stack. So visiting one never changes the prefix of another.
 pub spec fn Walk.is_valid(self) -> Bool {
   @tallies.is_blank()
-    and @has_its_room()
+    and @has_its_counts()
     and @has_its_check()
     and @has_first_leads()
     and (every waiting in @pending { @has_goal_and_lead(waiting) })
@@ -571,9 +582,7 @@ pub spec fn Walk.is_valid(self) -> Bool {
     }
 }
 
-spec fn Walk.has_its_room(self) -> Bool {
-  @room.is_valid(@database) and @room.min_count == @options.min_support
-}
+spec fn Walk.has_its_counts(self) -> Bool { are_right(@database, @usable, @options.min_support) }
 
 // Whether two walks have the same search, and have got to the same place in it.
 spec fn Walk.is_where(self, other: Walk) -> Bool {
