@@ -21,10 +21,14 @@ pub fn Signature.covers(self, part: Signature) -> Bool {
 
 fn has_bits(whole: u64, part: u64) -> Bool { (whole & part) == part }
 
+// A part's number picks one of a word's bits, so it has six bits of its own.
+const word_size = 64
+const number_bits = 6
+
 type PartLength = Int where 1 <= it <= 6
 type Place = Int where 0 <= it < 6
 
-// A part's bit is found by reading its events as the digits of a number, modulo 64.
+// A part's bit is found by reading its events as the digits of a number, modulo `word_size`.
 fn word_of(events: [Event], length: PartLength) -> u64 {
   claim result == bits_of(events, length, length)
 
@@ -41,9 +45,11 @@ fn word_of(events: [Event], length: PartLength) -> u64 {
   words[length]
 }
 
-// What an event adds to the number of a part, if `place` of that part's events follow it.
+// What an event adds to the number of a part, if `place` of that part's events follow it. The
+// places are spread evenly over the number's bits. So the same events in another order usually make
+// another number, and even the part's first event isn't shifted out of it.
 fn value_of(event: Event, length: PartLength, place: Place) -> Int {
-  (event % 64) << (6 * place / length)
+  (event % word_size) << (number_bits * place / length)
 }
 
 pub spec fn signature_of(events: [Event]) -> Signature {
