@@ -13,6 +13,7 @@
 // them.
 part closure_proofs
 
+import ./budget { CatalogBudget }
 import ./catalog { Catalog }
 import ./database { Branch, Database, Event, Tallies }
 import ./detour { are_fair, detour_needs, is_room_after, meets_a_need }
@@ -31,9 +32,6 @@ import ./projection { Projection, Window }
 import ./subsequences
 import ./suffixes { count_after, goes_on, starts_at, support_after }
 
-// Passing over this many events, to find a given one, takes about as long as tallying one.
-const passes_per_read = 4
-
 pub type ClosureCheck {
   options: Options,
   tallies: Tallies,
@@ -43,11 +41,7 @@ pub type ClosureCheck {
   // that the rest still follow, whatever the gaps. Each check rewrites the rows that it reads.
   deadlines: List<List<Size>>,
   catalog: Catalog? = none,
-  // The tallies' reads at which a new catalog is due, or none if none ever is.
-  catalog_due: Int?,
-  // How many checks have searched under a gap limit. A look in the catalog is given up once it has
-  // cost as much as those did on average.
-  search_count: Int = 0,
+  pub readonly budget: CatalogBudget,
 }
 
 // The start of a longer pattern. It has `length` events, which contain the given pattern's first
@@ -68,22 +62,12 @@ pub fn ClosureCheck.new(database: Database, options: Options) -> ClosureCheck {
   }
 
   deadlines = List.filled(database.sequences.size, List<Size>())
-  size = database.sequences.sum(events => events.size)
-
-  // Just to start a catalog can cost a reading of the input for each event that a gap can hold.
-  catalog_due = database.max_gap.map(gap => 8 * size * (min(gap, database.event_count) + 1))
-  ClosureCheck { options, tallies: Tallies.new(database), sequences_with, deadlines, catalog_due }
-}
-
-// If a new catalog is due, returns how many reads it may take. That's half of what the
-// searches have taken, so that a caller who stops early never loses much by it.
-pub fn ClosureCheck.reads_for_catalog(self) -> Int? {
-  due = try @catalog_due
-  if @tallies.reads >= due { @tallies.reads / 2 } else { none }
+  budget = CatalogBudget.new(database)
+  ClosureCheck { options, tallies: Tallies.new(database), sequences_with, deadlines, budget }
 }
 
 pub fn ClosureCheck.use_catalog(edit self, take catalog: Catalog) {
-  @catalog_due = if catalog.is_complete() { none } else { 4 * @tallies.reads }
+  @budget.add_catalog(catalog.is_complete())
   @catalog = catalog
 }
 
@@ -122,16 +106,16 @@ pub fn ClosureCheck.is_closed(
           pattern,
           projection.count,
           @sequences_with[rarest],
-          @tallies.reads / max(@search_count, 1),
+          @budget.reads_for_look(),
         ) is some(answer) {
       return answer
     }
 
-    @search_count += 1
+    @budget.add_search()
 
     // Finding the deadlines, and a route's goal, reads the whole of these sequences.
     size = @sequences_with[rarest].sum(sequence => database.sequences[sequence].size)
-    @tallies.add_reads(size / passes_per_read)
+    @budget.searches.add_passes(size)
     if not @has_longer(database, pattern, @sequences_with[rarest], projection.count, none) {
       return true
     }
@@ -192,7 +176,13 @@ fn ClosureCheck.has_longer(
     and are_sequences(database, sequences)
     and count >= 1
     and is_valid_lead(database, old lead)
-  claim identical(self, ClosureCheck { ..old self, tallies: @tallies, deadlines: @deadlines })
+  claim identical(self, ClosureCheck {
+    ..old self,
+    tallies: @tallies,
+    budget: @budget,
+    deadlines: @deadlines,
+  })
+
   claim if is_ready { @tallies.is_blank() }
   claim if is_ready {
     result == has_longer_among(database, @options, pattern, sequences, count, old lead)
@@ -222,7 +212,14 @@ fn ClosureCheck.has_longer(
     is_longer = attempt.matched == pattern.size and attempt.length > pattern.size
     is_doubtful = attempt.lead is some(found) and not has_confidence(database, count, found.count)
     if is_longer and attempt.projection.count == count and not is_doubtful { return true }
-    if can_grow(database, attempt.projection, attempt.needed, count, edit @tallies) {
+    if can_grow(
+      database,
+      attempt.projection,
+      attempt.needed,
+      count,
+      edit @tallies,
+      edit @budget.searches,
+    ) {
       attempts.append(@next_attempts(database, pattern, attempt, count))
     }
   }
@@ -351,7 +348,7 @@ fn ClosureCheck.next_attempts(
   spec is_ready = (old @tallies).is_blank()
     and count >= 1
     and attempt.is_valid(database, old @options, pattern, old @deadlines)
-  claim identical(self, ClosureCheck { ..old self, tallies: @tallies })
+  claim identical(self, ClosureCheck { ..old self, tallies: @tallies, budget: @budget })
   claim if is_ready {
     @tallies.is_blank()
       and every later in result { later.is_valid(database, @options, pattern, @deadlines) }
@@ -366,9 +363,14 @@ fn ClosureCheck.next_attempts(
   if not @options.has_room_for(length) { return next }
 
   windows = @windows_in_time(proof_only(database), attempt, pattern)
-  branches = database.branches(windows, count, edit @tallies)
+  branches = database.branches(windows, count, edit @tallies, edit @budget.searches)
   leads = if attempt.lead is some(lead) {
-    database.branches_of(lead.windows, branches.map(branch => branch.event), edit @tallies)
+    database.branches_of(
+      lead.windows,
+      branches.map(branch => branch.event),
+      edit @tallies,
+      edit @budget.searches,
+    )
   } else {
     List<Branch>()
   }

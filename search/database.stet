@@ -1,4 +1,5 @@
 // The sequences that are mined, and the step that grows a pattern by one event.
+import ./budget { Meter }
 import ./goals { Goals }
 import ./lemmas
 import ./meaning {
@@ -85,19 +86,13 @@ type Tally { count: Size = 0, last_sequence: Size? = none, branch: Size? = none 
 
 // Scratch space for `branches`, which leaves it blank again. It's kept from call to call so that a
 // call's cost depends on the windows that it reads, and not on how many different events there are.
-// `reads` is a rough measure of all the work that it has been used for, in events read.
-pub type Tallies { by_event: List<Tally>, pub readonly reads: Int = 0 }
-
-// Making a branch takes about as long as this many reads.
-const reads_per_branch = 32
+pub type Tallies { by_event: List<Tally> }
 
 pub fn Tallies.new(database: Database) -> Tallies {
   claim result.is_blank()
 
   Tallies { by_event: List.filled(database.event_count, Tally {}) }
 }
-
-pub fn Tallies.add_reads(edit self, count: Int) { @reads += count }
 
 // Returns a branch for each event that's inside the windows of at least `min_count` sequences, in
 // order of the events' numbers. It counts first, so that it builds no projection for a rare event.
@@ -107,6 +102,7 @@ pub fn Database.branches(
   windows: [Window],
   min_count: Int,
   edit tallies: Tallies,
+  edit meter: Meter,
   is_first: Bool = false,
 ) -> List<Branch> {
   claim if (old tallies).is_blank() { tallies.is_blank() and are_ascending(result) }
@@ -126,7 +122,7 @@ pub fn Database.branches(
     }
   }
 
-  seen = @count_events(windows, edit tallies)
+  seen = @count_events(windows, edit tallies, edit meter)
   var frequent = seen.filter(
     event => tallies.by_event[event].count >= min_count and (is_first or not @bars(event))
   )
@@ -145,7 +141,7 @@ pub fn Database.branches(
   tallies.assign_branches(frequent)
 
   var branches = frequent.map(event => Branch { event, projection: Projection.new() })
-  if not branches.is_empty() { @project(windows, edit tallies, edit branches) }
+  if not branches.is_empty() { @project(windows, tallies, edit meter, edit branches) }
   tallies.erase(seen)
   prove every branch in branches {
     if is_ready {
@@ -164,6 +160,7 @@ pub fn Database.branches_of(
   windows: [Window],
   events: [Event],
   edit tallies: Tallies,
+  edit meter: Meter,
 ) -> List<Branch> {
   claim if (old tallies).is_blank() { tallies.is_blank() }
   claim result.size == events.size and every i, branch in result { branch.event == events[i] }
@@ -175,7 +172,7 @@ pub fn Database.branches_of(
 
   tallies.assign_branches(events)
   var branches = events.map(event => Branch { event, projection: Projection.new() })
-  if not branches.is_empty() { @project(windows, edit tallies, edit branches) }
+  if not branches.is_empty() { @project(windows, tallies, edit meter, edit branches) }
   tallies.erase(events)
   branches
 }
@@ -205,7 +202,12 @@ fn Tallies.erase(edit self, events: [Event]) {
 }
 
 // Counts the sequences in whose windows each event is, and returns the events that it saw.
-fn Database.count_events(self, windows: [Window], edit tallies: Tallies) -> List<Event> {
+fn Database.count_events(
+  self,
+  windows: [Window],
+  edit tallies: Tallies,
+  edit meter: Meter,
+) -> List<Event> {
   spec is_ready = (old tallies).is_blank() and are_valid(self, windows)
   claim if (old tallies).is_blank() { tallies.has_counted(result) }
   claim if is_ready {
@@ -272,24 +274,30 @@ fn Database.count_events(self, windows: [Window], edit tallies: Tallies) -> List
     lemmas.count_ends(self, windows, event, tally.count, tally.last_sequence)
   }
 
-  tallies.reads += reads
+  meter.add_reads(reads)
   seen
 }
 
 // Adds each match inside the windows to its event's branch, if the event has one. Under a gap
 // limit the earliest match isn't enough, since a later one reaches positions that it doesn't.
-fn Database.project(self, windows: [Window], edit tallies: Tallies, edit branches: [Branch]) {
+fn Database.project(
+  self,
+  windows: [Window],
+  tallies: Tallies,
+  edit meter: Meter,
+  edit branches: [Branch],
+) {
   spec is_ready = are_valid(self, windows)
-    and (old tallies).points_to(old branches)
+    and tallies.points_to(old branches)
     and every branch in old branches { branch.projection.is_empty() }
 
-  claim tallies.by_event == old tallies.by_event
   claim every i, branch in branches { branch.event == (old branches)[i].event }
   claim if is_ready {
     every branch in branches { continues(self, windows, branch) }
   }
 
-  var reads = reads_per_branch * branches.size + windows.size
+  meter.add_branches(branches.size)
+  var reads: Int = windows.size
   for at, window in windows {
     invariant if is_ready {
       every branch in branches {
@@ -329,7 +337,7 @@ fn Database.project(self, windows: [Window], edit tallies: Tallies, edit branche
     }
   }
 
-  tallies.reads += reads
+  meter.add_reads(reads)
 }
 
 // Adds the run of matches at start..end to its branch. `windows` are those that are being scanned.

@@ -4,17 +4,20 @@ fn counts(branches: [Branch]) -> List<(Event, Size)> {
 
 test "an event gets a branch if enough sequences have it, and repeats don't count" {
   database = Database.new([[2, 1, 1, 1], [0, 2], [], [2, 0]], 3)
-  var tallies = Tallies.new(database)
-  expect counts(database.branches(database.whole().windows, 2, edit tallies)) == [(0, 2), (2, 3)]
-  expect tallies.by_event == Tallies.new(database).by_event
+  var tallies = Tallies.new(database), meter = Meter.new()
+  expect counts(database.branches(database.whole().windows, 2, edit tallies, edit meter))
+    == [(0, 2), (2, 3)]
+  expect tallies == Tallies.new(database)
 }
 
 test "a branch goes on from just after its event" {
   database = Database.new([[1, 0, 2, 0], [0, 1]], 3)
-  var tallies = Tallies.new(database)
-  after_zero = database.branches(database.whole().windows, 2, edit tallies)[0].projection.windows
+  var tallies = Tallies.new(database), meter = Meter.new()
+  after_zero =
+    database.branches(database.whole().windows, 2, edit tallies, edit meter)[0].projection.windows
   expect after_zero
     == [Window { sequence: 0, start: 2, end: 4 }, Window { sequence: 1, start: 1, end: 2 }]
 
-  expect counts(database.branches(after_zero, 1, edit tallies)) == [(0, 1), (1, 1), (2, 1)]
+  expect counts(database.branches(after_zero, 1, edit tallies, edit meter))
+    == [(0, 1), (1, 1), (2, 1)]
 }

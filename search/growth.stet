@@ -1,6 +1,7 @@
 // Finds out whether a pattern can grow by some number of events and stay frequent. Any way will do,
 // and a detour only makes a way longer, so this skips the branches that have one. That's what
 // makes it cheaper than visiting the patterns in between.
+import ./budget { Meter }
 import ./database { Branch, Database, Event, Tallies }
 import ./detour { are_fair, detour_needs }
 import ./meaning {
@@ -14,19 +15,16 @@ import ./tails { UsableCounts, are_right, tails_are_short, tails_of }
 // A pattern that has still to grow by `needed` events.
 type Shoot { projection: Projection, needed: Int }
 
-// A search that has read this many times as many events as follow the pattern is a hard one.
-const hard_search_ratio = 8
-
 // `projection` is the pattern's, and the longer one has to be in `min_count` sequences. If the
-// tallies' reads reach `read_limit` before the answer is known, it's taken to be yes.
+// meter's limit is spent before the answer is known, it's taken to be yes.
 pub fn can_grow(
   database: Database,
   projection: Projection,
   needed: Int,
   min_count: Int,
   edit tallies: Tallies,
+  edit meter: Meter,
   usable: UsableCounts? = none,
-  read_limit: Int? = none,
 ) -> Bool {
   spec is_ready = (old tallies).is_blank()
     and are_valid(database, projection.windows)
@@ -42,7 +40,7 @@ pub fn can_grow(
 
   // An event can be frequent and yet be rare after this pattern, so a hard search measures again.
   size = tails_of(database, projection).sum(tail => tail.end - tail.start)
-  hard_from = tallies.reads + hard_search_ratio * size
+  start = meter
   var own_usable: UsableCounts? = none
 
   var shoots: List<Shoot> = [Shoot { projection, needed }]
@@ -58,14 +56,14 @@ pub fn can_grow(
       any waiting in shoots { waiting.can_finish(database, min_count) }
     }
 
-    if shoot.needed <= 0 or (read_limit is some(limit) and tallies.reads >= limit) { return true }
-    if own_usable is none and tallies.reads > hard_from {
-      own_usable = UsableCounts.after(database, projection, min_count, edit tallies)
+    if shoot.needed <= 0 or meter.is_spent() { return true }
+    if own_usable is none and meter.is_hard_search(start, size) {
+      own_usable = UsableCounts.after(database, projection, min_count, edit tallies, edit meter)
     }
 
     latest = if own_usable is none { usable } else { own_usable }
     if not tails_are_short(database, shoot.projection, shoot.needed, min_count, latest) {
-      shoots.append(next_shoots(database, shoot, min_count, edit tallies))
+      shoots.append(next_shoots(database, shoot, min_count, edit tallies, edit meter))
     }
   }
 
@@ -79,6 +77,7 @@ fn next_shoots(
   shoot: Shoot,
   min_count: Int,
   edit tallies: Tallies,
+  edit meter: Meter,
 ) -> List<Shoot> {
   spec is_ready =
     (old tallies).is_blank() and are_valid(database, shoot.projection.windows) and min_count >= 1
@@ -93,7 +92,7 @@ fn next_shoots(
 
   spec windows = shoot.projection.windows
   var shoots = List<Shoot>()
-  var branches = database.branches(shoot.projection.windows, min_count, edit tallies)
+  var branches = database.branches(shoot.projection.windows, min_count, edit tallies, edit meter)
   needs = detour_needs(database, shoot.projection, branches, [], none, min_count)
   spec all = branches
   while branches.pop() is some(branch) {

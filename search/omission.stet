@@ -6,6 +6,7 @@
 // nothing that starts with `a c d` is closed, unless it's exactly as long as the length limit.
 part omission_proofs
 
+import ./budget { Meter }
 import ./database { Branch, Database, Event, Tallies }
 import ./growth { has_growth }
 import ./leads
@@ -30,6 +31,7 @@ pub fn has_omission(
   pattern: [Event],
   projection: Projection,
   edit tallies: Tallies,
+  edit meter: Meter,
 ) -> Bool {
   claim if (old tallies).is_blank() { tallies.is_blank() }
   claim if result and is_projection_of(database, pattern, projection) and pattern.size > 0 {
@@ -41,7 +43,7 @@ pub fn has_omission(
   if database.max_gap is not none { return false }
 
   Omission { at, event } =
-    likely_omission(database, pattern, projection, edit tallies) else return false
+    likely_omission(database, pattern, projection, edit tallies, edit meter) else return false
   longer = pattern[..at] + [event] + pattern[at..]
   if not projection.windows.all(window => has_in_order(events_before(database, window), longer)) {
     return false
@@ -86,6 +88,7 @@ fn likely_omission(
   pattern: [Event],
   projection: Projection,
   edit tallies: Tallies,
+  edit meter: Meter,
 ) -> Omission? {
   claim if (old tallies).is_blank() { tallies.is_blank() }
   claim if result is some(Omission { at, event }) {
@@ -108,7 +111,7 @@ fn likely_omission(
     sample = projection.windows.first_items(sample_size)
     gaps = sample.map(window => widest_gaps(database, pattern, window))
     omissions = places.filter_map(at => {
-      common = database.branches(gaps.map(row => row[at]), sample.size, edit tallies)
+      common = database.branches(gaps.map(row => row[at]), sample.size, edit tallies, edit meter)
       Omission { at, event: (try common.first()).event }
     })
 

@@ -1,21 +1,17 @@
 // The walk's look ahead, which makes the closure check's catalog.
 part of walk
 
-// A catalog's entries hold at most this many more events than the input does, to limit its memory.
-const max_extra_events = 1 << 23
-
 // Lists the patterns that may be closed, in about `max_reads` reads, and leaves the walk where it
-// was. Each first event gets an equal share of the reads and the memory that are left, so one that
-// starts too many patterns can't crowd out the others.
+// was.
 fn Walk.survey(edit self, max_reads: Int) -> Catalog {
   spec is_ready = (old self).is_valid()
   claim @is_where(old self)
   claim if is_ready { @is_valid() and result.is_valid(@database, @options) }
 
-  end = @tallies.reads + max_reads
-  var events_left = max_extra_events + @database.sequences.sum(events => events.size)
+  var budget = SurveyBudget.new(@database, max_reads), start = Meter.new()
   (pattern, pending) = (replace(edit @pattern, []), replace(edit @pending, []))
-  @start()
+  @start(edit start)
+  budget.spend_reads(start)
 
   // The rarest go first, since they're likely to leave some of their share.
   var firsts = replace(edit @pending, [])
@@ -36,27 +32,29 @@ fn Walk.survey(edit self, max_reads: Int) -> Catalog {
       }
     }
 
-    (event, shares) = (first.branch.event, firsts.size + 1)
-    read_limit = @tallies.reads + (end - @tallies.reads) / shares
-    if @entries_from(first, read_limit, events_left / shares) is some(found) {
-      events_left -= found.sum(entry => entry.events.size)
+    (event, share) = (first.branch.event, budget.share(firsts.size + 1))
+    var meter = Meter.new(share.reads)
+    if @entries_from(first, share.events, edit meter) is some(found) {
+      budget.spend_events(found.sum(entry => entry.events.size))
       entries.append(found)
     } else {
       is_unlisted[event] = true
     }
+
+    budget.spend_reads(meter)
   }
 
   (@pattern, @pending) = (pattern, pending)
   Catalog.new(@database, entries, is_unlisted)
 }
 
-// Returns the patterns that start with one event and may be closed. It returns none if the tallies'
-// reads reach `read_limit` first, or if the patterns have more than `max_events` in all.
+// Returns the patterns that start with one event and may be closed. It returns none if the meter's
+// limit is spent first, or if the patterns have more than `max_events` in all.
 fn Walk.entries_from(
   edit self,
   take first: Pending,
-  read_limit: Int,
   max_events: Int,
+  edit meter: Meter,
 ) -> List<Entry>? {
   spec is_ready = (old self).is_valid() and (old first).is_first(old @database, old @options)
   claim identical(self, Walk {
@@ -87,8 +85,8 @@ fn Walk.entries_from(
       }
     }
 
-    if @tallies.reads >= read_limit { return none }
-    candidate = @step(read_limit) else continue
+    if meter.is_spent() { return none }
+    candidate = @step(edit meter) else continue
     events_left -= @pattern.size
     if events_left < 0 { return none }
     entries.push(Entry { events: @pattern, count: candidate.projection.count })

@@ -2,6 +2,7 @@
 // tails have, which often settles that question without a search.
 part tails_proofs
 
+import ./budget { Meter }
 import ./database { Database, Event, Tallies }
 import ./growth { has_growth }
 import ./meaning {
@@ -92,6 +93,7 @@ pub fn UsableCounts.after(
   projection: Projection,
   min_count: Int,
   edit tallies: Tallies,
+  edit meter: Meter,
 ) -> UsableCounts {
   spec is_ready =
     (old tallies).is_blank() and are_valid(database, projection.windows) and min_count >= 1
@@ -99,7 +101,9 @@ pub fn UsableCounts.after(
   claim if is_ready { result.is_valid(database, min_count) }
 
   tails = tails_of(database, projection)
-  events = Set.of(database.branches(tails, min_count, edit tallies).map(branch => branch.event))
+  events = Set.of(
+    database.branches(tails, min_count, edit tallies, edit meter).map(branch => branch.event)
+  )
   var counts = Map<Size, List<Int>>()
   for tail in tails {
     invariant if is_ready { are_counts_of(database, tails, events, counts) }

@@ -9,8 +9,8 @@ test "tails are short if too few sequences have enough events left" {
 
 test "once they're measured, rare events don't count" {
   (database, whole) = (padded(), padded().whole())
-  var tallies = Tallies.new(database)
-  usable = UsableCounts.after(database, whole, 2, edit tallies)
+  var tallies = Tallies.new(database), meter = Meter.new()
+  usable = UsableCounts.after(database, whole, 2, edit tallies, edit meter)
   expect not tails_are_short(database, whole, 2, 2, usable)
   expect tails_are_short(database, whole, 3, 2, usable)
 }

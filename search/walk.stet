@@ -2,6 +2,7 @@
 // any pattern, and a long pattern can't overflow the call stack.
 part survey
 
+import ./budget { Meter, SurveyBudget }
 import ./catalog { Catalog, Entry, are_entries, has_entry, is_left_out }
 import ./closure { ClosureCheck }
 import ./database { Branch, Database, Event, Tallies }
@@ -51,22 +52,24 @@ pub fn Walk.new(take database: Database, options: Options) -> Walk {
   claim result.pattern.size == 0 and result.misses_nothing()
 
   closure = if options.closed_only { some(ClosureCheck.new(database, options)) } else { none }
-  var tallies = Tallies.new(database)
+  var tallies = Tallies.new(database), meter = Meter.new()
 
   // Only these options ever need a pattern to grow by more than one event.
   usable = if options.min_length > 2 or (options.closed_only and options.max_length is not none) {
-    some(UsableCounts.after(database, database.whole(), options.min_support, edit tallies))
+    some(
+      UsableCounts.after(database, database.whole(), options.min_support, edit tallies, edit meter)
+    )
   } else {
     none
   }
 
   var walk = Walk { tallies, usable, closure, database, options }
-  walk.start()
+  walk.start(edit meter)
   walk
 }
 
 // Puts the patterns of one event on an empty stack.
-fn Walk.start(edit self) {
+fn Walk.start(edit self, edit meter: Meter) {
   claim identical(self, Walk {
     ..old self,
     tallies: @tallies,
@@ -81,7 +84,7 @@ fn Walk.start(edit self) {
   }
 
   whole = @database.whole()
-  extensions = @extensions(whole)
+  extensions = @extensions(whole, edit meter)
   if @database.goals is not none { @first_leads = extensions }
   @schedule(whole, extensions, [])
 }
@@ -118,13 +121,14 @@ pub fn Walk.advance(edit self) -> Counts? {
     }
   }
 
+  var meter = Meter.new()
   while not @pending.is_empty() {
     invariant if is_ready { @has_all_after(old @pattern) }
     invariant if (old self).is_valid() {
       @is_valid() and (@pattern == old @pattern or comes_before(old @pattern, @pattern))
     }
 
-    Candidate { projection, lead_count } = @step() else continue
+    Candidate { projection, lead_count } = @step(edit meter) else continue
     if @passes_filter(projection) { return Counts { count: projection.count, lead_count } }
   }
 
@@ -133,8 +137,7 @@ pub fn Walk.advance(edit self) -> Counts? {
 
 // Takes the top pattern off the stack. If that's worth a visit, it becomes the current one, and its
 // extensions take its place. Returns it if only the closure check could still rule it out.
-// `read_limit` is as in `can_grow`.
-fn Walk.step(edit self, read_limit: Int? = none) -> Candidate? {
+fn Walk.step(edit self, edit meter: Meter) -> Candidate? {
   claim identical(self, Walk {
     ..old self,
     tallies: @tallies,
@@ -159,7 +162,7 @@ fn Walk.step(edit self, read_limit: Int? = none) -> Candidate? {
   }
 
   next = try @pending.pop()
-  if not @is_worth_a_visit(next, read_limit) { return none }
+  if not @is_worth_a_visit(next, edit meter) { return none }
 
   Pending { prefix_length, branch, lead, .. } = take next
   @pattern.truncate(prefix_length)
@@ -169,9 +172,9 @@ fn Walk.step(edit self, read_limit: Int? = none) -> Candidate? {
     @is_valid() and is_projection_of(@database, @pattern, branch.projection)
   }
 
-  extensions = @extensions(branch.projection)
+  extensions = @extensions(branch.projection, edit meter)
   may_qualify = @may_qualify(branch.projection, lead, extensions)
-  leads = @leads_of(extensions, lead)
+  leads = @leads_of(extensions, lead, edit meter)
   @schedule(branch.projection, extensions, leads)
   prove every other: AnyPattern {
     if (old self).is_valid()
@@ -189,7 +192,7 @@ fn Walk.step(edit self, read_limit: Int? = none) -> Candidate? {
 }
 
 // Returns false if no wanted pattern can start with a pending one.
-fn Walk.is_worth_a_visit(edit self, next: Pending, read_limit: Int?) -> Bool {
+fn Walk.is_worth_a_visit(edit self, next: Pending, edit meter: Meter) -> Bool {
   spec is_ready = (old @tallies).is_blank()
     and (old self).has_its_counts()
     and (old self).is_extension(next.prefix_length, next.branch)
@@ -203,7 +206,7 @@ fn Walk.is_worth_a_visit(edit self, next: Pending, read_limit: Int?) -> Bool {
     }
   }
 
-  at_least = @need_of(next) else return false
+  at_least = @need_of(next, edit meter) else return false
   prove every other: AnyPattern {
     if is_ready
         and at_least > 0
@@ -228,14 +231,14 @@ fn Walk.is_worth_a_visit(edit self, next: Pending, read_limit: Int?) -> Bool {
     at_least,
     @options.min_support,
     edit @tallies,
+    edit meter,
     @usable,
-    read_limit,
   )
 }
 
 // Returns how many events have to be able to follow a pending pattern for it to be worth a visit,
 // or none if it's never worth one.
-fn Walk.need_of(edit self, next: Pending) -> Int? {
+fn Walk.need_of(edit self, next: Pending, edit meter: Meter) -> Int? {
   spec is_ready =
     (old @tallies).is_blank() and (old self).is_extension(next.prefix_length, next.branch)
   claim identical(self, Walk { ..old self, tallies: @tallies })
@@ -269,7 +272,10 @@ fn Walk.need_of(edit self, next: Pending) -> Int? {
   if not @options.closed_only or not is_rarer or most == 0 { return at_least }
 
   pattern = @pattern[..prefix_length] + [branch.event]
-  if not has_omission(@database, pattern, branch.projection, edit @tallies) { return at_least }
+  if not has_omission(@database, pattern, branch.projection, edit @tallies, edit meter) {
+    return at_least
+  }
+
   max(at_least, try most)
 }
 
@@ -317,7 +323,7 @@ fn Walk.passes_filter(edit self, projection: Projection) -> Bool {
     @is_valid() and result == is_wanted(@database, @options, @pattern)
   }
 
-  if @closure?.reads_for_catalog() is some(max_reads) {
+  if @closure?.budget.reads_for_catalog() is some(max_reads) {
     catalog = @survey(max_reads)
     if edit @closure is some(closure) { closure.use_catalog(catalog) }
   }
@@ -369,7 +375,7 @@ fn Walk.only_extension(self, projection: Projection) -> Branch? {
 // Returns the ways to add an event to the current pattern that leave it frequent and short enough,
 // and put no barred event in a lead. It returns none of them if the pattern can never grow long
 // enough, and just one if no other leads to a closed pattern that's wanted.
-fn Walk.extensions(edit self, projection: Projection) -> List<Branch> {
+fn Walk.extensions(edit self, projection: Projection, edit meter: Meter) -> List<Branch> {
   claim identical(self, Walk { ..old self, tallies: @tallies })
   claim if (old @tallies).is_blank() { @tallies.is_blank() and are_ascending(result) }
   claim if (old @tallies).is_blank()
@@ -415,7 +421,13 @@ fn Walk.extensions(edit self, projection: Projection) -> List<Branch> {
   if @only_extension(projection) is some(only) { return [only] }
 
   is_first = @pattern.is_empty()
-  branches = @database.branches(projection.windows, @options.min_support, edit @tallies, is_first)
+  branches = @database.branches(
+    projection.windows,
+    @options.min_support,
+    edit @tallies,
+    edit meter,
+    is_first,
+  )
   prove every branch in branches {
     if (old @tallies).is_blank() and is_projection_of(@database, @pattern, projection) {
       is_projection_of(@database, @pattern + [branch.event], branch.projection)
@@ -429,7 +441,12 @@ fn Walk.extensions(edit self, projection: Projection) -> List<Branch> {
 
 // Returns the lead of each of the current pattern's extensions, if they're routes. `lead` is the
 // current pattern's.
-fn Walk.leads_of(edit self, extensions: [Branch], lead: Projection?) -> List<Branch> {
+fn Walk.leads_of(
+  edit self,
+  extensions: [Branch],
+  lead: Projection?,
+  edit meter: Meter,
+) -> List<Branch> {
   claim identical(self, Walk { ..old self, tallies: @tallies })
   claim if (old @tallies).is_blank() { @tallies.is_blank() }
   claim if (old @tallies).is_blank()
@@ -448,7 +465,7 @@ fn Walk.leads_of(edit self, extensions: [Branch], lead: Projection?) -> List<Bra
     leads: List<Branch> = if events is [event] and @database.max_gap is none {
       [@database.follow(shorter, event)]
     } else {
-      @database.branches_of(shorter.windows, events, edit @tallies)
+      @database.branches_of(shorter.windows, events, edit @tallies, edit meter)
     }
 
     prove every longer in leads {
@@ -466,7 +483,7 @@ fn Walk.leads_of(edit self, extensions: [Branch], lead: Projection?) -> List<Bra
     event => copy branch_for(@first_leads, event) else panic("a route's events are frequent")
   )
 
-  @tallies.add_reads(firsts.sum(first => first.projection.windows.size))
+  meter.add_reads(firsts.sum(first => first.projection.windows.size))
   firsts
 }
 
