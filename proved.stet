@@ -36,8 +36,8 @@ fn drain<T: Owned + Copy>(
   _sequences: [List<T>],
   _is_same: fn(T, T) -> Bool,
 ) -> List<Pattern<T>> {
-  spec database = old miner.walk.database
-  spec options = old miner.walk.options
+  spec database = old miner.walk.query.database
+  spec options = old miner.walk.query.options
   spec alphabet = old miner.alphabet
   spec is_ready = stands_for(database, alphabet, _sequences, _is_same)
     and database.max_gap == options.max_gap
@@ -141,8 +141,8 @@ fn drain_routes<T: Owned + Copy>(
   request: ProofOnly<Request<T>>,
   _is_same: fn(T, T) -> Bool,
 ) -> List<Route<T>> {
-  spec database = old miner.walk.database
-  spec options = old miner.walk.options
+  spec database = old miner.walk.query.database
+  spec options = old miner.walk.query.options
   spec alphabet = old miner.alphabet
   spec is_ready = (old miner).is_at_start_of(request, _is_same)
   claim if is_ready {

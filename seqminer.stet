@@ -31,7 +31,8 @@ pub type Miner<T: Owned> { internal readonly alphabet: List<T>, internal readonl
 // Returns the patterns that meet the options, each once. They come in dictionary order, where
 // events rank by their first appearance in the sequences.
 pub fn mine<T: Owned + Copy + Key>(sequences: [List<T>], options: Options) -> Miner<T> {
-  claim result.walk.options == options and result.walk.database.max_gap == options.max_gap
+  claim result.walk.query.options == options
+    and result.walk.query.database.max_gap == options.max_gap
   claim result.is_at_start_of(sequences, are_equal)
 
   Miner.new(number_by_key(sequences), options)
@@ -46,7 +47,8 @@ pub fn mine_with<T: Owned + Copy>(
   options: Options,
   is_same: fn(T, T) -> Bool,
 ) -> Miner<T> {
-  claim result.walk.options == options and result.walk.database.max_gap == options.max_gap
+  claim result.walk.query.options == options
+    and result.walk.query.database.max_gap == options.max_gap
   claim if is_equivalence(is_same) { result.is_at_start_of(sequences, is_same) }
 
   Miner.new(number_with(sequences, is_same), options)
@@ -65,31 +67,35 @@ spec fn Miner.is_at_start_of<T: Owned + Copy>(
   is_same: fn(T, T) -> Bool,
 ) -> Bool {
   @walk.pattern.size == 0
-    and @walk.database.goals is none
-    and is_numbering(@alphabet, @walk.database.sequences, sequences, is_same)
+    and @walk.query.database.goals is none
+    and is_numbering(@alphabet, @walk.query.database.sequences, sequences, is_same)
 }
 
 pub Miner<T: Owned + Copy> is Iterator {
   // Returns the next pattern, or none when there are no more.
   fn next(edit self) -> Pattern<T>? {
     claim identical(@alphabet, old @alphabet)
-      and @walk.database == old @walk.database
-      and @walk.options == old @walk.options
+      and @walk.query.database == old @walk.query.database
+      and @walk.query.options == old @walk.query.options
 
     // The pattern is the walk's, in the caller's events, and its count is exact.
     claim if result is some(found) {
       identical(found.events, @walk.pattern.map(event => @alphabet[event]))
-        and found.count == support(@walk.database, @walk.pattern)
+        and found.count == support(@walk.query.database, @walk.pattern)
     }
 
-    claim if result is some(found) { found.count >= @walk.options.min_support }
+    claim if result is some(found) { found.count >= @walk.query.options.min_support }
     claim if result is some(found) {
-      found.events.size >= @walk.options.min_length
-        and if @walk.options.max_length is some(limit) { found.events.size <= limit } else { true }
+      found.events.size >= @walk.query.options.min_length
+        and if @walk.query.options.max_length is some(limit) {
+          found.events.size <= limit
+        } else {
+          true
+        }
     }
 
-    claim if result is not none and @walk.options.closed_only {
-      is_closed(@walk.database, @walk.options, @walk.pattern)
+    claim if result is not none and @walk.query.options.closed_only {
+      is_closed(@walk.query.database, @walk.query.options, @walk.pattern)
     }
 
     // It comes after the last one, so none comes twice.
@@ -97,7 +103,7 @@ pub Miner<T: Owned + Copy> is Iterator {
 
     // Nothing that's wanted lies between the two, or is left at the end.
     claim every other: AnyPattern {
-      if is_wanted(@walk.database, @walk.options, other.events)
+      if is_wanted(@walk.query.database, @walk.query.options, other.events)
           and comes_before(old @walk.pattern, other.events) {
         result is not none
           and (@walk.pattern == other.events or comes_before(@walk.pattern, other.events))
@@ -177,31 +183,31 @@ internal spec fn RouteMiner.is_at_start_of<T: Owned + Copy>(
   is_same: fn(T, T) -> Bool,
 ) -> Bool {
   @walk.pattern.size == 0
-    and @walk.options == request.options
+    and @walk.query.options == request.options
     and identical(@alphabet, first_appearances(request.sequences, is_same))
-    and route_translation.stands_for(@walk.database, @alphabet, request, is_same)
+    and route_translation.stands_for(@walk.query.database, @alphabet, request, is_same)
 }
 
 pub RouteMiner<T: Owned + Copy> is Iterator {
   // Returns the next route, or none when there are no more.
   fn next(edit self) -> Route<T>? {
     claim identical(@alphabet, old @alphabet)
-      and @walk.database == old @walk.database
-      and @walk.options == old @walk.options
+      and @walk.query.database == old @walk.query.database
+      and @walk.query.options == old @walk.query.options
 
     // The route is the walk's pattern, reversed. It's wanted, and its counts are exact.
-    claim if result is some(found) and @walk.database.goals is not none {
+    claim if result is some(found) and @walk.query.database.goals is not none {
       identical(found.events, @walk.pattern.reversed().map(event => @alphabet[event]))
-        and is_wanted(@walk.database, @walk.options, @walk.pattern)
-        and found.count == support(@walk.database, @walk.pattern)
-        and found.lead_count == support(@walk.database, @walk.pattern[1..])
+        and is_wanted(@walk.query.database, @walk.query.options, @walk.pattern)
+        and found.count == support(@walk.query.database, @walk.pattern)
+        and found.lead_count == support(@walk.query.database, @walk.pattern[1..])
     }
 
     // It comes after the last one, and nothing that's wanted lies between them or is left at the
     // end.
     claim if result is not none { comes_before(old @walk.pattern, @walk.pattern) }
     claim every other: AnyPattern {
-      if is_wanted(@walk.database, @walk.options, other.events)
+      if is_wanted(@walk.query.database, @walk.query.options, other.events)
           and comes_before(old @walk.pattern, other.events) {
         result is not none
           and (@walk.pattern == other.events or comes_before(@walk.pattern, other.events))

@@ -1,17 +1,69 @@
-// Decides whether a detour could cost a route its confidence. Under a gap limit, a longer lead can
-// be in more sequences than a shorter one, as `a x b` can be where `a b` isn't.
+// Follows the leads of routes as those grow, and decides whether a detour could cost a route its
+// confidence. Under a gap limit, a longer lead can be in more sequences than a shorter one, as
+// `a x b` can be where `a b` isn't.
 part leads_proofs
 
-import ./database { Branch, Database, Event }
+import ./budget { Meter }
+import ./database { Branch, Database, Event, Tallies }
 import ./detour { are_sound, branch_for }
 import ./lemmas
 import ./meaning {
-  AnyPattern, are_valid, contains, continues, ends_at, has_same_goal, is_confident,
+  AnyPattern, are_ascending, are_valid, contains, continues, ends_at, has_same_goal, is_confident,
   is_confident_route, is_part_of, is_projection_of, support,
 }
 import ./projection { Projection }
+import ./query { Query }
 import ./subsequences
 import ./suffixes { count_after, goes_on, support_after }
+
+// Returns the lead of each of a pattern's extensions, if they're routes. `lead` is the pattern's.
+pub fn leads_of(
+  query: Query,
+  pattern: [Event],
+  extensions: [Branch],
+  lead: Projection?,
+  edit tallies: Tallies,
+  edit meter: Meter,
+) -> List<Branch> {
+  claim if (old tallies).is_blank() { tallies.is_blank() }
+  claim if (old tallies).is_blank()
+      and query.is_valid()
+      and are_ascending(extensions)
+      and pattern.size > 0
+      and is_lead_of(query.database, pattern, lead) {
+    are_leads_of(query.database, pattern, extensions, result)
+  }
+
+  if query.database.goals is none { return [] }
+
+  events = extensions.map(branch => branch.event)
+  if lead is some(shorter) {
+    // Without a gap limit, following one event stops at its first match.
+    leads: List<Branch> = if events is [event] and query.database.max_gap is none {
+      [query.database.follow(shorter, event)]
+    } else {
+      query.database.branches_of(shorter.windows, events, edit tallies, edit meter)
+    }
+
+    prove every longer in leads {
+      if is_lead_of(query.database, pattern, lead)
+          and continues(query.database, shorter.windows, longer) {
+        is_projection_of(query.database, pattern[1..] + [longer.event], longer.projection)
+      }
+    } by {
+      lemmas.branch_is_projection(query.database, pattern[1..], shorter, longer)
+    }
+
+    return leads
+  }
+
+  firsts = events.map(
+    event => copy branch_for(query.first_leads, event) else panic("a route's events are frequent")
+  )
+
+  meter.add_reads(firsts.sum(first => first.projection.windows.size))
+  firsts
+}
 
 // Whether a route can fall short of the least confidence, though it contains one to the same goal
 // that has the same count and doesn't.

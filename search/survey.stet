@@ -6,9 +6,11 @@ part of walk
 fn Walk.survey(edit self, max_reads: Int) -> Catalog {
   spec is_ready = (old self).is_valid()
   claim @is_where(old self)
-  claim if is_ready { @is_valid() and result.is_valid(@database, @options) }
+  claim if is_ready {
+    @is_valid() and result.is_valid(@query.database, @query.options)
+  }
 
-  var budget = SurveyBudget.new(@database, max_reads), start = Meter.new()
+  var budget = SurveyBudget.new(@query.database, max_reads), start = Meter.new()
   (pattern, pending) = (replace(edit @pattern, []), replace(edit @pending, []))
   @start(edit start)
   budget.spend_reads(start)
@@ -17,15 +19,18 @@ fn Walk.survey(edit self, max_reads: Int) -> Catalog {
   var firsts = replace(edit @pending, [])
   firsts.sort_by_int(first => -first.branch.projection.windows.size)
 
-  var entries = List<Entry>(), is_unlisted = List.filled(@database.event_count, false)
+  var entries = List<Entry>(), is_unlisted = List.filled(@query.database.event_count, false)
   while firsts.pop() is some(first) {
-    invariant if is_ready { @is_valid() and are_entries(@database, @options, entries) }
     invariant if is_ready {
-      every waiting in firsts { waiting.is_first(@database, @options) }
+      @is_valid() and are_entries(@query.database, @query.options, entries)
+    }
+
+    invariant if is_ready {
+      every waiting in firsts { waiting.is_first(@query.database, @query.options) }
     }
 
     invariant every other: AnyPattern {
-      if is_ready and is_wanted(@database, @options, other.events) {
+      if is_ready and is_wanted(@query.database, @query.options, other.events) {
         is_left_out(is_unlisted, other.events)
           or has_entry(entries, other.events)
           or any waiting in firsts { waiting.starts([], other.events) }
@@ -45,7 +50,7 @@ fn Walk.survey(edit self, max_reads: Int) -> Catalog {
   }
 
   (@pattern, @pending) = (pattern, pending)
-  Catalog.new(@database, entries, is_unlisted)
+  Catalog.new(@query.database, entries, is_unlisted)
 }
 
 // Returns the patterns that start with one event and may be closed. It returns none if the meter's
@@ -56,7 +61,8 @@ fn Walk.entries_from(
   max_events: Int,
   edit meter: Meter,
 ) -> List<Entry>? {
-  spec is_ready = (old self).is_valid() and (old first).is_first(old @database, old @options)
+  spec is_ready =
+    (old self).is_valid() and (old first).is_first(old @query.database, old @query.options)
   claim identical(self, Walk {
     ..old self,
     tallies: @tallies,
@@ -66,8 +72,9 @@ fn Walk.entries_from(
 
   claim if is_ready { @is_valid() }
   claim if is_ready and result is some(found) {
-    are_entries(@database, @options, found) and every other: AnyPattern {
-      if is_wanted(@database, @options, other.events) and (old first).starts([], other.events) {
+    are_entries(@query.database, @query.options, found) and every other: AnyPattern {
+      if is_wanted(@query.database, @query.options, other.events)
+          and (old first).starts([], other.events) {
         has_entry(found, other.events)
       }
     }
@@ -76,10 +83,13 @@ fn Walk.entries_from(
   (@pattern, @pending) = ([], [first])
   var entries = List<Entry>(), events_left = max_events
   while not @pending.is_empty() {
-    invariant if is_ready { @is_valid() and are_entries(@database, @options, entries) }
+    invariant if is_ready {
+      @is_valid() and are_entries(@query.database, @query.options, entries)
+    }
+
     invariant every other: AnyPattern {
       if is_ready
-          and is_wanted(@database, @options, other.events)
+          and is_wanted(@query.database, @query.options, other.events)
           and (old first).starts([], other.events) {
         has_entry(entries, other.events) or @is_ahead(other.events)
       }
