@@ -143,6 +143,11 @@ pub spec fn has_event(database: Database, sequence: Int, position: Int, event: I
   has_position(database, sequence, position) and database.sequences[sequence][position] == event
 }
 
+// Whether a longer pattern starts with this one.
+pub spec fn grows_into(pattern: [Event], longer: [Event]) -> Bool {
+  pattern.is_prefix_of(longer) and pattern.size < longer.size
+}
+
 // Dictionary order. The two are the same up to some place, where the first ends or has the lower
 // event.
 pub spec fn comes_before(first: [Event], second: [Event]) -> Bool {

@@ -2,7 +2,7 @@
 // changes afterward, so several walks can share one query.
 import ./budget { Meter }
 import ./database { Branch, Database, Event, Tallies }
-import ./meaning { is_barred, is_projection_of }
+import ./meaning { is_barred, is_projection_of, is_wanted }
 import ./options { Options }
 import ./tails { UsableCounts, are_right }
 
@@ -41,6 +41,8 @@ pub spec fn Query.is_valid(self) -> Bool {
     and every lead in @first_leads { is_projection_of(@database, [lead.event], lead.projection) }
 }
 
+pub spec fn Query.wants(self, pattern: [Event]) -> Bool { is_wanted(@database, @options, pattern) }
+
 // Whether a branch is right for a prefix of a pattern, frequent, short enough and not barred.
 pub spec fn Query.is_extension(self, pattern: [Event], prefix_length: Int, branch: Branch) -> Bool {
   if @options.max_length is some(limit) and prefix_length >= limit { return false }
@@ -48,4 +50,8 @@ pub spec fn Query.is_extension(self, pattern: [Event], prefix_length: Int, branc
     and (prefix_length == 0 or not is_barred(@database, branch.event))
     and branch.projection.count >= @options.min_support
     and is_projection_of(@database, pattern[..prefix_length] + [branch.event], branch.projection)
+}
+
+pub spec fn Query.are_extensions(self, pattern: [Event], branches: [Branch]) -> Bool {
+  every branch in branches { @is_extension(pattern, pattern.size, branch) }
 }

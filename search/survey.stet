@@ -30,7 +30,7 @@ fn Walk.survey(edit self, max_reads: Int) -> Catalog {
     }
 
     invariant every other: AnyPattern {
-      if is_ready and is_wanted(@query.database, @query.options, other.events) {
+      if is_ready and @query.wants(other.events) {
         is_left_out(is_unlisted, other.events)
           or has_entry(entries, other.events)
           or any waiting in firsts { waiting.starts([], other.events) }
@@ -73,8 +73,7 @@ fn Walk.entries_from(
   claim if is_ready { @is_valid() }
   claim if is_ready and result is some(found) {
     are_entries(@query.database, @query.options, found) and every other: AnyPattern {
-      if is_wanted(@query.database, @query.options, other.events)
-          and (old first).starts([], other.events) {
+      if @query.wants(other.events) and (old first).starts([], other.events) {
         has_entry(found, other.events)
       }
     }
@@ -88,9 +87,7 @@ fn Walk.entries_from(
     }
 
     invariant every other: AnyPattern {
-      if is_ready
-          and is_wanted(@query.database, @query.options, other.events)
-          and (old first).starts([], other.events) {
+      if is_ready and @query.wants(other.events) and (old first).starts([], other.events) {
         has_entry(entries, other.events) or @is_ahead(other.events)
       }
     }

@@ -6,28 +6,29 @@ import ./budget { Meter, SurveyBudget }
 import ./catalog { Catalog, Entry, are_entries, has_entry, is_left_out }
 import ./closure { ClosureCheck }
 import ./database { Branch, Database, Event, Tallies }
-import ./detour { detour_needs }
-import ./growth { can_grow, has_growth }
 import ./leads { are_leads_of, has_confidence, is_lead_of, leads_of }
-import ./lemmas
 import ./meaning {
-  AnyPattern, are_ascending, comes_before, continues, event_support, has_allowed_lead, is_barred,
-  is_closed, is_projection_of, is_wanted, is_confident_route, meets_goals, meets_limits, parts_at,
-  starts_with_a_goal, support,
+  AnyPattern, are_ascending, comes_before, grows_into, has_allowed_lead, is_closed,
+  is_projection_of, is_confident_route, meets_goals, meets_limits, parts_at, starts_with_a_goal,
+  support,
 }
-import ./omission { has_omission, next_in_all }
 import ./options { Options }
 import ./projection { Projection }
 import ./query { Query }
+import ./shortcuts { leaves_nothing_out }
 import ./subsequences
-import ./suffixes
-import ./tails { support_with_tail, tails_are_short }
 
 // A frequent pattern that the walk has still to visit. It's the first `prefix_length` events of the
 // walk's current pattern, and then the branch's event. It's only worth a visit if it can grow by
 // `needed` more. If it's a route, `lead` is its lead's projection. It `is_rarer` if it's in fewer
 // sequences than its prefix.
-type Pending { prefix_length: Size, branch: Branch, needed: Int, lead: Projection?, is_rarer: Bool }
+pub data Pending {
+  prefix_length: Size,
+  branch: Branch,
+  needed: Int,
+  lead: Projection?,
+  is_rarer: Bool,
+}
 
 // A pattern that's wanted if it passes the closed filter.
 type Candidate { projection: Projection, lead_count: Size? }
@@ -69,12 +70,12 @@ fn Walk.start(edit self, edit meter: Meter) {
 
   claim if (old self).is_valid() and @pattern.size == 0 and old @pending.size == 0 {
     @is_valid() and every other: AnyPattern {
-      if is_wanted(@query.database, @query.options, other.events) { @is_ahead(other.events) }
+      if @query.wants(other.events) { @is_ahead(other.events) }
     }
   }
 
   whole = @query.database.whole()
-  extensions = @extensions(whole, edit meter)
+  extensions = shortcuts.extensions(@query, @pattern, whole, edit @tallies, edit meter)
   if @query.database.goals is not none { @query.first_leads = extensions }
   @schedule(whole, extensions, [])
 }
@@ -105,8 +106,7 @@ pub fn Walk.advance(edit self) -> Counts? {
   claim if is_ready { @misses_nothing() }
   claim if is_ready {
     every other: AnyPattern {
-      if is_wanted(@query.database, @query.options, other.events)
-          and comes_before(old @pattern, other.events) {
+      if @query.wants(other.events) and comes_before(old @pattern, other.events) {
         result is not none and (@pattern == other.events or comes_before(@pattern, other.events))
       }
     }
@@ -145,15 +145,15 @@ fn Walk.step(edit self, edit meter: Meter) -> Candidate? {
 
   // It passes over nothing that's wanted.
   claim every other: AnyPattern {
-    if (old self).is_valid()
-        and is_wanted(@query.database, @query.options, other.events)
-        and (old self).is_ahead(other.events) {
+    if (old self).is_valid() and @query.wants(other.events) and (old self).is_ahead(other.events) {
       @is_ahead(other.events) or (result is not none and @pattern == other.events)
     }
   }
 
   next = try @pending.pop()
-  if not @is_worth_a_visit(next, edit meter) { return none }
+  if not shortcuts.is_worth_a_visit(@query, @pattern, next, edit @tallies, edit meter) {
+    return none
+  }
 
   Pending { prefix_length, branch, lead, .. } = take next
   @pattern.truncate(prefix_length)
@@ -163,14 +163,12 @@ fn Walk.step(edit self, edit meter: Meter) -> Candidate? {
     @is_valid() and is_projection_of(@query.database, @pattern, branch.projection)
   }
 
-  extensions = @extensions(branch.projection, edit meter)
+  extensions = shortcuts.extensions(@query, @pattern, branch.projection, edit @tallies, edit meter)
   may_qualify = @may_qualify(branch.projection, lead, extensions)
   leads = leads_of(@query, @pattern, extensions, lead, edit @tallies, edit meter)
   @schedule(branch.projection, extensions, leads)
   prove every other: AnyPattern {
-    if (old self).is_valid()
-        and is_wanted(@query.database, @query.options, other.events)
-        and (old self).is_ahead(other.events) {
+    if (old self).is_valid() and @query.wants(other.events) and (old self).is_ahead(other.events) {
       @pattern == other.events or @is_ahead(other.events)
     }
   }
@@ -180,98 +178,6 @@ fn Walk.step(edit self, edit meter: Meter) -> Candidate? {
   } else {
     none
   }
-}
-
-// Returns false if no wanted pattern can start with a pending one.
-fn Walk.is_worth_a_visit(edit self, next: Pending, edit meter: Meter) -> Bool {
-  spec is_ready = (old @tallies).is_blank()
-    and (old self).query.is_valid()
-    and (old @query).is_extension(old @pattern, next.prefix_length, next.branch)
-  claim identical(self, Walk { ..old self, tallies: @tallies })
-  claim if is_ready { @tallies.is_blank() }
-  claim every other: AnyPattern {
-    if is_ready
-        and is_wanted(@query.database, @query.options, other.events)
-        and next.starts(@pattern, other.events) {
-      result
-    }
-  }
-
-  at_least = @need_of(next, edit meter) else return false
-  prove every other: AnyPattern {
-    if is_ready
-        and at_least > 0
-        and is_wanted(@query.database, @query.options, other.events)
-        and next.starts(@pattern, other.events) {
-      has_growth(
-        @query.database, next.branch.projection.windows, at_least, @query.options.min_support,
-      )
-    }
-  } by {
-    growth.growth_is_a_pattern(
-      @query.database,
-      @pattern[..next.prefix_length] + [next.branch.event],
-      next.branch.projection,
-      other.events,
-      at_least,
-      @query.options.min_support,
-    )
-  }
-
-  can_grow(
-    @query.database,
-    next.branch.projection,
-    at_least,
-    @query.options.min_support,
-    edit @tallies,
-    edit meter,
-    @query.usable,
-  )
-}
-
-// Returns how many events have to be able to follow a pending pattern for it to be worth a visit,
-// or none if it's never worth one.
-fn Walk.need_of(edit self, next: Pending, edit meter: Meter) -> Int? {
-  spec is_ready = (old @tallies).is_blank()
-    and (old @query).is_extension(old @pattern, next.prefix_length, next.branch)
-  claim identical(self, Walk { ..old self, tallies: @tallies })
-  claim if is_ready { @tallies.is_blank() }
-  claim every other: AnyPattern {
-    if is_ready
-        and is_wanted(@query.database, @query.options, other.events)
-        and next.starts(@pattern, other.events) {
-      result is some(need) and next.prefix_length + need < other.events.size
-    }
-  } by {
-    omission.omission_absorbs(@query.database, @query.options, other.events)
-  }
-
-  Pending { prefix_length, branch, needed, is_rarer, .. } = next
-  missing = @query.options.min_length - prefix_length - 1
-
-  // If it lacks just one event for `min_length`, it's quicker to visit it than to ask whether it
-  // can grow. So it is if the walk is going straight on, since asking at each step would take time
-  // in the square of the length. But it takes no search to rule out one whose tails are short.
-  is_worth_asking = missing > 1 and prefix_length < @pattern.size
-  at_least = if is_worth_asking
-      or tails_are_short(
-        @query.database, branch.projection, missing, @query.options.min_support, @query.usable,
-      ) {
-    max(needed, missing)
-  } else {
-    needed
-  }
-
-  // It's mostly by losing the sequences that lacked an event that a pattern gains an omission.
-  most = @query.options.room_after(prefix_length + 1)
-  if not @query.options.closed_only or not is_rarer or most == 0 { return at_least }
-
-  pattern = @pattern[..prefix_length] + [branch.event]
-  if not has_omission(@query.database, pattern, branch.projection, edit @tallies, edit meter) {
-    return at_least
-  }
-
-  max(at_least, try most)
 }
 
 // Whether the current pattern, which is frequent and short enough, meets the other options too, as
@@ -286,7 +192,7 @@ fn Walk.may_qualify(self, projection: Projection, lead: Projection?, extensions:
     @pattern.size >= @query.options.min_length and is_confident_route(@query.database, @pattern)
   }
 
-  claim if is_ready and is_wanted(@query.database, @query.options, @pattern) { result }
+  claim if is_ready and @query.wants(@pattern) { result }
 
   if @pattern.size < @query.options.min_length { return false }
   if @query.database.goals is not none and @pattern.size < 2 { return false }
@@ -314,9 +220,7 @@ fn Walk.passes_filter(edit self, projection: Projection) -> Bool {
     and meets_limits(old @query.database, old @query.options, old @pattern)
     and meets_goals(old @query.database, old @pattern)
   claim @is_where(old self)
-  claim if is_ready {
-    @is_valid() and result == is_wanted(@query.database, @query.options, @pattern)
-  }
+  claim if is_ready { @is_valid() and result == @query.wants(@pattern) }
 
   if @closure?.budget.reads_for_catalog() is some(max_reads) {
     catalog = @survey(max_reads)
@@ -325,120 +229,6 @@ fn Walk.passes_filter(edit self, projection: Projection) -> Bool {
 
   edit closure = @closure else return true
   closure.is_closed(@query.database, @pattern, projection)
-}
-
-// Returns the branch that each longer closed pattern has to take, if the very next events show
-// that. Otherwise each step along a run would read all that follows the run.
-fn Walk.only_extension(self, projection: Projection) -> Branch? {
-  spec is_ready = @query.is_valid() and is_projection_of(@query.database, @pattern, projection)
-  claim if is_ready and result is some(branch) {
-    is_projection_of(@query.database, @pattern + [branch.event], branch.projection)
-      and branch.projection.count >= projection.count
-      and leaves_nothing_out(@query.database, @query.options, @pattern, [branch])
-  }
-
-  if not @query.options.closed_only or @pattern.is_empty() { return none }
-
-  event = try next_in_all(@query.database, projection)
-
-  // A pattern that reaches the length limit is closed, whatever it leaves out.
-  if @query.options.room_after(@pattern.size) is some(most)
-      and not tails_are_short(
-        @query.database, projection, most, @query.options.min_support, @query.usable,
-      ) {
-    return none
-  }
-
-  prove every other: AnyPattern {
-    if is_ready
-        and is_wanted(@query.database, @query.options, other.events)
-        and @pattern.is_prefix_of(other.events)
-        and @pattern.size < other.events.size {
-      other.events[@pattern.size] == event
-    }
-  } by {
-    omission.wanted_takes_next(
-      @query.database, @query.options, @pattern, projection, event, other.events,
-    )
-  }
-
-  branch = @query.database.follow(projection, event)
-  proof if is_ready {
-    lemmas.branch_is_projection(@query.database, @pattern, projection, branch)
-    omission.next_keeps_count(@query.database, @pattern, projection, branch)
-  }
-
-  branch
-}
-
-// Returns the ways to add an event to the current pattern that leave it frequent and short enough,
-// and put no barred event in a lead. It returns none of them if the pattern can never grow long
-// enough, and just one if no other leads to a closed pattern that's wanted.
-fn Walk.extensions(edit self, projection: Projection, edit meter: Meter) -> List<Branch> {
-  claim identical(self, Walk { ..old self, tallies: @tallies })
-  claim if (old @tallies).is_blank() { @tallies.is_blank() and are_ascending(result) }
-  claim if (old @tallies).is_blank()
-      and @query.is_valid()
-      and is_projection_of(@query.database, @pattern, projection)
-      and (@pattern.size == 0 or projection.count >= @query.options.min_support) {
-    (every branch in result { @query.is_extension(@pattern, @pattern.size, branch) })
-      and leaves_nothing_out(@query.database, @query.options, @pattern, result)
-  }
-
-  prove every other: AnyPattern {
-    if is_projection_of(@query.database, @pattern, projection)
-        and meets_limits(@query.database, @query.options, other.events)
-        and @pattern.is_prefix_of(other.events)
-        and @pattern.size < other.events.size {
-      event_support(@query.database, projection.windows, other.events[@pattern.size])
-          >= @query.options.min_support
-        and support_with_tail(
-          @query.database,
-          projection.windows,
-          @query.options.min_length - @pattern.size,
-          none,
-        ) >= @query.options.min_support
-    }
-  } by {
-    suffixes.longer_is_rarer(@query.database, @pattern, projection, other.events)
-    tails.longer_needs_tails(
-      @query.database,
-      @pattern,
-      projection,
-      other.events,
-      @query.options.min_length - @pattern.size,
-    )
-  }
-
-  if not @query.options.has_room_for(max(@pattern.size + 1, @query.options.min_length)) {
-    return []
-  }
-
-  missing = @query.options.min_length - @pattern.size
-  if missing > 1
-      and tails_are_short(@query.database, projection, missing, @query.options.min_support) {
-    return []
-  }
-
-  if @only_extension(projection) is some(only) { return [only] }
-
-  is_first = @pattern.is_empty()
-  branches = @query.database.branches(
-    projection.windows,
-    @query.options.min_support,
-    edit @tallies,
-    edit meter,
-    is_first,
-  )
-  prove every branch in branches {
-    if (old @tallies).is_blank() and is_projection_of(@query.database, @pattern, projection) {
-      is_projection_of(@query.database, @pattern + [branch.event], branch.projection)
-    }
-  } by {
-    lemmas.branch_is_projection(@query.database, @pattern, projection, branch)
-  }
-
-  branches
 }
 
 // Puts the current pattern's extensions on the stack, with the first one on top.
@@ -461,57 +251,16 @@ fn Walk.schedule(
   claim identical(self, Walk { ..old self, pending: @pending })
   claim if is_ready { @is_valid() }
   claim (old @pending).is_prefix_of(@pending)
-  claim if is_ready
-      and leaves_nothing_out(@query.database, @query.options, @pattern, old extensions) {
+  claim if is_ready and leaves_nothing_out(@query, @pattern, old extensions) {
     every other: AnyPattern {
-      if is_wanted(@query.database, @query.options, other.events)
-          and @pattern.is_prefix_of(other.events)
-          and @pattern.size < other.events.size {
+      if @query.wants(other.events) and grows_into(@pattern, other.events) {
         @is_ahead(other.events)
       }
     }
   }
 
-  room = @query.options.room_after(@pattern.size + 1)
-  needs = if @pattern.is_empty() and @query.database.goals is some(goals) {
-    // There are no detours here, since one would make a route to another goal.
-    extensions.map(branch => if goals.is_goal[branch.event] { some(0) } else { none })
-  } else if @query.options.closed_only {
-    detour_needs(
-      @query.database, projection, extensions, leads, room, @query.options.min_support,
-      @pattern.size,
-    )
-  } else {
-    List.filled(extensions.size, some(0))
-  }
-
+  needs = shortcuts.needs_of(@query, @pattern, projection, extensions, leads)
   spec all = extensions
-  prove every other: AnyPattern {
-    every i, branch in all {
-      if is_ready
-          and is_wanted(@query.database, @query.options, other.events)
-          and @pattern.is_prefix_of(other.events)
-          and @pattern.size < other.events.size
-          and other.events[@pattern.size] == branch.event {
-        needs[i] is some(needed) and @pattern.size + needed < other.events.size
-      }
-    }
-  } by {
-    if @query.options.closed_only and (@query.database.goals is none or @pattern.size > 0) {
-      detour.wanted_meets_need(
-        @query.database,
-        @query.options,
-        @pattern,
-        all,
-        leads,
-        branch,
-        needs[i],
-        room,
-        other.events,
-      )
-    }
-  }
-
   while extensions.pop() is some(branch) {
     invariant extensions.is_prefix_of(all) and every i in extensions.size..all.size {
       if needs[i] is some(needed) {
@@ -604,10 +353,7 @@ pub spec fn Walk.misses_nothing(self) -> Bool { @has_all_after(@pattern) }
 
 spec fn Walk.has_all_after(self, start: [Event]) -> Bool {
   every other: AnyPattern {
-    if is_wanted(@query.database, @query.options, other.events)
-        and comes_before(start, other.events) {
-      @is_ahead(other.events)
-    }
+    if @query.wants(other.events) and comes_before(start, other.events) { @is_ahead(other.events) }
   }
 }
 
@@ -616,26 +362,10 @@ spec fn Walk.is_ahead(self, other: [Event]) -> Bool {
   any waiting in @pending { waiting.starts(@pattern, other) }
 }
 
-spec fn Pending.starts(self, current: [Event], other: [Event]) -> Bool {
+pub spec fn Pending.starts(self, current: [Event], other: [Event]) -> Bool {
   @prefix_length < other.size
     and @prefix_length + @needed < other.size
     and @prefix_length <= current.size
     and other[@prefix_length] == @branch.event
     and every i in 0..@prefix_length { current[i] == other[i] }
-}
-
-// Whether each pattern that grows from this one, and is wanted, goes by one of the branches.
-spec fn leaves_nothing_out(
-  database: Database,
-  options: Options,
-  pattern: [Event],
-  branches: [Branch],
-) -> Bool {
-  every other: AnyPattern {
-    if is_wanted(database, options, other.events)
-        and pattern.is_prefix_of(other.events)
-        and pattern.size < other.events.size {
-      any branch in branches { branch.event == other.events[pattern.size] }
-    }
-  }
 }
