@@ -41,15 +41,15 @@ fn drain<T: Owned + Copy>(
   spec alphabet = old miner.alphabet
   spec is_ready = stands_for(database, alphabet, _sequences, _is_same)
     and database.max_gap == options.max_gap
-    and old miner.walk.pattern.size == 0
+    and old miner.walk.stack.pattern.size == 0
   claim if is_ready { is_the_answer(result, _sequences, options, _is_same) }
 
   var all = List<Pattern<T>>()
   spec var numbered = Numbered { patterns: [] }
-  spec var previous = miner.walk.pattern
+  spec var previous = miner.walk.stack.pattern
 
   while miner.next() is some(found) {
-    invariant previous == miner.walk.pattern
+    invariant previous == miner.walk.stack.pattern
     invariant if is_ready { are_right(all, _sequences, options, _is_same) }
 
     // What has been returned is just what's wanted, up to the walk's pattern, and in order.
@@ -59,7 +59,7 @@ fn drain<T: Owned + Copy>(
 
     invariant if is_ready { numbered.have_all_up_to(previous, database, options) }
 
-    spec numbers = miner.walk.pattern
+    spec numbers = miner.walk.stack.pattern
     proof if is_ready {
       translation.counts_agree(database, alphabet, _sequences, numbers, found.events, _is_same)
       translation.wishes_agree(
@@ -151,10 +151,10 @@ fn drain_routes<T: Owned + Copy>(
 
   var all = List<Route<T>>()
   spec var numbered = Numbered { patterns: [] }
-  spec var previous = miner.walk.pattern
+  spec var previous = miner.walk.stack.pattern
 
   while miner.next() is some(found) {
-    invariant previous == miner.walk.pattern
+    invariant previous == miner.walk.stack.pattern
     invariant if is_ready {
       every earlier in all { request.is_right(earlier, _is_same) }
     }
@@ -165,7 +165,7 @@ fn drain_routes<T: Owned + Copy>(
 
     invariant if is_ready { numbered.have_all_up_to(previous, database, options) }
 
-    spec numbers = miner.walk.pattern
+    spec numbers = miner.walk.stack.pattern
     proof if is_ready {
       translation.numbers_are_known(database, alphabet.size, numbers)
       route_translation.limits_agree(database, alphabet, request, numbers, found.events, _is_same)

@@ -66,7 +66,7 @@ spec fn Miner.is_at_start_of<T: Owned + Copy>(
   sequences: [List<T>],
   is_same: fn(T, T) -> Bool,
 ) -> Bool {
-  @walk.pattern.size == 0
+  @walk.stack.pattern.size == 0
     and @walk.query.database.goals is none
     and is_numbering(@alphabet, @walk.query.database.sequences, sequences, is_same)
 }
@@ -80,8 +80,8 @@ pub Miner<T: Owned + Copy> is Iterator {
 
     // The pattern is the walk's, in the caller's events, and its count is exact.
     claim if result is some(found) {
-      identical(found.events, @walk.pattern.map(event => @alphabet[event]))
-        and found.count == support(@walk.query.database, @walk.pattern)
+      identical(found.events, @walk.stack.pattern.map(event => @alphabet[event]))
+        and found.count == support(@walk.query.database, @walk.stack.pattern)
     }
 
     claim if result is some(found) { found.count >= @walk.query.options.min_support }
@@ -95,23 +95,24 @@ pub Miner<T: Owned + Copy> is Iterator {
     }
 
     claim if result is not none and @walk.query.options.closed_only {
-      is_closed(@walk.query.database, @walk.query.options, @walk.pattern)
+      is_closed(@walk.query.database, @walk.query.options, @walk.stack.pattern)
     }
 
     // It comes after the last one, so none comes twice.
-    claim if result is not none { comes_before(old @walk.pattern, @walk.pattern) }
+    claim if result is not none { comes_before(old @walk.stack.pattern, @walk.stack.pattern) }
 
     // Nothing that's wanted lies between the two, or is left at the end.
     claim every other: AnyPattern {
       if is_wanted(@walk.query.database, @walk.query.options, other.events)
-          and comes_before(old @walk.pattern, other.events) {
+          and comes_before(old @walk.stack.pattern, other.events) {
         result is not none
-          and (@walk.pattern == other.events or comes_before(@walk.pattern, other.events))
+          and (@walk.stack.pattern == other.events
+            or comes_before(@walk.stack.pattern, other.events))
       }
     }
 
     Counts { count, .. } = try @walk.advance()
-    Pattern { events: @walk.pattern.map(event => @alphabet[event]), count }
+    Pattern { events: @walk.stack.pattern.map(event => @alphabet[event]), count }
   }
 }
 
@@ -182,7 +183,7 @@ internal spec fn RouteMiner.is_at_start_of<T: Owned + Copy>(
   request: Request<T>,
   is_same: fn(T, T) -> Bool,
 ) -> Bool {
-  @walk.pattern.size == 0
+  @walk.stack.pattern.size == 0
     and @walk.query.options == request.options
     and identical(@alphabet, first_appearances(request.sequences, is_same))
     and route_translation.stands_for(@walk.query.database, @alphabet, request, is_same)
@@ -197,26 +198,27 @@ pub RouteMiner<T: Owned + Copy> is Iterator {
 
     // The route is the walk's pattern, reversed. It's wanted, and its counts are exact.
     claim if result is some(found) and @walk.query.database.goals is not none {
-      identical(found.events, @walk.pattern.reversed().map(event => @alphabet[event]))
-        and is_wanted(@walk.query.database, @walk.query.options, @walk.pattern)
-        and found.count == support(@walk.query.database, @walk.pattern)
-        and found.lead_count == support(@walk.query.database, @walk.pattern[1..])
+      identical(found.events, @walk.stack.pattern.reversed().map(event => @alphabet[event]))
+        and is_wanted(@walk.query.database, @walk.query.options, @walk.stack.pattern)
+        and found.count == support(@walk.query.database, @walk.stack.pattern)
+        and found.lead_count == support(@walk.query.database, @walk.stack.pattern[1..])
     }
 
     // It comes after the last one, and nothing that's wanted lies between them or is left at the
     // end.
-    claim if result is not none { comes_before(old @walk.pattern, @walk.pattern) }
+    claim if result is not none { comes_before(old @walk.stack.pattern, @walk.stack.pattern) }
     claim every other: AnyPattern {
       if is_wanted(@walk.query.database, @walk.query.options, other.events)
-          and comes_before(old @walk.pattern, other.events) {
+          and comes_before(old @walk.stack.pattern, other.events) {
         result is not none
-          and (@walk.pattern == other.events or comes_before(@walk.pattern, other.events))
+          and (@walk.stack.pattern == other.events
+            or comes_before(@walk.stack.pattern, other.events))
       }
     }
 
     Counts { count, lead_count } = try @walk.advance()
     Route {
-      events: @walk.pattern.reversed().map(event => @alphabet[event]),
+      events: @walk.stack.pattern.reversed().map(event => @alphabet[event]),
       count,
       lead_count: lead_count else panic("every route has a lead"),
     }

@@ -33,9 +33,9 @@ import ./meaning {
 import ./omission { has_omission, next_in_all }
 import ./projection { Projection }
 import ./query { Query }
+import ./stack { Pending }
 import ./suffixes
 import ./tails { support_with_tail, tails_are_short }
-import ./walk { Pending }
 
 // Returns the ways to add an event to a pattern that leave it frequent and short enough, and put no
 // barred event in a lead. It returns none of them if the pattern can never grow long enough, and
