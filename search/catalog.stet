@@ -1,7 +1,7 @@
-// A list of the patterns that may be closed, in which the closure check can look for a longer one.
+// A list of the patterns that may be closed, in which the closed filter can look for a longer one.
 //
 // Under a gap limit each check is a search of its own, and on long logs each of those reads much
-// the same matches. Once that has cost more than listing the patterns would, the walk makes a
+// the same matches. Once that has cost more than listing the patterns would, the filter makes a
 // catalog. It leaves out those first events that start too many patterns, so some checks may still
 // search.
 part catalog_proofs

@@ -9,12 +9,10 @@
 //
 // Without a gap limit, any step off the pattern's own path leads to an answer, so the search is
 // short. With one, it can be as long as mining those sequences, so it takes detours as the walk
-// does. And once those searches have cost enough, it asks the walk for a catalog that saves most of
-// them.
+// does.
 part closure_proofs
 
-import ./budget { CatalogBudget }
-import ./catalog { Catalog }
+import ./budget { Meter }
 import ./database { Branch, Database, Event, Tallies }
 import ./detour { are_fair, detour_needs, is_room_after, meets_a_need }
 import ./growth { can_grow, has_growth }
@@ -40,8 +38,6 @@ pub type ClosureCheck {
   // `deadlines[sequence][i]` is the last position where the pattern's event i can be matched so
   // that the rest still follow, whatever the gaps. Each check rewrites the rows that it reads.
   deadlines: List<List<Size>>,
-  catalog: Catalog? = none,
-  pub readonly budget: CatalogBudget,
 }
 
 // The start of a longer pattern. It has `length` events, which contain the given pattern's first
@@ -62,13 +58,22 @@ pub fn ClosureCheck.new(database: Database, options: Options) -> ClosureCheck {
   }
 
   deadlines = List.filled(database.sequences.size, List<Size>())
-  budget = CatalogBudget.new(database)
-  ClosureCheck { options, tallies: Tallies.new(database), sequences_with, deadlines, budget }
+  ClosureCheck { options, tallies: Tallies.new(database), sequences_with, deadlines }
 }
 
-pub fn ClosureCheck.use_catalog(edit self, take catalog: Catalog) {
-  @budget.add_catalog(catalog.is_complete())
-  @catalog = catalog
+// Returns some sequences, in order, among which are all that have a pattern's events.
+pub fn ClosureCheck.sequences_for(self, database: ProofOnly<Database>, pattern: [Event]) -> [Size] {
+  spec is_ready = @is_valid(database, @options)
+  claim if is_ready {
+    are_sequences(database, result) and are_enough(database, pattern, result)
+  }
+
+  rarest = pattern.min_by(event => @sequences_with[event].size) else panic("no pattern is empty")
+  proof if is_ready {
+    one_event_is_enough(database, pattern, rarest, @sequences_with[rarest])
+  }
+
+  @sequences_with[rarest]
 }
 
 // `projection` is the pattern's own. If it's a route, it has to have the least confidence.
@@ -77,71 +82,36 @@ pub fn ClosureCheck.is_closed(
   database: Database,
   pattern: [Event],
   projection: Projection,
+  edit meter: Meter,
 ) -> Bool {
-  spec is_ready = (old self).is_valid(database, old @options)
-    and is_projection_of(database, pattern, projection)
-    and meets_limits(database, old @options, pattern)
-    and meets_goals(database, pattern)
+  spec is_ready = (old self).can_judge(database, pattern, projection)
   claim @options == old @options
   claim if is_ready {
     @is_valid(database, @options) and result == is_closed(database, @options, pattern)
   }
 
-  if not @options.has_room_for(pattern.size + 1) { return true }
+  if database.max_gap is none {
+    @is_closed_in_samples(database, pattern, projection, edit meter)
+  } else {
+    @is_closed_under_gap(database, pattern, projection, edit meter)
+  }
+}
 
-  if database.max_gap is not none {
-    // A longer pattern can be in sequences that this one isn't in, though they have its events.
-    rarest = @rarest_in(pattern)
-    proof if is_ready {
-      one_event_is_enough(database, pattern, rarest, @sequences_with[rarest])
-
-      // This is why the two early answers below are right.
-      sequences_decide(database, @options, pattern, @sequences_with[rarest])
-    }
-
-    if @catalog is some(catalog)
-        and catalog.is_closed(
-          database,
-          proof_only(@options),
-          pattern,
-          projection.count,
-          @sequences_with[rarest],
-          @budget.reads_for_look(),
-        ) is some(answer) {
-      return answer
-    }
-
-    @budget.add_search()
-
-    // Finding the deadlines, and a route's goal, reads the whole of these sequences.
-    size = @sequences_with[rarest].sum(sequence => database.sequences[sequence].size)
-    @budget.searches.add_passes(size)
-    if not @has_longer(database, pattern, @sequences_with[rarest], projection.count, none) {
-      return true
-    }
-
-    if not can_lose_confidence(database) { return false }
-
-    // Leads can be far more common than their routes, so they aren't followed until they matter.
-    rarest_of_lead = @rarest_in(pattern[1..])
-    lead = @candidates(database, pattern[1..], @sequences_with[rarest_of_lead])
-    proof if is_ready {
-      one_event_is_enough(database, pattern[1..], rarest_of_lead, @sequences_with[rarest_of_lead])
-      lead_decides(
-        database,
-        @options,
-        pattern,
-        @sequences_with[rarest],
-        @sequences_with[rarest_of_lead],
-        lead,
-      )
-    }
-
-    return not @has_longer(database, pattern, @sequences_with[rarest], projection.count, lead)
+// Without a gap limit, a longer pattern with the same count is in every one of this pattern's
+// sequences, which have one window each. A few of them are usually enough to rule that out.
+fn ClosureCheck.is_closed_in_samples(
+  edit self,
+  database: Database,
+  pattern: [Event],
+  projection: Projection,
+  edit meter: Meter,
+) -> Bool {
+  spec is_ready = database.max_gap is none and (old self).can_judge(database, pattern, projection)
+  claim @options == old @options
+  claim if is_ready {
+    @is_valid(database, @options) and result == is_closed(database, @options, pattern)
   }
 
-  // Without a gap limit, a longer pattern with the same count is in every one of this pattern's
-  // sequences, which have one window each. A few of them are usually enough to rule that out.
   var sample_size = 2
   loop {
     invariant sample_size > 0 and if is_ready { @is_valid(database, @options) }
@@ -151,14 +121,48 @@ pub fn ClosureCheck.is_closed(
       sample_decides(database, @options, pattern, projection, sample)
     }
 
-    if not @has_longer(database, pattern, sample, sample.size, none) { return true }
+    if not @has_longer(database, pattern, sample, sample.size, none, edit meter) { return true }
     if sample.size == projection.windows.size { return false }
     sample_size *= 4
   }
 }
 
-fn ClosureCheck.rarest_in(self, pattern: [Event]) -> Event {
-  pattern.min_by(event => @sequences_with[event].size) else panic("no pattern is empty")
+// Under a gap limit, a longer pattern can be in sequences that this one isn't in, though they have
+// its events.
+fn ClosureCheck.is_closed_under_gap(
+  edit self,
+  database: Database,
+  pattern: [Event],
+  projection: Projection,
+  edit meter: Meter,
+) -> Bool {
+  spec is_ready = (old self).can_judge(database, pattern, projection)
+  claim @options == old @options
+  claim if is_ready {
+    @is_valid(database, @options) and result == is_closed(database, @options, pattern)
+  }
+
+  sequences = copy @sequences_for(proof_only(database), pattern)
+
+  // This is why the two early answers below are right.
+  proof if is_ready { sequences_decide(database, @options, pattern, sequences) }
+
+  // Finding the deadlines, and a route's goal, reads the whole of these sequences.
+  meter.add_passes(sequences.sum(sequence => database.sequences[sequence].size))
+  if not @has_longer(database, pattern, sequences, projection.count, none, edit meter) {
+    return true
+  }
+
+  if not can_lose_confidence(database) { return false }
+
+  // Leads can be far more common than their routes, so they aren't followed until they matter.
+  lead_sequences = copy @sequences_for(proof_only(database), pattern[1..])
+  lead = @candidates(database, pattern[1..], lead_sequences)
+  proof if is_ready {
+    lead_decides(database, @options, pattern, sequences, lead_sequences, lead)
+  }
+
+  not @has_longer(database, pattern, sequences, projection.count, lead, edit meter)
 }
 
 // Whether a longer pattern, within the limits, contains this one and is in exactly `count` of the
@@ -171,17 +175,13 @@ fn ClosureCheck.has_longer(
   sequences: [Size],
   count: Size,
   take lead: Projection?,
+  edit meter: Meter,
 ) -> Bool {
   spec is_ready = (old @tallies).is_blank()
     and are_sequences(database, sequences)
     and count >= 1
     and is_valid_lead(database, old lead)
-  claim identical(self, ClosureCheck {
-    ..old self,
-    tallies: @tallies,
-    budget: @budget,
-    deadlines: @deadlines,
-  })
+  claim identical(self, ClosureCheck { ..old self, tallies: @tallies, deadlines: @deadlines })
 
   claim if is_ready { @tallies.is_blank() }
   claim if is_ready {
@@ -212,15 +212,8 @@ fn ClosureCheck.has_longer(
     is_longer = attempt.matched == pattern.size and attempt.length > pattern.size
     is_doubtful = attempt.lead is some(found) and not has_confidence(database, count, found.count)
     if is_longer and attempt.projection.count == count and not is_doubtful { return true }
-    if can_grow(
-      database,
-      attempt.projection,
-      attempt.needed,
-      count,
-      edit @tallies,
-      edit @budget.searches,
-    ) {
-      attempts.append(@next_attempts(database, pattern, attempt, count))
+    if can_grow(database, attempt.projection, attempt.needed, count, edit @tallies, edit meter) {
+      attempts.append(@next_attempts(database, pattern, attempt, count, edit meter))
     }
   }
 
@@ -344,11 +337,12 @@ fn ClosureCheck.next_attempts(
   pattern: [Event],
   attempt: Attempt,
   count: Size,
+  edit meter: Meter,
 ) -> List<Attempt> {
   spec is_ready = (old @tallies).is_blank()
     and count >= 1
     and attempt.is_valid(database, old @options, pattern, old @deadlines)
-  claim identical(self, ClosureCheck { ..old self, tallies: @tallies, budget: @budget })
+  claim identical(self, ClosureCheck { ..old self, tallies: @tallies })
   claim if is_ready {
     @tallies.is_blank()
       and every later in result { later.is_valid(database, @options, pattern, @deadlines) }
@@ -363,13 +357,13 @@ fn ClosureCheck.next_attempts(
   if not @options.has_room_for(length) { return next }
 
   windows = @windows_in_time(proof_only(database), attempt, pattern)
-  branches = database.branches(windows, count, edit @tallies, edit @budget.searches)
+  branches = database.branches(windows, count, edit @tallies, edit meter)
   leads = if attempt.lead is some(lead) {
     database.branches_of(
       lead.windows,
       branches.map(branch => branch.event),
       edit @tallies,
-      edit @budget.searches,
+      edit meter,
     )
   } else {
     List<Branch>()
@@ -437,5 +431,16 @@ pub spec fn ClosureCheck.is_valid(self, database: Database, options: Options) ->
   @options == options
     and @tallies.is_blank()
     and is_index_until(database, @sequences_with, database.sequences.size, 0)
-    and if @catalog is some(catalog) { catalog.is_valid(database, options) } else { true }
+}
+
+spec fn ClosureCheck.can_judge(
+  self,
+  database: Database,
+  pattern: [Event],
+  projection: Projection,
+) -> Bool {
+  @is_valid(database, @options)
+    and is_projection_of(database, pattern, projection)
+    and meets_limits(database, @options, pattern)
+    and meets_goals(database, pattern)
 }

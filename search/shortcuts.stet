@@ -20,6 +20,10 @@
 // can grow by the greatest (growth.stet):
 // - With `min_length`, it needs the events that it lacks.
 // - With `closed_only` and no gap limit, one that has an omission can't be closed (omission.stet).
+//
+// With `closed_only`, a pattern that's visited has still to be judged. It's dropped if one of its
+// extensions has the same count (stack.stet), and otherwise goes to the closed filter
+// (filter.stet).
 import ./budget { Meter }
 import ./database { Branch, Event, Tallies }
 import ./detour { detour_needs }

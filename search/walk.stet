@@ -1,8 +1,8 @@
 // The walk over the patterns that a caller asks for, one at a time and in order. Its stack visits
 // the frequent ones that no shortcut skips, and the closed filter judges those.
 import ./budget { Meter }
-import ./closure { ClosureCheck }
 import ./database { Database, Event, Tallies }
+import ./filter { ClosedFilter }
 import ./meaning {
   AnyPattern, comes_before, is_closed, is_projection_of, meets_goals, meets_limits, support,
 }
@@ -11,7 +11,6 @@ import ./projection { Projection }
 import ./query { Query }
 import ./shortcuts
 import ./stack { Candidate, Stack }
-import ./survey { make_catalog }
 
 // Only a route has a `lead_count`.
 pub data Counts { count: Size, lead_count: Size? }
@@ -21,21 +20,21 @@ pub type Walk {
   pub readonly stack: Stack,
   tallies: Tallies,
   // This is none unless only closed patterns are wanted.
-  closure: ClosureCheck?,
+  filter: ClosedFilter?,
 }
 
 pub fn Walk.new(take database: Database, options: Options) -> Walk {
   claim result.query.database == old database and result.query.options == options
   claim result.is_valid() and result.stack.pattern.size == 0 and result.misses_nothing()
 
-  closure = if options.closed_only { some(ClosureCheck.new(database, options)) } else { none }
+  filter = if options.closed_only { some(ClosedFilter.new(database, options)) } else { none }
   var tallies = Tallies.new(database), meter = Meter.new()
   var query = Query.new(database, options, edit tallies, edit meter)
   whole = query.database.whole()
   firsts = shortcuts.extensions(query, [], whole, edit tallies, edit meter)
   if query.database.goals is not none { query.first_leads = firsts }
   stack = Stack.new(query, whole, firsts)
-  Walk { query, stack, tallies, closure }
+  Walk { query, stack, tallies, filter }
 }
 
 // Moves the stack's pattern on to the next one that qualifies, and returns its counts.
@@ -98,25 +97,20 @@ fn Walk.passes_filter(edit self, projection: Projection) -> Bool {
     and is_projection_of(old @query.database, old @stack.pattern, projection)
     and meets_limits(old @query.database, old @query.options, old @stack.pattern)
     and meets_goals(old @query.database, old @stack.pattern)
-  claim identical(self, Walk { ..old self, tallies: @tallies, closure: @closure })
+  claim identical(self, Walk { ..old self, tallies: @tallies, filter: @filter })
   claim if is_ready { @is_valid() and result == @query.wants(@stack.pattern) }
 
-  if @closure?.budget.reads_for_catalog() is some(max_reads) {
-    catalog = make_catalog(@query, max_reads, edit @tallies)
-    if edit @closure is some(closure) { closure.use_catalog(catalog) }
-  }
-
-  edit closure = @closure else return true
-  closure.is_closed(@query.database, @stack.pattern, projection)
+  edit filter = @filter else return true
+  filter.is_closed(@query, @stack.pattern, projection, edit @tallies)
 }
 
 pub spec fn Walk.is_valid(self) -> Bool {
-  @query.is_valid() and @stack.is_valid(@query) and @tallies.is_blank() and @has_its_check()
+  @query.is_valid() and @stack.is_valid(@query) and @tallies.is_blank() and @has_its_filter()
 }
 
-spec fn Walk.has_its_check(self) -> Bool {
-  if @closure is some(check) {
-    @query.options.closed_only and check.is_valid(@query.database, @query.options)
+spec fn Walk.has_its_filter(self) -> Bool {
+  if @filter is some(filter) {
+    @query.options.closed_only and filter.is_valid(@query.database, @query.options)
   } else {
     not @query.options.closed_only
   }
