@@ -3,8 +3,8 @@ import ./route_rules { Request, are_distinct, are_in_order, lead_of }
 import ./rules { AnyEvents, are_same, is_in, matches_at }
 import ./search/database { Database, Event }
 import ./search/meaning {
-  AnyPattern, absorbs, can_follow, contains, ends_at, has_allowed_lead, has_same_goal, is_closed,
-  is_confident_route, is_longer_form, is_part_of, is_wanted, meets_goals, meets_limits, support,
+  AnyPattern, absorbs, can_follow, contains, ends_at, has_same_goal, is_closed, is_part_of,
+  is_wanted, meets_goals, meets_limits, replaces, support,
 }
 import ./search/numbering { has_no_repeats, is_equivalence, spells, spells_backward }
 import ./search/subsequences
@@ -225,10 +225,7 @@ pub proof fn wishes_agree<T: Owned + Copy>(
   }
 
   prove every longer: AnyPattern {
-    if is_longer_form(request.options, longer.events, numbers)
-        and absorbs(database, longer.events, numbers)
-        and is_confident_route(database, longer.events)
-        and has_allowed_lead(database, longer.events) {
+    if replaces(database, request.options, longer.events, numbers) {
       any other: AnyEvents<T> {
         request.meets_limits(other.events, is_same)
           and request.absorbs(other.events, route, is_same)
@@ -270,8 +267,6 @@ proof fn sameness_agrees<T: Owned + Copy>(
   require spells_backward(alphabet, first_numbers, first, is_same),
     spells_backward(alphabet, second_numbers, second, is_same)
   claim are_same(first, second, is_same) == (first_numbers == second_numbers)
-
-  if first.size != second.size { return }
 }
 
 pub proof fn nothing_is_missing<T: Owned + Copy>(

@@ -9,7 +9,7 @@ import ./route_rules { Request }
 import ./route_translation
 import ./search/database { Database }
 import ./search/goals { Goals }
-import ./search/meaning { AnyPattern, comes_before, is_closed, is_wanted, support }
+import ./search/meaning { AnyPattern, comes_before, support }
 import ./search/numbering {
   Numbering, are_equal, first_appearances, is_equivalence, is_numbering, number_by_key, number_with,
 }
@@ -74,28 +74,13 @@ spec fn Miner.is_at_start_of<T: Owned + Copy>(
 pub Miner<T: Owned + Copy> is Iterator {
   // Returns the next pattern, or none when there are no more.
   fn next(edit self) -> Pattern<T>? {
-    claim identical(@alphabet, old @alphabet)
-      and @walk.query.database == old @walk.query.database
-      and @walk.query.options == old @walk.query.options
+    claim identical(@alphabet, old @alphabet) and identical(@walk.query, old @walk.query)
 
-    // The pattern is the walk's, in the caller's events, and its count is exact.
+    // The pattern is the walk's, in the caller's events. It's wanted, and its count is exact.
     claim if result is some(found) {
       identical(found.events, @walk.stack.pattern.map(event => @alphabet[event]))
+        and @walk.query.wants(@walk.stack.pattern)
         and found.count == support(@walk.query.database, @walk.stack.pattern)
-    }
-
-    claim if result is some(found) { found.count >= @walk.query.options.min_support }
-    claim if result is some(found) {
-      found.events.size >= @walk.query.options.min_length
-        and if @walk.query.options.max_length is some(limit) {
-          found.events.size <= limit
-        } else {
-          true
-        }
-    }
-
-    claim if result is not none and @walk.query.options.closed_only {
-      is_closed(@walk.query.database, @walk.query.options, @walk.stack.pattern)
     }
 
     // It comes after the last one, so none comes twice.
@@ -103,8 +88,7 @@ pub Miner<T: Owned + Copy> is Iterator {
 
     // Nothing that's wanted lies between the two, or is left at the end.
     claim every other: AnyPattern {
-      if is_wanted(@walk.query.database, @walk.query.options, other.events)
-          and comes_before(old @walk.stack.pattern, other.events) {
+      if @walk.query.wants(other.events) and comes_before(old @walk.stack.pattern, other.events) {
         result is not none
           and (@walk.stack.pattern == other.events
             or comes_before(@walk.stack.pattern, other.events))
@@ -192,14 +176,12 @@ internal spec fn RouteMiner.is_at_start_of<T: Owned + Copy>(
 pub RouteMiner<T: Owned + Copy> is Iterator {
   // Returns the next route, or none when there are no more.
   fn next(edit self) -> Route<T>? {
-    claim identical(@alphabet, old @alphabet)
-      and @walk.query.database == old @walk.query.database
-      and @walk.query.options == old @walk.query.options
+    claim identical(@alphabet, old @alphabet) and identical(@walk.query, old @walk.query)
 
     // The route is the walk's pattern, reversed. It's wanted, and its counts are exact.
     claim if result is some(found) and @walk.query.database.goals is not none {
       identical(found.events, @walk.stack.pattern.reversed().map(event => @alphabet[event]))
-        and is_wanted(@walk.query.database, @walk.query.options, @walk.stack.pattern)
+        and @walk.query.wants(@walk.stack.pattern)
         and found.count == support(@walk.query.database, @walk.stack.pattern)
         and found.lead_count == support(@walk.query.database, @walk.stack.pattern[1..])
     }
@@ -208,8 +190,7 @@ pub RouteMiner<T: Owned + Copy> is Iterator {
     // end.
     claim if result is not none { comes_before(old @walk.stack.pattern, @walk.stack.pattern) }
     claim every other: AnyPattern {
-      if is_wanted(@walk.query.database, @walk.query.options, other.events)
-          and comes_before(old @walk.stack.pattern, other.events) {
+      if @walk.query.wants(other.events) and comes_before(old @walk.stack.pattern, other.events) {
         result is not none
           and (@walk.stack.pattern == other.events
             or comes_before(@walk.stack.pattern, other.events))

@@ -5,7 +5,7 @@ import ./rules {
 }
 import ./search/database { Database, Event }
 import ./search/meaning {
-  AnyPattern, comes_before, contains, is_closed, is_longer_form, is_part_of, is_wanted, support,
+  AnyPattern, comes_before, contains, is_closed, is_part_of, is_wanted, replaces, support,
 }
 import ./search/numbering { has_no_repeats, is_equivalence, is_numbering, spells }
 import ./search/subsequences
@@ -260,8 +260,7 @@ pub proof fn wishes_agree<T: Owned + Copy>(
   }
 
   prove every longer: AnyPattern {
-    if is_longer_form(options, longer.events, numbers)
-        and support(database, longer.events) == support(database, numbers) {
+    if replaces(database, options, longer.events, numbers) {
       any other: AnyEvents<T> { absorbs(sequences, options, other.events, pattern, is_same) }
     }
   } by {

@@ -68,13 +68,21 @@ pub spec fn is_confident(database: Database, count: Int, lead_count: Int) -> Boo
 
 // Whether no longer pattern within the limits contains this one and has the same count.
 pub spec fn is_closed(database: Database, options: Options, pattern: [Event]) -> Bool {
-  not any longer: AnyPattern {
-    is_longer_form(options, longer.events, pattern)
-      and support(database, longer.events) == support(database, pattern)
-      and has_same_goal(database, longer.events, pattern)
-      and is_confident_route(database, longer.events)
-      and has_allowed_lead(database, longer.events)
-  }
+  not any longer: AnyPattern { replaces(database, options, longer.events, pattern) }
+}
+
+// Whether a longer pattern absorbs this one, and is itself within the limits. It's frequent and
+// long enough if this one is.
+pub spec fn replaces(
+  database: Database,
+  options: Options,
+  longer: [Event],
+  pattern: [Event],
+) -> Bool {
+  absorbs(database, longer, pattern)
+    and is_short_enough(options, longer.size)
+    and is_confident_route(database, longer)
+    and has_allowed_lead(database, longer)
 }
 
 // Whether one pattern is longer than another and contains it, within the length limit.
@@ -84,6 +92,7 @@ pub spec fn is_longer_form(options: Options, longer: [Event], pattern: [Event]) 
     and is_part_of(pattern, longer)
 }
 
+// Whether one pattern is longer than another, contains it, and has the same count and any goal.
 pub spec fn absorbs(database: Database, longer: [Event], pattern: [Event]) -> Bool {
   longer.size > pattern.size
     and has_same_goal(database, longer, pattern)

@@ -2,7 +2,7 @@
 import ./database { Database, Event }
 import ./leads
 import ./meaning {
-  AnyPattern, absorbs, contains, has_allowed_lead, is_closed, is_confident_route, is_longer_form,
+  AnyPattern, absorbs, contains, has_allowed_lead, is_closed, is_confident_route, replaces,
   is_part_of, is_short_enough, is_wanted, meets_goals, meets_limits, support,
 }
 import ./options { Options }
@@ -206,12 +206,7 @@ pub proof fn absorbing_ends_somewhere(
   if is_wanted(database, options, same.events) { return }
 
   prove every next: AnyPattern {
-    if is_longer_form(options, next.events, longer)
-        and absorbs(database, next.events, longer)
-        and is_confident_route(database, next.events)
-        and has_allowed_lead(database, next.events) {
-      is_kept
-    }
+    if replaces(database, options, next.events, longer) { is_kept }
   } by {
     suffixes.pattern_is_short(database, next.events)
     if longer != pattern { part_of_a_part(pattern, longer, next.events) }

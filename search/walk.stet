@@ -3,9 +3,7 @@
 import ./budget { Meter }
 import ./database { Database, Event, Tallies }
 import ./filter { ClosedFilter }
-import ./meaning {
-  AnyPattern, comes_before, is_closed, is_projection_of, meets_goals, meets_limits, support,
-}
+import ./meaning { AnyPattern, comes_before, is_projection_of, meets_goals, meets_limits, support }
 import ./options { Options }
 import ./projection { Projection }
 import ./query { Query }
@@ -41,20 +39,13 @@ pub fn Walk.new(take database: Database, options: Options) -> Walk {
 pub fn Walk.advance(edit self) -> Counts? {
   claim identical(@query, old @query)
   claim if (old self).is_valid() { @is_valid() }
-  claim if (old self).is_valid() and result is some(Counts { count, .. }) {
-    count == support(@query.database, @stack.pattern)
-      and count >= @query.options.min_support
-      and (not @query.options.closed_only
-        or is_closed(@query.database, @query.options, @stack.pattern))
-      and @query.options.min_length <= @stack.pattern.size
-      and if @query.options.max_length is some(limit) { @stack.pattern.size <= limit } else { true }
-  }
 
-  claim if (old self).is_valid() and result is some(counts) {
-    meets_goals(@query.database, @stack.pattern)
+  // The pattern is wanted, and its counts are exact.
+  claim if (old self).is_valid() and result is some(Counts { count, lead_count }) {
+    @query.wants(@stack.pattern)
+      and count == support(@query.database, @stack.pattern)
       and (@query.database.goals is none
-        or (counts.lead_count is some(count)
-          and count == support(@query.database, @stack.pattern[1..])))
+        or (lead_count is some(found) and found == support(@query.database, @stack.pattern[1..])))
   }
 
   // The walk only goes forward, so no pattern comes twice.
