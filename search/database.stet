@@ -296,7 +296,6 @@ fn Database.project(
     every branch in branches { continues(self, windows, branch) }
   }
 
-  meter.add_branches(branches.size)
   var reads: Int = windows.size
   for at, window in windows {
     invariant if is_ready {
@@ -338,6 +337,7 @@ fn Database.project(
   }
 
   meter.add_reads(reads)
+  meter.add_branches(branches.size)
 }
 
 // Adds the run of matches at start..end to its branch. `windows` are those that are being scanned.
