@@ -3,9 +3,9 @@
 import ./route_rules { Request, have_same_counts }
 import ./route_translation { are_spelled_by }
 import ./rules { are_right, is_the_answer }
-import ./search/lemmas
+import ./search/counting
 import ./search/meaning { comes_before }
-import ./search/numbering { are_equal, is_equivalence, spells_backward }
+import ./search/numbering { are_equal, is_equivalence }
 import ./seqminer {
   Miner, Options, Pattern, Percent, Route, RouteMiner, mine, mine_routes, mine_routes_with,
   mine_with,
@@ -70,7 +70,7 @@ fn drain<T: Owned + Copy>(
     prove every earlier in numbered.patterns {
       if is_ready { comes_before(earlier, numbers) }
     } by {
-      lemmas.order_is_transitive(earlier, previous, numbers)
+      meaning.order_is_transitive(earlier, previous, numbers)
     }
 
     all.push(found)
@@ -175,7 +175,7 @@ fn drain_routes<T: Owned + Copy>(
     prove every earlier in numbered.patterns {
       if is_ready { comes_before(earlier, numbers) }
     } by {
-      lemmas.order_is_transitive(earlier, previous, numbers)
+      meaning.order_is_transitive(earlier, previous, numbers)
     }
 
     all.push(found)

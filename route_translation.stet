@@ -1,15 +1,16 @@
 // The steps from what's proved of the numbered, reversed sequences to the rules for routes.
 import ./route_rules { Request, are_distinct, are_in_order, lead_of }
 import ./rules { AnyEvents, are_same, is_in, matches_at }
+import ./search/absorbing
 import ./search/database { Database, Event }
 import ./search/meaning {
-  AnyPattern, absorbs, can_follow, contains, ends_at, has_same_goal, is_closed, is_part_of,
-  is_wanted, meets_goals, meets_limits, replaces, support,
+  AnyPattern, absorbs, contains, ends_at, is_closed, is_wanted, meets_goals, meets_limits, replaces,
+  support,
 }
-import ./search/numbering { has_no_repeats, is_equivalence, spells, spells_backward }
+import ./search/numbering { has_no_repeats, is_equivalence, spells_backward }
 import ./search/subsequences
 import ./search/suffixes
-import ./seqminer { Options, Route }
+import ./seqminer { Route }
 import ./translation { Numbered, numbers_of }
 
 // Whether a database and an alphabet stand for the caller's sequences, goals, barred events and
@@ -314,7 +315,7 @@ pub proof fn nothing_is_missing<T: Owned + Copy>(
     spec own = numbers_of(alphabet, route.events.reversed(), is_same)
     route_has_numbers(database, alphabet, request, route.events, is_same)
     limits_agree(database, alphabet, request, own, route.events, is_same)
-    subsequences.absorbing_ends_somewhere(database, request.options, own, own)
+    absorbing.absorbing_ends_somewhere(database, request.options, own, own)
     prove any numbers in numbered.patterns { numbers == own or absorbs(database, numbers, own) }
     prove every i, numbers in numbered.patterns {
       if numbers == own or absorbs(database, numbers, own) {

@@ -8,8 +8,8 @@ part catalog_proofs
 
 import ./database { Database, Event }
 import ./meaning {
-  AnyPattern, absorbs, are_enough, contains, has_same_goal, is_closed, is_longer_form, is_part_of,
-  is_wanted, meets_goals, meets_limits, support,
+  AnyPattern, absorbs, are_enough, contains, has_same_goal, is_closed, is_part_of, is_wanted,
+  meets_goals, meets_limits, support,
 }
 import ./options { Options }
 import ./signature { Signature, signature_of }

@@ -1,6 +1,8 @@
 // The steps of the proof that a catalog's answers are right.
 part of catalog
 
+import ./absorbing
+
 // Whether each listing is right, and the entries' events before this place each have one.
 spec fn is_index_until(
   entries: [Entry],
@@ -140,5 +142,5 @@ proof fn entries_decide(database: Database, options: Options, catalog: Catalog, 
     is_closed(database, options, pattern)
   }
 
-  subsequences.absorbing_ends_somewhere(database, options, pattern, pattern)
+  absorbing.absorbing_ends_somewhere(database, options, pattern, pattern)
 }

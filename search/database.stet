@@ -1,7 +1,7 @@
 // The sequences that are mined, and the step that grows a pattern by one event.
 import ./budget { Meter }
+import ./counting
 import ./goals { Goals }
-import ./lemmas
 import ./meaning {
   Place, are_ascending, are_valid, can_follow, continues, continues_until, event_support, is_barred,
   is_counted_until, is_match, is_projection_of,
@@ -148,7 +148,7 @@ pub fn Database.branches(
       branch.projection.count == event_support(self, windows, branch.event)
     }
   } by {
-    lemmas.branch_has_event_support(self, windows, branch)
+    counting.branch_has_event_support(self, windows, branch)
   }
 
   branches
@@ -223,7 +223,7 @@ fn Database.count_events(
   var seen = List<Event>(), reads: Int = windows.size
   for at, window in windows {
     invariant if is_ready {
-      tallies.are_right(self, windows, lemmas.start_of(self, windows, at))
+      tallies.are_right(self, windows, counting.start_of(self, windows, at))
     }
 
     events = @sequences[window.sequence]
@@ -241,12 +241,12 @@ fn Database.count_events(
       prove every other, tally in tallies.by_event {
         if is_ready and other != event { tally.is_right(self, windows, other, next) }
       } by {
-        lemmas.count_skips(self, windows, other, tally.count, tally.last_sequence, here, next)
+        counting.count_skips(self, windows, other, tally.count, tally.last_sequence, here, next)
       }
 
       edit tally = tallies.by_event[event]
       proof if is_ready {
-        lemmas.count_takes_match(
+        counting.count_takes_match(
           self, windows, event, tally.count, tally.last_sequence, window.sequence, position,
           run_end,
         )
@@ -260,18 +260,18 @@ fn Database.count_events(
     }
 
     spec end = Place { sequence: window.sequence, position: window.end }
-    spec next = lemmas.start_of(self, windows, at + 1)
+    spec next = counting.start_of(self, windows, at + 1)
     prove every event, tally in tallies.by_event {
       if is_ready { tally.is_right(self, windows, event, next) }
     } by {
-      lemmas.count_skips(self, windows, event, tally.count, tally.last_sequence, end, next)
+      counting.count_skips(self, windows, event, tally.count, tally.last_sequence, end, next)
     }
   }
 
   prove every event, tally in tallies.by_event {
     if is_ready { tally.count == event_support(self, windows, event) }
   } by {
-    lemmas.count_ends(self, windows, event, tally.count, tally.last_sequence)
+    counting.count_ends(self, windows, event, tally.count, tally.last_sequence)
   }
 
   meter.add_reads(reads)
@@ -300,7 +300,7 @@ fn Database.project(
   for at, window in windows {
     invariant if is_ready {
       every branch in branches {
-        continues_until(self, windows, branch, lemmas.start_of(self, windows, at))
+        continues_until(self, windows, branch, counting.start_of(self, windows, at))
       }
     }
 
@@ -324,7 +324,7 @@ fn Database.project(
           continues_until(self, windows, branch, next)
         }
       } by {
-        lemmas.scan_skips(self, windows, branch, here, next)
+        counting.scan_skips(self, windows, branch, here, next)
       }
 
       if tallies.by_event[events[position]].branch is some(branch) {
@@ -392,7 +392,7 @@ pub fn Database.follow(self, from: Projection, event: Event) -> Branch {
   var reached = Branch { event, projection: Projection.new() }
   for at, window in from.windows {
     invariant if is_ready {
-      continues_until(self, from.windows, reached, lemmas.start_of(self, from.windows, at))
+      continues_until(self, from.windows, reached, counting.start_of(self, from.windows, at))
     }
 
     spec sequence = window.sequence
@@ -412,7 +412,7 @@ pub fn Database.follow(self, from: Projection, event: Event) -> Branch {
       @add_matches(proof_only(from.windows), window.sequence, start, position, edit reached)
       if @window_after(window.sequence, position - 1).end == events.size {
         proof if is_ready {
-          lemmas.scan_stops_early(self, from.windows, reached, sequence, position - 1, window.end)
+          counting.scan_stops_early(self, from.windows, reached, sequence, position - 1, window.end)
         }
 
         break  // A later match would add nothing.

@@ -12,12 +12,12 @@
 // Missing a detour only costs time, since the closure check has the last word on what's left.
 part detour_proofs
 
+import ./counting
 import ./database { Branch, Database, Event }
 import ./leads {
   are_leads_of, detour_stays_confident, detour_stays_confident_after, is_confident_after,
   keeps_confidence, leads_go_on_from, spares_confidence,
 }
-import ./lemmas
 import ./meaning {
   AnyPattern, are_allowed, are_valid, continues, has_allowed_lead, is_barred, is_closed,
   is_confident_route, is_longer_form, is_projection_of, is_short_enough, is_wanted, support,

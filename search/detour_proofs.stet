@@ -35,7 +35,7 @@ pub proof fn detour_absorbs(
   spec rest = grown[pattern.size + 1..]
   spec longer = AnyPattern { events: around + rest }
   prove grown == straight + rest
-  lemmas.branch_is_projection(database, pattern + [detour.event], detour.projection, branch)
+  counting.branch_is_projection(database, pattern + [detour.event], detour.projection, branch)
   if rest.size > 0 {
     suffixes.projection_decides(database, straight, branch.projection, rest)
     suffixes.projection_decides(database, around, branch.projection, rest)

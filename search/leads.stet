@@ -4,17 +4,17 @@
 part leads_proofs
 
 import ./budget { Meter }
+import ./counting
 import ./database { Branch, Database, Event, Tallies }
 import ./detour { are_sound, branch_for }
-import ./lemmas
 import ./meaning {
-  AnyPattern, are_ascending, are_valid, contains, continues, ends_at, has_same_goal, is_confident,
+  AnyPattern, are_ascending, are_valid, contains, continues, has_same_goal, is_confident,
   is_confident_route, is_part_of, is_projection_of, support,
 }
 import ./projection { Projection }
 import ./query { Query }
 import ./subsequences
-import ./suffixes { count_after, goes_on, support_after }
+import ./suffixes { count_after, support_after }
 
 // Returns the lead of each of a pattern's extensions, if they're routes. `lead` is the pattern's.
 pub fn leads_of(
@@ -51,7 +51,7 @@ pub fn leads_of(
         is_projection_of(query.database, pattern[1..] + [longer.event], longer.projection)
       }
     } by {
-      lemmas.branch_is_projection(query.database, pattern[1..], shorter, longer)
+      counting.branch_is_projection(query.database, pattern[1..], shorter, longer)
     }
 
     return leads

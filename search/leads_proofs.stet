@@ -40,8 +40,8 @@ proof fn inner_is_rarer(database: Database, inner: Projection, outer: Projection
     count_after(database, inner, rest) <= count_after(database, outer, rest)
   }
 
-  lemmas.counts_its_sequences(inner.windows, database.sequences.size)
-  lemmas.counts_its_sequences(outer.windows, database.sequences.size)
+  counting.counts_its_sequences(inner.windows, database.sequences.size)
+  counting.counts_its_sequences(outer.windows, database.sequences.size)
   if inner.lies_within(outer) { prove inner.count <= outer.count }
 }
 

@@ -170,6 +170,11 @@ pub spec fn parts_at(first: [Event], second: [Event], at: Int) -> Bool {
     and (at == first.size or first[at] < second[at])
 }
 
+pub proof fn order_is_transitive(first: [Event], second: [Event], third: [Event]) {
+  require first == second or comes_before(first, second), comes_before(second, third)
+  claim comes_before(first, third)
+}
+
 // Whether a projection has the pattern's count and sequences, and just the positions where the
 // pattern can go on.
 pub spec fn is_projection_of(database: Database, pattern: [Event], projection: Projection) -> Bool {

@@ -7,19 +7,18 @@
 part omission_proofs
 
 import ./budget { Meter }
+import ./counting
 import ./database { Branch, Database, Event, Tallies }
 import ./growth { has_growth }
 import ./leads
-import ./lemmas
 import ./meaning {
-  AnyPattern, contains, continues, is_match, has_allowed_lead, has_event, has_same_goal, is_barred,
-  is_closed, is_confident_route, is_longer_form, is_part_of, is_projection_of, is_short_enough,
-  is_wanted, support,
+  AnyPattern, contains, continues, has_allowed_lead, has_event, has_same_goal, is_barred, is_closed,
+  is_confident_route, is_match, is_part_of, is_projection_of, is_short_enough, is_wanted, support,
 }
 import ./options { Options }
 import ./projection { Projection, Window }
 import ./subsequences { has_in_order }
-import ./suffixes { goes_on, starts_at }
+import ./suffixes { starts_at }
 
 // An event that could be put into a pattern, after its first `at` events.
 data Omission { at: Size, event: Event }

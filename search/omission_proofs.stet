@@ -105,8 +105,8 @@ pub proof fn next_keeps_count(
   require continues(database, projection.windows, branch)
   claim branch.projection.count >= projection.count
 
-  lemmas.branch_has_event_support(database, projection.windows, branch)
-  lemmas.counts_its_sequences(projection.windows, database.sequences.size)
+  counting.branch_has_event_support(database, projection.windows, branch)
+  counting.counts_its_sequences(projection.windows, database.sequences.size)
   prove every window in projection.windows {
     is_match(database, projection.windows, branch.event, window.sequence, window.start)
   }

@@ -25,11 +25,11 @@
 // extensions has the same count (stack.stet), and otherwise goes to the closed filter
 // (filter.stet).
 import ./budget { Meter }
+import ./counting
 import ./database { Branch, Event, Tallies }
 import ./detour { detour_needs }
 import ./growth { can_grow, has_growth }
 import ./leads { are_leads_of }
-import ./lemmas
 import ./meaning {
   AnyPattern, are_ascending, event_support, grows_into, is_projection_of, meets_limits,
   starts_with_a_goal,
@@ -88,7 +88,7 @@ pub fn extensions(
       is_projection_of(database, pattern + [branch.event], branch.projection)
     }
   } by {
-    lemmas.branch_is_projection(database, pattern, projection, branch)
+    counting.branch_is_projection(database, pattern, projection, branch)
   }
 
   branches
@@ -125,7 +125,7 @@ fn only_extension(query: Query, pattern: [Event], projection: Projection) -> Bra
 
   branch = database.follow(projection, event)
   proof if is_ready {
-    lemmas.branch_is_projection(database, pattern, projection, branch)
+    counting.branch_is_projection(database, pattern, projection, branch)
     omission.next_keeps_count(database, pattern, projection, branch)
   }
 

@@ -1,5 +1,6 @@
 // Where a depth-first walk over the frequent patterns has got to. It's a stack of our own, so that
 // a walk can pause after any pattern, and a long pattern can't overflow the call stack.
+import ./absorbing
 import ./budget { Meter }
 import ./database { Branch, Event, Tallies }
 import ./leads { are_leads_of, has_confidence, is_lead_of, leads_of }
@@ -134,7 +135,7 @@ fn may_qualify(
       not is_closed(database, options, pattern)
     }
   } by {
-    subsequences.extension_absorbs(database, options, pattern, branch.event)
+    absorbing.extension_absorbs(database, options, pattern, branch.event)
   }
 
   // The extensions are at hand, and often save the closure check's search.

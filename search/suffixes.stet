@@ -1,6 +1,6 @@
 // The steps of the proofs about the patterns that a projection's own can grow into.
+import ./counting
 import ./database { Branch, Database, Event }
-import ./lemmas
 import ./meaning {
   can_follow, can_go_on_at, contains, continues, event_support, has_event, is_match,
   is_projection_of, support,
@@ -139,7 +139,7 @@ pub proof fn branch_takes_first(
     }
 
   if rest.size == 1 {
-    lemmas.branch_has_event_support(database, windows, branch)
+    counting.branch_has_event_support(database, windows, branch)
     prove every sequence: Size {
       goes_on(database, windows, sequence, rest)
         == any position: Size { is_match(database, windows, rest[0], sequence, position) }

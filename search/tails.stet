@@ -6,7 +6,7 @@ import ./budget { Meter }
 import ./database { Database, Event, Tallies }
 import ./growth { has_growth }
 import ./meaning {
-  AnyPattern, are_allowed, are_valid, contains, event_support, is_barred, is_match, is_part_of,
+  AnyPattern, are_allowed, are_valid, event_support, is_barred, is_match, is_part_of,
   is_projection_of, support,
 }
 import ./projection { Projection, Window }

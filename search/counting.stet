@@ -1,8 +1,8 @@
 // The steps of the proof that every count is exact.
 import ./database { Branch, Database, Event }
 import ./meaning {
-  Place, can_follow, comes_before, contains, continues, continues_until, ends_at, event_support,
-  has_position, is_counted_until, is_found_before, is_match, is_projection_of, support,
+  Place, can_follow, contains, continues, continues_until, ends_at, event_support, has_position,
+  is_counted_until, is_found_before, is_match, is_projection_of, support,
 }
 import ./projection { Projection, Window, sequence_count }
 
@@ -173,9 +173,4 @@ pub proof fn branch_is_projection(
 
   counts_its_sequences(branch.projection.windows, database.sequences.size)
   prove branch.projection.count == support(database, longer)
-}
-
-pub proof fn order_is_transitive(first: [Event], second: [Event], third: [Event]) {
-  require first == second or comes_before(first, second), comes_before(second, third)
-  claim comes_before(first, third)
 }
