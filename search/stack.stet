@@ -6,8 +6,7 @@ import ./database { Branch, Event, Tallies }
 import ./leads { are_leads_of, has_confidence, is_lead_of, leads_of }
 import ./meaning {
   AnyPattern, are_ascending, comes_before, grows_into, has_allowed_lead, is_closed,
-  is_confident_route, is_projection_of, meets_goals, meets_limits, parts_at, starts_with_a_goal,
-  support,
+  is_confident_route, is_projection_of, meets_goals, meets_limits, starts_with_a_goal, support,
 }
 import ./projection { Projection }
 import ./query { Query }
@@ -81,7 +80,6 @@ pub fn Stack.step(edit self, query: Query, edit tallies: Tallies, edit meter: Me
   Pending { prefix_length, branch, lead, .. } = take next
   @pattern.truncate(prefix_length)
   @pattern.push(branch.event)
-  prove if is_ready { parts_at(old @pattern, @pattern, prefix_length) }
   prove if is_ready {
     @is_valid(query) and is_projection_of(query.database, @pattern, branch.projection)
   }

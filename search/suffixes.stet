@@ -73,7 +73,6 @@ pub proof fn longer_is_rarer(
     <= event_support(database, projection.windows, longer[pattern.size])
 
   spec rest = longer[pattern.size..]
-  prove longer == pattern + rest
   projection_decides(database, pattern, projection, rest)
   prove every sequence: Size {
     if contains(database, sequence, longer) {

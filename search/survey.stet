@@ -31,10 +31,6 @@ pub fn make_catalog(query: Query, max_reads: Int, edit tallies: Tallies) -> Cata
       tallies.is_blank() and are_entries(database, options, entries)
     }
 
-    invariant if is_ready {
-      every waiting in firsts { waiting.is_first(query) }
-    }
-
     invariant every other: AnyPattern {
       if is_ready and query.wants(other.events) {
         is_left_out(is_unlisted, other.events)

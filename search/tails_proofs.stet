@@ -188,7 +188,6 @@ pub proof fn longer_needs_tails(
   claim support(database, longer) <= support_with_tail(database, projection.windows, needed, none)
 
   spec rest = longer[pattern.size..]
-  prove longer == pattern + rest
   suffixes.projection_decides(database, pattern, projection, rest)
   tail_is_commoner(database, projection.windows, rest, needed)
 }
